@@ -1,0 +1,31 @@
+// Spreads shaping evenly over rows.
+
+// An edge that moves by `stitches` over `rows` rows, of which the first is `from`.
+pub data Slope { from: Int, rows: Int, stitches: Int } where rows >= 1 and stitches >= 0
+
+// Shaping that's all done in one row, such as the bind-off at an underarm.
+pub fn Slope.at_once(row: Int, stitches: Int) -> Slope { Slope { from: row, rows: 1, stitches } }
+
+// Shaping from one row up to, but not including, another. It always gets at least one row.
+pub fn Slope.between(from: Int, until: Int, stitches: Int) -> Slope {
+  Slope { from, rows: max(until - from, 1), stitches }
+}
+
+// How many of the stitches have been shaped once `row` is knitted.
+pub fn Slope.done_by(self, row: Int) -> Int {
+  claim 0 <= result <= @stitches
+  claim if row < @from { result == 0 }
+  claim if row >= @from + @rows - 1 { result == @stitches }
+
+  rows_knitted = (row - @from + 1).clamp(0, @rows)
+  @stitches * rows_knitted / @rows
+}
+
+// Shaping never bunches up or stalls: any stretch of a slope's rows gets its fair share of the
+// stitches, to within less than one.
+pub proof fn is_spread_evenly(slope: Slope, earlier: Int, later: Int) {
+  require slope.from - 1 <= earlier <= later < slope.from + slope.rows
+
+  spec shaped = slope.done_by(later) - slope.done_by(earlier)
+  claim (shaped * slope.rows - slope.stitches * (later - earlier)).abs() < slope.rows
+}
