@@ -1,0 +1,63 @@
+// The chart of a motif, and where it falls on the needles.
+import json { Json }
+
+// `mark` is how a chart writes a stitch in this yarn.
+pub table Yarn | letter: Str | role: Str  | mark: Str {
+  main         | "A"         | "Main"     | "."
+  contrast     | "B"         | "Contrast" | "#"
+  accent       | "C"         | "Accent"   | "o"
+}
+
+pub const max_width = 24
+pub const max_height = 24
+
+// A repeat is even, so that whole repeats and one stitch for the seams make an odd count, which
+// has a center stitch.
+pub type Width = Int where 2 <= it <= max_width and it % 2 == 0
+pub type Height = Int where 1 <= it <= max_height
+
+// One repeat, written from the top down. Lines and columns count from 0 at the bottom left.
+pub data Motif { picture: List<Text> } where is_chart(picture)
+pub Motif is Json
+
+fn is_chart(picture: [Text]) -> Bool {
+  top = picture.first() else return false
+  picture.size <= max_height
+    and Width.of(top.size) is not none
+    and picture.all(line => line.size == top.size and line.bytes.all(c => c is '.' | '#' | 'o'))
+}
+
+pub fn Motif.width(self) -> Width { @picture[0].size }
+pub fn Motif.height(self) -> Height { @picture.size }
+
+pub fn Motif.yarn_at(self, line: Int, column: Int) -> Yarn {
+  match @picture[@height() - 1 - line][column] {
+    '#' => :contrast
+    'o' => :accent
+    else => :main
+  }
+}
+
+// Whether any line changes yarn along the way. If none does, the motif suits every width.
+pub fn Motif.has_repeat(self) -> Bool {
+  @picture.any(line => line.bytes.any(mark => mark != line[0]))
+}
+
+// The column of the chart that a needle knits. Needle 0 is the center of every panel.
+pub fn column_at(width: Width, needle: Int) -> Int {
+  claim 0 <= result < width
+  claim if needle == 0 { result == width / 2 }
+
+  (needle + width / 2).floor_mod(width)
+}
+
+// The column that's as far from the middle one, on the other side. Column 0 is where two repeats
+// join, and is its own opposite.
+pub fn opposite_column(width: Width, column: Int) -> Int {
+  if column == 0 { 0 } else { width - column }
+}
+
+// The motif is centered: however wide a row is, its two ends cut the chart at opposite columns.
+pub proof fn is_centered(width: Width, needle: i32) {
+  claim column_at(width, -Int(needle)) == opposite_column(width, column_at(width, needle))
+}

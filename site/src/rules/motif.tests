@@ -1,0 +1,23 @@
+const flag = Motif { picture: ["o...", "..##"] }
+
+test "lines count from the bottom of the picture" {
+  expect (flag.width(), flag.height()) == (4, 2)
+  expect flag.yarn_at(0, 0) == :main
+  expect flag.yarn_at(0, 3) == :contrast
+  expect flag.yarn_at(1, 0) == :accent
+}
+
+test "the chart repeats outward from the center needle" {
+  expect List.filled_by(7, at => column_at(4, at - 3)) == [3, 0, 1, 2, 3, 0, 1]
+}
+
+test "a chart of plain lines has no repeat" {
+  expect flag.has_repeat()
+  expect not Motif { picture: ["oooo", "...."] }.has_repeat()
+}
+
+test "a chart that's empty, odd, ragged or has strange marks isn't read" {
+  picture = each(`[]`, `[""]`, `["..."]`, `["..", "...."]`, `[".x"]`)
+  expect json.try_decode<Motif>(`{"picture":` + picture + `}`) is none
+  expect json.try_decode<Motif>(`{"picture":["o...", "..##"]}`) == flag
+}
