@@ -1,0 +1,59 @@
+// The order of motif bands and stripes up a panel.
+//
+// A row's level is its height above the underarm, where level 0 is the first row of the armhole.
+// Every panel counts its stripes from there, which is what makes them meet at the seams.
+import json { Json }
+import ./motif { Motif, Yarn }
+
+pub table Placement | label: Str {
+  all_over          | "All over"
+  yoke              | "Yoke"
+  band              | "Chest band"
+}
+
+pub type Spacing = Int where 0 <= it <= 20
+pub type StripeRows = Int where 0 <= it <= 12
+
+// Going up, it's the motif, `spacing` plain rows, the stripe, and `spacing` plain rows again.
+pub data Pattern { motif: Motif, placement: Placement, spacing: Spacing, stripe: StripeRows }
+pub Pattern is Json
+
+// What a row is knitted in.
+pub type Course = rib | plain | stripe | motif(line: Int)
+
+// The course at a level, on a panel whose rib ends just below the level `lowest`.
+pub fn Pattern.course_at(self, level: Int, lowest: Int) -> Course {
+  if level < lowest { return :rib }
+  (course, rows_in) = @band_at(level)
+
+  // A band that the rib would cut in two is left out.
+  if level < 0 and level - rows_in < lowest { :plain } else { course }
+}
+
+// The course at a level, and how many rows of the same band lie below it.
+fn Pattern.band_at(self, level: Int) -> (Course, Int) {
+  if not @covers(level) { return (:plain, 0) }
+  height = @motif.height()
+  period = height + @spacing + if @stripe > 0 { @stripe + @spacing } else { 0 }
+  at = level.floor_mod(period)
+  if at < height { return (:motif(at), at) }
+  in_stripe = at - height - @spacing
+  if 0 <= in_stripe < @stripe { (:stripe, in_stripe) } else { (:plain, 0) }
+}
+
+fn Pattern.covers(self, level: Int) -> Bool {
+  border = @spacing + @stripe
+  match @placement {
+    :all_over => true
+    :yoke => level >= -border
+    :band => -border <= level < @motif.height() + border
+  }
+}
+
+pub fn Pattern.yarn_at(self, course: Course, needle: Int) -> Yarn {
+  match course {
+    :rib | :plain => :main
+    :stripe => :accent
+    :motif(line) => @motif.yarn_at(line, motif.column_at(@motif.width(), needle))
+  }
+}
