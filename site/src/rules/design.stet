@@ -1,0 +1,39 @@
+// Everything that the technician chooses.
+import json { Json }
+import ./gauge { Gauge, Tenths }
+import ./library { Colorway }
+import ./pattern { Pattern }
+import ./sizes { BodySize, Cut }
+
+// It's in centimeters, so its units are millimeters.
+pub type Tolerance = Tenths where 0.1 <= it <= 10, "Enter 0.1 to 10 cm."
+
+pub data Design {
+  gauge: Gauge = library.gauges[2].value,
+  cut: Cut = Cut {},
+  pattern: Pattern = Pattern {
+    motif: library.motifs[1].value,
+    placement: :yoke,
+    spacing: 2,
+    stripe: 2,
+  },
+  colors: Colorway = library.colorways[0].value,
+  tolerance: Tolerance = 3,
+  smallest: BodySize = :xs,
+  largest: BodySize = :xxxl,
+} where Int(smallest) <= Int(largest)
+
+pub Design is Json
+
+pub fn Design.sizes(self) -> List<BodySize> { BodySize.all[Int(@smallest)..Int(@largest) + 1] }
+
+// If one end of the range is moved past the other, it takes that along.
+pub fn Design.start_at(edit self, size: BodySize) {
+  if Int(size) > Int(@largest) { @largest = size }
+  @smallest = size
+}
+
+pub fn Design.end_at(edit self, size: BodySize) {
+  if Int(size) < Int(@smallest) { @smallest = size }
+  @largest = size
+}

@@ -1,0 +1,160 @@
+// Drafts the outline of each panel from the measurements that are intended.
+import ./gauge { Gauge }
+import ./outline { Outline }
+import ./sizes { BodySize, Cut, Measure }
+import ./slope { Slope }
+
+// These are in millimeters.
+const hem_depth = 60
+const underarm_width = 25
+const back_neck_depth = 20
+
+// `reach` is that of the body, which the motif has had a say in.
+pub data Draft { gauge: Gauge, cut: Cut, size: BodySize, reach: Int }
+
+fn Draft.intended(self, measure: Measure) -> Int { @cut.intended(@size, measure) }
+fn Draft.reach_for(self, measure: Measure) -> Int { @gauge.reach_for(@intended(measure)) }
+fn Draft.rows_for(self, measure: Measure) -> Int { @gauge.rows_in(@intended(measure)) }
+
+pub fn Draft.back(self) -> Outline {
+  body = @body()
+  Outline { ..body, neck: @round_neck(body.above(), @gauge.rows_in(back_neck_depth)) }
+}
+
+pub fn Draft.front(self) -> Outline {
+  body = @body()
+  rows = @gauge.rows_in(@intended(:neck_depth) - @saddle())
+  neck = if @cut.neckline == :v_neck {
+    @v_neck(body.above(), rows)
+  } else {
+    @round_neck(body.above(), rows)
+  }
+
+  Outline { ..body, neck }
+}
+
+// What the front and the back share, which is everything but the neck.
+fn Draft.body(self) -> Outline {
+  armhole_rows = @rows_for(:armhole)
+  shoulder_rows = if @cut.sleeve == :raglan { 0 } else { @gauge.rows_in(@cut.sleeve.rise) }
+  Outline {
+    cast_on_reach: @reach,
+    rib_rows: @gauge.rows_in(hem_depth),
+    below: @gauge.rows_in(@intended(:length) - @saddle()) - armhole_rows - shoulder_rows,
+    armhole_rows,
+    shoulder_rows,
+    narrowing: @armhole(armhole_rows) + [@shoulder(armhole_rows, shoulder_rows)],
+  }
+}
+
+// The top of a raglan sleeve lies over the shoulder, so half of it adds to the body's height.
+fn Draft.saddle(self) -> Int {
+  if @cut.sleeve == :raglan { @gauge.width_of(@crown_reach()) } else { 0 }
+}
+
+// The stitches that the body and the sleeve each bind off at an underarm.
+fn Draft.underarm(self) -> Int {
+  min(@gauge.reach_for(2 * underarm_width), (@reach - @shoulder_reach()).ceil_div(2))
+}
+
+// The body's reach at the top of the armhole. A raglan ends in two stitches beside the neck.
+fn Draft.shoulder_reach(self) -> Int {
+  match @cut.sleeve {
+    :set_in => min(@reach_for(:shoulders), @reach)
+    :raglan => @reach_for(:neck_width) + 1
+    :drop => @reach
+  }
+}
+
+// A raglan slopes all the way up, and a set-in armhole curves in over its first third.
+fn Draft.armhole(self, rows: Int) -> List<Slope> {
+  until = if @cut.sleeve == :raglan { rows } else { rows / 3 }
+  [Slope.at_once(0, @underarm()), Slope.between(1, until, @reach - @underarm() - @shoulder_reach())]
+}
+
+// The shoulder is bound off in even steps, and the last of those is left for the finish.
+fn Draft.shoulder(self, from: Int, rows: Int) -> Slope {
+  stitches = @shoulder_reach() - @reach_for(:neck_width)
+  Slope.between(from, from + rows, stitches * rows / (rows + 1))
+}
+
+// A flat center, a shallow slope and then a steep one come close to a quarter circle.
+fn Draft.round_neck(self, top: Int, rows: Int) -> List<Slope> {
+  gap = @reach_for(:neck_width)
+  (flat, shallow) = (gap * 2 / 5, gap * 2 / 5)
+  (from, bend) = (top - rows, top - rows * 2 / 3)
+  [
+    Slope.at_once(from, flat),
+    Slope.between(from + 1, bend, shallow),
+    Slope.between(bend, top - rows / 5, gap - flat - shallow),
+  ]
+}
+
+fn Draft.v_neck(self, top: Int, rows: Int) -> List<Slope> {
+  from = top - rows
+  [Slope.at_once(from, 1), Slope.between(from + 1, top - rows / 10, @reach_for(:neck_width) - 1)]
+}
+
+pub fn Draft.sleeve(self) -> Outline {
+  rib_rows = @gauge.rows_in(@cut.sleeve_length.rib)
+  below = @rows_for(:sleeve)
+  tapering_rows = below - rib_rows
+  growth = @reach_for(:upper_arm) - @reach_for(:cuff)
+  Outline {
+    cast_on_reach: @reach_for(:cuff),
+    rib_rows,
+    below,
+    armhole_rows: @cap_rows(),
+    // The last tenth is knitted straight, so that the sleeve has its full width under the arm.
+    widening: [Slope.between(-tapering_rows, -tapering_rows / 10, growth)],
+    narrowing: @cap(),
+  }
+}
+
+// The reach of a cap's last row.
+fn Draft.crown_reach(self) -> Int {
+  width = if @cut.sleeve == :raglan { 2 * @cut.sleeve.rise } else { @intended(:armhole) * 2 / 5 }
+  @gauge.reach_for(width)
+}
+
+// A cap is linked to the armhole row for row. A set-in cap stops short, and its crown is sewn
+// along the rows that are left.
+fn Draft.cap_rows(self) -> Int {
+  match @cut.sleeve {
+    :set_in => @rows_for(:armhole) - @gauge.rows_in(@gauge.width_of(@crown_reach()))
+    :raglan => @rows_for(:armhole)
+    :drop => 0
+  }
+}
+
+fn Draft.cap(self) -> List<Slope> {
+  if @cut.sleeve == :drop { return [] }
+  rows = @cap_rows()
+  underarm = Slope.at_once(0, @underarm())
+  stitches = @reach_for(:upper_arm) - @underarm() - @crown_reach()
+  if @cut.sleeve == :raglan { return [underarm, Slope.between(1, rows, stitches)] }
+
+  // A set-in cap is a bell, which narrows fastest at its foot and at its top.
+  [
+    underarm,
+    Slope.between(1, rows / 6, stitches / 4),
+    Slope.between(rows / 6, rows - rows / 6, stitches - 2 * (stitches / 4)),
+    Slope.between(rows - rows / 6, rows, stitches / 4),
+  ]
+}
+
+// A straight band of rib, a twentieth shorter than the neck's edge so that it lies flat.
+pub fn Draft.neckband(self) -> Outline {
+  half = @neck_edge(@front()) + @neck_edge(@back()) + 2 * @saddle()
+  rows = @gauge.rows_in(@cut.neckline.band)
+  Outline { cast_on_reach: @gauge.reach_for(2 * half * 19 / 20), rib_rows: rows, below: rows }
+}
+
+// The length of a panel's neck edge, from the center up one side.
+fn Draft.neck_edge(self, panel: Outline) -> Int {
+  last = panel.neck[panel.neck.size - 1]
+  straight = @gauge.height_of(panel.above() - last.from - last.rows)
+  straight + panel.neck.sum(it => diagonal(@gauge.width_of(it.stitches), @gauge.height_of(it.rows)))
+}
+
+fn diagonal(width: Int, height: Int) -> Int { (width * width + height * height).isqrt() }

@@ -1,0 +1,64 @@
+// One size of a design, as the panels to knit.
+import ./design { Design }
+import ./draft { Draft }
+import ./panel { Panel }
+import ./repeats { RepeatFit }
+import ./sizes { BodySize }
+
+pub table Piece | label: Str | copies: Int {
+  front         | "Front"    | 1
+  back          | "Back"     | 1
+  sleeve        | "Sleeve"   | 2
+  neckband      | "Neckband" | 1
+}
+
+pub type Sweater {
+  pub readonly size: BodySize,
+  pub readonly motif: RepeatFit,
+  pub readonly front: Panel,
+  pub readonly back: Panel,
+  pub readonly sleeve: Panel,
+  pub readonly neckband: Panel,
+}
+  // At the side seams, every row of the front meets a row of the back in the same stripe.
+  claim @front.rows.size == @back.rows.size and @front.underarm == @back.underarm
+  claim every at in 0..@front.rows.size { @front.rows[at].course == @back.rows[at].course }
+  // At the armholes, every row of the cap meets a row of the body in the same stripe.
+  claim @sleeve.rows.size - @sleeve.underarm <= @front.rows.size - @front.underarm
+  claim every level in 0..@sleeve.rows.size - @sleeve.underarm {
+    @sleeve.rows[@sleeve.underarm + level].course == @front.rows[@front.underarm + level].course
+  }
+
+pub fn Sweater.new(design: Design, size: BodySize) -> Sweater {
+  // A raglan seam has no rows left over on either side.
+  claim if design.cut.sleeve == :raglan {
+    result.sleeve.rows.size - result.sleeve.underarm
+      == result.front.rows.size - result.front.underarm
+  }
+
+  motif = fit_motif(design, size)
+  plan = Draft { gauge: design.gauge, cut: design.cut, size, reach: motif.reach }
+  Sweater {
+    size,
+    motif,
+    front: plan.front().knit(design.pattern),
+    back: plan.back().knit(design.pattern),
+    sleeve: plan.sleeve().knit(design.pattern),
+    neckband: plan.neckband().knit(design.pattern),
+  }
+}
+
+pub fn fit_motif(design: Design, size: BodySize) -> RepeatFit {
+  // Any width of panel is whole repeats of 2 stitches.
+  width = if design.pattern.motif.has_repeat() { design.pattern.motif.width() } else { 2 }
+  repeats.fit(design.gauge, width, design.cut.intended(size, :chest), design.tolerance.units)
+}
+
+pub fn Sweater.panel(self, piece: Piece) -> read Panel {
+  match piece {
+    :front => @front
+    :back => @back
+    :sleeve => @sleeve
+    :neckband => @neckband
+  }
+}

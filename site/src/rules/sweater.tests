@@ -1,0 +1,108 @@
+import ./design { Tolerance }
+import ./gauge { Gauge }
+import ./ledger { Ledger }
+import ./motif { Motif, Width }
+import ./samples { easy_design, extreme_gauges }
+import ./sizes { Cut, Fit, Neckline, SleeveStyle }
+
+// Gives the rows, and then the starting stitches, increases, decreases and finishing stitches.
+fn counts(panel: Panel) -> List<Int> {
+  account = Ledger(panel)
+  [panel.rows.size, account.starting, account.increases, account.decreases, account.finishing]
+}
+
+test "a raglan M has the counts that were worked out by hand" {
+  sweater = Sweater(easy_design(Cut { sleeve: :raglan }), :m)
+
+  // The body is 520 mm by 595, and ends in two stitches on each side of the neck.
+  expect counts(sweater.front) == [149, 105, 0, 101, 4]
+  expect counts(sweater.back) == [149, 105, 0, 101, 4]
+
+  // The sleeve grows from 210 mm to 355 over 450, and narrows to 50 over 230.
+  expect counts(sweater.sleeve) == [113 + 58, 43, 30, 62, 11]
+}
+
+test "a set-in cap and its crown together fill the armhole" {
+  sweater = Sweater(easy_design(Cut { sleeve: :set_in }), :m)
+  expect sweater.front.rows_in(:armhole) == 54
+
+  // Half the crown is 9 stitches, or 45 mm, which is 11 rows.
+  expect sweater.sleeve.last_row().stitches() == 19
+  expect sweater.sleeve.rows_in(:armhole) == 54 - 11
+}
+
+test "a drop shoulder has a straight armhole and no cap" {
+  sweater = Sweater(easy_design(Cut { sleeve: :drop }), :m)
+  expect sweater.front.rows.all(row => row.zone == :shoulder or row.reach == 52)
+
+  // The shoulder hangs over by 20 mm, so the sleeve is 430 long. It grows to twice 195.
+  expect counts(sweater.sleeve) == [108, 43, 36, 0, 79]
+}
+
+test "a V-neck opens at the center stitch, and a crew neck at a flat bind-off" {
+  (neckline, opening) = each((Neckline.v_neck, 1), (Neckline.crew, 11))
+  front = Sweater(easy_design(Cut { neckline }), :m).front
+  expect front.rows.first_where(row => row.gap > 0)?.neck_opening() == opening
+}
+
+test "a crew neckband is about as long as a real one" {
+  sweater = Sweater(easy_design(Cut { sleeve: SleeveStyle.all[each(0..3)] }), :m)
+  expect 420 <= 5 * sweater.neckband.last_row().stitches() <= 500
+}
+
+fn expect_knittable(design: Design, size: BodySize) {
+  sweater = Sweater(design, size)
+  (front, back, sleeve) = (sweater.front, sweater.back, sweater.sleeve)
+
+  // No piece thins to a single stitch, and no rib is shaped.
+  for piece in Piece.all {
+    rows = sweater.panel(piece).rows
+    expect rows.all(row => row.reach > row.gap)
+    expect rows.all(row => row.zone != :rib or row == rows[0])
+  }
+
+  // Edges that are linked together have as many stitches as each other.
+  expect front.rows.map(row => row.reach) == back.rows.map(row => row.reach)
+  expect front.last_row().spans() == back.last_row().spans()
+  expect underarm_bind_off(front) == underarm_bind_off(sleeve)
+
+  // The body keeps the width that the motif was fitted to.
+  expect front.rows[..front.underarm].all(row => row.reach == sweater.motif.reach)
+}
+
+fn underarm_bind_off(panel: Panel) -> Int {
+  first = panel.rows.get(panel.underarm) else return 0
+  panel.widest_row().reach - first.reach
+}
+
+test "any design can be knitted and sewn up" (
+  cut: Cut,
+  gauge: Gauge,
+  width: Width,
+  tolerance: Tolerance,
+  size: BodySize,
+) {
+  var design = Design { cut, gauge, tolerance }
+  design.pattern.motif = Motif { picture: ["#" + ".".repeat(width - 1)] }
+  expect_knittable(design, size)
+}
+
+test "so can the most cramped and the roomiest, at the ends of the range of gauges" {
+  var design = Design { gauge: extreme_gauges[each(0..4)], tolerance: 10 }
+  design.pattern.motif = Motif { picture: ["#" + ".".repeat(23)] }
+  for sleeve in SleeveStyle.all {
+    for neckline in Neckline.all {
+      design.cut = Cut {
+        fit: :close,
+        neckline,
+        sleeve,
+        sleeve_length: :short,
+        body_length: :cropped,
+      }
+
+      expect_knittable(design, :xs)
+      design.cut.fit = :oversized
+      expect_knittable(design, :xxxl)
+    }
+  }
+}
