@@ -105,8 +105,9 @@ pub const motifs: List<Named<Motif>> = [
 pub const gauges: List<Named<Gauge>> = [
   Named { name: "Chunky, 3 gg", value: Gauge { stitches: 14, rows: 20 } },
   Named { name: "Aran, 4 gg", value: Gauge { stitches: 18, rows: 24 } },
-  Named { name: "Double knit, 5 gg", value: Gauge { stitches: 23, rows: 30 } },
-  Named { name: "Four-ply, 7 gg", value: Gauge { stitches: 32, rows: 42 } },
+  Named { name: "Double knit, 5 gg", value: Gauge { stitches: 22, rows: 30 } },
+  Named { name: "Sport, 6 gg", value: Gauge { stitches: 25, rows: 32 } },
+  Named { name: "Four-ply, 7 gg", value: Gauge { stitches: 30, rows: 40 } },
   Named { name: "Fine, 12 gg", value: Gauge { stitches: 56, rows: 76 } },
 ]
 

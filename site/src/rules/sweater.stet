@@ -30,6 +30,11 @@ pub type Sweater {
   }
 
 pub fn Sweater.new(design: Design, size: BodySize) -> Sweater {
+  // The body is as wide as the motif was fitted to.
+  claim result.motif == fit_motif(design, size)
+  claim result.front.widest_row().reach == result.motif.reach
+  claim result.back.widest_row().reach == result.motif.reach
+
   // A raglan seam has no rows left over on either side.
   claim if design.cut.sleeve == :raglan {
     result.sleeve.rows.size - result.sleeve.underarm

@@ -1,0 +1,77 @@
+// Measures a sweater from its rows, and flags whatever is outside the tolerance.
+import ./design { Design }
+import ./repeats
+import ./sizes { BodySize, Measure }
+import ./sweater { Sweater }
+
+// Both lengths are in millimeters.
+pub data Reading { measure: Measure, intended: Int, knitted: Int }
+
+pub fn Reading.difference(self) -> Int { @knitted - @intended }
+
+// `misses` are the readings that are outside the tolerance.
+pub type Report {
+  pub readonly sweater: Sweater,
+  pub readonly readings: List<Reading>,
+  pub readonly misses: List<Reading>,
+  pub readonly is_motif_cut: Bool,
+}
+
+pub fn Report.new(design: Design, size: BodySize) -> Report {
+  spec width = design.pattern.motif.width()
+  spec chest = design.cut.intended(size, :chest)
+
+  // The motif is flagged exactly when no whole number of repeats is within the tolerance.
+  claim result.is_motif_cut
+    == (design.pattern.motif.has_repeat() and every count: u16 {
+      (repeats.chest_with(design.gauge, width, count) - chest).abs() > design.tolerance.units
+    })
+
+  // A size that isn't flagged never has a broken repeat at its seams, or a measurement that's out.
+  claim if not result.is_flagged() and design.pattern.motif.has_repeat() {
+    2 * result.sweater.front.widest_row().reach == result.sweater.motif.repeats * width
+      and 2 * result.sweater.back.widest_row().reach == result.sweater.motif.repeats * width
+  }
+
+  claim if not result.is_flagged() {
+    every reading in result.readings {
+      (reading.knitted - reading.intended).abs() <= design.tolerance.units
+    }
+  }
+
+  sweater = Sweater(design, size)
+  readings = design.cut.measures().map(measure => Reading {
+    measure,
+    intended: design.cut.intended(size, measure),
+    knitted: knitted(design, sweater, measure),
+  })
+
+  misses = readings.filter(reading => reading.difference().abs() > design.tolerance.units)
+  is_motif_cut = design.pattern.motif.has_repeat() and not sweater.motif.fits
+  Report { sweater, readings, misses, is_motif_cut }
+}
+
+pub fn Report.is_flagged(self) -> Bool { @is_motif_cut or not @misses.is_empty() }
+
+pub fn Report.reading(self, measure: Measure) -> Reading {
+  @readings.first_where(it => it.measure == measure) else panic("this cut has no such measure")
+}
+
+// Widths leave out the half stitch that each seam takes.
+fn knitted(design: Design, sweater: Sweater, measure: Measure) -> Int {
+  gauge = design.gauge
+  front = sweater.front
+  sleeve = sweater.sleeve
+  saddle = if design.cut.sleeve == :raglan { gauge.width_of(sleeve.last_row().reach) } else { 0 }
+  match measure {
+    :chest => gauge.width_of(2 * front.widest_row().reach + 2 * sweater.back.widest_row().reach)
+    :length => gauge.height_of(front.rows.size) + saddle
+    :shoulders => gauge.width_of(2 * front.rows[front.underarm + front.rows_in(:armhole) - 1].reach)
+    :armhole => gauge.height_of(front.rows_in(:armhole))
+    :neck_width => gauge.width_of(2 * front.last_row().gap)
+    :neck_depth => gauge.height_of(front.rows.count(row => row.gap > 0)) + saddle
+    :upper_arm => gauge.width_of(2 * sleeve.widest_row().reach)
+    :cuff => gauge.width_of(2 * sleeve.rows[0].reach)
+    :sleeve => gauge.height_of(sleeve.underarm)
+  }
+}

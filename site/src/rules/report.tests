@@ -1,0 +1,47 @@
+import ./gauge { Gauge }
+import ./motif { Motif }
+import ./samples { easy_design }
+import ./sizes { Cut }
+
+test "a set-in M is measured from its stitches and rows" {
+  report = Report(easy_design(Cut { sleeve: :set_in }), :m)
+  expect report.readings.map(it => it.knitted) == [1040, 620, 400, 216, 170, 84, 360, 210, 452]
+  expect report.readings.map(it => it.difference()) == [0, 0, 0, 1, 0, -1, 5, 0, 2]
+}
+
+test "a raglan's length and neck depth include half the top of its sleeve" {
+  report = Report(easy_design(Cut { sleeve: :raglan }), :m)
+  expect report.reading(:length).knitted == 149 * 4 + 25
+  expect report.reading(:neck_depth).knitted == 15 * 4 + 25
+}
+
+test "the sizes that are more than 25 mm from a multiple of 120 are flagged" {
+  // The chests are 880, 960, 1040, 1120, 1220, 1320 and 1420.
+  design = easy_design(Cut {})
+  expect design.sizes().filter(size => Report(design, size).is_flagged()) == [:xs, :m, :l]
+  expect design.sizes().map(size => Report(design, size).reading(:chest).difference())
+    == [0, 0, 0, 0, -20, 0, 20]
+}
+
+test "with no motif, a tight tolerance flags only the measurements that miss it" {
+  var design = easy_design(Cut { sleeve: :set_in })
+  design.pattern.motif = Motif { picture: [".".repeat(12)] }
+  design.tolerance = 0.2
+  report = Report(design, :m)
+  expect report.is_flagged() and not report.is_motif_cut
+  expect report.misses.map(it => it.measure) == [:upper_arm]
+}
+
+test "with no motif, rounding is the only difference" (cut: Cut, gauge: Gauge, size: BodySize) {
+  var design = Design { cut, gauge }
+  design.pattern.motif = Motif { picture: [".."] }
+  for reading in Report(design, size).readings {
+    most = match reading.measure {
+      :chest => gauge.width_of(2)
+      :shoulders | :neck_width | :upper_arm | :cuff => gauge.width_of(1)
+      :length | :armhole | :neck_depth | :sleeve => (gauge.height_of(1) + 1) / 2
+    }
+
+    expect reading.difference().abs() <= most
+  }
+}
