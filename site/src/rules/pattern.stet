@@ -11,8 +11,11 @@ pub table Placement | label: Str {
   band              | "Chest band"
 }
 
-pub type Spacing = Int where 0 <= it <= 20
-pub type StripeRows = Int where 0 <= it <= 12
+pub const max_spacing = 20
+pub const max_stripe = 12
+
+pub type Spacing = Int where 0 <= it <= max_spacing
+pub type StripeRows = Int where 0 <= it <= max_stripe
 
 // Going up, it's the motif, `spacing` plain rows, the stripe, and `spacing` plain rows again.
 pub data Pattern { motif: Motif, placement: Placement, spacing: Spacing, stripe: StripeRows }

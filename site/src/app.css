@@ -1,0 +1,22 @@
+.app { display: grid; grid-template: "header" "main" "controls" / minmax(0, 1fr) }
+
+header {
+  display: flex;
+  flex-wrap: wrap;
+  grid-area: header;
+  align-items: center;
+  gap: 0.6rem;
+  padding: 0.55rem 1.1rem;
+  border-bottom: 1px solid var(--border);
+  background: var(--card);
+}
+
+h1 { font-size: 1.2rem }
+
+main { display: flex; flex-direction: column; grid-area: main; gap: 0.7rem; padding: 0.9rem 1.1rem }
+
+/* On a wide screen, the controls scroll beside a workspace that stays in view. */
+@media screen and (min-width: 60rem) {
+  .app { grid-template: "header header" auto "controls main" minmax(0, 1fr) / 23.5rem minmax(0, 1fr); height: 100dvh }
+  main { overflow-y: auto }
+}

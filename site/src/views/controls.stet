@@ -1,0 +1,220 @@
+// The side bar, where the design is chosen.
+import ../rules/library
+import ../rules/motif { Motif, Yarn, column_at }
+import ../rules/pattern { Placement, max_spacing, max_stripe }
+import ../rules/sizes { BodyLength, BodySize, Fit, Neckline, SleeveLength, SleeveStyle }
+import ../studio { change }
+import ./fields { Choice, RowCount }
+
+pub view Controls() {
+  <aside aria-label="Design">
+    <ShapeControls/>
+    <PatternControls/>
+    <YarnControls/>
+    <RangeControls/>
+  </aside>
+}
+
+view ShapeControls() {
+  cut = studio.design.cut
+
+  <section>
+    <h2>"Shape"</h2>
+    <Choice
+      legend="Fit"
+      labels={Fit.all.map(it => "{it.label}")}
+      chosen={Int(cut.fit)}
+      on.choose={change(it => it.cut.fit = Fit.all[value])}
+    />
+    <Choice
+      legend="Length"
+      labels={BodyLength.all.map(it => "{it.label}")}
+      chosen={Int(cut.body_length)}
+      on.choose={change(it => it.cut.body_length = BodyLength.all[value])}
+    />
+    <Choice
+      legend="Neckline"
+      labels={Neckline.all.map(it => "{it.label}")}
+      chosen={Int(cut.neckline)}
+      on.choose={change(it => it.cut.neckline = Neckline.all[value])}
+    />
+    <Choice
+      legend="Sleeve"
+      labels={SleeveStyle.all.map(it => "{it.label}")}
+      chosen={Int(cut.sleeve)}
+      on.choose={change(it => it.cut.sleeve = SleeveStyle.all[value])}
+    />
+    <Choice
+      legend="Arm"
+      labels={SleeveLength.all.map(it => "{it.label}")}
+      chosen={Int(cut.sleeve_length)}
+      on.choose={change(it => it.cut.sleeve_length = SleeveLength.all[value])}
+    />
+  </section>
+}
+
+view PatternControls() {
+  pattern = studio.design.pattern
+
+  <section>
+    <h2>"Motif and stripes"</h2>
+    <div class="motifs" role="group" aria-label="Motif">
+      for choice in library.motifs key choice.name {
+        <button
+          type="button"
+          class="plain"
+          aria-pressed={choice.value == pattern.motif}
+          on.click={change(it => it.pattern.motif = choice.value)}
+        >
+          <Swatch motif={choice.value}/>
+          {choice.name}
+        </button>
+      }
+    </div>
+    <Choice
+      legend="Place"
+      labels={Placement.all.map(it => "{it.label}")}
+      chosen={Int(pattern.placement)}
+      on.choose={change(it => it.pattern.placement = Placement.all[value])}
+    />
+    <RowCount
+      label="Stripe"
+      rows={pattern.stripe}
+      most={max_stripe}
+      on.count={change(it => it.pattern.stripe = value)}
+    />
+    <RowCount
+      label="Spacing"
+      rows={pattern.spacing}
+      most={max_spacing}
+      on.count={change(it => it.pattern.spacing = value)}
+    />
+  </section>
+}
+
+// The middle 21 stitches of a band.
+view Swatch(motif: Motif) {
+  colorway = studio.design.colors
+
+  <svg viewBox="-10 0 21 15" aria-hidden="true" style.background-color="{colorway.main}">
+    for line in 0..motif.height() {
+      for needle in -10..=10 {
+        yarn = motif.yarn_at(line, column_at(motif.width(), needle))
+        if yarn != :main {
+          <rect
+            x={needle}
+            y={7 + motif.height() / 2 - line}
+            width="1"
+            height="1"
+            fill="{colorway.color_of(yarn)}"
+          />
+        }
+      }
+    }
+  </svg>
+}
+
+view YarnControls() {
+  fn choose_gauge(name: Str) {
+    choice = library.gauges.first_where(it => it.name == name) else return
+    change(it => it.gauge = choice.value)
+  }
+
+  gauge = studio.design.gauge
+  weight = library.gauges.first_where(it => it.value == gauge)
+
+  <section>
+    <h2>"Yarn"</h2>
+    <select
+      aria-label="Yarn weight"
+      value={weight?.name else "own"}
+      on.change={choose_gauge(value)}
+    >
+      for choice in library.gauges key choice.name {
+        <option value={choice.name}>{choice.name}</option>
+      }
+      if weight is none { <option value="own">"Your own swatch"</option> }
+    </select>
+    <div class="side-by-side">
+      <label>
+        "Stitches in 10 cm"
+        <input
+          inputmode="decimal"
+          value={gauge.stitches}
+          on.change={change(it => it.gauge.stitches = value)}
+        />
+      </label>
+      <label>
+        "Rows in 10 cm"
+        <input
+          inputmode="decimal"
+          value={gauge.rows}
+          on.change={change(it => it.gauge.rows = value)}
+        />
+      </label>
+    </div>
+    <ColorControls/>
+  </section>
+}
+
+view ColorControls() {
+  <div class="colorways" role="group" aria-label="Colorway">
+    for choice in library.colorways key choice.name {
+      <button
+        type="button"
+        class="plain"
+        aria-label={choice.name}
+        data-tip={choice.name}
+        aria-pressed={choice.value == studio.design.colors}
+        on.click={change(it => it.colors = choice.value)}
+      >
+        for yarn in Yarn.all {
+          <span style.background-color="{choice.value.color_of(yarn)}"></span>
+        }
+      </button>
+    }
+  </div>
+  <div class="side-by-side">
+    for yarn in Yarn.all {
+      <label>
+        "{yarn.letter} · {yarn.role}"
+        <input
+          type="color"
+          value={studio.design.colors.color_of(yarn)}
+          on.change={change(it => it.colors.dye(yarn, value))}
+        />
+      </label>
+    }
+  </div>
+}
+
+view RangeControls() {
+  <section>
+    <h2>"Sizes"</h2>
+    <div class="side-by-side">
+      <label>
+        "Smallest"
+        <select value={studio.design.smallest} on.change={change(it => it.start_at(value))}>
+          for size in BodySize.all { <option value={size.name}>{size.label}</option> }
+        </select>
+      </label>
+      <label>
+        "Largest"
+        <select value={studio.design.largest} on.change={change(it => it.end_at(value))}>
+          for size in BodySize.all { <option value={size.name}>{size.label}</option> }
+        </select>
+      </label>
+    </div>
+    <label>
+      "Tolerance, ± cm"
+      <input
+        inputmode="decimal"
+        value={studio.design.tolerance}
+        on.change={change(it => it.tolerance = value)}
+      />
+    </label>
+    <small class="muted">
+      "How far any measurement may be from what's intended. The chest uses this room to fit whole repeats."
+    </small>
+  </section>
+}

@@ -1,0 +1,40 @@
+// How lengths and flags are put into words.
+import ./rules/design { Design }
+import ./rules/gauge { Tenths }
+import ./rules/report { Report }
+
+pub fn cm(millimeters: Int) -> Text { "{Tenths.units(millimeters)}" }
+
+pub fn signed_cm(millimeters: Int) -> Text {
+  sign = if millimeters > 0 { "+" } else if millimeters < 0 { "−" } else { "" }
+  "{sign}{cm(millimeters.abs())}"
+}
+
+pub fn verdict(report: Report) -> Text {
+  if report.is_motif_cut { return "Motif doesn't fit" }
+  if report.is_flagged() { "Out of tolerance" } else { "Fits" }
+}
+
+// Says why a size is flagged, or how it fits.
+pub fn explanation(design: Design, report: Report) -> Text {
+  fit = report.sweater.motif
+  limit = "±{design.tolerance} cm"
+  var sentences = List<Text>()
+  if report.is_motif_cut {
+    sentences.push(
+      "The nearest whole number of repeats, {fit.repeats}, would put the chest {signed_cm(fit.miss)} cm out, and {limit} is allowed."
+    )
+    sentences.push("The size is kept instead, so the side seams cut the motif.")
+  } else if design.pattern.motif.has_repeat() {
+    sentences.push(
+      "The front and the back each have {fit.repeats} whole repeats, which meet at the side seams."
+    )
+  }
+
+  for miss in report.misses {
+    sentences.push("{miss.measure.label}: {signed_cm(miss.difference())} cm is outside {limit}.")
+  }
+
+  if not report.is_flagged() { sentences.push("Every measurement is within {limit}.") }
+  sentences.join(" ")
+}
