@@ -1,0 +1,87 @@
+// A sewn-up sweater as it lies on the worktop. The origin is its center at the underarm.
+import ../rules/design { Design }
+import ../rules/panel { Panel }
+import ../rules/sweater { Sweater }
+import ./collar
+import ./point { Point }
+import ./sleeve_pose
+import ./strip { Frame, Strip, level_row, stitch_size }
+
+// `inside` is what shows through the neck. Each list of strips is in the order to paint it, and
+// `creases` are the seams and folds to shade.
+pub data FlatLay {
+  inside: List<Strip>,
+  outside: List<Strip>,
+  creases: List<List<Point>>,
+  frame: Frame,
+}
+
+pub const picture_shape = 4.0 / 3.0
+
+pub fn FlatLay.new(design: Design, sweater: Sweater, shows_back: Bool) -> FlatLay {
+  stitch = stitch_size(design.gauge)
+  near = sweater.panel(if shows_back { :back } else { :front })
+  far = sweater.panel(if shows_back { :front } else { :back })
+  poses = sleeve_pose.poses(sweater, design.cut.sleeve, stitch)
+  sleeve = sleeve_pose.strips(sweater.sleeve, poses, stitch)
+  side = side_edge(near, stitch)
+  fold = poses.map(pose => pose.fold)
+  creases = [side, fold, poses[..sweater.sleeve.underarm].map(pose => pose.seam)]
+  collar_top = Point(0.0, neck_top(design, sweater) + 0.7 * F64(design.cut.neckline.band))
+  FlatLay {
+    inside: body(far, stitch) + neckband(design, sweater, far, sag: -4.0),
+    outside: sleeve
+      + sleeve.map(it => it.mirrored())
+      + body(near, stitch)
+      + neckband(design, sweater, near, sag: 14.0),
+    creases: creases + creases.map(line => line.map(it => it.mirrored())),
+    frame: Frame.around(side + fold + [collar_top], picture_shape, 45.0),
+  }
+}
+
+fn body(panel: Panel, stitch: Point) -> List<Strip> {
+  rib_rows = panel.rows_in(:rib)
+  var strips = List<Strip>()
+  for at, row in panel.rows {
+    drawn = Point(stitch.x * pull_in(at, rib_rows), stitch.y)
+    strips.append(level_row(row, F64(at - panel.underarm) * stitch.y, drawn))
+  }
+
+  strips
+}
+
+// Rib draws a hem in a little.
+fn pull_in(row: Int, rib_rows: Int) -> F64 {
+  1.0 - 0.045 * (1.5 - F64(row) / F64(rib_rows)).clamp(0.0, 0.8)
+}
+
+fn side_edge(panel: Panel, stitch: Point) -> List<Point> {
+  rib_rows = panel.rows_in(:rib)
+  List.filled_by(
+    panel.rows.size,
+    at => Point(
+      F64(panel.rows[at].reach) * stitch.x * pull_in(at, rib_rows),
+      F64(at - panel.underarm) * stitch.y,
+    ),
+  )
+}
+
+// The height of the side of the neck.
+fn neck_top(design: Design, sweater: Sweater) -> F64 {
+  stitch = stitch_size(design.gauge)
+  saddle = if design.cut.sleeve == :raglan { sweater.sleeve.last_row().reach } else { 0 }
+  F64(sweater.front.rows.size - sweater.front.underarm) * stitch.y + F64(saddle) * stitch.x
+}
+
+fn neckband(design: Design, sweater: Sweater, panel: Panel, sag: F64) -> List<Strip> {
+  edge = collar.neck_edge(panel, neck_top(design, sweater), stitch_size(design.gauge))
+  rows = sweater.neckband.rows.size
+  depth = F64(design.gauge.height_of(rows))
+  rim = if design.cut.neckline == :turtle {
+    collar.standing_rim(edge, depth, sag)
+  } else {
+    collar.flat_rim(edge, depth)
+  }
+
+  collar.strips(edge, rim, rows)
+}

@@ -1,0 +1,32 @@
+import ../rules/samples { easy_design, extreme_gauges }
+import ../rules/sizes { BodySize, Cut, SleeveStyle }
+
+test "each row of a cap is drawn from the edge of the body row that it's linked to" {
+  style = each(SleeveStyle.set_in, SleeveStyle.raglan)
+  sweater = Sweater(easy_design(Cut { sleeve: style }), :m)
+  stitch = Point(5.0, 4.0)
+  cap = sleeve_pose.poses(sweater, style, stitch)[sweater.sleeve.underarm..].map(pose => pose.seam)
+  expect cap[0] == Point(260.0 - 25.0, 0.0)
+  expect cap == side_edge(sweater.front, stitch)[sweater.front.underarm..][..cap.size]
+}
+
+test "every stitch of the body is drawn" {
+  front = Sweater(easy_design(Cut {}), :m).front
+  expect body(front, Point(5.0, 4.0)).sum(it => it.span.size())
+    == front.rows.sum(row => row.stitches())
+}
+
+test "the whole sweater is inside the frame" (
+  cut: Cut,
+  size: BodySize,
+  is_coarse: Bool,
+  shows_back: Bool,
+) {
+  var design = easy_design(cut)
+  if is_coarse { design.gauge = extreme_gauges[0] }
+  lay = FlatLay(design, Sweater(design, size), shows_back)
+  for drawn in lay.inside + lay.outside {
+    expect drawn.corner.x.abs() < lay.frame.width / 2.0
+    expect lay.frame.top - lay.frame.height < drawn.corner.y < lay.frame.top
+  }
+}
