@@ -10,7 +10,7 @@
   --flag: light-dark(#a8480f, #ffb27d);
 }
 
-h2 { font-size: 1.15rem }
+h2 { font-family: var(--font-heading); font-size: 1.15rem }
 
 td, dd, output { font-variant-numeric: tabular-nums }
 

@@ -1,6 +1,6 @@
 import widgets/tooltips
 import ./views/controls { Controls }
-import ./views/measurements { Measurements, Verdict }
+import ./views/garment { Garment }
 import ./views/size_strip { SizeStrip }
 
 view Page() {
@@ -12,8 +12,7 @@ view Page() {
     <Controls/>
     <main>
       <SizeStrip/>
-      <Verdict/>
-      <Measurements/>
+      <Garment/>
     </main>
     <tooltips.Tooltips/>
   </div>

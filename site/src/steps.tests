@@ -1,17 +1,29 @@
 // Steps that several page tests share.
 import test_tabs { BrowserTab, css, open_tab }
+import ./drawing/point { Point }
+import ./drawing/strip { Frame }
 
 pub fn enter(tab: BrowserTab, field: Str, text: Str) {
   tab.type(field, text)
   tab.press("enter")
 }
 
-// Opens a classic raglan in which a stitch is 5 mm wide and a row 4 mm high.
+// Opens a classic raglan M in which a stitch is 5 mm wide and a row 4 mm high.
 pub fn open_easy_design() -> BrowserTab {
   tab = open_tab("/")
   enter(tab, "Stitches in 10 cm", "20")
   enter(tab, "Rows in 10 cm", "25")
+  tab.click("Size M")
   tab
 }
 
 pub fn verdicts(tab: BrowserTab) -> List<Text> { tab.texts(css(".sizes .verdict")) }
+
+// The letter of the yarn that's painted at a place, in the first colorway, or "-" if there's none.
+pub fn yarn_painted(tab: BrowserTab, canvas: Str, frame: Frame, place: Point) -> Text {
+  scale = tab.bounding_box(css(canvas)).width / frame.width
+  color =
+    tab.color_at(css(canvas), (frame.width / 2.0 + place.x) * scale, (frame.top - place.y) * scale)
+  if color.a < 128 { return "-" }
+  if color.r < 100 { "A" } else if color.g > 130 { "B" } else { "C" }
+}

@@ -4,7 +4,7 @@ import ./rules/report { Report }
 import ./rules/sizes { BodySize }
 
 pub var design = Design {}
-var chosen_size = BodySize.m
+var chosen_size = BodySize.l
 
 pub live reports = @design.sizes().map(size => Report(@design, size))
 

@@ -50,16 +50,15 @@ pub fn flat_rim(edge: [Point], depth: F64) -> List<Point> {
   smoothed(List.filled_by(edge.size, at => {
     along = edge[min(at + 4, edge.size - 1)].minus(edge[max(at - 4, 0)]).unit()
     nearness = max(1.0 - side.minus(edge[at]).length() / (3.0 * depth), 0.0)
-    edge[at].plus(along.turned_left().part_way(Point.toward(140.0), nearness).unit().times(depth))
+    edge[at].plus(along.turned_left().part_way(Point.toward(148.0), nearness).unit().times(depth))
   }))
 }
 
-// The free edge of a band that stands up. Its middle is `sag` lower than its sides.
-pub fn standing_rim(edge: [Point], depth: F64, sag: F64) -> List<Point> {
-  side = edge[edge.size - 1]
-  List.filled_by(edge.size, at => {
-    round = Point.toward(90.0 * F64(at) / F64(edge.size - 1))
-    Point(0.88 * side.x * round.y, side.y + 0.7 * depth - sag * round.x)
+// The free edge of a band that stands up, from a center that's `sag` lower than its side.
+pub fn arc(side: Point, count: Int, sag: F64) -> List<Point> {
+  List.filled_by(count, at => {
+    share = Point.toward(60.0 * F64(at) / F64(count - 1)).y / Point.toward(60.0).y
+    Point(side.x * share, side.y - sag * (1.0 - share * share))
   })
 }
 
@@ -79,7 +78,7 @@ pub fn strips(edge: [Point], rim: [Point], rows: Int) -> List<Strip> {
         // A little overlap keeps the worktop from showing between neighbors.
         across: next.minus(corner).times(1.2),
         up: rim[needle].minus(edge[needle]).times(1.0 / F64(rows)),
-        span: Span { first: needle, last: needle },
+        span: Span { first: needle - 1, last: needle - 1 },
         course: :rib,
       }
 

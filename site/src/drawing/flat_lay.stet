@@ -16,24 +16,23 @@ pub data FlatLay {
   frame: Frame,
 }
 
-pub const picture_shape = 4.0 / 3.0
+pub const picture_shape = 8.0 / 7.0
 
 pub fn FlatLay.new(design: Design, sweater: Sweater, shows_back: Bool) -> FlatLay {
   stitch = stitch_size(design.gauge)
-  near = sweater.panel(if shows_back { :back } else { :front })
-  far = sweater.panel(if shows_back { :front } else { :back })
   poses = sleeve_pose.poses(sweater, design.cut.sleeve, stitch)
   sleeve = sleeve_pose.strips(sweater.sleeve, poses, stitch)
-  side = side_edge(near, stitch)
+  (front_band, back_band) = neckband(design, sweater)
+  front = body(sweater.front, stitch) + front_band
+  back = body(sweater.back, stitch) + back_band
+  (near, far) = if shows_back { (back, front) } else { (front, back) }
+  side = side_edge(sweater.front, stitch)
   fold = poses.map(pose => pose.fold)
   creases = [side, fold, poses[..sweater.sleeve.underarm].map(pose => pose.seam)]
   collar_top = Point(0.0, neck_top(design, sweater) + 0.7 * F64(design.cut.neckline.band))
   FlatLay {
-    inside: body(far, stitch) + neckband(design, sweater, far, sag: -4.0),
-    outside: sleeve
-      + sleeve.map(it => it.mirrored())
-      + body(near, stitch)
-      + neckband(design, sweater, near, sag: 14.0),
+    inside: far.filter(it => it.corner.y > 0.0),
+    outside: sleeve + sleeve.map(it => it.mirrored()) + near,
     creases: creases + creases.map(line => line.map(it => it.mirrored())),
     frame: Frame.around(side + fold + [collar_top], picture_shape, 45.0),
   }
@@ -73,15 +72,25 @@ fn neck_top(design: Design, sweater: Sweater) -> F64 {
   F64(sweater.front.rows.size - sweater.front.underarm) * stitch.y + F64(saddle) * stitch.x
 }
 
-fn neckband(design: Design, sweater: Sweater, panel: Panel, sag: F64) -> List<Strip> {
-  edge = collar.neck_edge(panel, neck_top(design, sweater), stitch_size(design.gauge))
+// The front and the back halves of the neckband.
+fn neckband(design: Design, sweater: Sweater) -> (List<Strip>, List<Strip>) {
+  (top, stitch) = (neck_top(design, sweater), stitch_size(design.gauge))
+  front_edge = collar.neck_edge(sweater.front, top, stitch)
+  back_edge = collar.neck_edge(sweater.back, top, stitch)
   rows = sweater.neckband.rows.size
-  depth = F64(design.gauge.height_of(rows))
-  rim = if design.cut.neckline == :turtle {
-    collar.standing_rim(edge, depth, sag)
+  depth = F64(rows) * stitch.y
+  stands_up = design.cut.neckline == :turtle
+  front_rim = if stands_up {
+    collar.arc(
+      Point(0.86 * front_edge[front_edge.size - 1].x, top + 0.7 * depth),
+      front_edge.size,
+      14.0,
+    )
   } else {
-    collar.flat_rim(edge, depth)
+    collar.flat_rim(front_edge, depth)
   }
 
-  collar.strips(edge, rim, rows)
+  back_rim =
+    collar.arc(front_rim[front_rim.size - 1], back_edge.size, if stands_up { -3.0 } else { 10.0 })
+  (collar.strips(front_edge, front_rim, rows), collar.strips(back_edge, back_rim, rows))
 }

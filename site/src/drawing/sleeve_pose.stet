@@ -1,6 +1,7 @@
-// Lays a sleeve beside the body, folded along its center stitch.
+// Lays a sleeve beside the body, folded along its center stitch. Knitting gives, so its rows are
+// stretched or gathered a little to keep the outline smooth.
+import ../rules/panel { Panel, Row, Span }
 import ../rules/sizes { SleeveStyle }
-import ../rules/panel { Panel, Span }
 import ../rules/sweater { Sweater }
 import ./point { Point }
 import ./strip { Strip }
@@ -8,53 +9,66 @@ import ./strip { Strip }
 // Where one row of the sleeve on the right lies. It runs from its seam out to the fold.
 pub data Pose { seam: Point, fold: Point }
 
-// How far the rows at the underarm are tilted from level, in degrees.
-table tilt_at_underarm(style: SleeveStyle) -> F64 {
-  :set_in => 40.0
-  :raglan => 56.0
-  :drop   => 76.0
+// How far the rows are tilted from level, in degrees, at the underarm and at the cuff.
+table tilts(style: SleeveStyle) -> (F64, F64) {
+  :set_in => (30.0, 9.0)
+  :raglan => (42.0, 8.0)
+  :drop   => (64.0, 14.0)
 }
 
-const tilt_at_cuff = 20.0
-const length_of_bend = 340.0
+const length_of_bend = 260.0
 
 // A pose for each row, from the cuff up.
 pub fn poses(sweater: Sweater, style: SleeveStyle, stitch: Point) -> List<Pose> {
-  cap = cap_poses(sweater, style, stitch)
-  shoulder_tip =
-    Point(F64(sweater.motif.reach) * stitch.x, F64(sweater.front.rows_in(:armhole)) * stitch.y)
-  arm_poses(sweater.sleeve, style, stitch, cap.first()?.fold else shoulder_tip) + cap
+  front = sweater.front
+  armhole = List.filled_by(
+    front.rows_in(:armhole),
+    level => Point(F64(front.rows[front.underarm + level].reach) * stitch.x, F64(level) * stitch.y),
+  )
+  if style == :drop {
+    return arm_poses(sweater.sleeve, style, stitch, armhole[armhole.size - 1])
+  }
+
+  cap = cap_poses(sweater.sleeve, style, stitch, armhole)
+  arm_poses(sweater.sleeve, style, stitch, cap[0].fold) + cap
 }
 
-// Each row of the cap starts at the row of the armhole that it's linked to. They fan out, so that
-// the crown stands upright.
-fn cap_poses(sweater: Sweater, style: SleeveStyle, stitch: Point) -> List<Pose> {
-  armhole = sweater.front.rows[sweater.front.underarm..]
-  cap = sweater.sleeve.rows[sweater.sleeve.underarm..]
+// Each row of the cap starts at the row of the armhole that it's linked to. They fan out along a
+// curve, so that the crown stands upright.
+fn cap_poses(sleeve: Panel, style: SleeveStyle, stitch: Point, armhole: [Point]) -> List<Pose> {
+  cap = sleeve.rows[sleeve.underarm..]
+  outward = Point.toward(tilts(style).0)
+  foot = armhole[0].plus(outward.times(F64(cap[0].reach) * stitch.x))
+  crown = armhole[cap.size - 1].plus(Point(0.0, F64(sleeve.last_row().reach) * stitch.x))
+  bulge = foot.plus(outward.turned_left().times(0.4 * crown.minus(foot).length()))
   List.filled_by(cap.size, level => {
     share = F64(level) / F64(cap.size - 1)
-    tilt = tilt_at_underarm(style)
-      + (90.0 - tilt_at_underarm(style)) * share * (0.4 + 0.6 * share * share)
-    seam = Point(F64(armhole[level].reach) * stitch.x, F64(level) * stitch.y)
-    Pose { seam, fold: seam.plus(Point.toward(tilt).times(F64(cap[level].reach) * stitch.x)) }
+    fold = foot.part_way(bulge, share).part_way(bulge.part_way(crown, share), share)
+    Pose { seam: armhole[level], fold }
   })
 }
 
-// The arm bends down along its middle, so it's stretched at the fold and gathered at the seam.
+// The arm bends down about a line that keeps its true length.
 fn arm_poses(sleeve: Panel, style: SleeveStyle, stitch: Point, top_of_fold: Point) -> List<Pose> {
-  to_fold = F64(sleeve.widest_row().reach) * stitch.x / 2.0
-  var middle = top_of_fold.minus(Point.toward(tilt_at_underarm(style)).times(to_fold))
+  arm = sleeve.rows[..sleeve.underarm].reversed()
+  (top_tilt, cuff_tilt) = tilts(style)
+  to_fold = 0.6 * F64(arm[0].reach) * stitch.x
+  var spine = top_of_fold.minus(Point.toward(top_tilt).times(to_fold))
   var found = List<Pose>()
-  for row in reverse sleeve.rows[..sleeve.underarm] {
-    unbent = max(1.0 - F64(found.size) * stitch.y / length_of_bend, 0.0)
-    outward =
-      Point.toward(tilt_at_cuff + (tilt_at_underarm(style) - tilt_at_cuff) * unbent * unbent.sqrt())
-    middle = middle.minus(outward.turned_left().times(stitch.y))
-    fold = middle.plus(outward.times(to_fold))
-    found.push(Pose { seam: fold.minus(outward.times(F64(row.reach) * stitch.x)), fold })
+  for at in 0..arm.size {
+    unbent = max(1.0 - F64(at) * stitch.y / length_of_bend, 0.0)
+    outward = Point.toward(cuff_tilt + (top_tilt - cuff_tilt) * unbent * unbent.sqrt())
+    spine = spine.minus(outward.turned_left().times(stitch.y))
+    fold = spine.plus(outward.times(to_fold))
+    found.push(Pose { seam: fold.minus(outward.times(average_reach(arm, at) * stitch.x)), fold })
   }
 
   found.reversed()
+}
+
+fn average_reach(rows: [Row], at: Int) -> F64 {
+  nearby = rows[max(at - 6, 0)..min(at + 7, rows.size)]
+  F64(nearby.sum(row => row.reach)) / F64(nearby.size)
 }
 
 // The half of the sleeve that faces up. Each row is made tall enough to meet the next, which then
@@ -62,15 +76,16 @@ fn arm_poses(sleeve: Panel, style: SleeveStyle, stitch: Point, top_of_fold: Poin
 pub fn strips(sleeve: Panel, placed: [Pose], stitch: Point) -> List<Strip> {
   List.filled_by(placed.size, at => {
     (pose, next) = (placed[at], placed[min(at + 1, placed.size - 1)])
-    outward = pose.fold.minus(pose.seam).unit()
-    up = outward.turned_left()
+    row = sleeve.rows[at]
+    across = pose.fold.minus(pose.seam).times(1.0 / F64(row.reach))
+    up = across.unit().turned_left()
     gap = max(next.fold.minus(pose.fold).dot(up), next.seam.minus(pose.seam).dot(up))
     Strip {
-      corner: pose.seam.minus(outward.times(stitch.x / 2.0)),
-      across: outward.times(stitch.x),
+      corner: pose.seam.minus(across.times(0.5)),
+      across,
       up: up.times(max(gap, stitch.y)),
-      span: Span { first: -sleeve.rows[at].reach, last: 0 },
-      course: sleeve.rows[at].course,
+      span: Span { first: -row.reach, last: 0 },
+      course: row.course,
     }
   })
 }

@@ -9,7 +9,7 @@ import ./sizes { BodySize, Cut }
 pub type Tolerance = Tenths where 0.1 <= it <= 10, "Enter 0.1 to 10 cm."
 
 pub data Design {
-  gauge: Gauge = library.gauges[3].value,
+  gauge: Gauge = library.gauges[2].value,
   cut: Cut = Cut {},
   pattern: Pattern = Pattern {
     motif: library.motifs[0].value,

@@ -1,0 +1,49 @@
+import test_tabs { BrowserTab, css, wait }
+import ../drawing/point { Point }
+import ../rules/samples { easy_design }
+import ../rules/sizes { Cut }
+import ../rules/sweater { Sweater }
+import ../steps { open_easy_design, yarn_painted }
+
+with test_tabs
+
+// The yarns that are painted on needles -6 to 6.
+fn middle_of_row(tab: BrowserTab, level: Int) -> Text {
+  design = easy_design(Cut {})
+  frame = FlatLay(design, Sweater(design, :m), false).frame
+  places = List.filled_by(13, at => Point(F64(at - 6) * 5.0 + 1.0, F64(level) * 4.0 + 1.0))
+  places.map(place => yarn_painted(tab, "#sweater", frame, place)).join("")
+}
+
+test "the star is painted in the center, stitch for stitch, above its stripe" {
+  set_time_limit(120s)
+  tab = open_easy_design()
+  wait(1s)
+  expect middle_of_row(tab, 4) == "CAAABCCCBAAAC"
+  expect middle_of_row(tab, 0) == "AAAABAAABAAAA"
+  expect middle_of_row(tab, -2) == "AAAAAAAAAAAAA"
+  expect middle_of_row(tab, -3) == "CCCCCCCCCCCCC"
+}
+
+test "a change in the middle of a redraw leaves nothing of the earlier picture" {
+  set_time_limit(120s)
+  tab = open_easy_design()
+  tab.click("All over")
+  wait(250ms)
+  tab.click("Chest band")
+  wait(1s)
+  expect middle_of_row(tab, -11) == "AAAAAAAAAAAAA"
+  expect middle_of_row(tab, 4) == "CAAABCCCBAAAC"
+  expect middle_of_row(tab, 19) == "AAAAAAAAAAAAA"
+}
+
+test "the back has a star where the front has its neckband" {
+  set_time_limit(120s)
+  tab = open_easy_design()
+  wait(1s)
+  expect middle_of_row(tab, 46) == "AAAAAAAAAAAAA"
+  tab.click("Back")
+  wait(1s)
+  expect middle_of_row(tab, 46) == "AAAABBABBAAAA"
+  expect tab.attribute(css("#sweater"), "aria-label") == "Back of size M: Crew, Raglan"
+}
