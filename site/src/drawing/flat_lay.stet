@@ -5,20 +5,11 @@ import ../rules/sweater { Sweater }
 import ./collar
 import ./point { Point }
 import ./sleeve_pose
-import ./strip { Frame, Strip, level_row, stitch_size }
+import ./strip { Frame, Scene, Strip, level_row, stitch_size }
 
-// `inside` is what shows through the neck. Each list of strips is in the order to paint it, and
-// `creases` are the seams and folds to shade.
-pub data FlatLay {
-  inside: List<Strip>,
-  outside: List<Strip>,
-  creases: List<List<Point>>,
-  frame: Frame,
-}
+const picture_shape = 8.0 / 7.0
 
-pub const picture_shape = 8.0 / 7.0
-
-pub fn FlatLay.new(design: Design, sweater: Sweater, shows_back: Bool) -> FlatLay {
+pub fn scene(design: Design, sweater: Sweater, shows_back: Bool) -> Scene {
   stitch = stitch_size(design.gauge)
   poses = sleeve_pose.poses(sweater, design.cut.sleeve, stitch)
   sleeve = sleeve_pose.strips(sweater.sleeve, poses, stitch)
@@ -30,7 +21,7 @@ pub fn FlatLay.new(design: Design, sweater: Sweater, shows_back: Bool) -> FlatLa
   fold = poses.map(pose => pose.fold)
   creases = [side, fold, poses[..sweater.sleeve.underarm].map(pose => pose.seam)]
   collar_top = Point(0.0, neck_top(design, sweater) + 0.7 * F64(design.cut.neckline.band))
-  FlatLay {
+  Scene {
     inside: far.filter(it => it.corner.y > 0.0),
     outside: sleeve + sleeve.map(it => it.mirrored()) + near,
     creases: creases + creases.map(line => line.map(it => it.mirrored())),

@@ -24,7 +24,7 @@ test "the whole sweater is inside the frame" (
 ) {
   var design = easy_design(cut)
   if is_coarse { design.gauge = extreme_gauges[0] }
-  lay = FlatLay(design, Sweater(design, size), shows_back)
+  lay = scene(design, Sweater(design, size), shows_back)
   for drawn in lay.inside + lay.outside {
     expect drawn.corner.x.abs() < lay.frame.width / 2.0
     expect lay.frame.top - lay.frame.height < drawn.corner.y < lay.frame.top

@@ -4,9 +4,8 @@ import colors { Color }
 import math { tau }
 import ../rules/design { Design }
 import ../rules/pattern { Course }
-import ./flat_lay { FlatLay }
 import ./point { Point }
-import ./strip { Frame, Strip, stitch_size }
+import ./strip { Frame, Scene, Strip, stitch_size }
 
 type Pen = CanvasRenderingContext2D
 
@@ -25,19 +24,19 @@ fn new_pen(width: Int, height: Int) -> Pen {
   canvas.get_context("2d") else panic("this browser can't draw")
 }
 
-pub fn sweater(design: Design, lay: FlatLay, width: Int) -> HTMLCanvasElement {
-  pen = new_sheet(lay.frame, width)
-  scale = F64(width) / lay.frame.width
-  paint_strips(pen, design, lay.inside, scale)
+pub fn sheet(design: Design, scene: Scene, width: Int) -> HTMLCanvasElement {
+  pen = new_sheet(scene.frame, width)
+  scale = F64(width) / scene.frame.width
+  paint_strips(pen, design, scene.inside, scale)
 
   // From here, shadows fall only on what's already knitted.
   pen.global_composite_operation = :source_atop
   pen.fill_style = "rgb(25 12 0 / 0.36)"
-  pen.fill_rect(-lay.frame.width / 2.0, lay.frame.top, lay.frame.width, -lay.frame.height)
+  pen.fill_rect(-scene.frame.width / 2.0, scene.frame.top, scene.frame.width, -scene.frame.height)
   pen.global_composite_operation = :source_over
-  paint_strips(pen, design, lay.outside, scale)
+  paint_strips(pen, design, scene.outside, scale)
   pen.global_composite_operation = :source_atop
-  for crease in lay.creases { shade(pen, crease) }
+  for crease in scene.creases { shade(pen, crease) }
   pen.canvas
 }
 

@@ -48,3 +48,12 @@ pub fn Frame.around(points: [Point], shape: F64, margin: F64) -> Frame {
   height = max(top - bottom + 2.0 * margin, 2.0 * (right + margin) / shape)
   Frame { top: (top + bottom + height) / 2.0, width: height * shape, height }
 }
+
+// `inside` is what shows through a neck. Each list of strips is in the order to paint it, and
+// `creases` are the seams and folds to shade.
+pub data Scene {
+  inside: List<Strip> = [],
+  outside: List<Strip>,
+  creases: List<List<Point>> = [],
+  frame: Frame,
+}

@@ -1,12 +1,10 @@
 // The sweater, drawn stitch by stitch, beside its measurements.
-import browser
 import extra/zoomable { Zoom, Zoomable }
-import ../drawing/flat_lay { FlatLay }
-import ../drawing/paint
+import ../drawing/close_up
+import ../drawing/flat_lay
 import ../studio
+import ./knitting { Knitting }
 import ./measurements { Measurements, Verdict }
-
-const sweep_milliseconds = 350.0
 
 pub view Garment() {
   <div class="garment">
@@ -14,6 +12,7 @@ pub view Garment() {
     <div class="stack">
       <Verdict/>
       <Measurements/>
+      <SideSeam/>
     </div>
   </div>
 }
@@ -21,26 +20,17 @@ pub view Garment() {
 view Picture() {
   var shows_back = false
   var zoom = Zoom.new()
-  live width = if @zoom.scale > 1.5 { 4000 } else { 1600 }
+  live scene = flat_lay.scene(studio.design, studio.report.sweater, @shows_back)
 
-  task redraw {
-    restart on studio.design, studio.report.sweater.size, @shows_back, @width
-
-    // A short wait lets a burst of changes, as from a slider, share one painting.
-    await sleep(40ms)
-    lay = FlatLay(studio.design, studio.report.sweater, @shows_back)
-    await sweep_in(paint.sweater(studio.design, lay, @width))
-  }
-
-  <figure>
+  <figure class="worktop">
     <Zoomable label="The sweater" zoom={edit @zoom} fills={true}>
-      <canvas
+      <Knitting
         id="sweater"
-        width="800"
-        height="700"
-        role="img"
-        aria-label={description(@shows_back)}
-      ></canvas>
+        class="sweater"
+        scene={@scene}
+        pixels={if @zoom.scale > 1.5 { 4000 } else { 1600 }}
+        label={description(@shows_back)}
+      />
     </Zoomable>
     <div class="segmented" role="group" aria-label="Side on show">
       <button type="button" aria-pressed={not @shows_back} on.click={@shows_back = false}>
@@ -57,24 +47,13 @@ fn description(shows_back: Bool) -> Text {
   "{side} of size {studio.report.sweater.size.label}: {cut.neckline.label}, {cut.sleeve.label}"
 }
 
-// Replaces the picture from the hem up, as it would come off the machine.
-fn sweep_in(sheet: HTMLCanvasElement) {
-  canvas = document.element("canvas#sweater")
-  pen = canvas.get_context("2d") else return
-  is_instant = canvas.width != sheet.width or Window.matches_media("(prefers-reduced-motion)")
-  if is_instant {
-    canvas.width = sheet.width
-    canvas.height = sheet.height
-    return pen.draw_image(sheet, 0, 0)
-  }
+view SideSeam() {
+  live scene = close_up.side_seam(studio.design, studio.report.sweater)
 
-  start = await Window.next_frame()
-  var done = sheet.height
-  while done > 0 {
-    share = ((await Window.next_frame()) - start) / sweep_milliseconds
-    top = (F64(sheet.height) * (1.0 - share)).to_int_clamped(0, done - 1)
-    pen.clear_rect(0, top, sheet.width, done - top)
-    pen.draw_image(sheet, 0, top, sheet.width, done - top, 0, top, sheet.width, done - top)
-    done = top
-  }
+  <figure class="close-up">
+    <Knitting id="seam" class="seam" scene={@scene} pixels={700} label="Close-up of the side seam"/>
+    <figcaption>
+      <span>"Front"</span><span class="tick">"Side seam"</span><span>"Back"</span>
+    </figcaption>
+  </figure>
 }

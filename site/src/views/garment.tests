@@ -1,5 +1,6 @@
 import test_tabs { BrowserTab, css, wait }
 import ../drawing/point { Point }
+import ../drawing/strip { Frame }
 import ../rules/samples { easy_design }
 import ../rules/sizes { Cut }
 import ../rules/sweater { Sweater }
@@ -10,7 +11,7 @@ with test_tabs
 // The yarns that are painted on needles -6 to 6.
 fn middle_of_row(tab: BrowserTab, level: Int) -> Text {
   design = easy_design(Cut {})
-  frame = FlatLay(design, Sweater(design, :m), false).frame
+  frame = flat_lay.scene(design, Sweater(design, :m), false).frame
   places = List.filled_by(13, at => Point(F64(at - 6) * 5.0 + 1.0, F64(level) * 4.0 + 1.0))
   places.map(place => yarn_painted(tab, "#sweater", frame, place)).join("")
 }
@@ -46,4 +47,21 @@ test "the back has a star where the front has its neckband" {
   wait(1s)
   expect middle_of_row(tab, 46) == "AAAABBABBAAAA"
   expect tab.attribute(css("#sweater"), "aria-label") == "Back of size M: Crew, Raglan"
+}
+
+// The yarns of the star's middle line, from six stitches before the side seam to six after it.
+fn across_the_seam(tab: BrowserTab) -> Text {
+  frame = Frame { top: 47.5, width: 190.0, height: 95.0 }
+  places = List.filled_by(13, at => Point(F64(at - 6) * 5.0 + 1.0, 1.0))
+  places.map(place => yarn_painted(tab, "#seam", frame, place)).join("")
+}
+
+test "the close-up shows a broken star on a flagged size, and a whole one on a size that fits" {
+  set_time_limit(120s)
+  tab = open_easy_design()
+  wait(1s)
+  expect across_the_seam(tab) == "BCCCBAAABCCCB"
+  tab.click("Size S")
+  wait(1s)
+  expect across_the_seam(tab) == "CAAABCCCBAAAC"
 }
