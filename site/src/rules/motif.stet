@@ -38,10 +38,12 @@ pub fn Motif.yarn_at(self, line: Int, column: Int) -> Yarn {
   }
 }
 
+pub fn Motif.changes_yarn(self, line: Int) -> Bool { is_mixed(@picture[@height() - 1 - line]) }
+
+fn is_mixed(marks: Str) -> Bool { marks.bytes.any(mark => mark != marks[0]) }
+
 // Whether any line changes yarn along the way. If none does, the motif suits every width.
-pub fn Motif.has_repeat(self) -> Bool {
-  @picture.any(line => line.bytes.any(mark => mark != line[0]))
-}
+pub fn Motif.has_repeat(self) -> Bool { @picture.any(marks => is_mixed(marks)) }
 
 // The column of the chart that a needle knits. Needle 0 is the center of every panel.
 pub fn column_at(width: Width, needle: Int) -> Int {
