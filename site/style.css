@@ -12,6 +12,6 @@
 
 h2 { font-family: var(--font-heading); font-size: 1.15rem }
 
-td, dd, output { font-variant-numeric: tabular-nums }
+.app :is(td, th) { height: auto; padding-block: 0.4rem; font-variant-numeric: tabular-nums }
 
 .flagged { color: var(--flag); font-weight: 600 }

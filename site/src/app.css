@@ -15,6 +15,8 @@ h1 { margin: 0; font-size: 1.2rem }
 
 main { display: flex; flex-direction: column; grid-area: main; gap: 0.7rem; padding: 0.9rem 1.1rem }
 
+.workspace { flex: 1; min-height: 0; margin: 0; padding: 0 }
+
 /* On a wide screen, the controls scroll beside a workspace that stays in view. */
 @media screen and (min-width: 60rem) {
   .app { grid-template: "header header" auto "controls main" minmax(0, 1fr) / 23.5rem minmax(0, 1fr); height: 100dvh }

@@ -1,7 +1,16 @@
+import widgets/tabs
 import widgets/tooltips
 import ./views/controls { Controls }
 import ./views/garment { Garment }
+import ./views/panels { Panels }
 import ./views/size_strip { SizeStrip }
+
+table Workspace | label: Str {
+  garment       | "Garment"
+  panels        | "Row by row"
+}
+
+var workspace = Workspace.garment
 
 view Page() {
   <div class="app">
@@ -12,7 +21,21 @@ view Page() {
     <Controls/>
     <main>
       <SizeStrip/>
-      <Garment/>
+      <tabs.Tabs
+        id="workspace"
+        aria-label="Workspace"
+        items={Workspace.all}
+        selected={@workspace}
+        on.select={@workspace = value}
+      >
+        view label(tab) { {tab.label} }
+      </tabs.Tabs>
+      <tabs.Panel id="workspace" class="workspace">
+        match @workspace {
+          :garment => <Garment/>
+          :panels => <Panels/>
+        }
+      </tabs.Panel>
     </main>
     <tooltips.Tooltips/>
   </div>

@@ -91,7 +91,7 @@ fn paint_knit(pen: Pen, color: Color) {
   pen.begin_path()
   for (x, y) in [(0.0, 1.2), (0.0, 0.0), (0.5, -0.45), (1.0, 0.0), (1.0, 1.2)] { pen.line_to(x, y) }
   pen.fill()
-  for (x, lean) in [(0.27, 0.3), (0.73, -0.3)] {
+  for (x, lean) in [(0.255, 0.3), (0.745, -0.3)] {
     paint_oval(pen, Point(x, 0.32), Point(0.2, 0.74), lean, tinted(color, 0.0))
     paint_oval(pen, Point(x, 0.36), Point(0.1, 0.46), lean, tinted(color, 0.08))
   }
