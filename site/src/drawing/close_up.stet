@@ -1,34 +1,35 @@
-// A band of the motif where it crosses a side seam, opened out flat.
+// The top of a side seam, opened out flat.
 import ../rules/design { Design }
-import ../rules/panel { Span }
+import ../rules/panel { Panel }
 import ../rules/sweater { Sweater }
 import ./point { Point }
-import ./strip { Frame, Scene, Strip, stitch_size }
+import ./strip { Frame, Scene, Strip, level_row, stitch_size }
 
 const stitches_each_side = 19
 const shape = 2.0
 
-// The seam is at x = 0, where the last stitch of the front and the first of the back overlap.
+// The seam is at x = 0, where the last stitch of the front and the first of the back overlap. The
+// middle of the chest's band of motif is at y = 0.
 pub fn side_seam(design: Design, sweater: Sweater) -> Scene {
   stitch = stitch_size(design.gauge)
   width = F64(2 * stitches_each_side) * stitch.x
-  middle = design.pattern.motif.height() / 2
-  rows_each_side = (width / shape / stitch.y / 2.0).to_int_clamped(0, 100) + 2
-  reach = sweater.front.widest_row().reach
-  front = Span { first: reach - stitches_each_side, last: reach }
-  back = Span { first: 1 - reach, last: stitches_each_side - reach }
+  middle = sweater.front.underarm - design.pattern.motif.height().ceil_div(2)
+  to_seam = F64(sweater.front.widest_row().reach) * stitch.x
+  front = rows_near(sweater.front, middle, -to_seam, stitch)
+  back = rows_near(sweater.back, middle, to_seam, stitch)
+  Scene {
+    outside: front + back,
+    frame: Frame { top: width / shape / 2.0, width, height: width / shape },
+  }
+}
+
+// The rows on either side of `middle`, with the panel's center moved to `x`.
+fn rows_near(panel: Panel, middle: Int, x: F64, stitch: Point) -> List<Strip> {
   var strips = List<Strip>()
-  for level in middle - rows_each_side..=middle + rows_each_side {
-    for (span, from) in [(front, -stitches_each_side), (back, 1)] {
-      strips.push(Strip {
-        corner: Point((F64(from) - 0.5) * stitch.x, F64(level - middle) * stitch.y),
-        across: Point(stitch.x, 0.0),
-        up: Point(0.0, stitch.y),
-        span,
-        course: design.pattern.course_at(level, -sweater.front.underarm),
-      })
-    }
+  for at, row in panel.rows {
+    y = F64(at - middle) * stitch.y
+    if y.abs() < F64(stitches_each_side) * stitch.x { strips.append(level_row(row, y, stitch)) }
   }
 
-  Scene { outside: strips, frame: Frame { top: width / shape / 2.0, width, height: width / shape } }
+  strips.map(it => Strip { ..it, corner: it.corner.plus(Point(x, 0.0)) })
 }

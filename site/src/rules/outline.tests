@@ -25,5 +25,5 @@ test "an outline's slopes become rows" {
   expect panel.rows.map(row => row.zone)
     == [:rib, :body, :body, :armhole, :armhole, :armhole, :shoulder]
   expect panel.rows.map(row => row.course)
-    == [:rib, :plain, :plain, :motif(0), :plain, :motif(0), :plain]
+    == [:rib, :plain, :motif(0), :plain, :motif(0), :plain, :motif(0)]
 }

@@ -38,7 +38,9 @@ fn Pattern.band_at(self, level: Int) -> (Course, Int) {
   if not @covers(level) { return (:plain, 0) }
   height = @motif.height()
   period = height + @spacing + if @stripe > 0 { @stripe + @spacing } else { 0 }
-  at = level.floor_mod(period)
+
+  // A band of the motif ends at the underarm, so it goes right round the chest.
+  at = (level + height).floor_mod(period)
   if at < height { return (:motif(at), at) }
   in_stripe = at - height - @spacing
   if 0 <= in_stripe < @stripe { (:stripe, in_stripe) } else { (:plain, 0) }
@@ -48,8 +50,8 @@ fn Pattern.covers(self, level: Int) -> Bool {
   border = @spacing + @stripe
   match @placement {
     :all_over => true
-    :yoke => level >= -border
-    :band => -border <= level < @motif.height() + border
+    :yoke => level >= -@motif.height() - border
+    :band => -@motif.height() - border <= level < border
   }
 }
 

@@ -21,20 +21,20 @@ fn sketch(pattern: Pattern, lowest: Int = -8) -> Text {
   text
 }
 
-test "a band of the motif begins at the underarm, wherever the pattern is placed" {
-  expect sketch(dotted) == "..01.==.|01.==.01.="
-  expect sketch(Pattern { ..dotted, placement: :yoke }) == ".....==.|01.==.01.="
-  expect sketch(Pattern { ..dotted, placement: :band }) == ".....==.|01.==....."
+test "a band of the motif ends at the underarm, wherever the pattern is placed" {
+  expect sketch(dotted) == "01.==.01|.==.01.==."
+  expect sketch(Pattern { ..dotted, placement: :yoke }) == "...==.01|.==.01.==."
+  expect sketch(Pattern { ..dotted, placement: :band }) == "...==.01|.==......."
 }
 
 test "without a stripe, bands are one spacing apart" {
-  expect sketch(Pattern { ..dotted, stripe: 0 }) == "..01.01.|01.01.01.0"
+  expect sketch(Pattern { ..dotted, stripe: 0 }) == "01.01.01|.01.01.01."
 }
 
 test "a band that the rib would cut is left out" {
-  expect sketch(dotted, lowest: -6) == "rr01.==.|01.==.01.="
-  expect sketch(dotted, lowest: -5) == "rrr..==.|01.==.01.="
-  expect sketch(dotted, lowest: -2) == "rrrrrr..|01.==.01.="
+  expect sketch(dotted, lowest: -5) == "rrr==.01|.==.01.==."
+  expect sketch(dotted, lowest: -4) == "rrrr..01|.==.01.==."
+  expect sketch(dotted, lowest: -1) == "rrrrrrr.|.==.01.==."
 }
 
 test "each course has its yarn" {

@@ -7,7 +7,7 @@ figure { margin: 0 }
 
 .stack { --gap: 0.7rem }
 .close-up { max-width: 30rem }
-.seam { display: block; width: 100%; border-radius: var(--radius) }
+.seam { background: var(--worktop); display: block; width: 100%; border-radius: var(--radius) }
 figcaption { display: grid; grid-template-columns: 1fr auto 1fr; margin: 0; color: var(--muted-foreground); font-size: 0.8rem }
 figcaption span { padding-top: 0.55rem }
 figcaption :last-child { text-align: end }

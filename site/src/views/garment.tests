@@ -20,10 +20,10 @@ test "the star is painted in the center, stitch for stitch, above its stripe" {
   set_time_limit(120s)
   tab = open_easy_design()
   wait(1s)
-  expect middle_of_row(tab, 4) == "CAAABCCCBAAAC"
-  expect middle_of_row(tab, 0) == "AAAABAAABAAAA"
-  expect middle_of_row(tab, -2) == "AAAAAAAAAAAAA"
-  expect middle_of_row(tab, -3) == "CCCCCCCCCCCCC"
+  expect middle_of_row(tab, -5) == "CAAABCCCBAAAC"
+  expect middle_of_row(tab, -9) == "AAAABAAABAAAA"
+  expect middle_of_row(tab, -11) == "AAAAAAAAAAAAA"
+  expect middle_of_row(tab, -12) == "CCCCCCCCCCCCC"
 }
 
 test "a change in the middle of a redraw leaves nothing of the earlier picture" {
@@ -33,19 +33,19 @@ test "a change in the middle of a redraw leaves nothing of the earlier picture" 
   wait(250ms)
   tab.click("Chest band")
   wait(1s)
-  expect middle_of_row(tab, -11) == "AAAAAAAAAAAAA"
-  expect middle_of_row(tab, 4) == "CAAABCCCBAAAC"
-  expect middle_of_row(tab, 19) == "AAAAAAAAAAAAA"
+  expect middle_of_row(tab, -20) == "AAAAAAAAAAAAA"
+  expect middle_of_row(tab, -5) == "CAAABCCCBAAAC"
+  expect middle_of_row(tab, 10) == "AAAAAAAAAAAAA"
 }
 
-test "the back has a star where the front has its neckband" {
+test "the back has a stripe where the front has its neckband" {
   set_time_limit(120s)
   tab = open_easy_design()
   wait(1s)
-  expect middle_of_row(tab, 46) == "AAAAAAAAAAAAA"
+  expect middle_of_row(tab, 47) == "AAAAAAAAAAAAA"
   tab.click("Back")
   wait(1s)
-  expect middle_of_row(tab, 46) == "AAAABBABBAAAA"
+  expect middle_of_row(tab, 47) == "CCCCCCCCCCCCC"
   expect tab.attribute(css("#sweater"), "aria-label") == "Back of size M: Crew, Raglan"
 }
 

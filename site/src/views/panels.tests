@@ -29,8 +29,7 @@ test "with only the shaping shown, the underarm comes straight after the cast-on
   expect tab.texts(css("#rows td:first-child")).filter(it => not it.is_empty())[..3]
     == ["Start", "92", "94"]
   tab.click("Follow row 92")
-  expect current_cells(tab)
-    == ["92", "Chart line 1 from st 8", "Bind off 5", "", "Bind off 5", "L47–R47", "95"]
+  expect current_cells(tab) == ["92", "Plain in A", "Bind off 5", "", "Bind off 5", "L47–R47", "95"]
   expect tab.is_visible("Row 92 of 149")
   expect tab.attribute(css("figure line"), "y1") == "-368"
 }
@@ -57,6 +56,6 @@ test "the picture is of the chosen panel, with a dot for each shaping" {
 
   // The sleeve is 390 mm by 432, and its cuff is 210 across.
   frame = Frame { top: 491.0, width: 440.0, height: 550.0 }
-  places = [Point(100.0, 10.0), Point(115.0, 10.0), Point(190.0, 421.0), Point(205.0, 421.0)]
+  places = [Point(100.0, 10.0), Point(115.0, 10.0), Point(185.0, 383.0), Point(205.0, 383.0)]
   expect places.map(place => yarn_painted(tab, "#panel", frame, place)) == ["A", "-", "C", "-"]
 }
