@@ -2,12 +2,14 @@ import widgets/tabs
 import widgets/tooltips
 import ./views/controls { Controls }
 import ./views/garment { Garment }
+import ./views/grading { Grading }
 import ./views/panels { Panels }
 import ./views/size_strip { SizeStrip }
 
 table Workspace | label: Str {
   garment       | "Garment"
   panels        | "Row by row"
+  grading       | "All sizes"
 }
 
 var workspace = Workspace.garment
@@ -34,6 +36,7 @@ view Page() {
         match @workspace {
           :garment => <Garment/>
           :panels => <Panels/>
+          :grading => <Grading/>
         }
       </tabs.Panel>
     </main>

@@ -74,3 +74,11 @@ test "the ends of the range can't cross, and the size on show stays inside it" {
   expect tab.texts(css(".sizes [aria-pressed=true] strong")) == ["2XL"]
   expect tab.count(css(".sizes button")) == 1
 }
+
+test "a flagged size offers a change, which clears every flag" {
+  tab = open_easy_design()
+  tab.click("Allow ±4.0 cm")
+  expect verdicts(tab) == List.filled(7, "Fits")
+  expect tab.value("Tolerance, ± cm") == "4.0"
+  expect tab.count(css(".remedies")) == 0
+}

@@ -27,3 +27,15 @@ pub fn yarn_painted(tab: BrowserTab, canvas: Str, frame: Frame, place: Point) ->
   if color.a < 128 { return "-" }
   if color.r < 100 { "A" } else if color.g > 130 { "B" } else { "C" }
 }
+
+// Puts the pointer on a stitch of the star's chart. Both numbers count from 1, as the chart's do.
+pub fn point_at_stitch(tab: BrowserTab, line: Int, stitch: Int) {
+  tab.point_at(css("#chart"), F64(stitch) - 0.5, 9.5 - F64(line))
+}
+
+// The yarns of the star's first line, in the first colorway.
+pub fn first_chart_line(tab: BrowserTab) -> Text {
+  fills =
+    List.filled_by(12, x => tab.attribute(css("#chart .stitch[x='{x}'][y='8']"), "fill") else "")
+  fills.join("").replace("#2b4568ff", "A").replace("#f4eddfff", "B").replace("#d9603bff", "C")
+}

@@ -1,6 +1,8 @@
 // How lengths and flags are put into words.
 import ./rules/design { Design }
 import ./rules/gauge { Tenths }
+import ./rules/ledger { Ledger }
+import ./rules/remedies { Remedy }
 import ./rules/report { Report }
 
 pub fn cm(millimeters: Int) -> Text { "{Tenths.units(millimeters)}" }
@@ -8,6 +10,18 @@ pub fn cm(millimeters: Int) -> Text { "{Tenths.units(millimeters)}" }
 pub fn signed_cm(millimeters: Int) -> Text {
   sign = if millimeters > 0 { "+" } else if millimeters < 0 { "−" } else { "" }
   "{sign}{cm(millimeters.abs())}"
+}
+
+pub fn account(ledger: Ledger) -> Text {
+  "{ledger.starting} + {ledger.increases} − {ledger.decreases} = {ledger.finishing}"
+}
+
+pub fn advice(remedy: Remedy) -> Text {
+  match remedy {
+    :allow(tolerance) => "Allow ±{tolerance} cm"
+    :knit_at(density) => "Knit at {density} stitches"
+    :widen_repeat(width) => "Widen the repeat to {width}"
+  }
 }
 
 pub fn verdict(report: Report) -> Text {

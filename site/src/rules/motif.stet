@@ -38,6 +38,30 @@ pub fn Motif.yarn_at(self, line: Int, column: Int) -> Yarn {
   }
 }
 
+pub fn Motif.with_stitch(self, line: Int, column: Int, yarn: Yarn) -> Motif {
+  var picture = copy @picture
+  at = @height() - 1 - line
+  picture[at] = "{@picture[at][..column]}{yarn.mark}{@picture[at][column + 1..]}"
+  Motif { picture }
+}
+
+// Columns come and go on both sides of the join, so the motif keeps its middle and its symmetry.
+pub fn Motif.with_width(self, width: Width) -> Motif {
+  padding = Yarn.main.mark.repeat(max(width - @width(), 0) / 2)
+  trim = max(@width() - width, 0) / 2
+  Motif {
+    picture: @picture.map(
+      marks => "{marks[..1]}{padding}{marks[1 + trim..marks.size - trim]}{padding}"
+    ),
+  }
+}
+
+// Lines come and go at the top.
+pub fn Motif.with_height(self, height: Height) -> Motif {
+  padding = List.filled(max(height - @height(), 0), Yarn.main.mark.repeat(@width()))
+  Motif { picture: padding + @picture[max(@height() - height, 0)..] }
+}
+
 pub fn Motif.changes_yarn(self, line: Int) -> Bool { is_mixed(@picture[@height() - 1 - line]) }
 
 fn is_mixed(marks: Str) -> Bool { marks.bytes.any(mark => mark != marks[0]) }

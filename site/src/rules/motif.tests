@@ -21,3 +21,14 @@ test "a chart that's empty, odd, ragged or has strange marks isn't read" {
   expect json.try_decode<Motif>(`{"picture":` + picture + `}`) is none
   expect json.try_decode<Motif>(`{"picture":["o...", "..##"]}`) == flag
 }
+
+test "a chart is resized about its middle and from its foot" {
+  expect flag.with_width(6).picture == ["o.....", "...##."]
+  expect flag.with_width(2).picture == ["o.", ".#"]
+  expect flag.with_height(3).picture == ["....", "o...", "..##"]
+  expect flag.with_height(1).picture == ["..##"]
+}
+
+test "one stitch changes its yarn" {
+  expect flag.with_stitch(0, 1, :accent).picture == ["o...", ".o##"]
+}

@@ -4,6 +4,7 @@ import ../rules/motif { Motif, Yarn, column_at }
 import ../rules/pattern { Placement, max_spacing, max_stripe }
 import ../rules/sizes { BodyLength, BodySize, Fit, Neckline, SleeveLength, SleeveStyle }
 import ../studio { change }
+import ./chart_editor { ChartEditor }
 import ./fields { Choice, RowCount }
 
 pub view Controls() {
@@ -71,6 +72,10 @@ view PatternControls() {
         </button>
       }
     </div>
+    <details>
+      <summary>"Edit the chart"</summary>
+      <ChartEditor/>
+    </details>
     <Choice
       legend="Place"
       labels={Placement.all.map(it => "{it.label}")}

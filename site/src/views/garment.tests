@@ -65,3 +65,12 @@ test "the close-up shows a broken star on a flagged size, and a whole one on a s
   wait(1s)
   expect across_the_seam(tab) == "CAAABCCCBAAAC"
 }
+
+test "a lopsided motif is painted the same way round as its chart" {
+  set_time_limit(120s)
+  tab = open_easy_design()
+  for control in ["Edit the chart", "Mirror", "Paint with C"] { tab.click(control) }
+  for key in ["right", "space"] { tab.press_in(css("#chart"), key) }
+  wait(1s)
+  expect middle_of_row(tab, -9) == "ACAABAAABAAAA"
+}

@@ -1,9 +1,10 @@
 // How the size on show compares with what was intended.
 import fields
 import extra/data_table
+import ../rules/remedies
 import ../rules/report { Report }
 import ../studio
-import ../wording { cm, explanation, signed_cm, verdict }
+import ../wording { advice, cm, explanation, signed_cm, verdict }
 
 pub data Line { measure: Text, intended: Text, knitted: Text, difference: Text, is_miss: Bool }
 pub Line is fields.Fields
@@ -41,6 +42,28 @@ pub view Verdict() {
     <div>
       <strong>"{report.sweater.size.label}: {verdict(report)}"</strong>
       <p>{explanation(studio.design, report)}</p>
+      if report.is_flagged() { <Remedies/> }
     </div>
+  </div>
+}
+
+view Remedies() {
+  live found = remedies.for_design(studio.design)
+
+  <div class="row remedies">
+    if @found.is_empty() {
+      "No small change fits every size. Try a narrower motif or a finer yarn."
+    } else {
+      "To fit every size:"
+    }
+    for at, remedy in @found key at {
+      <button
+        type="button"
+        class="small"
+        on.click={studio.change(it => it = remedy.applied_to(it))}
+      >
+        {advice(remedy)}
+      </button>
+    }
   </div>
 }

@@ -1,0 +1,56 @@
+// Looks for small changes that would clear every flag in the range of sizes.
+import ./design { Design, Tolerance }
+import ./gauge { StitchDensity, Tenths }
+import ./motif { Width }
+import ./report { Report }
+import ./sweater { fit_motif }
+
+pub type Remedy = allow(Tolerance) | knit_at(StitchDensity) | widen_repeat(Width)
+
+pub fn Remedy.applied_to(self, design: Design) -> Design {
+  var changed = copy design
+  match self {
+    :allow(tolerance) => changed.tolerance = tolerance
+    :knit_at(density) => changed.gauge.stitches = density
+    :widen_repeat(width) => changed.pattern.motif = design.pattern.motif.with_width(width)
+  }
+
+  changed
+}
+
+// The smallest change of each kind that works, if there is one.
+pub fn for_design(design: Design) -> List<Remedy> {
+  [densities(design), widths(design), tolerances(design)].filter_map(
+    choices => choices.first_where(it => is_clear(it.applied_to(design)))
+  )
+}
+
+fn is_clear(design: Design) -> Bool {
+  // The first test is only there to rule out most designs without knitting them.
+  design.sizes().all(size => fit_motif(design, size).fits)
+    and design.sizes().all(size => not Report(design, size).is_flagged())
+}
+
+// A machine's tension can move the density by about a twentieth without a change of yarn.
+fn densities(design: Design) -> List<Remedy> {
+  now = design.gauge.stitches.units
+  List
+    .filled_by(now / 20, at => at + 1)
+    .flat_map(step => [now + step, now - step])
+    .filter_map(tenths => StitchDensity.of(Tenths.units(tenths)))
+    .map(density => Remedy.knit_at(density))
+}
+
+// Only wider repeats are tried, since a narrower one would lose part of the motif.
+fn widths(design: Design) -> List<Remedy> {
+  [2, 4, 6]
+    .filter_map(more => Width.of(design.pattern.motif.width() + more))
+    .map(width => Remedy.widen_repeat(width))
+}
+
+fn tolerances(design: Design) -> List<Remedy> {
+  List
+    .filled_by(100, at => design.tolerance + Tenths.units(at + 1))
+    .filter_map(tolerance => Tolerance.of(tolerance))
+    .map(tolerance => Remedy.allow(tolerance))
+}

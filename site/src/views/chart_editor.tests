@@ -1,0 +1,51 @@
+import test_tabs { BrowserTab, css }
+import ../steps { first_chart_line, open_easy_design, point_at_stitch, verdicts }
+
+with test_tabs
+
+fn open_chart() -> BrowserTab {
+  tab = open_easy_design()
+  tab.click("Edit the chart")
+  tab
+}
+
+test "a stroke paints both sides, may leave the chart, and ends when the pointer lifts" {
+  set_time_limit(120s)
+  tab = open_chart()
+  expect first_chart_line(tab) == "AAAABAAABAAA"
+  tab.click("Paint with C")
+  point_at_stitch(tab, 1, 3)
+  tab.pointer_down()
+  point_at_stitch(tab, 1, 2)
+  point_at_stitch(tab, 0, 1)
+  tab.pointer_up()
+  point_at_stitch(tab, 1, 7)
+  expect first_chart_line(tab) == "ACCABAAABACC"
+  expect tab.attribute("Star", "aria-pressed") == "false"
+}
+
+test "the keys paint one side when mirroring is off" {
+  tab = open_chart()
+  tab.click("Mirror")
+  for key in ["left", "down", "right", "space"] { tab.press_in(css("#chart"), key) }
+  expect first_chart_line(tab) == "ABAABAAABAAA"
+}
+
+test "the cursor stays on a chart that shrinks under it" {
+  tab = open_chart()
+  for key in ["up", "up", "right", "right", "right"] { tab.press_in(css("#chart"), key) }
+  tab.click("No motif")
+  expect tab.is_disabled("Narrower") and tab.is_disabled("Shorter")
+  tab.press_in(css("#chart"), "space")
+  expect tab.attribute(css("#chart .stitch[x='1']"), "fill") == "#f4eddfff"
+}
+
+test "a narrower repeat changes which sizes fit" {
+  tab = open_chart()
+  tab.click("Narrower")
+  tab.click("Taller")
+  expect tab.count(css("#chart .stitch")) == 10 * 10
+
+  // Chests now go up by 10 cm, which S at 96 and M at 104 both miss by 4.
+  expect verdicts(tab).map(it => it == "Fits") == [true, false, false, true, true, true, true]
+}
