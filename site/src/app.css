@@ -11,7 +11,7 @@ header {
   background: var(--card);
 }
 
-h1 { margin: 0; font-size: 1.2rem }
+h1 { flex: auto; margin: 0; font-size: 1.2rem }
 
 main { display: flex; flex-direction: column; grid-area: main; gap: 0.7rem; padding: 0.9rem 1.1rem }
 

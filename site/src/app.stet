@@ -1,10 +1,14 @@
+import widgets/shortcuts
 import widgets/tabs
+import widgets/toasts
 import widgets/tooltips
+import ./studio
 import ./views/controls { Controls }
 import ./views/garment { Garment }
 import ./views/grading { Grading }
 import ./views/panels { Panels }
 import ./views/size_strip { SizeStrip }
+import ./views/toolbar { Toolbar }
 
 table Workspace | label: Str {
   garment       | "Garment"
@@ -12,13 +16,30 @@ table Workspace | label: Str {
   grading       | "All sizes"
 }
 
+type Action = undo | redo
+
+const commands = [
+  shortcuts.Command { id: Action.undo, label: "Undo", keys: "mod+z" },
+  shortcuts.Command { id: Action.redo, label: "Redo", keys: "mod+shift+z" },
+]
+
 var workspace = Workspace.garment
+var listener = shortcuts.Listener()
+
+fn run_shortcut(event: KeyEvent) {
+  pressed = @listener.press(event, commands) else return
+  match pressed {
+    :undo => studio.undo()
+    :redo => studio.redo()
+  }
+}
 
 view Page() {
-  <div class="app">
+  <div class="app" on.keydown={run_shortcut(event)}>
     <header>
       <img src="/icon.svg" alt="" width="28" height="28"/>
       <h1>"Sweater Stitch Configurator"</h1>
+      <Toolbar/>
     </header>
     <Controls/>
     <main>
@@ -40,6 +61,7 @@ view Page() {
         }
       </tabs.Panel>
     </main>
+    <toasts.ToastList/>
     <tooltips.Tooltips/>
   </div>
 }

@@ -1,20 +1,62 @@
-// The design that's being worked on, and the size that's on show.
+// The design that's being worked on, its history, and the size that's on show.
+import storage
+import extra/undo { History }
 import ./rules/design { Design }
 import ./rules/report { Report }
 import ./rules/sizes { BodySize }
 
-pub var design = Design {}
+var history = History<Design>.new()
 var chosen_size = BodySize.l
 
+// The control that's being dragged, once that has changed something.
+var dragged: Text? = none
+
+live saved = storage.slot("design", Design {}, on.outside_change: forget_history())
+
+pub live design = @saved.value
 pub live reports = @design.sizes().map(size => Report(@design, size))
 
 // If the range leaves out the chosen size, the nearest one stands in for it.
 pub live report = @reports[(Int(@chosen_size) - Int(@design.smallest)).clamp(0, @reports.size - 1)]
 
+pub live can_undo = @history.can_undo()
+pub live can_redo = @history.can_redo()
+
 pub fn show_size(size: BodySize) { @chosen_size = size }
 
+// Makes a change that's one step to undo.
 pub fn change(make_change: fn(edit Design)) {
-  var changed = @design
+  end_drag()
+  drag("", make_change)
+  end_drag()
+}
+
+// All that one control changes until `end_drag` is one step to undo.
+pub fn drag(control: Str, make_change: fn(edit Design)) {
+  var changed = copy @design
   make_change(edit changed)
-  @design = changed
+  if changed == @design { return }
+  if @dragged != control { @history.record(@design) }
+  @dragged = control
+  @saved.set(changed)
+}
+
+pub fn end_drag() { @dragged = none }
+
+pub fn undo() {
+  end_drag()
+  var restored = copy @design
+  if @history.undo(edit restored) { @saved.set(restored) }
+}
+
+pub fn redo() {
+  end_drag()
+  var restored = copy @design
+  if @history.redo(edit restored) { @saved.set(restored) }
+}
+
+// Undo mustn't take back what was done in another tab.
+fn forget_history() {
+  end_drag()
+  @history.clear()
 }

@@ -19,7 +19,7 @@ fn paint(cell: Cell) {
     painted = painted.with_stitch(cell.line, opposite_column(@chart.width(), cell.column), @brush)
   }
 
-  studio.change(it => it.pattern.motif = painted)
+  studio.drag("chart", it => it.pattern.motif = painted)
 }
 
 fn resize(more_columns: Int, more_lines: Int) {
@@ -102,7 +102,10 @@ view Grid() {
     paint(@last_visited)
   }
 
-  fn lift() { @is_painting = false }
+  fn lift() {
+    @is_painting = false
+    studio.end_drag()
+  }
 
   fn press(event: KeyEvent) {
     Cell { line, column } = @cursor

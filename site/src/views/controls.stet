@@ -86,13 +86,15 @@ view PatternControls() {
       label="Stripe"
       rows={pattern.stripe}
       most={max_stripe}
-      on.count={change(it => it.pattern.stripe = value)}
+      on.count={studio.drag("stripe", it => it.pattern.stripe = value)}
+      on.release={studio.end_drag()}
     />
     <RowCount
       label="Spacing"
       rows={pattern.spacing}
       most={max_spacing}
-      on.count={change(it => it.pattern.spacing = value)}
+      on.count={studio.drag("spacing", it => it.pattern.spacing = value)}
+      on.release={studio.end_drag()}
     />
   </section>
 }

@@ -12,7 +12,7 @@ pub view Choice(legend: Str, labels: [Text], chosen: Int, on.choose: Int) {
   </div>
 }
 
-pub view RowCount(label: Str, rows: Int, most: Int, on.count: Int) {
+pub view RowCount(label: Str, rows: Int, most: Int, on.count: Int, on.release) {
   <label class="choice">
     <span>{label}</span>
     <span class="slider">
@@ -23,6 +23,7 @@ pub view RowCount(label: Str, rows: Int, most: Int, on.count: Int) {
         max={most}
         value={rows}
         on.input={on.count(value)}
+        on.change={on.release()}
       />
       <span class="muted">
         if rows == 0 { "none" } else { {rows.with_noun("row", "rows")} }

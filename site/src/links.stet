@@ -1,0 +1,33 @@
+// Carries a design to someone else in a link.
+import browser
+import json
+import router
+import widgets/toasts
+import ./rules/design { Design }
+import ./studio
+
+pub action copy_link() {
+  skip if running
+
+  link = "{window.location.origin}/?design={json.encode(studio.design).percent_encode()}"
+  if await Clipboard.write(link) {
+    toasts.show("Copied a link to this design.", kind: :success)
+  } else {
+    toasts.show("This browser wouldn't copy the link.", kind: :error)
+  }
+}
+
+task open_linked_design {
+  text = router.query("design") else return
+  if json.try_decode<Design>(text) is some(linked) {
+    studio.change(it => it = linked)
+    if studio.can_undo {
+      toasts.show("Opened the linked design. Undo brings back your own.")
+    }
+  } else {
+    toasts.show("That link's design couldn't be read, so this is your own.", kind: :error)
+  }
+
+  // If the link stayed in the address, a reload would wipe out any changes made since.
+  router.replace("/")
+}

@@ -1,0 +1,76 @@
+import test_tabs { BrowserTab, css, open_tab }
+import ./steps { first_chart_line, point_at_stitch }
+
+with test_tabs
+
+fn neckline(tab: BrowserTab) -> Text {
+  tab.texts(css("[aria-label=Neckline] [aria-pressed=true]")).join(" ")
+}
+
+test "the design is still there after a reload" {
+  tab = open_tab("/")
+  tab.click("Turtle")
+  tab.type("B · Contrast", "#123456")
+  tab.press("tab")
+  tab.reload()
+  expect neckline(tab) == "Turtle"
+  expect (tab.value("A · Main"), tab.value("B · Contrast")) == ("#2b4568", "#123456")
+}
+
+test "a choice that's made twice is undone once, by a button or the keys" {
+  tab = open_tab("/")
+  for choice in ["Scoop", "Turtle", "Turtle", "Undo"] { tab.click(choice) }
+  expect neckline(tab) == "Scoop"
+  tab.press("ctrl+z")
+  expect neckline(tab) == "Crew" and tab.is_disabled("Undo")
+  tab.press("ctrl+shift+z")
+  tab.click("Redo")
+  expect neckline(tab) == "Turtle" and tab.is_disabled("Redo")
+}
+
+test "each stroke on the chart is one step to undo" {
+  set_time_limit(120s)
+  tab = open_tab("/")
+  tab.click("Edit the chart")
+  for stitch in [1, 3] {
+    point_at_stitch(tab, 1, stitch)
+    tab.pointer_down()
+    point_at_stitch(tab, 1, stitch + 1)
+    tab.pointer_up()
+  }
+
+  tab.click("Undo")
+  expect first_chart_line(tab) == "BBAABAAABAAB"
+  tab.click("Undo")
+  expect tab.is_disabled("Undo")
+}
+
+test "two tabs share the design, and neither can undo the other's work" {
+  first = open_tab("/")
+  second = open_tab("/")
+  first.click("Scoop")
+  second.click("Drop")
+  expect neckline(second) == "Scoop"
+  expect first.attribute("Drop", "aria-pressed") == "true"
+  expect first.is_disabled("Undo") and not second.is_disabled("Undo")
+}
+
+test "a link opens the design in another browser, without losing the one that was there" {
+  sender = open_tab("/")
+  for control in ["V-neck", "Fir", "Moss", "Copy link"] { sender.click(control) }
+  (_, query) = (sender.copied() else "").cut('=')
+  receiver = open_tab("/", browser: "colleague")
+  receiver.click("Turtle")
+  receiver.visit("/?design=" + (query else ""))
+  expect ["V-neck", "Fir", "Moss"].all(it => receiver.attribute(it, "aria-pressed") == "true")
+  receiver.click("Undo")
+  receiver.reload()
+  expect neckline(receiver) == "Turtle"
+}
+
+test "a link that's cut short or out of range is refused" {
+  text = each(`{"cut":`, `{"tolerance":-1}`, `{"smallest":"l","largest":"s"}`)
+  tab = open_tab("/?design=" + text.percent_encode())
+  expect tab.is_visible("That link's design couldn't be read, so this is your own.")
+  expect tab.count(css(".sizes button")) == 7
+}
