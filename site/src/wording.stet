@@ -4,6 +4,7 @@ import ./rules/gauge { Tenths }
 import ./rules/ledger { Ledger }
 import ./rules/remedies { Remedy }
 import ./rules/report { Report }
+import ./rules/sizes { SleeveStyle }
 
 pub fn cm(millimeters: Int) -> Text { "{Tenths.units(millimeters)}" }
 
@@ -51,4 +52,13 @@ pub fn explanation(design: Design, report: Report) -> Text {
 
   if not report.is_flagged() { sentences.push("Every measurement is within {limit}.") }
   sentences.join(" ")
+}
+
+pub fn making_up(style: SleeveStyle) -> Text {
+  sleeves = match style {
+    :raglan => "Link the raglans row for row from the underarm."
+    :set_in => "Join the shoulders. Link each cap row for row from the underarm, and sew its top along the rest of the armhole."
+    :drop => "Join the shoulders. Sew the top of each sleeve along the armhole, where its stripes cross the body's."
+  }
+  "{sleeves} Close the side and sleeve seams half a stitch in, and link on the neckband."
 }

@@ -7,6 +7,7 @@ import ../rules/ledger { Ledger }
 import ../rules/panel { Panel }
 import ../rules/sweater { Piece }
 import ../studio
+import ../wording { making_up }
 import ./knitting { Knitting }
 
 var piece = Piece.front
@@ -61,6 +62,7 @@ pub view Panels() {
         />
       </label>
       <small class="muted">"A dot marks each shaping. {instructions.key}"</small>
+      <small class="muted">{making_up(studio.design.cut.sleeve)}</small>
     </div>
     <div class="written">
       <Account ledger={Ledger(@panel)}/>

@@ -1,0 +1,100 @@
+// The files that go to the factory floor, with every row of every panel and size.
+import csv
+import ./instructions { Instruction }
+import ./rules/design { Design }
+import ./rules/ledger { Ledger }
+import ./rules/motif { Motif, Yarn }
+import ./rules/report { Report }
+import ./rules/sweater { Piece }
+import ./wording { account, cm, explanation, making_up, signed_cm, verdict }
+
+const headings: List<Text> = [
+  "Row", "Knit", "Left edge", "Neck", "Right edge", "Needles", "Stitches",
+]
+
+const widths = [5, 31, 11, 21, 11, 20, 8]
+
+fn cells(line: Instruction) -> List<Text> {
+  [line.row, line.knit, line.left, line.neck, line.right, line.needles, "{line.stitches}"]
+}
+
+// Each row has its size's verdict, so that a flag survives any sorting or filtering.
+pub fn spreadsheet(design: Design) -> Text {
+  var writer = csv.Writer.for_people(',')
+  writer.write_row(["Size", "Verdict", "Panel"] + headings)
+  for size in design.sizes() {
+    report = Report(design, size)
+    for piece in Piece.all {
+      place: List<Text> = [size.label, verdict(report), piece.label]
+      for line in instructions.for_panel(report.sweater.panel(piece), design.pattern) {
+        writer.write_row(copy place + cells(line))
+      }
+    }
+  }
+
+  // Excel needs this mark to read the file as UTF-8.
+  "\u{feff}{writer.take_text()}"
+}
+
+pub fn knitting_sheet(design: Design) -> Text {
+  var parts: List<Text> = [
+    summary(design),
+    chart(design.pattern.motif),
+    instructions.key,
+    making_up(design.cut.sleeve),
+  ]
+  for size in design.sizes() {
+    report = Report(design, size)
+    parts.push("==== Size {size.label}: {verdict(report)} ====\n{explanation(design, report)}")
+    parts.push(measurements(report))
+    for piece in Piece.all { parts.push(panel_rows(design, report, piece)) }
+  }
+
+  parts.join("\n\n") + "\n"
+}
+
+fn summary(design: Design) -> Text {
+  cut = design.cut
+  yarns = Yarn.all.map(yarn => "{yarn.letter} {design.colors.color_of(yarn)}")
+  """
+    KNITTING SHEET
+    Body: {cut.fit.label}, {cut.body_length.label}
+    Neckline: {cut.neckline.label}
+    Sleeve: {cut.sleeve.label}, {cut.sleeve_length.label}
+    Gauge: {design.gauge.stitches} stitches and {design.gauge.rows} rows in 10 cm
+    Yarns: {yarns.join(", ")}
+    """
+}
+
+fn chart(motif: Motif) -> Text {
+  var text = "Chart, with stitch 1 on the left"
+  for line in reverse 0..motif.height() {
+    letters = List.filled_by(motif.width(), column => "{motif.yarn_at(line, column).letter}")
+    text.add("\nLine {"{line + 1}".pad_end(3)} {letters.join(" ")}")
+  }
+
+  text
+}
+
+fn measurements(report: Report) -> Text {
+  report.readings
+    .map(
+      it => "{it.measure.label}: {cm(it.knitted)} cm ({signed_cm(it.difference())} from {cm(it.intended)})"
+    )
+    .join("\n")
+}
+
+fn panel_rows(design: Design, report: Report, piece: Piece) -> Text {
+  panel = report.sweater.panel(piece)
+  rows = instructions.for_panel(panel, design.pattern).map(line => in_columns(cells(line)))
+  """
+    {report.sweater.size.label} {piece.label}, knit {piece.copies}
+    Starting + increased − decreased = finishing: {account(Ledger(panel))}
+    {in_columns(headings)}
+    {rows.join("\n")}
+    """
+}
+
+fn in_columns(texts: [Text]) -> Text {
+  List.filled_by(texts.size, at => texts[at].pad_end(widths[at])).join(" ").trim()
+}
