@@ -35,7 +35,7 @@ fn run_shortcut(event: KeyEvent) {
 }
 
 view Page() {
-  <div class="app" on.keydown={run_shortcut(event)}>
+  <div class="app" class.shows-garment={@workspace == :garment} on.keydown={run_shortcut(event)}>
     <header>
       <img src="/icon.svg" alt="" width="28" height="28"/>
       <h1>"Sweater Stitch Configurator"</h1>

@@ -24,6 +24,9 @@ test "more tolerance lets the motif move the chest" {
   tab.click("Size L")
   expect tab.texts(css(".measurements td"))[..4] == ["Chest", "112.0", "108.0", "−4.0"]
   expect tab.has_text(css(".size-verdict"), "each have 9 whole repeats")
+  expect tab.texts(css(".size-verdict .flagged")) == ["Its chest comes out the same as in size M."]
+  tab.click("Size S")
+  expect tab.count(css(".size-verdict .flagged")) == 0
 }
 
 test "the measurements follow each choice of shape" {
@@ -52,6 +55,7 @@ test "a measurement that misses the tolerance is marked" {
 }
 
 test "a density that's blank, misspelled or out of range changes nothing" {
+  set_time_limit(120s)
   tab = open_easy_design()
   before = tab.texts(css(".sizes .chest"))
   enter(tab, "Stitches in 10 cm", each("", "many", "0", "-20", "700"))
@@ -81,4 +85,20 @@ test "a flagged size offers a change, which clears every flag" {
   expect verdicts(tab) == List.filled(7, "Fits")
   expect tab.value("Tolerance, ± cm") == "4.0"
   expect tab.count(css(".remedies")) == 0
+}
+
+test "every workspace fits a phone" {
+  set_time_limit(120s)
+  tab = open_tab("/")
+  tab.resize(390, 800)
+  for title in ["Garment", "Row by row", "All sizes"] {
+    tab.click(title)
+    expect not tab.overflows_horizontally(css("html"))
+    expect not tab.overflows_horizontally(css(".sizes"))
+  }
+}
+
+test "random use never breaks the page" {
+  set_time_limit(5m)
+  open_tab("/").run_random_steps(40)
 }

@@ -60,5 +60,6 @@ pub fn making_up(style: SleeveStyle) -> Text {
     :set_in => "Join the shoulders. Link each cap row for row from the underarm, and sew its top along the rest of the armhole."
     :drop => "Join the shoulders. Sew the top of each sleeve along the armhole, where its stripes cross the body's."
   }
+
   "{sleeves} Close the side and sleeve seams half a stitch in, and link on the neckband."
 }

@@ -76,32 +76,39 @@ fn paint_strips(pen: Pen, design: Design, strips: [Strip], scale: F64) {
 fn tile(design: Design, course: Course, pixels: Int) -> CanvasPattern {
   width = design.pattern.motif.width()
   pen = new_pen(width * pixels, 3 * pixels)
+
+  // Small stitches are shaded faintly, or they would shimmer against the screen's pixels.
+  relief = min(F64(pixels) / 28.0, 1.0)
   for needle in 0..width {
     pen.set_transform(pixels, 0, 0, pixels, needle * pixels, pixels)
     color = design.colors.color_of(design.pattern.yarn_at(course, needle))
-    if course == :rib and needle % 2 == 1 { paint_purl(pen, color) } else { paint_knit(pen, color) }
+    if course == :rib and needle % 2 == 1 {
+      paint_purl(pen, color)
+    } else {
+      paint_knit(pen, color, relief)
+    }
   }
 
   pen.create_pattern(pen.canvas, "repeat") else panic("a tile is never empty")
 }
 
 // A V of two plump legs, on a chevron of shadow.
-fn paint_knit(pen: Pen, color: Color) {
-  pen.fill_style = tinted(color, -0.2)
+fn paint_knit(pen: Pen, color: Color, relief: F64) {
+  pen.fill_style = tinted(color, -0.2 * relief)
   pen.begin_path()
   for (x, y) in [(0.0, 1.2), (0.0, 0.0), (0.5, -0.45), (1.0, 0.0), (1.0, 1.2)] { pen.line_to(x, y) }
   pen.fill()
   for (x, lean) in [(0.255, 0.3), (0.745, -0.3)] {
     paint_oval(pen, Point(x, 0.32), Point(0.2, 0.74), lean, tinted(color, 0.0))
-    paint_oval(pen, Point(x, 0.36), Point(0.1, 0.46), lean, tinted(color, 0.08))
+    paint_oval(pen, Point(x, 0.36), Point(0.1, 0.46), lean, tinted(color, 0.08 * relief))
   }
 }
 
 // A bump that's sunk between two ribs.
 fn paint_purl(pen: Pen, color: Color) {
-  pen.fill_style = tinted(color, -0.26)
+  pen.fill_style = tinted(color, -0.2)
   pen.fill_rect(0, -0.2, 1, 1.4)
-  paint_oval(pen, Point(0.5, 0.3), Point(0.5, 0.34), 0.0, tinted(color, -0.1))
+  paint_oval(pen, Point(0.5, 0.3), Point(0.5, 0.34), 0.0, tinted(color, -0.08))
 }
 
 fn paint_oval(pen: Pen, center: Point, radii: Point, lean: F64, fill: Str) {

@@ -81,14 +81,14 @@ fn Draft.shoulder(self, from: Int, rows: Int) -> Slope {
 // A flat center and three ever steeper slopes come close to a quarter of an ellipse.
 fn Draft.round_neck(self, top: Int, rows: Int) -> List<Slope> {
   gap = @reach_for(:neck_width)
-  (third, quarter) = (gap / 3, gap / 4)
+  (flat, quarter) = (gap * 2 / 5, gap / 4)
   from = top - rows
   (first_bend, second_bend) = (from + 1 + rows / 6, from + 1 + rows * 2 / 5)
   [
-    Slope.at_once(from, third),
+    Slope.at_once(from, flat),
     Slope.between(from + 1, first_bend, quarter),
     Slope.between(first_bend, second_bend, quarter),
-    Slope.between(second_bend, top - rows / 5, gap - third - 2 * quarter),
+    Slope.between(second_bend, top - rows / 5, gap - flat - 2 * quarter),
   ]
 }
 

@@ -40,7 +40,7 @@ test "a drop shoulder has a straight armhole and no cap" {
 }
 
 test "a V-neck opens at the center stitch, and a crew neck at a flat bind-off" {
-  (neckline, opening) = each((Neckline.v_neck, 1), (Neckline.crew, 9))
+  (neckline, opening) = each((Neckline.v_neck, 1), (Neckline.crew, 11))
   front = Sweater(easy_design(Cut { neckline }), :m).front
   expect front.rows.first_where(row => row.gap > 0)?.neck_opening() == opening
 }

@@ -160,6 +160,7 @@ view YarnControls() {
         />
       </label>
     </div>
+    <small class="muted">"From 10 to 70 stitches, and 14 to 100 rows."</small>
     <ColorControls/>
   </section>
 }
@@ -221,7 +222,7 @@ view RangeControls() {
       />
     </label>
     <small class="muted">
-      "How far any measurement may be from what's intended. The chest uses this room to fit whole repeats."
+      "How far any measurement may be from what's intended, up to 10 cm. The chest uses this room to fit whole repeats."
     </small>
   </section>
 }

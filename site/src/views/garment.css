@@ -1,7 +1,7 @@
 .garment { display: grid; grid-template-columns: minmax(0, 1fr); gap: 1rem }
 figure { margin: 0 }
 
-.worktop { position: relative; aspect-ratio: 1; border-radius: 12px; background: var(--worktop); overflow: hidden }
+.worktop { position: relative; aspect-ratio: 4 / 3; border-radius: 12px; background: var(--worktop); overflow: hidden }
 .sweater { filter: drop-shadow(0 5px 7px rgb(40 25 10 / 0.3)) }
 .segmented { position: absolute; top: 0.7rem; left: 0.7rem }
 

@@ -38,10 +38,21 @@ pub view Measurements() {
 pub view Verdict() {
   report = studio.report
 
+  // A loose tolerance can round two sizes to the same number of repeats.
+  twins = studio.reports
+    .filter(
+      other => other.sweater.size != report.sweater.size
+        and other.sweater.motif.reach == report.sweater.motif.reach
+    )
+    .map(other => "{other.sweater.size.label}")
+
   <div class="alert size-verdict" class.warning={report.is_flagged()} role="status">
     <div>
       <strong>"{report.sweater.size.label}: {verdict(report)}"</strong>
       <p>{explanation(studio.design, report)}</p>
+      if not twins.is_empty() {
+        <p class="flagged">"Its chest comes out the same as in size {twins.join(" and ")}."</p>
+      }
       if report.is_flagged() { <Remedies/> }
     </div>
   </div>

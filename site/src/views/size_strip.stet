@@ -20,7 +20,7 @@ pub view SizeStrip() {
         <span class="chest">"{cm(report.reading(:chest).knitted)} cm"</span>
         <span class="verdict" id="verdict-{size.name}">
           <Icon name={if report.is_flagged() { icons.flag } else { icons.check }}/>
-          {verdict(report)}
+          <span class="words">{verdict(report)}</span>
         </span>
       </button>
     }

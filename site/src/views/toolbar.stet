@@ -33,8 +33,12 @@ pub view Toolbar() {
     </button>
     <menus.Menu class="primary">
       view label() { <Icon name={icons.download}/>"Download" }
-      <menus.MenuItem on.click={download("sweater.txt", downloads.knitting_sheet(studio.design))}>"Knitting sheet (text)"</menus.MenuItem>
-      <menus.MenuItem on.click={download("sweater.csv", downloads.spreadsheet(studio.design))}>"Every row (CSV)"</menus.MenuItem>
+      <menus.MenuItem on.click={download("sweater.txt", downloads.knitting_sheet(studio.design))}>
+        "Knitting sheet (text)"
+      </menus.MenuItem>
+      <menus.MenuItem on.click={download("sweater.csv", downloads.spreadsheet(studio.design))}>
+        "Every row (CSV)"
+      </menus.MenuItem>
     </menus.Menu>
   </div>
 }
