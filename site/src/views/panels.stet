@@ -2,7 +2,7 @@
 import extra/data_table
 import ../drawing/flat_panel
 import ../drawing/strip { stitch_size }
-import ../instructions
+import ../instructions { Instruction }
 import ../rules/ledger { Ledger }
 import ../rules/panel { Panel }
 import ../rules/sweater { Piece }
@@ -20,9 +20,12 @@ live panel = studio.report.sweater.panel(@piece)
 live current_row = min(@chosen_row, @panel.rows.size)
 live lines = instructions.for_panel(@panel, studio.design.pattern)
 
+fn is_listed(line: Instruction) -> Bool { line.is_shaping() or not @shows_only_shaping }
+
 fn follow(row: Int) {
   @chosen_row = row
-  Window.reveal_row("rows", @lines[@current_row].row)
+  nearest = @lines[@current_row..].first_where(line => is_listed(line)) else return
+  Window.reveal_row("rows", nearest.row)
 }
 
 pub view Panels() {
@@ -119,14 +122,14 @@ fn column(field: Str, label: Str, width: Int) -> data_table.Column {
 
 view Rows() {
   live current = @lines[@current_row].row
-  live shown = @lines.filter(line => line.is_shaping() or not @shows_only_shaping)
+  live shown = @lines.filter(line => is_listed(line))
   live columns = [
-    column("row", "Row", 56),
-    column("knit", "Knit", 196),
-    column("left", "Left edge", 88),
-    column("neck", "Neck", 130),
-    column("right", "Right edge", 88),
-    column("needles", "Needles", 136),
+    column("row", "Row", 52),
+    column("knit", "Knit", 140),
+    column("left", "Left edge", 82),
+    column("neck", "Neck", 96),
+    column("right", "Right edge", 86),
+    column("needles", "Needles", 88),
     column("stitches", "Sts", 48),
   ]
   live table = data_table.table(@shown, line => line.row, @columns, is_paged: false)

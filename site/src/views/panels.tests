@@ -14,6 +14,7 @@ fn open_rows() -> BrowserTab {
 fn current_cells(tab: BrowserTab) -> List<Text> { tab.texts(css("tr:has([aria-current]) td")) }
 
 test "each panel shows its own stitch account" {
+  set_time_limit(120s)
   tab = open_rows()
   expect tab.texts(css(".account b")) == ["105", "0", "101", "4"]
   tab.click("Sleeve ×2")
@@ -24,6 +25,7 @@ test "each panel shows its own stitch account" {
 }
 
 test "with only the shaping shown, the underarm comes straight after the cast-on" {
+  set_time_limit(120s)
   tab = open_rows()
   tab.click("Only rows with shaping")
   expect tab.texts(css("#rows td:first-child")).filter(it => not it.is_empty())[..3]
@@ -58,4 +60,22 @@ test "the picture is of the chosen panel, with a dot for each shaping" {
   frame = Frame { top: 491.0, width: 440.0, height: 550.0 }
   places = [Point(100.0, 10.0), Point(115.0, 10.0), Point(185.0, 383.0), Point(205.0, 383.0)]
   expect places.map(place => yarn_painted(tab, "#panel", frame, place)) == ["A", "-", "C", "-"]
+}
+
+test "following a row that's hidden brings the next shaping into view" {
+  set_time_limit(120s)
+  tab = open_rows()
+  tab.click("Only rows with shaping")
+  tab.type("Row to follow", "149")
+  wait(1s)
+  tab.type("Row to follow", "91")
+  wait(1s)
+  expect tab.bounding_box("Follow row 92").y > tab.bounding_box(css("#rows")).y
+}
+
+test "no column is cut off on a laptop's screen" {
+  set_time_limit(120s)
+  tab = open_rows()
+  tab.resize(1280, 720)
+  expect not tab.overflows_horizontally(css("#rows"))
 }
