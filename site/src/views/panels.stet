@@ -116,7 +116,8 @@ view Picture() {
   </figure>
 }
 
-fn column(field: Str, label: Str, width: Int) -> data_table.Column {
+// A column with no width takes the room that's left.
+fn column(field: Str, label: Str, width: data_table.Width?) -> data_table.Column {
   data_table.column(field, label, sortable: false, width: width, cell_class: "wrap")
 }
 
@@ -125,7 +126,7 @@ view Rows() {
   live shown = @lines.filter(line => is_listed(line))
   live columns = [
     column("row", "Row", 52),
-    column("knit", "Knit", 140),
+    column("knit", "Knit", none),
     column("left", "Left edge", 82),
     column("neck", "Neck", 96),
     column("right", "Right edge", 86),
