@@ -1,5 +1,5 @@
 import test_tabs { BrowserTab, css, open_tab }
-import ./steps { first_chart_line, point_at_stitch }
+import ./steps { enter, first_chart_line, point_at_stitch }
 
 with test_tabs
 
@@ -73,4 +73,15 @@ test "a link that's cut short or out of range is refused" {
   tab = open_tab("/?design=" + text.percent_encode())
   expect tab.is_visible("That link's design couldn't be read, so this is your own.")
   expect tab.count(css(".sizes button")) == 7
+}
+
+test "each slider sets its own count, and each move of one is a step to undo" {
+  tab = open_tab("/")
+  for (slider, rows) in [("Stripe", "5"), ("Stripe", "0"), ("Spacing", "7"), ("Spacing", "1")] {
+    enter(tab, slider, rows)
+  }
+
+  expect tab.texts(css(".slider .muted")) == ["none", "1 row"]
+  for _ in 0..3 { tab.click("Undo") }
+  expect tab.texts(css(".slider .muted")) == ["5 rows", "2 rows"]
 }

@@ -1,3 +1,4 @@
+import ../rules/panel { Span }
 import ../rules/samples { easy_design, extreme_gauges }
 import ../rules/sizes { BodySize, Cut, SleeveStyle }
 
@@ -28,5 +29,23 @@ test "the whole sweater is inside the frame" (
   for drawn in lay.inside + lay.outside {
     expect drawn.corner.x.abs() < lay.frame.width / 2.0
     expect lay.frame.top - lay.frame.height < drawn.corner.y < lay.frame.top
+  }
+}
+
+test "the other sleeve shows the other half of its needles, still from left to right" {
+  right = Strip {
+    corner: Point(10.0, 0.0),
+    across: Point(4.0, 3.0),
+    up: Point(-3.0, 4.0),
+    span: Span { first: -1, last: 0 },
+    course: :plain,
+  }
+
+  expect right.mirrored() == Strip {
+    corner: Point(-18.0, 6.0),
+    across: Point(4.0, -3.0),
+    up: Point(3.0, 4.0),
+    span: Span { first: 0, last: 1 },
+    course: :plain,
   }
 }

@@ -39,6 +39,11 @@ pub fn Report.new(design: Design, size: BodySize) -> Report {
     }
   }
 
+  // No measurement is blamed unless it's really out.
+  claim every miss in result.misses {
+    (miss.knitted - miss.intended).abs() > design.tolerance.units
+  }
+
   sweater = Sweater(design, size)
   readings = design.cut.measures().map(measure => Reading {
     measure,
