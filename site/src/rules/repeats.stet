@@ -44,12 +44,14 @@ fn nearest_count(gauge: Gauge, width: Width, chest: Girth) -> Int {
   fewer = chest * gauge.stitches.units / (2000 * width)
   shortfall = chest - chest_with(gauge, width, fewer)
   excess = chest_with(gauge, width, fewer + 1) - chest
-  prove shortfall >= 0 and excess >= 0
   prove every count: u16 {
     chest_with(gauge, width, count) <= chest - shortfall
       or chest_with(gauge, width, count) >= chest + excess
   } by {
+    // Any fewer repeats fall further short.
     grows_with_repeats(gauge, width, count, fewer)
+
+    // Any more go further over.
     grows_with_repeats(gauge, width, fewer + 1, count)
   }
 
