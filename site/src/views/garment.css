@@ -16,6 +16,6 @@ figcaption :last-child { text-align: end }
 @media screen and (min-width: 76rem) {
   .garment { grid-template: minmax(24rem, 1fr) / minmax(0, 1fr) 21.5rem; height: 100% }
   .worktop { aspect-ratio: auto }
-  .stack { overflow-y: auto }
+  .stack { overflow: hidden auto }
   .stack > :global(*) { flex: none }
 }
