@@ -1,6 +1,9 @@
+import ../drawing/point { Point }
+import ../drawing/strip { stitch_size }
 import ./design { Tolerance }
 import ./gauge { Gauge }
 import ./ledger { Ledger }
+import ./library
 import ./motif { Motif, Width }
 import ./samples { easy_design, extreme_gauges }
 import ./sizes { Cut, Fit, Neckline, SleeveStyle }
@@ -48,6 +51,64 @@ test "a V-neck opens at the center stitch, and a crew neck at a flat bind-off" {
 test "a crew neckband is about as long as a real one" {
   sweater = Sweater(easy_design(Cut { sleeve: SleeveStyle.all[each(0..3)] }), :m)
   expect 420 <= 5 * sweater.neckband.last_row().stitches() <= 500
+}
+
+// Lays a tape along one half of a panel's neck edge, from the center up. It's pulled taut round
+// the corners of the steps, so it knows nothing of the slopes that they were drafted from.
+fn taped_neck(panel: Panel, stitch: Point) -> F64 {
+  gaps = panel.rows.map(row => row.gap).filter(gap => gap > 0)
+  corners = List.filled_by(gaps.size, at => Point(F64(gaps[at]) * stitch.x, F64(at) * stitch.y))
+  var place = Point(0.0, 0.0), length = 0.0
+  while corners.filter(it => it.x > place.x).min_by(it => it.minus(place).unit().y) is some(next) {
+    length += next.minus(place).length()
+    place = next
+  }
+
+  length + F64(gaps.size) * stitch.y - place.y
+}
+
+fn expect_neckband_fits(design: Design, size: BodySize) {
+  sweater = Sweater(design, size)
+  stitch = stitch_size(design.gauge)
+  crown = if design.cut.sleeve == :raglan { sweater.sleeve.last_row().stitches() - 1 } else { 0 }
+  edge = 2.0 * (taped_neck(sweater.front, stitch) + taped_neck(sweater.back, stitch))
+    + 2.0 * F64(crown) * stitch.x
+  band = F64(sweater.neckband.last_row().stitches() - 1) * stitch.x
+
+  // A band that's as long as its edge would flare.
+  expect band < edge
+
+  // It's a twentieth shorter, to the nearest stitch. The draft runs through the steps that the tape
+  // goes round, which saves up to a row in each quarter. It also adds up twenty pieces of edge in
+  // whole millimeters, of which each can be one short or half of one over.
+  expect -stitch.x - 4.0 * stitch.y - 20.0 <= band - 0.95 * edge <= stitch.x + 10.0
+}
+
+test "every neckband is a twentieth shorter than the edge that it's linked to" {
+  set_time_limit(120s)
+  gauges = extreme_gauges + library.gauges.map(it => it.value)
+  gauge = gauges[each(0..10)]
+  for neckline in Neckline.all {
+    for sleeve in SleeveStyle.all {
+      for size in [BodySize.xs, :m, :xxxl] {
+        expect_neckband_fits(Design { gauge, cut: Cut { neckline, sleeve } }, size)
+      }
+    }
+  }
+}
+
+test "so is the neckband of any design" (cut: Cut, gauge: Gauge, size: BodySize) {
+  expect_neckband_fits(Design { cut, gauge }, size)
+}
+
+// The edges are in millimeters, and were worked out from the size chart as two straight lines for
+// a V, and otherwise as halves of an ellipse.
+test "a set-in M's neckband is within two stitches of what geometry gives" {
+  (neckline, edge, rows) =
+    each((Neckline.crew, 448, 6), (:scoop, 612, 5), (:v_neck, 587, 6), (:turtle, 422, 23))
+  band = Sweater(easy_design(Cut { neckline, sleeve: :set_in }), :m).neckband
+  expect (5 * (band.last_row().stitches() - 1) - edge * 19 / 20).abs() <= 2 * 5
+  expect band.rows.size == rows and band.rows.all(row => row.course == :rib)
 }
 
 fn expect_knittable(design: Design, size: BodySize) {
