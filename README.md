@@ -57,8 +57,7 @@ These are only tested:
   are read back from the painted pixels. The sewn-on sleeves and the collar are checked only by
   where they're laid out.
 
-No test covers a stroke on the chart that the browser cancels. Nobody has knitted from these
-instructions, so make a sample first.
+Nobody has knitted from these instructions, so make a sample first.
 
 ## What the brief left open
 

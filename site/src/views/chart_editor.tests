@@ -24,6 +24,41 @@ test "a stroke paints both sides, may leave the chart, and ends when the pointer
   expect tab.attribute("Star", "aria-pressed") == "false"
 }
 
+// Draws a finger along the first line, and leaves it down.
+fn touch_stitches(tab: BrowserTab, first: Int, last: Int) {
+  tab.finger_down(css("#chart"), F64(first) - 0.5, 8.5)
+  tab.finger_move(css("#chart"), F64(last) - 0.5, 8.5)
+}
+
+test "a stroke that the browser cancels keeps what it painted, and paints no more" {
+  set_time_limit(120s)
+  tab = open_chart()
+  tab.click("Paint with C")
+  touch_stitches(tab, 2, 3)
+  tab.cancel_touch()
+  point_at_stitch(tab, 1, 6)
+  point_at_stitch(tab, 1, 7)
+  expect first_chart_line(tab) == "ACCABAAABACC"
+  tab.reload()
+  tab.click("Edit the chart")
+  expect first_chart_line(tab) == "ACCABAAABACC"
+}
+
+test "a canceled stroke and the next one are each a step to undo" {
+  set_time_limit(120s)
+  tab = open_chart()
+  tab.click("Paint with C")
+  touch_stitches(tab, 2, 3)
+  tab.cancel_touch()
+  touch_stitches(tab, 6, 7)
+  tab.finger_up()
+  expect first_chart_line(tab) == "ACCABCCCBACC"
+  tab.click("Undo")
+  expect first_chart_line(tab) == "ACCABAAABACC"
+  tab.click("Undo")
+  expect first_chart_line(tab) == "AAAABAAABAAA"
+}
+
 test "the keys paint one side when mirroring is off" {
   tab = open_chart()
   tab.click("Mirror")
