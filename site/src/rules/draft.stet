@@ -1,6 +1,6 @@
 // Drafts the outline of each panel from the measurements that are intended.
-import ./gauge { Gauge }
-import ./outline { Outline }
+import ./gauge { Count, Gauge, Length }
+import ./outline { Outline, total }
 import ./sizes { BodySize, Cut, Measure }
 import ./slope { Slope }
 
@@ -10,18 +10,25 @@ const underarm_width = 25
 const back_neck_depth = 20
 
 // `reach` is that of the body, which the motif has had a say in.
-pub data Draft { gauge: Gauge, cut: Cut, size: BodySize, reach: Int }
+pub data Draft { gauge: Gauge, cut: Cut, size: BodySize, reach: Count }
+  where gauge.reach_for(cut.intended(size, :neck_width)) < reach
 
-fn Draft.intended(self, measure: Measure) -> Int { @cut.intended(@size, measure) }
-fn Draft.reach_for(self, measure: Measure) -> Int { @gauge.reach_for(@intended(measure)) }
-fn Draft.rows_for(self, measure: Measure) -> Int { @gauge.rows_in(@intended(measure)) }
+fn Draft.intended(self, measure: Measure) -> Length { @cut.intended(@size, measure) }
+fn Draft.reach_for(self, measure: Measure) -> Count { @gauge.reach_for(@intended(measure)) }
+fn Draft.rows_for(self, measure: Measure) -> Count { @gauge.rows_in(@intended(measure)) }
 
 pub fn Draft.back(self) -> Outline {
+  claim never panics
+  claim result.is_knittable() and @has_neck(result)
+
   body = @body()
   Outline { ..body, neck: @round_neck(body.above(), @gauge.rows_in(back_neck_depth)) }
 }
 
 pub fn Draft.front(self) -> Outline {
+  claim never panics
+  claim result.is_knittable() and @has_neck(result)
+
   body = @body()
   rows = @gauge.rows_in(@intended(:neck_depth) - @saddle())
   neck = if @cut.neckline == :v_neck {
@@ -33,8 +40,20 @@ pub fn Draft.front(self) -> Outline {
   Outline { ..body, neck }
 }
 
+// The neck opens above the underarm, and has its full width by the last row.
+spec fn Draft.has_neck(self, panel: Outline) -> Bool {
+  total(panel.neck) == @reach_for(:neck_width)
+    and 1 <= panel.neck.size <= 4
+    and (every slope in panel.neck { 0 <= slope.from and slope.until() <= panel.above() })
+    and panel.above() <= @gauge.rows_in(400)
+}
+
 // What the front and the back share, which is everything but the neck.
 fn Draft.body(self) -> Outline {
+  claim never panics
+  claim result.is_knittable()
+  claim result.widening.is_empty() and total(result.narrowing) + @reach_for(:neck_width) < @reach
+
   armhole_rows = @rows_for(:armhole)
   shoulder_rows = if @cut.sleeve == :raglan { 0 } else { @gauge.rows_in(@cut.sleeve.rise) }
   Outline {
@@ -49,16 +68,25 @@ fn Draft.body(self) -> Outline {
 
 // The top of a raglan sleeve lies over the shoulder, so half of it adds to the body's height.
 fn Draft.saddle(self) -> Int {
+  claim never panics
+  claim 0 <= result <= 30
+
   if @cut.sleeve == :raglan { @gauge.width_of(@crown_reach()) } else { 0 }
 }
 
 // The stitches that the body and the sleeve each bind off at an underarm.
 fn Draft.underarm(self) -> Int {
+  claim never panics
+  claim 0 <= result <= @reach - @shoulder_reach()
+
   min(@gauge.reach_for(2 * underarm_width), (@reach - @shoulder_reach()).ceil_div(2))
 }
 
 // The body's reach at the top of the armhole. A raglan ends in two stitches beside the neck.
 fn Draft.shoulder_reach(self) -> Int {
+  claim never panics
+  claim @reach_for(:neck_width) < result <= @reach
+
   match @cut.sleeve {
     :set_in => min(@reach_for(:shoulders), @reach)
     :raglan => @reach_for(:neck_width) + 1
@@ -80,6 +108,11 @@ fn Draft.shoulder(self, from: Int, rows: Int) -> Slope {
 
 // A flat center and three ever steeper slopes come close to a quarter of an ellipse.
 fn Draft.round_neck(self, top: Int, rows: Int) -> List<Slope> {
+  proved require 3 <= rows <= top <= 999
+  claim never panics
+  claim total(result) == @reach_for(:neck_width)
+  claim every slope in result { top - rows <= slope.from and slope.until() <= top }
+
   gap = @reach_for(:neck_width)
   (flat, quarter) = (gap * 2 / 5, gap / 4)
   from = top - rows
@@ -93,11 +126,19 @@ fn Draft.round_neck(self, top: Int, rows: Int) -> List<Slope> {
 }
 
 fn Draft.v_neck(self, top: Int, rows: Int) -> List<Slope> {
+  proved require 3 <= rows <= top <= 999
+  claim never panics
+  claim total(result) == @reach_for(:neck_width)
+  claim every slope in result { top - rows <= slope.from and slope.until() <= top }
+
   from = top - rows
   [Slope.at_once(from, 1), Slope.between(from + 1, top - rows / 10, @reach_for(:neck_width) - 1)]
 }
 
 pub fn Draft.sleeve(self) -> Outline {
+  claim never panics
+  claim result.is_knittable()
+
   rib_rows = @gauge.rows_in(@cut.sleeve_length.rib)
   below = @rows_for(:sleeve)
   tapering_rows = below - rib_rows
@@ -122,6 +163,10 @@ fn Draft.crown_reach(self) -> Int {
 // A cap is linked to the armhole row for row. A set-in cap stops short, and its crown is sewn
 // along the rows that are left.
 fn Draft.cap_rows(self) -> Int {
+  claim never panics
+  claim result <= @rows_for(:armhole)
+  claim @cut.sleeve == :drop or result >= 12
+
   match @cut.sleeve {
     :set_in => @rows_for(:armhole) - @gauge.rows_in(@gauge.width_of(@crown_reach()))
     :raglan => @rows_for(:armhole)
@@ -130,6 +175,10 @@ fn Draft.cap_rows(self) -> Int {
 }
 
 fn Draft.cap(self) -> List<Slope> {
+  claim never panics
+  claim total(result) < @reach_for(:upper_arm)
+  claim every slope in result { slope.from >= 0 }
+
   if @cut.sleeve == :drop { return [] }
   rows = @cap_rows()
   underarm = Slope.at_once(0, @underarm())
@@ -147,6 +196,9 @@ fn Draft.cap(self) -> List<Slope> {
 
 // A straight band of rib, a twentieth shorter than the neck's edge so that it lies flat.
 pub fn Draft.neckband(self) -> Outline {
+  claim never panics
+  claim result.is_knittable()
+
   half = @neck_edge(@front()) + @neck_edge(@back()) + 2 * @saddle()
   rows = @gauge.rows_in(@cut.neckline.band)
   Outline { cast_on_reach: @gauge.reach_for(2 * half * 19 / 20), rib_rows: rows, below: rows }
@@ -154,9 +206,25 @@ pub fn Draft.neckband(self) -> Outline {
 
 // The length of a panel's neck edge, from the center up one side.
 fn Draft.neck_edge(self, panel: Outline) -> Int {
+  proved require @has_neck(panel)
+  claim never panics
+  claim 8 <= result <= 2500
+
   last = panel.neck[panel.neck.size - 1]
   straight = @gauge.height_of(panel.above() - last.from - last.rows)
-  straight + panel.neck.sum(it => diagonal(@gauge.width_of(it.stitches), @gauge.height_of(it.rows)))
+  prove every slope in panel.neck { slope.stitches <= total(panel.neck) }
+  prove every slope in panel.neck { slope.stitches <= @length_of(slope) <= 500 }
+  prove 0 <= straight <= 410
+  proof sum_le(panel.neck, it => it.stitches, it => @length_of(it))
+  straight + panel.neck.sum(it => @length_of(it))
+}
+
+fn Draft.length_of(self, slope: Slope) -> Int {
+  proved require slope.stitches <= @reach_for(:neck_width) and slope.rows <= @gauge.rows_in(400)
+  claim never panics
+  claim slope.stitches <= result <= 500
+
+  diagonal(@gauge.width_of(slope.stitches), @gauge.height_of(slope.rows))
 }
 
 fn diagonal(width: Int, height: Int) -> Int { (width * width + height * height).isqrt() }

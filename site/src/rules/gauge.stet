@@ -9,6 +9,15 @@ pub type RowDensity = Tenths where 14 <= it <= 100, "Enter 14 to 100 rows."
 pub data Gauge { stitches: StitchDensity, rows: RowDensity }
 pub Gauge is Json
 
+// A number of stitches or rows, and a row's place above or below another. No design comes near
+// these limits, which are only there to show that the arithmetic on them can't overflow.
+pub const max_count = 9999
+pub type Count = Int where 0 <= it <= max_count
+pub type Level = Int where -max_count <= it <= max_count
+
+// It's in millimeters.
+pub type Length = Int where 0 <= it <= 9999
+
 const meter = 1000
 
 // Divides to the nearest whole number. A half rounds up.
@@ -19,7 +28,9 @@ fn divide_rounding(amount: Int, divisor: Int) -> Int {
   (2 * amount + divisor).floor_div(2 * divisor)
 }
 
-pub fn Gauge.rows_in(self, length: Int) -> Int {
+pub fn Gauge.rows_in(self, length: Length) -> Count {
+  claim never panics
+
   // The answer is never more than half a row out.
   claim 2 * (result * meter - length * @rows.units).abs() <= meter
 
@@ -28,7 +39,9 @@ pub fn Gauge.rows_in(self, length: Int) -> Int {
 
 // How many stitches a panel of this width has on each side of its center stitch. A seam takes half
 // of each edge stitch, so a panel that reaches 10 needles each way has 21 stitches and shows 20.
-pub fn Gauge.reach_for(self, width: Int) -> Int {
+pub fn Gauge.reach_for(self, width: Length) -> Count {
+  claim never panics
+
   // The answer is never more than half a stitch out on each side.
   claim (2 * result * meter - width * @stitches.units).abs() <= meter
 
@@ -36,7 +49,8 @@ pub fn Gauge.reach_for(self, width: Int) -> Int {
 }
 
 // The reach of a front and a back that together go round this girth.
-pub fn Gauge.reach_around(self, girth: Int) -> Int {
+pub fn Gauge.reach_around(self, girth: Length) -> Count {
+  claim never panics
   claim (4 * result * meter - girth * @stitches.units).abs() <= 2 * meter
 
   divide_rounding(girth * @stitches.units, 4 * meter)

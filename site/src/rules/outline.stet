@@ -1,4 +1,5 @@
 // A panel's shape as a few counts and slopes, and the rows that those come to.
+import ./gauge { Count, Level, max_count }
 import ./panel { Panel, Row, Zone }
 import ./pattern { Pattern }
 import ./slope { Slope }
@@ -6,33 +7,93 @@ import ./slope { Slope }
 // `below` counts every row under the underarm, including the rib. The slopes count in levels, so
 // their row 0 is the first of the armhole.
 pub data Outline {
-  cast_on_reach: Int,
-  rib_rows: Int,
-  below: Int,
-  armhole_rows: Int = 0,
-  shoulder_rows: Int = 0,
+  cast_on_reach: Count,
+  rib_rows: Count,
+  below: Count,
+  armhole_rows: Count = 0,
+  shoulder_rows: Count = 0,
   widening: List<Slope> = [],
   narrowing: List<Slope> = [],
   neck: List<Slope> = [],
-} where 1 <= rib_rows <= below and armhole_rows >= 0 and shoulder_rows >= 0
+} where 1 <= rib_rows <= below
+
+// A panel widens between its rib and its underarm, and only narrows or divides above that. Its side
+// edge never runs into the neck, or into the center.
+pub spec fn Outline.is_knittable(self) -> Bool {
+  widest = @cast_on_reach + total(@widening)
+  (every slope in @widening { @rib_rows - @below <= slope.from and slope.until() <= 0 })
+    and (every slope in @narrowing { slope.from >= 0 })
+    and (every slope in @neck { slope.from >= 0 })
+    and total(@narrowing) + total(@neck) < widest
+    and @cast_on_reach > 0
+    and widest <= max_count
+    and @below + @above() <= max_count
+}
+
+pub spec fn total(slopes: [Slope]) -> Int { slopes.sum(it => it.stitches) }
 
 pub fn Outline.above(self) -> Int { @armhole_rows + @shoulder_rows }
 
 pub fn Outline.knit(self, pattern: Pattern) -> Panel {
+  proved require @is_knittable()
+  claim never panics
+  claim result.rows.size == @below + @above() and result.underarm == @below
+  claim result.rows_in(:armhole) == @armhole_rows
+  claim every at, row in result.rows {
+    row.reach == @reach_at(at - @below)
+      and row.gap == @gap_at(at - @below)
+      and row.gap < row.reach
+      and row.zone == @zone_at(at - @below)
+      and row.course == pattern.course_at(at - @below, @rib_rows - @below)
+  }
+
   rows = List.filled_by(@below + @above(), at => @row_at(at - @below, pattern))
+  proof counts_a_run(rows, row => row.zone == :armhole, @below, @below + @armhole_rows)
   Panel { rows, underarm: @below }
 }
 
-fn Outline.row_at(self, level: Int, pattern: Pattern) -> Row {
+proof fn counts_a_run(rows: [Row], is_counted: fn(Row) -> Bool, from: Int, until: Int) {
+  require 0 <= from <= until
+  require every at, row in rows { is_counted(row) == (from <= at < until) }
+  claim rows.count(is_counted) == rows.size.clamp(from, until) - from
+
+  if rows.size > 0 { counts_a_run(rows[..rows.size - 1], is_counted, from, until) }
+}
+
+fn Outline.row_at(self, level: Level, pattern: Pattern) -> Row {
+  proved require @is_knittable()
+  claim never panics
+  claim result.gap < result.reach
+
   Row {
-    reach: @cast_on_reach + done_by(@widening, level) - done_by(@narrowing, level),
-    gap: done_by(@neck, level),
+    reach: @reach_at(level),
+    gap: @gap_at(level),
     zone: @zone_at(level),
     course: pattern.course_at(level, @rib_rows - @below),
   }
 }
 
-fn done_by(slopes: [Slope], level: Int) -> Int { slopes.sum(it => it.done_by(level)) }
+fn Outline.reach_at(self, level: Level) -> Int {
+  proved require @is_knittable()
+
+  @cast_on_reach + done_by(@widening, level) - done_by(@narrowing, level)
+}
+
+fn Outline.gap_at(self, level: Level) -> Int {
+  proved require @is_knittable()
+
+  done_by(@neck, level)
+}
+
+fn done_by(slopes: [Slope], level: Level) -> Int {
+  proved require total(slopes) <= max_count
+  claim never panics
+  claim 0 <= result <= total(slopes)
+  claim if every slope in slopes { level < slope.from } { result == 0 }
+  claim if every slope in slopes { level >= slope.until() - 1 } { result == total(slopes) }
+
+  slopes.sum(it => it.done_by(level))
+}
 
 fn Outline.zone_at(self, level: Int) -> Zone {
   if level < @rib_rows - @below { return :rib }

@@ -1,4 +1,5 @@
 // A knitted panel, row by row.
+import ./gauge { Count, max_count }
 import ./pattern { Course }
 
 // The part of a panel that a row is in. On a sleeve, `armhole` is the cap.
@@ -7,7 +8,7 @@ pub type Zone = rib | body | armhole | shoulder
 // Needles count out from 0 at the center, and those on the left are negative. A row has a stitch
 // on each needle from `gap` to `reach`, both ways. Only one side is stored, so a lopsided row can't
 // be written down. `gap` is 0 until the neck divides the row.
-pub data Row { reach: Int, gap: Int, zone: Zone, course: Course } where 0 <= gap <= reach
+pub data Row { reach: Count, gap: Count, zone: Zone, course: Course } where gap <= reach
 
 // Neighboring needles that are in work, with both ends included.
 pub data Span { first: Int, last: Int }
@@ -37,7 +38,7 @@ pub fn Row.neck_opening(self) -> Int {
 }
 
 // `rows` begins with the cast-on, and the first `underarm` of them lie below the underarm.
-pub data Panel { rows: List<Row>, underarm: Size } where 1 <= underarm <= rows.size
+pub data Panel { rows: List<Row>, underarm: Size } where 1 <= underarm <= rows.size <= max_count
 
 pub fn Panel.last_row(self) -> Row { @rows[@rows.size - 1] }
 

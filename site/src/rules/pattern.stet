@@ -3,6 +3,7 @@
 // A row's level is its height above the underarm, where level 0 is the first row of the armhole.
 // Every panel counts its stripes from there, which is what makes them meet at the seams.
 import json { Json }
+import ./gauge { Level }
 import ./motif { Motif, Yarn }
 
 pub table Placement | label: Str {
@@ -25,7 +26,9 @@ pub Pattern is Json
 pub type Course = rib | plain | stripe | motif(line: Int)
 
 // The course at a level, on a panel whose rib ends just below the level `lowest`.
-pub fn Pattern.course_at(self, level: Int, lowest: Int) -> Course {
+pub fn Pattern.course_at(self, level: Level, lowest: Level) -> Course {
+  claim never panics
+
   if level < lowest { return :rib }
   (course, rows_in) = @band_at(level)
 
@@ -34,7 +37,7 @@ pub fn Pattern.course_at(self, level: Int, lowest: Int) -> Course {
 }
 
 // The course at a level, and how many rows of the same band lie below it.
-fn Pattern.band_at(self, level: Int) -> (Course, Int) {
+fn Pattern.band_at(self, level: Level) -> (Course, Int) {
   if not @covers(level) { return (:plain, 0) }
   height = @motif.height()
   period = height + @spacing + if @stripe > 0 { @stripe + @spacing } else { 0 }

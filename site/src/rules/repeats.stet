@@ -1,5 +1,5 @@
 // Fits whole repeats of a motif round the chest.
-import ./gauge { Gauge }
+import ./gauge { Count, Gauge }
 import ./motif { Width }
 
 pub type Girth = Int where 500 <= it <= 2000
@@ -11,9 +11,14 @@ pub fn chest_with(gauge: Gauge, width: Width, repeats: Int) -> Int {
 
 // `repeats` is the whole number that comes nearest to the chest, and `miss` is how far out that
 // is. If it's too far, the body is knitted to the nearest stitch, and the seams cut the motif.
-pub data RepeatFit { repeats: Int, miss: Int, fits: Bool, reach: Int }
+pub data RepeatFit { repeats: Int, miss: Int, fits: Bool, reach: Count }
 
 pub fn fit(gauge: Gauge, width: Width, chest: Girth, tolerance: Int) -> RepeatFit {
+  claim never panics
+
+  // Whatever the motif, the chest is within the tolerance or else within two stitches.
+  claim (gauge.width_of(4 * result.reach) - chest).abs() <= max(tolerance, gauge.width_of(2) + 1)
+
   // A motif that fits has whole repeats from seam to seam, and a chest within the tolerance.
   claim if result.fits {
     2 * result.reach == result.repeats * width

@@ -18,6 +18,10 @@ pub type Report {
 }
 
 pub fn Report.new(design: Design, size: BodySize) -> Report {
+  // Every design that the page accepts can be drafted and measured.
+  claim never panics
+  claim terminates
+
   spec width = design.pattern.motif.width()
   spec chest = design.cut.intended(size, :chest)
 
@@ -64,6 +68,9 @@ pub fn Report.reading(self, measure: Measure) -> Reading {
 
 // Widths leave out the half stitch that each seam takes.
 fn knitted(design: Design, sweater: Sweater, measure: Measure) -> Int {
+  claim never panics
+  claim 0 <= result <= 10_000_000
+
   gauge = design.gauge
   front = sweater.front
   sleeve = sweater.sleeve

@@ -1,5 +1,6 @@
 // The size chart, and the measurements that a cut intends for each size. All are in millimeters.
 import json { Json }
+import ./gauge { Length }
 
 // The wearer's measurements. `arm` runs from the underarm to the wrist.
 pub table BodySize | label: Str | chest: Int | length: Int | shoulders: Int | armhole: Int
@@ -77,7 +78,9 @@ pub fn Cut.measures(self) -> List<Measure> {
   Measure.all.filter(measure => measure != :shoulders or @sleeve == :set_in)
 }
 
-pub fn Cut.intended(self, size: BodySize, measure: Measure) -> Int {
+pub fn Cut.intended(self, size: BodySize, measure: Measure) -> Length {
+  claim never panics
+
   match measure {
     :chest => size.chest + @fit.ease
     :length => size.length + @body_length.change

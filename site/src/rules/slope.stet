@@ -1,7 +1,8 @@
 // Spreads shaping evenly over rows.
+import ./gauge { Count, Level }
 
 // An edge that moves by `stitches` over `rows` rows, of which the first is `from`.
-pub data Slope { from: Int, rows: Int, stitches: Int } where rows >= 1 and stitches >= 0
+pub data Slope { from: Level, rows: Count, stitches: Count } where rows >= 1
 
 // Shaping that's all done in one row, such as the bind-off at an underarm.
 pub fn Slope.at_once(row: Int, stitches: Int) -> Slope { Slope { from: row, rows: 1, stitches } }
@@ -11,8 +12,12 @@ pub fn Slope.between(from: Int, until: Int, stitches: Int) -> Slope {
   Slope { from, rows: max(until - from, 1), stitches }
 }
 
+// The first row after the slope.
+pub fn Slope.until(self) -> Int { @from + @rows }
+
 // How many of the stitches have been shaped once `row` is knitted.
-pub fn Slope.done_by(self, row: Int) -> Int {
+pub fn Slope.done_by(self, row: Level) -> Int {
+  claim never panics
   claim 0 <= result <= @stitches
   claim if row < @from { result == 0 }
   claim if row >= @from + @rows - 1 { result == @stitches }
@@ -23,7 +28,7 @@ pub fn Slope.done_by(self, row: Int) -> Int {
 
 // Shaping never bunches up or stalls: any stretch of a slope's rows gets its fair share of the
 // stitches, to within less than one.
-pub proof fn is_spread_evenly(slope: Slope, earlier: Int, later: Int) {
+pub proof fn is_spread_evenly(slope: Slope, earlier: Level, later: Level) {
   require slope.from - 1 <= earlier <= later < slope.from + slope.rows
 
   spec shaped = slope.done_by(later) - slope.done_by(earlier)

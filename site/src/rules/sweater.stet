@@ -23,6 +23,7 @@ pub type Sweater {
   // At the side seams, every row of the front meets a row of the back in the same stripe.
   claim @front.rows.size == @back.rows.size and @front.underarm == @back.underarm
   claim every at in 0..@front.rows.size { @front.rows[at].course == @back.rows[at].course }
+  claim @front.underarm + @front.rows_in(:armhole) <= @front.rows.size
   // At the armholes, every row of the cap meets a row of the body in the same stripe.
   claim @sleeve.rows.size - @sleeve.underarm <= @front.rows.size - @front.underarm
   claim every level in 0..@sleeve.rows.size - @sleeve.underarm {
@@ -30,6 +31,9 @@ pub type Sweater {
   }
 
 pub fn Sweater.new(design: Design, size: BodySize) -> Sweater {
+  claim never panics
+  claim terminates
+
   // The body is as wide as the motif was fitted to.
   claim result.motif == fit_motif(design, size)
   claim result.front.widest_row().reach == result.motif.reach
