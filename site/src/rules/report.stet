@@ -16,6 +16,7 @@ pub type Report {
   pub readonly misses: List<Reading>,
   pub readonly is_motif_cut: Bool,
 }
+  claim any reading in @readings { reading.measure == :chest }
 
 pub fn Report.new(design: Design, size: BodySize) -> Report {
   // Every design that the page accepts can be drafted and measured.
@@ -31,21 +32,34 @@ pub fn Report.new(design: Design, size: BodySize) -> Report {
       (repeats.chest_with(design.gauge, width, count) - chest).abs() > design.tolerance.units
     })
 
-  // A size that isn't flagged never has a broken repeat at its seams, or a measurement that's out.
+  // A size that isn't flagged never has a broken repeat at its seams.
   claim if not result.is_flagged() and design.pattern.motif.has_repeat() {
     2 * result.sweater.front.widest_row().reach == result.sweater.motif.repeats * width
       and 2 * result.sweater.back.widest_row().reach == result.sweater.motif.repeats * width
   }
 
-  claim if not result.is_flagged() {
-    every reading in result.readings {
-      (reading.knitted - reading.intended).abs() <= design.tolerance.units
-    }
+  // It's flagged exactly when its motif is cut or a measurement is out.
+  claim result.is_flagged()
+    == (result.is_motif_cut or any reading in result.readings {
+      (reading.knitted - reading.intended).abs() > design.tolerance.units
+    })
+
+  // The misses are all the measurements that are out and no others, even if the motif is flagged.
+  claim result.misses
+    == result.readings.filter(it => (it.knitted - it.intended).abs() > design.tolerance.units)
+
+  // Each measure of the cut is listed, beside what was intended for this size.
+  claim result.readings.map(it => it.measure) == design.cut.measures()
+  claim every reading in result.readings {
+    reading.intended == design.cut.intended(size, reading.measure)
   }
 
-  // No measurement is blamed unless it's really out.
-  claim every miss in result.misses {
-    (miss.knitted - miss.intended).abs() > design.tolerance.units
+  // The chest is what this size's front and back come to, less a stitch for each side seam.
+  claim result.sweater == Sweater(design, size)
+  spec round_chest =
+    result.sweater.front.widest_row().stitches() + result.sweater.back.widest_row().stitches() - 2
+  claim every reading in result.readings {
+    if reading.measure == :chest { reading.knitted == design.gauge.width_of(round_chest) }
   }
 
   sweater = Sweater(design, size)
@@ -63,6 +77,8 @@ pub fn Report.new(design: Design, size: BodySize) -> Report {
 pub fn Report.is_flagged(self) -> Bool { @is_motif_cut or not @misses.is_empty() }
 
 pub fn Report.reading(self, measure: Measure) -> Reading {
+  claim result.measure == measure and @readings.has(result)
+
   @readings.first_where(it => it.measure == measure) else panic("this cut has no such measure")
 }
 

@@ -75,6 +75,10 @@ pub table Measure | label: Str {
 
 // Only a set-in sleeve leaves the shoulders a width of their own.
 pub fn Cut.measures(self) -> List<Measure> {
+  claim every measure in Measure.all {
+    result.has(measure) == (measure != :shoulders or @sleeve == :set_in)
+  }
+
   Measure.all.filter(measure => measure != :shoulders or @sleeve == :set_in)
 }
 

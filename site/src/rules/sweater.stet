@@ -35,9 +35,10 @@ pub fn Sweater.new(design: Design, size: BodySize) -> Sweater {
   claim terminates
 
   // The body is as wide as the motif was fitted to.
-  claim result.motif == fit_motif(design, size)
+  claim result.size == size and result.motif == fit_motif(design, size)
   claim result.front.widest_row().reach == result.motif.reach
   claim result.back.widest_row().reach == result.motif.reach
+  claim result.front.widest_row().gap == 0 and result.back.widest_row().gap == 0
 
   // A raglan seam has no rows left over on either side.
   claim if design.cut.sleeve == :raglan {
