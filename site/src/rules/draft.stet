@@ -11,7 +11,7 @@ const back_neck_depth = 20
 
 // `reach` is that of the body, which the motif has had a say in.
 pub data Draft { gauge: Gauge, cut: Cut, size: BodySize, reach: Count }
-  where gauge.reach_for(cut.intended(size, :neck_width)) < reach
+  where gauge.reach_for(cut.intended(size, :shoulders)) <= reach
 
 fn Draft.intended(self, measure: Measure) -> Length { @cut.intended(@size, measure) }
 fn Draft.reach_for(self, measure: Measure) -> Count { @gauge.reach_for(@intended(measure)) }
@@ -20,6 +20,7 @@ fn Draft.rows_for(self, measure: Measure) -> Count { @gauge.rows_in(@intended(me
 pub fn Draft.back(self) -> Outline {
   claim never panics
   claim result.is_knittable() and @has_neck(result)
+  claim result == Outline { ..@body(), neck: result.neck } and @is_body(result)
 
   body = @body()
   Outline { ..body, neck: @round_neck(body.above(), @gauge.rows_in(back_neck_depth)) }
@@ -28,6 +29,8 @@ pub fn Draft.back(self) -> Outline {
 pub fn Draft.front(self) -> Outline {
   claim never panics
   claim result.is_knittable() and @has_neck(result)
+  claim result == Outline { ..@body(), neck: result.neck } and @is_body(result)
+  claim result.neck_rows() == @gauge.rows_in(@intended(:neck_depth) - @saddle())
 
   body = @body()
   rows = @gauge.rows_in(@intended(:neck_depth) - @saddle())
@@ -48,11 +51,21 @@ spec fn Draft.has_neck(self, panel: Outline) -> Bool {
     and panel.above() <= @gauge.rows_in(400)
 }
 
+spec fn Draft.is_body(self, panel: Outline) -> Bool {
+  panel.is_knittable()
+    and panel.cast_on_reach == @reach
+    and panel.widening.is_empty()
+    and panel.below + panel.above() == @gauge.rows_in(@intended(:length) - @saddle())
+    and panel.armhole_rows == @rows_for(:armhole)
+    and (panel.shoulder_rows == 0) == (@cut.sleeve == :raglan)
+    and panel.reach_at(panel.armhole_rows - 1) == @shoulder_reach()
+}
+
 // What the front and the back share, which is everything but the neck.
 fn Draft.body(self) -> Outline {
   claim never panics
-  claim result.is_knittable()
-  claim result.widening.is_empty() and total(result.narrowing) + @reach_for(:neck_width) < @reach
+  claim result.is_knittable() and @is_body(result)
+  claim total(result.narrowing) + @reach_for(:neck_width) < @reach
 
   armhole_rows = @rows_for(:armhole)
   shoulder_rows = if @cut.sleeve == :raglan { 0 } else { @gauge.rows_in(@cut.sleeve.rise) }
@@ -112,6 +125,7 @@ fn Draft.round_neck(self, top: Int, rows: Int) -> List<Slope> {
   claim never panics
   claim total(result) == @reach_for(:neck_width)
   claim every slope in result { top - rows <= slope.from and slope.until() <= top }
+  claim result[0].from == top - rows and result[0].done_by(top - rows) > 0
 
   gap = @reach_for(:neck_width)
   (flat, quarter) = (gap * 2 / 5, gap / 4)
@@ -130,6 +144,7 @@ fn Draft.v_neck(self, top: Int, rows: Int) -> List<Slope> {
   claim never panics
   claim total(result) == @reach_for(:neck_width)
   claim every slope in result { top - rows <= slope.from and slope.until() <= top }
+  claim result[0].from == top - rows and result[0].done_by(top - rows) > 0
 
   from = top - rows
   [Slope.at_once(from, 1), Slope.between(from + 1, top - rows / 10, @reach_for(:neck_width) - 1)]
@@ -138,6 +153,10 @@ fn Draft.v_neck(self, top: Int, rows: Int) -> List<Slope> {
 pub fn Draft.sleeve(self) -> Outline {
   claim never panics
   claim result.is_knittable()
+  claim result.below == @rows_for(:sleeve) and result.above() == @cap_rows()
+  claim result.cast_on_reach == @reach_for(:cuff)
+  claim result.cast_on_reach + total(result.widening) == @reach_for(:upper_arm)
+  claim if @cut.sleeve != :drop { result.reach_at(result.above() - 1) == @crown_reach() }
 
   rib_rows = @gauge.rows_in(@cut.sleeve_length.rib)
   below = @rows_for(:sleeve)
@@ -164,7 +183,7 @@ fn Draft.crown_reach(self) -> Int {
 // along the rows that are left.
 fn Draft.cap_rows(self) -> Int {
   claim never panics
-  claim result <= @rows_for(:armhole)
+  claim 0 <= result <= @rows_for(:armhole)
   claim @cut.sleeve == :drop or result >= 12
 
   match @cut.sleeve {

@@ -68,3 +68,9 @@ pub fn Gauge.height_of(self, rows: Int) -> Int {
 
   divide_rounding(rows * meter, @rows.units)
 }
+
+// A length that's rounded to stitches or rows and measured again is out by no more than this.
+pub proof fn measures_back(gauge: Gauge, length: Length) {
+  claim (gauge.width_of(2 * gauge.reach_for(length)) - length).abs() <= gauge.width_of(1)
+  claim (gauge.height_of(gauge.rows_in(length)) - length).abs() <= (gauge.height_of(1) + 1) / 2
+}

@@ -23,7 +23,10 @@ pub spec fn Outline.is_knittable(self) -> Bool {
   widest = @cast_on_reach + total(@widening)
   (every slope in @widening { @rib_rows - @below <= slope.from and slope.until() <= 0 })
     and (every slope in @narrowing { slope.from >= 0 })
-    and (every slope in @neck { slope.from >= 0 })
+    and (every slope in @neck {
+      0 <= @neck[0].from <= slope.from and slope.until() <= @above()
+    })
+    and (@neck.is_empty() or @neck[0].done_by(@neck[0].from) > 0)
     and total(@narrowing) + total(@neck) < widest
     and @cast_on_reach > 0
     and widest <= max_count
@@ -34,11 +37,20 @@ pub spec fn total(slopes: [Slope]) -> Int { slopes.sum(it => it.stitches) }
 
 pub fn Outline.above(self) -> Int { @armhole_rows + @shoulder_rows }
 
+pub spec fn Outline.neck_rows(self) -> Int {
+  if @neck.is_empty() { 0 } else { @above() - @neck[0].from }
+}
+
 pub fn Outline.knit(self, pattern: Pattern) -> Panel {
   proved require @is_knittable()
   claim never panics
   claim result.rows.size == @below + @above() and result.underarm == @below
   claim result.rows_in(:armhole) == @armhole_rows
+  claim result.divided_rows() == @neck_rows()
+  claim result.rows[0].reach == @cast_on_reach
+  claim result.widest_row().reach == @cast_on_reach + total(@widening)
+  claim result.widest_row().gap == 0
+  claim result.last_row().gap == total(@neck)
   claim every at, row in result.rows {
     row.reach == @reach_at(at - @below)
       and row.gap == @gap_at(at - @below)
@@ -49,6 +61,7 @@ pub fn Outline.knit(self, pattern: Pattern) -> Panel {
 
   rows = List.filled_by(@below + @above(), at => @row_at(at - @below, pattern))
   proof counts_a_run(rows, row => row.zone == :armhole, @below, @below + @armhole_rows)
+  proof counts_a_run(rows, row => row.gap > 0, rows.size - @neck_rows(), rows.size)
   Panel { rows, underarm: @below }
 }
 
@@ -73,13 +86,15 @@ fn Outline.row_at(self, level: Level, pattern: Pattern) -> Row {
   }
 }
 
-fn Outline.reach_at(self, level: Level) -> Int {
+pub fn Outline.reach_at(self, level: Level) -> Int {
   proved require @is_knittable()
 
   @cast_on_reach + done_by(@widening, level) - done_by(@narrowing, level)
 }
 
 fn Outline.gap_at(self, level: Level) -> Int {
+  claim (result > 0) == (@neck.size > 0 and level >= @neck[0].from)
+
   proved require @is_knittable()
 
   done_by(@neck, level)
@@ -89,6 +104,7 @@ fn done_by(slopes: [Slope], level: Level) -> Int {
   proved require total(slopes) <= max_count
   claim never panics
   claim 0 <= result <= total(slopes)
+  claim every slope in slopes { slope.done_by(level) <= result }
   claim if every slope in slopes { level < slope.from } { result == 0 }
   claim if every slope in slopes { level >= slope.until() - 1 } { result == total(slopes) }
 

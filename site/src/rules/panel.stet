@@ -46,3 +46,5 @@ pub fn Panel.last_row(self) -> Row { @rows[@rows.size - 1] }
 pub fn Panel.widest_row(self) -> Row { @rows[@underarm - 1] }
 
 pub fn Panel.rows_in(self, zone: Zone) -> Int { @rows.count(row => row.zone == zone) }
+
+pub fn Panel.divided_rows(self) -> Int { @rows.count(row => row.gap > 0) }

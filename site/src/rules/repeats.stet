@@ -16,8 +16,12 @@ pub data RepeatFit { repeats: Int, miss: Int, fits: Bool, reach: Count }
 pub fn fit(gauge: Gauge, width: Width, chest: Girth, tolerance: Int) -> RepeatFit {
   claim never panics
 
-  // Whatever the motif, the chest is within the tolerance or else within two stitches.
-  claim (gauge.width_of(4 * result.reach) - chest).abs() <= max(tolerance, gauge.width_of(2) + 1)
+  // The chest is never out by more than the tolerance or two stitches, whichever is more. The
+  // narrowest repeat costs nothing.
+  claim (gauge.width_of(4 * result.reach) - chest).abs() <= max(tolerance, gauge.width_of(2))
+  claim if width == 2 {
+    (gauge.width_of(4 * result.reach) - chest).abs() <= gauge.width_of(2)
+  }
 
   // A motif that fits has whole repeats from seam to seam, and a chest within the tolerance.
   claim if result.fits {
@@ -35,6 +39,7 @@ pub fn fit(gauge: Gauge, width: Width, chest: Girth, tolerance: Int) -> RepeatFi
 
   repeats = nearest_count(gauge, width, chest)
   miss = chest_with(gauge, width, repeats) - chest
+  prove (chest_with(gauge, 2, gauge.reach_around(chest)) - chest).abs() <= gauge.width_of(2)
   fits = miss.abs() <= tolerance
   reach = if fits { repeats * (width / 2) } else { gauge.reach_around(chest) }
   RepeatFit { repeats, miss, fits, reach }

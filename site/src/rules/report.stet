@@ -1,5 +1,6 @@
 // Measures a sweater from its rows, and flags whatever is outside the tolerance.
 import ./design { Design }
+import ./gauge { measures_back }
 import ./repeats
 import ./sizes { BodySize, Measure }
 import ./sweater { Sweater }
@@ -54,6 +55,11 @@ pub fn Report.new(design: Design, size: BodySize) -> Report {
     reading.intended == design.cut.intended(size, reading.measure)
   }
 
+  // Only the motif can put a measurement out by more than rounding does, and only the chest.
+  claim every reading in result.readings {
+    is_only_rounded(design, reading.measure, reading.knitted - reading.intended)
+  }
+
   // The chest is what this size's front and back come to, less a stitch for each side seam.
   claim result.sweater == Sweater(design, size)
   spec round_chest =
@@ -70,8 +76,25 @@ pub fn Report.new(design: Design, size: BodySize) -> Report {
   })
 
   misses = readings.filter(reading => reading.difference().abs() > design.tolerance.units)
+  prove every reading in readings {
+    is_only_rounded(design, reading.measure, reading.knitted - reading.intended)
+  } by {
+    measures_as_drafted(design, size, reading.measure)
+  }
+
   is_motif_cut = design.pattern.motif.has_repeat() and not sweater.motif.fits
   Report { sweater, readings, misses, is_motif_cut }
+}
+
+// Rounding costs up to half a stitch at each edge of each panel that a width crosses, or half a
+// row.
+spec fn is_only_rounded(design: Design, measure: Measure, difference: Int) -> Bool {
+  gauge = design.gauge
+  match measure {
+    :chest => design.pattern.motif.has_repeat() or difference.abs() <= gauge.width_of(2)
+    :shoulders | :neck_width | :upper_arm | :cuff => difference.abs() <= gauge.width_of(1)
+    :length | :armhole | :neck_depth | :sleeve => difference.abs() <= (gauge.height_of(1) + 1) / 2
+  }
 }
 
 pub fn Report.is_flagged(self) -> Bool { @is_motif_cut or not @misses.is_empty() }
@@ -97,9 +120,24 @@ fn knitted(design: Design, sweater: Sweater, measure: Measure) -> Int {
     :shoulders => gauge.width_of(2 * front.rows[front.underarm + front.rows_in(:armhole) - 1].reach)
     :armhole => gauge.height_of(front.rows_in(:armhole))
     :neck_width => gauge.width_of(2 * front.last_row().gap)
-    :neck_depth => gauge.height_of(front.rows.count(row => row.gap > 0)) + saddle
+    :neck_depth => gauge.height_of(front.divided_rows()) + saddle
     :upper_arm => gauge.width_of(2 * sleeve.widest_row().reach)
     :cuff => gauge.width_of(2 * sleeve.rows[0].reach)
     :sleeve => gauge.height_of(sleeve.underarm)
   }
+}
+
+proof fn measures_as_drafted(design: Design, size: BodySize, measure: Measure) {
+  spec sweater = Sweater(design, size)
+  spec intended = design.cut.intended(size, measure)
+  claim if measure != :shoulders or design.cut.sleeve == :set_in {
+    is_only_rounded(design, measure, knitted(design, sweater, measure) - intended)
+  } by {
+    cases measure
+  }
+
+  measures_back(design.gauge, intended)
+  prove sweater.has_body_for(design.gauge, design.cut)
+  spec saddle = sweater.saddle(design.gauge, design.cut)
+  if intended >= saddle { measures_back(design.gauge, intended - saddle) }
 }

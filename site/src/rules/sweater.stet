@@ -1,9 +1,10 @@
 // One size of a design, as the panels to knit.
 import ./design { Design }
 import ./draft { Draft }
+import ./gauge { Gauge }
 import ./panel { Panel }
 import ./repeats { RepeatFit }
-import ./sizes { BodySize }
+import ./sizes { BodySize, Cut }
 
 pub table Piece | label: Str | copies: Int {
   front         | "Front"    | 1
@@ -40,6 +41,11 @@ pub fn Sweater.new(design: Design, size: BodySize) -> Sweater {
   claim result.back.widest_row().reach == result.motif.reach
   claim result.front.widest_row().gap == 0 and result.back.widest_row().gap == 0
 
+  // Every other measurement gets the nearest whole number of stitches or rows.
+  claim result.has_body_for(design.gauge, design.cut)
+  claim result.has_neck_for(design.gauge, design.cut)
+  claim result.has_sleeve_for(design.gauge, design.cut)
+
   // A raglan seam has no rows left over on either side.
   claim if design.cut.sleeve == :raglan {
     result.sleeve.rows.size - result.sleeve.underarm
@@ -56,6 +62,35 @@ pub fn Sweater.new(design: Design, size: BodySize) -> Sweater {
     sleeve: plan.sleeve().knit(design.pattern),
     neckband: plan.neckband().knit(design.pattern),
   }
+}
+
+// The top of a raglan sleeve lies over the shoulder, so half of it adds to the body's height.
+pub spec fn Sweater.saddle(self, gauge: Gauge, cut: Cut) -> Int {
+  if cut.sleeve == :raglan { gauge.width_of(@sleeve.last_row().reach) } else { 0 }
+}
+
+pub spec fn Sweater.has_body_for(self, gauge: Gauge, cut: Cut) -> Bool {
+  armhole_rows = @front.rows_in(:armhole)
+  0 <= @saddle(gauge, cut) <= 30
+    and @front.rows.size == gauge.rows_in(cut.intended(@size, :length) - @saddle(gauge, cut))
+    and armhole_rows == gauge.rows_in(cut.intended(@size, :armhole))
+    and if cut.sleeve == :set_in {
+      @front.rows[@front.underarm + armhole_rows - 1].reach
+        == gauge.reach_for(cut.intended(@size, :shoulders))
+    }
+}
+
+pub spec fn Sweater.has_neck_for(self, gauge: Gauge, cut: Cut) -> Bool {
+  0 <= @saddle(gauge, cut) <= 30
+    and @front.last_row().gap == gauge.reach_for(cut.intended(@size, :neck_width))
+    and @front.divided_rows()
+      == gauge.rows_in(cut.intended(@size, :neck_depth) - @saddle(gauge, cut))
+}
+
+pub spec fn Sweater.has_sleeve_for(self, gauge: Gauge, cut: Cut) -> Bool {
+  @sleeve.rows[0].reach == gauge.reach_for(cut.intended(@size, :cuff))
+    and @sleeve.widest_row().reach == gauge.reach_for(cut.intended(@size, :upper_arm))
+    and @sleeve.underarm == gauge.rows_in(cut.intended(@size, :sleeve))
 }
 
 pub fn fit_motif(design: Design, size: BodySize) -> RepeatFit {
