@@ -58,6 +58,7 @@ spec fn Draft.is_body(self, panel: Outline) -> Bool {
     and panel.below + panel.above() == @gauge.rows_in(@intended(:length) - @saddle())
     and panel.armhole_rows == @rows_for(:armhole)
     and (panel.shoulder_rows == 0) == (@cut.sleeve == :raglan)
+    and panel.reach_at(0) == @reach - @underarm()
     and panel.reach_at(panel.armhole_rows - 1) == @shoulder_reach()
 }
 
@@ -156,6 +157,7 @@ pub fn Draft.sleeve(self) -> Outline {
   claim result.below == @rows_for(:sleeve) and result.above() == @cap_rows()
   claim result.cast_on_reach == @reach_for(:cuff)
   claim result.cast_on_reach + total(result.widening) == @reach_for(:upper_arm)
+  claim if @cut.sleeve != :drop { result.reach_at(0) == @reach_for(:upper_arm) - @underarm() }
   claim if @cut.sleeve != :drop { result.reach_at(result.above() - 1) == @crown_reach() }
 
   rib_rows = @gauge.rows_in(@cut.sleeve_length.rib)

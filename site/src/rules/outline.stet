@@ -45,6 +45,7 @@ pub fn Outline.knit(self, pattern: Pattern) -> Panel {
   proved require @is_knittable()
   claim never panics
   claim result.rows.size == @below + @above() and result.underarm == @below
+  claim result.is_sound(pattern)
   claim result.rows_in(:armhole) == @armhole_rows
   claim result.divided_rows() == @neck_rows()
   claim result.rows[0].reach == @cast_on_reach
@@ -54,7 +55,6 @@ pub fn Outline.knit(self, pattern: Pattern) -> Panel {
   claim every at, row in result.rows {
     row.reach == @reach_at(at - @below)
       and row.gap == @gap_at(at - @below)
-      and row.gap < row.reach
       and row.zone == @zone_at(at - @below)
       and row.course == pattern.course_at(at - @below, @rib_rows - @below)
   }
@@ -62,6 +62,10 @@ pub fn Outline.knit(self, pattern: Pattern) -> Panel {
   rows = List.filled_by(@below + @above(), at => @row_at(at - @below, pattern))
   proof counts_a_run(rows, row => row.zone == :armhole, @below, @below + @armhole_rows)
   proof counts_a_run(rows, row => row.gap > 0, rows.size - @neck_rows(), rows.size)
+  prove every at in 1..rows.size { rows[at - 1].gap <= rows[at].gap } by {
+    never_goes_back(@neck, at - @below)
+  }
+
   Panel { rows, underarm: @below }
 }
 
@@ -109,6 +113,13 @@ fn done_by(slopes: [Slope], level: Level) -> Int {
   claim if every slope in slopes { level >= slope.until() - 1 } { result == total(slopes) }
 
   slopes.sum(it => it.done_by(level))
+}
+
+proof fn never_goes_back(slopes: [Slope], level: Level) {
+  require total(slopes) <= max_count and level > -max_count
+  claim done_by(slopes, level - 1) <= done_by(slopes, level)
+
+  sum_le(slopes, it => it.done_by(level - 1), it => it.done_by(level))
 }
 
 fn Outline.zone_at(self, level: Int) -> Zone {

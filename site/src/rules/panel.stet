@@ -1,6 +1,6 @@
 // A knitted panel, row by row.
 import ./gauge { Count, max_count }
-import ./pattern { Course }
+import ./pattern { Course, Pattern }
 
 // The part of a panel that a row is in. On a sleeve, `armhole` is the cap.
 pub type Zone = rib | body | armhole | shoulder
@@ -48,3 +48,15 @@ pub fn Panel.widest_row(self) -> Row { @rows[@underarm - 1] }
 pub fn Panel.rows_in(self, zone: Zone) -> Int { @rows.count(row => row.zone == zone) }
 
 pub fn Panel.divided_rows(self) -> Int { @rows.count(row => row.gap > 0) }
+
+pub spec fn Panel.underarm_bind_off(self) -> Int {
+  if @underarm < @rows.size { @widest_row().reach - @rows[@underarm].reach } else { 0 }
+}
+
+// No row thins to a single stitch or names a line that the chart lacks. The cast-on is in one
+// piece, and a neck never closes again.
+pub spec fn Panel.is_sound(self, pattern: Pattern) -> Bool {
+  (every row in @rows { row.gap < row.reach and pattern.has(row.course) })
+    and @rows[0].gap == 0
+    and every at in 1..@rows.size { @rows[at - 1].gap <= @rows[at].gap }
+}

@@ -25,9 +25,14 @@ pub Pattern is Json
 // What a row is knitted in.
 pub type Course = rib | plain | stripe | motif(line: Int)
 
+pub spec fn Pattern.has(self, course: Course) -> Bool {
+  if course is :motif(line) { 0 <= line < @motif.height() } else { true }
+}
+
 // The course at a level, on a panel whose rib ends just below the level `lowest`.
 pub fn Pattern.course_at(self, level: Level, lowest: Level) -> Course {
   claim never panics
+  claim @has(result)
 
   if level < lowest { return :rib }
   (course, rows_in) = @band_at(level)

@@ -30,6 +30,11 @@ pub type Sweater {
   claim every level in 0..@sleeve.rows.size - @sleeve.underarm {
     @sleeve.rows[@sleeve.underarm + level].course == @front.rows[@front.underarm + level].course
   }
+  // Edges that are linked together have as many stitches as each other: at the sides, the
+  // shoulders and the underarms.
+  claim every at in 0..@front.rows.size { @front.rows[at].reach == @back.rows[at].reach }
+  claim @front.last_row().gap == @back.last_row().gap
+  claim @front.underarm_bind_off() == @sleeve.underarm_bind_off()
 
 pub fn Sweater.new(design: Design, size: BodySize) -> Sweater {
   claim never panics
@@ -40,6 +45,10 @@ pub fn Sweater.new(design: Design, size: BodySize) -> Sweater {
   claim result.front.widest_row().reach == result.motif.reach
   claim result.back.widest_row().reach == result.motif.reach
   claim result.front.widest_row().gap == 0 and result.back.widest_row().gap == 0
+  claim every row in result.front.rows[..result.front.underarm] { row.reach == result.motif.reach }
+
+  // Each piece can be knitted from this pattern.
+  claim every piece: Piece { result.panel(piece).is_sound(design.pattern) }
 
   // Every other measurement gets the nearest whole number of stitches or rows.
   claim result.has_body_for(design.gauge, design.cut)
