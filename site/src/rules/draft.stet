@@ -2,7 +2,7 @@
 import ./gauge { Count, Gauge, Length }
 import ./outline { Outline, total }
 import ./sizes { BodySize, Cut, Measure }
-import ./slope { Slope }
+import ./slope { Slope, runs_alone }
 
 // These are in millimeters.
 const hem_depth = 60
@@ -31,6 +31,9 @@ pub fn Draft.front(self) -> Outline {
   claim result.is_knittable() and @has_neck(result)
   claim result == Outline { ..@body(), neck: result.neck } and @is_body(result)
   claim result.neck_rows() == @gauge.rows_in(@intended(:neck_depth) - @saddle())
+  claim if @cut.neckline == :v_neck {
+    runs_alone(result.neck, result.neck[0].from + 1, result.above() - result.neck_rows() / 10)
+  }
 
   body = @body()
   rows = @gauge.rows_in(@intended(:neck_depth) - @saddle())
@@ -58,8 +61,14 @@ spec fn Draft.is_body(self, panel: Outline) -> Bool {
     and panel.below + panel.above() == @gauge.rows_in(@intended(:length) - @saddle())
     and panel.armhole_rows == @rows_for(:armhole)
     and (panel.shoulder_rows == 0) == (@cut.sleeve == :raglan)
-    and panel.reach_at(0) == @reach - @underarm()
+    and panel.underarm_bind_off() == @underarm()
     and panel.reach_at(panel.armhole_rows - 1) == @shoulder_reach()
+    and if @cut.sleeve == :raglan {
+      runs_alone(panel.narrowing, 1, panel.armhole_rows)
+    } else {
+      runs_alone(panel.narrowing, 1, panel.armhole_rows / 3)
+        and runs_alone(panel.narrowing, panel.armhole_rows, panel.above())
+    }
 }
 
 // What the front and the back share, which is everything but the neck.
@@ -157,8 +166,15 @@ pub fn Draft.sleeve(self) -> Outline {
   claim result.below == @rows_for(:sleeve) and result.above() == @cap_rows()
   claim result.cast_on_reach == @reach_for(:cuff)
   claim result.cast_on_reach + total(result.widening) == @reach_for(:upper_arm)
-  claim if @cut.sleeve != :drop { result.reach_at(0) == @reach_for(:upper_arm) - @underarm() }
+  claim result.underarm_bind_off() == @underarm()
   claim if @cut.sleeve != :drop { result.reach_at(result.above() - 1) == @crown_reach() }
+  claim runs_alone(
+    result.widening,
+    result.rib_rows - result.below,
+    -((result.below - result.rib_rows) / 10),
+  )
+  claim result.rib_rows == @gauge.rows_in(@cut.sleeve_length.rib)
+  claim result.narrowing == @cap()
 
   rib_rows = @gauge.rows_in(@cut.sleeve_length.rib)
   below = @rows_for(:sleeve)
@@ -199,6 +215,13 @@ fn Draft.cap(self) -> List<Slope> {
   claim never panics
   claim total(result) < @reach_for(:upper_arm)
   claim every slope in result { slope.from >= 0 }
+  spec top = @cap_rows()
+  claim if @cut.sleeve == :raglan { runs_alone(result, 1, top) }
+  claim if @cut.sleeve == :set_in {
+    runs_alone(result, 1, top / 6)
+      and runs_alone(result, top / 6, top - top / 6)
+      and runs_alone(result, top - top / 6, top)
+  }
 
   if @cut.sleeve == :drop { return [] }
   rows = @cap_rows()

@@ -20,6 +20,8 @@ pub data Outline {
 // A panel widens between its rib and its underarm, and only narrows or divides above that. Its side
 // edge never runs into the neck, or into the center.
 pub spec fn Outline.is_knittable(self) -> Bool {
+  opaque
+
   widest = @cast_on_reach + total(@widening)
   (every slope in @widening { @rib_rows - @below <= slope.from and slope.until() <= 0 })
     and (every slope in @narrowing { slope.from >= 0 })
@@ -41,6 +43,14 @@ pub spec fn Outline.neck_rows(self) -> Int {
   if @neck.is_empty() { 0 } else { @above() - @neck[0].from }
 }
 
+pub spec fn Outline.underarm_bind_off(self) -> Int {
+  opaque
+
+  require @is_knittable()
+
+  if @above() == 0 { 0 } else { done_by(@narrowing, 0) }
+}
+
 pub fn Outline.knit(self, pattern: Pattern) -> Panel {
   proved require @is_knittable()
   claim never panics
@@ -51,6 +61,7 @@ pub fn Outline.knit(self, pattern: Pattern) -> Panel {
   claim result.rows[0].reach == @cast_on_reach
   claim result.widest_row().reach == @cast_on_reach + total(@widening)
   claim result.widest_row().gap == 0
+  claim result.underarm_bind_off() == @underarm_bind_off()
   claim result.last_row().gap == total(@neck)
   claim every at, row in result.rows {
     row.reach == @reach_at(at - @below)
@@ -104,7 +115,7 @@ fn Outline.gap_at(self, level: Level) -> Int {
   done_by(@neck, level)
 }
 
-fn done_by(slopes: [Slope], level: Level) -> Int {
+pub fn done_by(slopes: [Slope], level: Level) -> Int {
   proved require total(slopes) <= max_count
   claim never panics
   claim 0 <= result <= total(slopes)

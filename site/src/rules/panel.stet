@@ -56,6 +56,8 @@ pub spec fn Panel.underarm_bind_off(self) -> Int {
 // No row thins to a single stitch or names a line that the chart lacks. The cast-on is in one
 // piece, and a neck never closes again.
 pub spec fn Panel.is_sound(self, pattern: Pattern) -> Bool {
+  opaque
+
   (every row in @rows { row.gap < row.reach and pattern.has(row.course) })
     and @rows[0].gap == 0
     and every at in 1..@rows.size { @rows[at - 1].gap <= @rows[at].gap }

@@ -76,6 +76,11 @@ pub fn Report.new(design: Design, size: BodySize) -> Report {
   })
 
   misses = readings.filter(reading => reading.difference().abs() > design.tolerance.units)
+  proof filter_same(
+    readings,
+    it => it.difference().abs() > design.tolerance.units,
+    it => (it.knitted - it.intended).abs() > design.tolerance.units,
+  )
   prove every reading in readings {
     is_only_rounded(design, reading.measure, reading.knitted - reading.intended)
   } by {

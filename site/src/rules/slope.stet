@@ -34,3 +34,18 @@ pub proof fn is_spread_evenly(slope: Slope, earlier: Level, later: Level) {
   spec shaped = slope.done_by(later) - slope.done_by(earlier)
   claim (shaped * slope.rows - slope.stitches * (later - earlier)).abs() < slope.rows
 }
+
+// Whether one of these slopes has just the rows from `from` up to `until`, and has them to itself.
+pub spec fn runs_alone(slopes: [Slope], from: Int, until: Int) -> Bool {
+  any place, slope in slopes {
+    slope.from == from and slope.until() == until and is_alone(slopes, place)
+  }
+}
+
+pub spec fn is_alone(slopes: [Slope], place: Int) -> Bool {
+  require 0 <= place < slopes.size
+
+  every at, other in slopes {
+    at == place or other.until() <= slopes[place].from or slopes[place].until() <= other.from
+  }
+}

@@ -1,6 +1,7 @@
 // One size of a design, as the panels to knit.
 import ./design { Design }
 import ./draft { Draft }
+import ./evenness
 import ./gauge { Gauge }
 import ./panel { Panel }
 import ./repeats { RepeatFit }
@@ -55,6 +56,12 @@ pub fn Sweater.new(design: Design, size: BodySize) -> Sweater {
   claim result.has_neck_for(design.gauge, design.cut)
   claim result.has_sleeve_for(design.gauge, design.cut)
 
+  // The shaping is spread evenly. The back has the same side edges as the front.
+  claim evenness.of_body(result.front, design.cut.sleeve)
+  claim if design.cut.neckline == :v_neck { evenness.of_v_neck(result.front) }
+  claim evenness.of_taper(result.sleeve, design.gauge.rows_in(design.cut.sleeve_length.rib))
+  claim evenness.of_cap(result.sleeve, design.cut.sleeve)
+
   // A raglan seam has no rows left over on either side.
   claim if design.cut.sleeve == :raglan {
     result.sleeve.rows.size - result.sleeve.underarm
@@ -63,6 +70,8 @@ pub fn Sweater.new(design: Design, size: BodySize) -> Sweater {
 
   motif = fit_motif(design, size)
   plan = Draft { gauge: design.gauge, cut: design.cut, size, reach: motif.reach }
+  proof evenness.holds_for_front(plan, design.pattern)
+  proof evenness.holds_for_sleeve(plan, design.pattern)
   Sweater {
     size,
     motif,
