@@ -26,7 +26,7 @@ pub fn spreadsheet(design: Design) -> Text {
     report = Report(design, size)
     for piece in Piece.all {
       place: List<Text> = [size.label, verdict(report), piece.label]
-      for line in instructions.for_panel(report.sweater.panel(piece), design.pattern) {
+      for line in instructions.for_piece(report.sweater, piece) {
         writer.write_row(copy place + cells(line))
       }
     }
@@ -47,7 +47,7 @@ pub fn knitting_sheet(design: Design) -> Text {
     report = Report(design, size)
     parts.push("==== Size {size.label}: {verdict(report)} ====\n{explanation(design, report)}")
     parts.push(measurements(report))
-    for piece in Piece.all { parts.push(panel_rows(design, report, piece)) }
+    for piece in Piece.all { parts.push(panel_rows(report, piece)) }
   }
 
   parts.join("\n\n") + "\n"
@@ -84,9 +84,9 @@ fn measurements(report: Report) -> Text {
     .join("\n")
 }
 
-fn panel_rows(design: Design, report: Report, piece: Piece) -> Text {
+fn panel_rows(report: Report, piece: Piece) -> Text {
   panel = report.sweater.panel(piece)
-  rows = instructions.for_panel(panel, design.pattern).map(line => in_columns(cells(line)))
+  rows = instructions.for_piece(report.sweater, piece).map(line => in_columns(cells(line)))
   """
     {report.sweater.size.label} {piece.label}, knit {piece.copies}
     Starting + increased − decreased = finishing: {account(Ledger(panel))}

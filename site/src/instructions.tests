@@ -2,7 +2,6 @@ import ./rules/design { Design }
 import ./rules/gauge { Gauge }
 import ./rules/motif { Motif }
 import ./rules/sizes { BodySize, Cut }
-import ./rules/sweater { Piece, Sweater }
 
 test "a small panel is written out in full" {
   pattern = Pattern {
@@ -45,7 +44,7 @@ test "someone who follows the words has the stated count on every row, and ends 
   piece: Piece,
 ) {
   design = Design { cut, gauge }
-  written = for_panel(Sweater(design, size).panel(piece), design.pattern)
+  written = for_piece(Sweater(design, size), piece)
   var on_needles = stitches_added(written[0].knit)
   for line in written {
     on_needles += stitches_added(line.left) + stitches_added(line.neck) + stitches_added(line.right)

@@ -90,7 +90,7 @@ fn Draft.body(self) -> Outline {
 }
 
 // The top of a raglan sleeve lies over the shoulder, so half of it adds to the body's height.
-fn Draft.saddle(self) -> Int {
+pub fn Draft.saddle(self) -> Int {
   claim never panics
   claim 0 <= result <= 30
 

@@ -31,6 +31,10 @@ pub fn Motif.width(self) -> Width { @picture[0].size }
 pub fn Motif.height(self) -> Height { @picture.size }
 
 pub fn Motif.yarn_at(self, line: Int, column: Int) -> Yarn {
+  require 0 <= line < @height() and 0 <= column < @width()
+  claim never panics
+  claim result.mark[0] == @picture[@height() - 1 - line][column]
+
   match @picture[@height() - 1 - line][column] {
     '#' => :contrast
     'o' => :accent
@@ -62,12 +66,28 @@ pub fn Motif.with_height(self, height: Height) -> Motif {
   Motif { picture: padding + @picture[max(@height() - height, 0)..] }
 }
 
-pub fn Motif.changes_yarn(self, line: Int) -> Bool { is_mixed(@picture[@height() - 1 - line]) }
+pub fn Motif.changes_yarn(self, line: Int) -> Bool {
+  require 0 <= line < @height()
+  claim never panics
+  claim result == any column in 0..@width() { @yarn_at(line, column) != @yarn_at(line, 0) }
 
-fn is_mixed(marks: Str) -> Bool { marks.bytes.any(mark => mark != marks[0]) }
+  is_mixed(@picture[@height() - 1 - line])
+}
+
+fn is_mixed(marks: Str) -> Bool {
+  claim never panics
+
+  marks.bytes.any(mark => mark != marks[0])
+}
 
 // Whether any line changes yarn along the way. If none does, the motif suits every width.
-pub fn Motif.has_repeat(self) -> Bool { @picture.any(marks => is_mixed(marks)) }
+pub fn Motif.has_repeat(self) -> Bool {
+  claim never panics
+  claim result == any line in 0..@height() { @changes_yarn(line) }
+
+  prove every at, marks in @picture { @changes_yarn(@height() - 1 - at) == is_mixed(marks) }
+  @picture.any(marks => is_mixed(marks))
+}
 
 // The column of the chart that a needle knits. Needle 0 is the center of every panel.
 pub fn column_at(width: Width, needle: Int) -> Int {

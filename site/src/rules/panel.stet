@@ -58,7 +58,7 @@ pub spec fn Panel.underarm_bind_off(self) -> Int {
 pub spec fn Panel.is_sound(self, pattern: Pattern) -> Bool {
   opaque
 
-  (every row in @rows { row.gap < row.reach and pattern.has(row.course) })
+  (every row in @rows { row.gap < row.reach and pattern.has_line_for(row.course) })
     and @rows[0].gap == 0
     and every at in 1..@rows.size { @rows[at - 1].gap <= @rows[at].gap }
 }

@@ -25,14 +25,14 @@ pub Pattern is Json
 // What a row is knitted in.
 pub type Course = rib | plain | stripe | motif(line: Int)
 
-pub spec fn Pattern.has(self, course: Course) -> Bool {
+pub fn Pattern.has_line_for(self, course: Course) -> Bool {
   if course is :motif(line) { 0 <= line < @motif.height() } else { true }
 }
 
 // The course at a level, on a panel whose rib ends just below the level `lowest`.
 pub fn Pattern.course_at(self, level: Level, lowest: Level) -> Course {
   claim never panics
-  claim @has(result)
+  claim @has_line_for(result)
 
   if level < lowest { return :rib }
   (course, rows_in) = @band_at(level)
@@ -63,7 +63,13 @@ fn Pattern.covers(self, level: Int) -> Bool {
   }
 }
 
-pub fn Pattern.yarn_at(self, course: Course, needle: Int) -> Yarn {
+pub fn Pattern.yarn_at(self, course: Course, needle: Level) -> Yarn {
+  require @has_line_for(course)
+  claim never panics
+  claim if course is :motif(line) {
+    result == @motif.yarn_at(line, motif.column_at(@motif.width(), needle))
+  }
+
   match course {
     :rib | :plain => :main
     :stripe => :accent

@@ -1,6 +1,7 @@
 // Measures a sweater from its rows, and flags whatever is outside the tolerance.
 import ./design { Design }
 import ./gauge { measures_back }
+import ./nearness
 import ./repeats
 import ./sizes { BodySize, Measure }
 import ./sweater { Sweater }
@@ -142,7 +143,7 @@ proof fn measures_as_drafted(design: Design, size: BodySize, measure: Measure) {
   }
 
   measures_back(design.gauge, intended)
-  prove sweater.has_body_for(design.gauge, design.cut)
-  spec saddle = sweater.saddle(design.gauge, design.cut)
+  spec saddle = nearness.saddle(sweater.sleeve, design.gauge, design.cut)
+  prove 0 <= saddle <= 30
   if intended >= saddle { measures_back(design.gauge, intended - saddle) }
 }

@@ -2,10 +2,11 @@
 import ./design { Design }
 import ./draft { Draft }
 import ./evenness
-import ./gauge { Gauge }
+import ./nearness
 import ./panel { Panel }
+import ./pattern { Pattern }
 import ./repeats { RepeatFit }
-import ./sizes { BodySize, Cut }
+import ./sizes { BodySize }
 
 pub table Piece | label: Str | copies: Int {
   front         | "Front"    | 1
@@ -16,12 +17,14 @@ pub table Piece | label: Str | copies: Int {
 
 pub type Sweater {
   pub readonly size: BodySize,
+  pub readonly pattern: Pattern,
   pub readonly motif: RepeatFit,
   pub readonly front: Panel,
   pub readonly back: Panel,
   pub readonly sleeve: Panel,
   pub readonly neckband: Panel,
 }
+  claim every piece: Piece { @panel(piece).is_sound(@pattern) }
   // At the side seams, every row of the front meets a row of the back in the same stripe.
   claim @front.rows.size == @back.rows.size and @front.underarm == @back.underarm
   claim every at in 0..@front.rows.size { @front.rows[at].course == @back.rows[at].course }
@@ -41,20 +44,24 @@ pub fn Sweater.new(design: Design, size: BodySize) -> Sweater {
   claim never panics
   claim terminates
 
+  claim result.size == size and result.pattern == design.pattern
+
   // The body is as wide as the motif was fitted to.
-  claim result.size == size and result.motif == fit_motif(design, size)
+  claim result.motif == fit_motif(design, size)
   claim result.front.widest_row().reach == result.motif.reach
   claim result.back.widest_row().reach == result.motif.reach
   claim result.front.widest_row().gap == 0 and result.back.widest_row().gap == 0
   claim every row in result.front.rows[..result.front.underarm] { row.reach == result.motif.reach }
 
-  // Each piece can be knitted from this pattern.
-  claim every piece: Piece { result.panel(piece).is_sound(design.pattern) }
-
   // Every other measurement gets the nearest whole number of stitches or rows.
-  claim result.has_body_for(design.gauge, design.cut)
-  claim result.has_neck_for(design.gauge, design.cut)
-  claim result.has_sleeve_for(design.gauge, design.cut)
+  claim nearness.of_front(
+    result.front,
+    nearness.saddle(result.sleeve, design.gauge, design.cut),
+    design.gauge,
+    design.cut,
+    size,
+  )
+  claim nearness.of_sleeve(result.sleeve, design.gauge, design.cut, size)
 
   // The shaping is spread evenly. The back has the same side edges as the front.
   claim evenness.of_body(result.front, design.cut.sleeve)
@@ -70,45 +77,19 @@ pub fn Sweater.new(design: Design, size: BodySize) -> Sweater {
 
   motif = fit_motif(design, size)
   plan = Draft { gauge: design.gauge, cut: design.cut, size, reach: motif.reach }
+  proof nearness.holds_for_front(plan, design.pattern)
+  proof nearness.holds_for_sleeve(plan, design.pattern)
   proof evenness.holds_for_front(plan, design.pattern)
   proof evenness.holds_for_sleeve(plan, design.pattern)
   Sweater {
     size,
+    pattern: design.pattern,
     motif,
     front: plan.front().knit(design.pattern),
     back: plan.back().knit(design.pattern),
     sleeve: plan.sleeve().knit(design.pattern),
     neckband: plan.neckband().knit(design.pattern),
   }
-}
-
-// The top of a raglan sleeve lies over the shoulder, so half of it adds to the body's height.
-pub spec fn Sweater.saddle(self, gauge: Gauge, cut: Cut) -> Int {
-  if cut.sleeve == :raglan { gauge.width_of(@sleeve.last_row().reach) } else { 0 }
-}
-
-pub spec fn Sweater.has_body_for(self, gauge: Gauge, cut: Cut) -> Bool {
-  armhole_rows = @front.rows_in(:armhole)
-  0 <= @saddle(gauge, cut) <= 30
-    and @front.rows.size == gauge.rows_in(cut.intended(@size, :length) - @saddle(gauge, cut))
-    and armhole_rows == gauge.rows_in(cut.intended(@size, :armhole))
-    and if cut.sleeve == :set_in {
-      @front.rows[@front.underarm + armhole_rows - 1].reach
-        == gauge.reach_for(cut.intended(@size, :shoulders))
-    }
-}
-
-pub spec fn Sweater.has_neck_for(self, gauge: Gauge, cut: Cut) -> Bool {
-  0 <= @saddle(gauge, cut) <= 30
-    and @front.last_row().gap == gauge.reach_for(cut.intended(@size, :neck_width))
-    and @front.divided_rows()
-      == gauge.rows_in(cut.intended(@size, :neck_depth) - @saddle(gauge, cut))
-}
-
-pub spec fn Sweater.has_sleeve_for(self, gauge: Gauge, cut: Cut) -> Bool {
-  @sleeve.rows[0].reach == gauge.reach_for(cut.intended(@size, :cuff))
-    and @sleeve.widest_row().reach == gauge.reach_for(cut.intended(@size, :upper_arm))
-    and @sleeve.underarm == gauge.rows_in(cut.intended(@size, :sleeve))
 }
 
 pub fn fit_motif(design: Design, size: BodySize) -> RepeatFit {

@@ -1,11 +1,12 @@
 import ../drawing/point { Point }
 import ../drawing/strip { stitch_size }
 import ./design { Tolerance }
+import ./gauge { Gauge }
 import ./ledger { Ledger }
 import ./library
 import ./motif { Motif, Width }
 import ./samples { easy_design, extreme_gauges }
-import ./sizes { Fit, Neckline, SleeveStyle }
+import ./sizes { Cut, Fit, Neckline, SleeveStyle }
 
 // Gives the rows, and then the starting stitches, increases, decreases and finishing stitches.
 fn counts(panel: Panel) -> List<Int> {

@@ -18,7 +18,7 @@ var chosen_row = 0
 
 live panel = studio.report.sweater.panel(@piece)
 live current_row = min(@chosen_row, @panel.rows.size)
-live lines = instructions.for_panel(@panel, studio.design.pattern)
+live lines = instructions.for_piece(studio.report.sweater, @piece)
 
 fn is_listed(line: Instruction) -> Bool { line.is_shaping() or not @shows_only_shaping }
 
