@@ -1,7 +1,9 @@
-import ./design { Design }
+import random
+import ./design { Design, Tolerance }
 import ./gauge { Gauge }
 import ./library
-import ./pattern { Pattern }
+import ./motif { Height, Motif, Width, Yarn }
+import ./pattern { Pattern, Placement, Spacing, StripeRows }
 import ./sizes { Cut }
 
 // A stitch is 5 mm wide and a row 4 mm high, which makes answers easy to work out by hand. The
@@ -26,3 +28,34 @@ pub const extreme_gauges: List<Gauge> = [
   Gauge { stitches: 70, rows: 14 },
   Gauge { stitches: 70, rows: 100 },
 ]
+
+// The choices that a test generates a design from, since random text is seldom a chart.
+pub data Choices {
+  gauge: Gauge,
+  cut: Cut,
+  tolerance: Tolerance,
+  placement: Placement,
+  spacing: Spacing,
+  stripe: StripeRows,
+  width: Width,
+  height: Height,
+  seed: u16,
+}
+
+// Its chart is lopsided, so that reading it backward or from the wrong stitch shows.
+pub fn Choices.design(self) -> Design {
+  var dice = random.new(@seed), picture = List<Text>()
+  for _ in 0..@height {
+    var marks = ""
+    for _ in 0..@width { marks.add(Yarn.all[dice.below(3)].mark) }
+    picture.push(marks)
+  }
+
+  motif = Motif { picture }
+  Design {
+    gauge: @gauge,
+    cut: @cut,
+    pattern: Pattern { motif, placement: @placement, spacing: @spacing, stripe: @stripe },
+    tolerance: @tolerance,
+  }
+}
