@@ -29,6 +29,10 @@ pub fn fit(gauge: Gauge, width: Width, chest: Girth, tolerance: Int) -> RepeatFi
       and (gauge.width_of(4 * result.reach) - chest).abs() <= tolerance
   }
 
+  claim if result.fits {
+    motif.column_at(width, result.reach) == motif.column_at(width, -result.reach)
+  }
+
   // There's no false alarm: one that doesn't fit can't, with any number of repeats.
   claim if not result.fits {
     every count: u16 { (chest_with(gauge, width, count) - chest).abs() > tolerance }
@@ -42,6 +46,7 @@ pub fn fit(gauge: Gauge, width: Width, chest: Girth, tolerance: Int) -> RepeatFi
   prove (chest_with(gauge, 2, gauge.reach_around(chest)) - chest).abs() <= gauge.width_of(2)
   fits = miss.abs() <= tolerance
   reach = if fits { repeats * (width / 2) } else { gauge.reach_around(chest) }
+  proof meets_at_the_seam(width, u16(repeats))
   RepeatFit { repeats, miss, fits, reach }
 }
 

@@ -34,10 +34,11 @@ pub fn Report.new(design: Design, size: BodySize) -> Report {
       (repeats.chest_with(design.gauge, width, count) - chest).abs() > design.tolerance.units
     })
 
-  // A size that isn't flagged never has a broken repeat at its seams.
-  claim if not result.is_flagged() and design.pattern.motif.has_repeat() {
+  // A motif that isn't flagged never has a broken repeat at the side seams.
+  claim if not result.is_motif_cut and design.pattern.motif.has_repeat() {
     2 * result.sweater.front.widest_row().reach == result.sweater.motif.repeats * width
       and 2 * result.sweater.back.widest_row().reach == result.sweater.motif.repeats * width
+      and result.sweater.meets_at_the_sides()
   }
 
   // It's flagged exactly when its motif is cut or a measurement is out.

@@ -2,6 +2,7 @@
 import ./design { Design }
 import ./draft { Draft }
 import ./evenness
+import ./motif { column_at }
 import ./nearness
 import ./panel { Panel }
 import ./pattern { Pattern }
@@ -52,6 +53,7 @@ pub fn Sweater.new(design: Design, size: BodySize) -> Sweater {
   claim result.back.widest_row().reach == result.motif.reach
   claim result.front.widest_row().gap == 0 and result.back.widest_row().gap == 0
   claim every row in result.front.rows[..result.front.underarm] { row.reach == result.motif.reach }
+  claim if result.motif.fits and design.pattern.motif.has_repeat() { result.meets_at_the_sides() }
 
   // Every other measurement gets the nearest whole number of stitches or rows.
   claim nearness.of_front(
@@ -89,6 +91,19 @@ pub fn Sweater.new(design: Design, size: BodySize) -> Sweater {
     back: plan.back().knit(design.pattern),
     sleeve: plan.sleeve().knit(design.pattern),
     neckband: plan.neckband().knit(design.pattern),
+  }
+}
+
+// On every row below the underarm, the front ends on the chart's column that the back begins with,
+// and the other way about.
+pub spec fn Sweater.meets_at_the_sides(self) -> Bool {
+  opaque
+
+  width = @pattern.motif.width()
+  every at in 0..@front.underarm {
+    (front, back) = (@front.rows[at].reach, @back.rows[at].reach)
+    column_at(width, front) == column_at(width, -back)
+      and column_at(width, back) == column_at(width, -front)
   }
 }
 
