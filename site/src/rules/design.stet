@@ -25,7 +25,14 @@ pub data Design {
 
 pub Design is Json
 
-pub fn Design.sizes(self) -> List<BodySize> { BodySize.all[Int(@smallest)..Int(@largest) + 1] }
+pub fn Design.sizes(self) -> List<BodySize> {
+  claim never panics
+  claim every size: BodySize {
+    result.has(size) == (Int(@smallest) <= Int(size) <= Int(@largest))
+  }
+
+  BodySize.all[Int(@smallest)..Int(@largest) + 1]
+}
 
 // If one end of the range is moved past the other, it takes that along.
 pub fn Design.start_at(edit self, size: BodySize) {

@@ -51,6 +51,9 @@ pub fn Motif.with_stitch(self, line: Int, column: Int, yarn: Yarn) -> Motif {
 
 // Columns come and go on both sides of the join, so the motif keeps its middle and its symmetry.
 pub fn Motif.with_width(self, width: Width) -> Motif {
+  claim never panics
+  claim result.width() == width and result.height() == @height()
+
   padding = Yarn.main.mark.repeat(max(width - @width(), 0) / 2)
   trim = max(@width() - width, 0) / 2
   Motif {

@@ -3,11 +3,18 @@ import ./design { Design, Tolerance }
 import ./gauge { StitchDensity, Tenths }
 import ./motif { Width }
 import ./report { Report }
+import ./sizes { BodySize }
 import ./sweater { fit_motif }
 
 pub type Remedy = allow(Tolerance) | knit_at(StitchDensity) | widen_repeat(Width)
 
 pub fn Remedy.applied_to(self, design: Design) -> Design {
+  claim never panics
+
+  // A remedy never clears a flag by dropping a size, or by changing the shape.
+  claim result.smallest == design.smallest and result.largest == design.largest
+  claim result.cut == design.cut
+
   var changed = copy design
   match self {
     :allow(tolerance) => changed.tolerance = tolerance
@@ -20,12 +27,28 @@ pub fn Remedy.applied_to(self, design: Design) -> Design {
 
 // The smallest change of each kind that works, if there is one.
 pub fn for_design(design: Design) -> List<Remedy> {
+  claim never panics
+
+  // A change that's offered leaves no size flagged.
+  claim every remedy in result { has_no_flag(remedy.applied_to(design)) }
+
   [densities(design), widths(design), tolerances(design)].filter_map(
     choices => choices.first_where(it => is_clear(it.applied_to(design)))
   )
 }
 
+spec fn has_no_flag(design: Design) -> Bool {
+  every size: BodySize {
+    if Int(design.smallest) <= Int(size) <= Int(design.largest) {
+      not Report(design, size).is_flagged()
+    }
+  }
+}
+
 fn is_clear(design: Design) -> Bool {
+  claim never panics
+  claim if result { has_no_flag(design) }
+
   // The first test is only there to rule out most designs without knitting them.
   design.sizes().all(size => fit_motif(design, size).fits)
     and design.sizes().all(size => not Report(design, size).is_flagged())
