@@ -71,7 +71,7 @@ Nobody has knitted from these instructions, so make a sample first.
   so there it's centered and the seam cuts it.
 - A band that the rib would cut is left out. If a very tall motif on a short body loses its chest
   band that way, the chest is still fitted to it.
-- A flagged size keeps its chest to the nearest stitch on each side, and gives up the whole repeats.
+- A flagged size keeps its chest to the nearest stitch on each side, even if that cuts the motif.
 - One tolerance applies to every measurement, each taken to the nearest millimeter. A loose one can
   round two sizes to the same chest, and the page then says so.
 - A drop sleeve's rows meet the body's at a right angle, so its stripes can't match at the armhole.

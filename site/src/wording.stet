@@ -39,7 +39,13 @@ pub fn explanation(design: Design, report: Report) -> Text {
     sentences.push(
       "The nearest whole number of repeats, {fit.repeats}, would put the chest {signed_cm(fit.miss)} cm out, and {limit} is allowed."
     )
-    sentences.push("The size is kept instead, so the side seams cut the motif.")
+    sentences.push(
+      if 2 * fit.reach % design.pattern.motif.width() == 0 {
+        "No other width is nearer, so the repeats stay whole."
+      } else {
+        "The size is kept instead, so the side seams cut the motif."
+      }
+    )
   } else if design.pattern.motif.has_repeat() {
     sentences.push(
       "The front and the back each have {fit.repeats} whole repeats, which meet at the side seams."

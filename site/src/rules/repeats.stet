@@ -10,7 +10,7 @@ pub fn chest_with(gauge: Gauge, width: Width, repeats: Int) -> Int {
 }
 
 // `repeats` is the whole number that comes nearest to the chest, and `miss` is how far out that
-// is. If it's too far, the body is knitted to the nearest stitch, and the seams cut the motif.
+// is. If it's too far, the body is knitted to the nearest stitch, even if that cuts the motif.
 pub data RepeatFit { repeats: Int, miss: Int, fits: Bool, reach: Count }
 
 pub fn fit(gauge: Gauge, width: Width, chest: Girth, tolerance: Int) -> RepeatFit {

@@ -1,0 +1,22 @@
+import ./rules/samples { Choices, easy_design }
+import ./rules/sizes { BodySize, Cut }
+
+test "a flagged size whose nearest width is whole repeats isn't said to cut them" {
+  var design = easy_design(Cut {})
+  design.gauge.stitches = 20.7
+  design.tolerance = 0.2
+
+  // Nine repeats on each panel are 104.3 cm, and a stitch less on each side would be 102.4.
+  report = Report(design, :m)
+  expect report.is_motif_cut and report.sweater.front.widest_row().stitches() == 9 * 12 + 1
+  expect explanation(design, report)
+    .contains("No other width is nearer, so the repeats stay whole.")
+}
+
+test "the seams are said to cut the motif exactly when they do" (choices: Choices, size: BodySize) {
+  design = choices.design()
+  report = Report(design, size)
+  is_cut = design.pattern.motif.has_repeat()
+    and (report.sweater.front.widest_row().stitches() - 1) % choices.width != 0
+  expect explanation(design, report).contains("cut the motif") == is_cut
+}
