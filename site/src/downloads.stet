@@ -20,6 +20,8 @@ fn cells(line: Instruction) -> List<Text> {
 
 // Each row has its size's verdict, so that a flag survives any sorting or filtering.
 pub fn spreadsheet(design: Design) -> Text {
+  claim never panics
+
   var writer = csv.Writer.for_people(',')
   writer.write_row(["Size", "Verdict", "Panel"] + headings)
   for size in design.sizes() {
@@ -37,6 +39,8 @@ pub fn spreadsheet(design: Design) -> Text {
 }
 
 pub fn knitting_sheet(design: Design) -> Text {
+  claim never panics
+
   var parts: List<Text> = [
     summary(design),
     chart(design.pattern.motif),

@@ -1,7 +1,8 @@
 import test_tabs
+import ./rules/samples { Choices }
+import ./rules/sizes { BodySize }
+import ./rules/sweater { Sweater }
 import ./steps { open_easy_design }
-
-with test_tabs
 
 fn download_s_and_m(choice: Str) -> Text {
   tab = open_easy_design()
@@ -12,7 +13,8 @@ fn download_s_and_m(choice: Str) -> Text {
   tab.downloads()[0].body.utf8_lossy()
 }
 
-test "the knitting sheet has the chart, and each size's verdict, measurements and rows" {
+test "the knitting sheet has the chart, and each size's verdict, measurements and rows"
+    with test_tabs {
   lines = download_s_and_m("Knitting sheet (text)").lines().map(it => it.words().list().join(" "))
   expect lines.has("Gauge: 20.0 stitches and 25.0 rows in 10 cm")
   expect lines.has("Line 5 C A A A B C C C B A A A")
@@ -25,7 +27,7 @@ test "the knitting sheet has the chart, and each size's verdict, measurements an
   expect sleeve[3 + 114] == "114 Plain in A Bind off 5 Bind off 5 L31–R31 63"
 }
 
-test "the spreadsheet has every row of every panel" {
+test "the spreadsheet has every row of every panel" with test_tabs {
   lines = download_s_and_m("Every row (CSV)").replace("\"", "").lines().map(it => "{it.trim()}")
   expect lines.count(it => it.contains(",Start,")) == 2 * 4
   expect lines.count(it => it.starts_with("M,Motif doesn't fit,Front,")) == 149 + 2
@@ -36,4 +38,48 @@ test "the spreadsheet has every row of every panel" {
 
 test "a chart is written with its first line at the bottom" {
   expect chart(Motif { picture: ["o.", ".#"] }).lines()[1..] == ["Line 2   C A", "Line 1   A B"]
+}
+
+// Each piece's instructions, as the cells that belong under the headings.
+fn rows_to_knit(design: Design, size: BodySize, piece: Piece) -> List<List<Text>> {
+  instructions.for_piece(Sweater(design, size), piece)
+    .map(it => [it.row, it.knit, it.left, it.neck, it.right, it.needles, "{it.stitches}"])
+}
+
+test "any design's spreadsheet reads back as its instructions" (choices: Choices, size: BodySize) {
+  set_time_limit(120s)
+  design = Design { ..choices.design(), smallest: size, largest: size }
+  lines = csv.rows(spreadsheet(design), ',')
+  expect lines[0][3..] == ["Row", "Knit", "Left edge", "Neck", "Right edge", "Needles", "Stitches"]
+  expect lines[1..].all(it => it[0] == size.label and it[1] == verdict(Report(design, size)))
+  for piece in Piece.all {
+    expect lines.filter(it => it[2] == piece.label).map(it => it[3..].list())
+      == rows_to_knit(design, size, piece)
+  }
+}
+
+// Cuts a line of the sheet where the headings begin, so a cell that overruns its column is garbled.
+fn under_headings(line: Str, starts: [Int]) -> List<Text> {
+  var found = List.filled(starts.size, Text()), at = 0
+  for letter in line.chars {
+    found[starts.count(start => start <= at) - 1].push_char(letter)
+    at += 1
+  }
+
+  found.map(cell => "{cell.trim()}")
+}
+
+test "any design's knitting sheet has each instruction under its heading" (
+  choices: Choices,
+  size: BodySize,
+  piece: Piece,
+) {
+  set_time_limit(120s)
+  design = Design { ..choices.design(), smallest: size, largest: size }
+  title = "{size.label} {piece.label}, knit {piece.copies}"
+  sheet = knitting_sheet(design)
+  part = sheet.split_text("\n\n").list().first_where(it => it.starts_with(title)) else ""
+  lines = part.lines()
+  starts = headings.filter_map(heading => lines[2].find_bytes(heading))
+  expect lines[3..].map(line => under_headings(line, starts)) == rows_to_knit(design, size, piece)
 }

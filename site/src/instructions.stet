@@ -27,6 +27,7 @@ pub fn Instruction.is_shaping(self) -> Bool {
 }
 
 pub fn for_piece(sweater: Sweater, piece: Piece) -> List<Instruction> {
+  claim terminates
   claim never panics
   claim writes_out(result, sweater.panel(piece), sweater.pattern)
 

@@ -26,12 +26,17 @@ pub fn advice(remedy: Remedy) -> Text {
 }
 
 pub fn verdict(report: Report) -> Text {
+  claim (result == "Fits") == not report.is_flagged()
+  claim (result == "Motif doesn't fit") == report.is_motif_cut
+
   if report.is_motif_cut { return "Motif doesn't fit" }
   if report.is_flagged() { "Out of tolerance" } else { "Fits" }
 }
 
 // Says why a size is flagged, or how it fits.
 pub fn explanation(design: Design, report: Report) -> Text {
+  claim never panics
+
   fit = report.sweater.motif
   limit = "±{design.tolerance} cm"
   var sentences = List<Text>()

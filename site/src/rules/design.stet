@@ -36,11 +36,17 @@ pub fn Design.sizes(self) -> List<BodySize> {
 
 // If one end of the range is moved past the other, it takes that along.
 pub fn Design.start_at(edit self, size: BodySize) {
+  claim never panics
+  claim @smallest == size
+
   if Int(size) > Int(@largest) { @largest = size }
   @smallest = size
 }
 
 pub fn Design.end_at(edit self, size: BodySize) {
+  claim never panics
+  claim @largest == size
+
   if Int(size) < Int(@smallest) { @smallest = size }
   @largest = size
 }

@@ -27,6 +27,7 @@ pub fn Remedy.applied_to(self, design: Design) -> Design {
 
 // The smallest change of each kind that works, if there is one.
 pub fn for_design(design: Design) -> List<Remedy> {
+  claim terminates
   claim never panics
 
   // A change that's offered leaves no size flagged.

@@ -2,7 +2,8 @@
 import ./gauge { Count, Gauge }
 import ./motif { Width }
 
-pub type Girth = Int where 500 <= it <= 2000
+const max_girth = 2000
+pub type Girth = Int where 500 <= it <= max_girth
 
 // The finished chest, in millimeters, if the front and the back each have this many repeats.
 pub fn chest_with(gauge: Gauge, width: Width, repeats: Int) -> Int {
@@ -12,6 +13,7 @@ pub fn chest_with(gauge: Gauge, width: Width, repeats: Int) -> Int {
 // `repeats` is the whole number that comes nearest to the chest, and `miss` is how far out that
 // is. If it's too far, the body is knitted to the nearest stitch, even if that cuts the motif.
 pub data RepeatFit { repeats: Int, miss: Int, fits: Bool, reach: Count }
+  where -max_girth <= miss <= max_girth
 
 pub fn fit(gauge: Gauge, width: Width, chest: Girth, tolerance: Int) -> RepeatFit {
   claim never panics

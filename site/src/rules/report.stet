@@ -1,13 +1,16 @@
 // Measures a sweater from its rows, and flags whatever is outside the tolerance.
 import ./design { Design }
-import ./gauge { measures_back }
+import ./gauge { Length, measures_back }
 import ./nearness
 import ./repeats
 import ./sizes { BodySize, Measure }
 import ./sweater { Sweater }
 
+// This limit is only there to show that a difference can't overflow.
+pub type Knitted = Int where 0 <= it <= 10_000_000
+
 // Both lengths are in millimeters.
-pub data Reading { measure: Measure, intended: Int, knitted: Int }
+pub data Reading { measure: Measure, intended: Length, knitted: Knitted }
 
 pub fn Reading.difference(self) -> Int { @knitted - @intended }
 
@@ -113,9 +116,8 @@ pub fn Report.reading(self, measure: Measure) -> Reading {
 }
 
 // Widths leave out the half stitch that each seam takes.
-fn knitted(design: Design, sweater: Sweater, measure: Measure) -> Int {
+fn knitted(design: Design, sweater: Sweater, measure: Measure) -> Knitted {
   claim never panics
-  claim 0 <= result <= 10_000_000
 
   gauge = design.gauge
   front = sweater.front
