@@ -1,4 +1,7 @@
-import test_tabs { BrowserTab, css, open_tab }
+import json
+import test_tabs { BrowserTab, css, open_blank_tab, open_tab, wait }
+import ./rules/samples { Choices, extreme_gauges }
+import ./rules/sizes { Cut }
 import ./steps { enter, first_chart_line, point_at_stitch }
 
 with test_tabs
@@ -15,6 +18,43 @@ test "the design is still there after a reload" {
   tab.reload()
   expect neckline(tab) == "Turtle"
   expect (tab.value("A · Main"), tab.value("B · Contrast")) == ("#2b4568", "#123456")
+}
+
+test "a design at the limits of what's accepted opens in every workspace, and after a reload" {
+  set_time_limit(120s)
+  extreme = Choices {
+    gauge: extreme_gauges[each(0..4)],
+    cut: Cut { fit: :close, neckline: :scoop, sleeve_length: :short, body_length: :cropped },
+    tolerance: 0.1,
+    placement: :all_over,
+    spacing: 20,
+    stripe: 12,
+    width: 24,
+    height: 24,
+    seed: 1,
+  }
+
+  tab = open_tab("/?design=" + json.encode(extreme.design()).percent_encode())
+  tab.reload()
+  wait(1s)
+  expect neckline(tab) == "Scoop" and tab.count(css(".measurements td")) == 8 * 4
+  tab.click("Row by row")
+  wait(1s)
+  expect tab.count(css(".account b")) == 4
+  tab.click("All sizes")
+  expect tab.count(css(".grading th")) == 1 + 7
+}
+
+test "a saved design that's out of range gives way to the usual one" {
+  (stored, shown) = each(
+    (`{"cut":{"neckline":"turtle"},"gauge":{"stitches":10,"rows":14}}`, "Turtle"),
+    (`{"cut":{"neckline":"turtle"},"gauge":{"stitches":0,"rows":14}}`, "Crew"),
+    (`{"cut":{"neckline":"turtle"},"smallest":"l","largest":"s"}`, "Crew"),
+  )
+  tab = open_blank_tab()
+  tab.store(:local, "design", stored)
+  tab.visit("/")
+  expect neckline(tab) == shown and tab.count(css(".sizes button")) == 7
 }
 
 test "a choice that's made twice is undone once, by a button or the keys" {

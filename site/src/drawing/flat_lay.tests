@@ -1,6 +1,9 @@
 import ../rules/panel { Span }
-import ../rules/samples { easy_design, extreme_gauges }
+import ../rules/samples { Choices, easy_design, extreme_gauges }
 import ../rules/sizes { BodySize, Cut, SleeveStyle }
+import ../rules/sweater { Piece }
+import ./close_up
+import ./flat_panel
 
 test "each row of a cap is drawn from the edge of the body row that it's linked to" {
   style = each(SleeveStyle.set_in, SleeveStyle.raglan)
@@ -30,6 +33,30 @@ test "the whole sweater is inside the frame" (
     expect drawn.corner.x.abs() < lay.frame.width / 2.0
     expect lay.frame.top - lay.frame.height < drawn.corner.y < lay.frame.top
   }
+}
+
+// A canvas skips a shape whose place isn't a number, and says nothing.
+fn expect_paintable(drawn: Scene) {
+  strips = drawn.inside + drawn.outside
+  expect not drawn.outside.is_empty() and drawn.frame.width > 0.0 and drawn.frame.height > 0.0
+  expect strips.all(it => [it.corner, it.across, it.up].all(point => point.length().is_finite()))
+}
+
+test "every picture of any design can be laid out" (
+  choices: Choices,
+  size: BodySize,
+  piece: Piece,
+  shows_back: Bool,
+) {
+  set_time_limit(120s)
+  design = choices.design()
+  sweater = Sweater(design, size)
+  expect_paintable(scene(design, sweater, shows_back))
+  expect_paintable(close_up.side_seam(design, sweater))
+  expect_paintable(flat_panel.scene(sweater.panel(piece), design.gauge))
+
+  marks = flat_panel.shaping_marks(sweater.panel(piece), design.gauge)
+  expect marks.all(mark => marks.has(mark.mirrored()))
 }
 
 test "the other sleeve shows the other half of its needles, still from left to right" {
