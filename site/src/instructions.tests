@@ -33,6 +33,14 @@ test "a small panel is written out in full" {
   ]
 }
 
+test "a row counts as shaping if its sides or its neck move" {
+  plain = Instruction { row: "7", knit: "Plain in A", needles: "L3–R3", stitches: 7 }
+  expect not plain.is_shaping()
+  expect Instruction { ..plain, left: "Dec 1", right: "Dec 1" }.is_shaping()
+  expect Instruction { ..plain, neck: "Dec 1 each side" }.is_shaping()
+  expect Instruction { ..plain, row: "End" }.is_shaping()
+}
+
 // Reads the words for an edge as a knitter would, and returns the stitches that they add.
 fn stitches_added(words: Str) -> Int {
   count = words.words().list().filter_map(word => word.to_int()).first() else return 0

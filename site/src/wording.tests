@@ -20,3 +20,9 @@ test "the seams are said to cut the motif exactly when they do" (choices: Choice
     and (report.sweater.front.widest_row().stitches() - 1) % choices.width != 0
   expect explanation(design, report).contains("cut the motif") == is_cut
 }
+
+test advice {
+  :allow(4)         => "Allow ±4.0 cm"
+  :knit_at(20.2)    => "Knit at 20.2 stitches"
+  :widen_repeat(14) => "Widen the repeat to 14"
+}

@@ -34,6 +34,9 @@ pub fn Pattern.course_at(self, level: Level, lowest: Level) -> Course {
   claim never panics
   claim @has_line_for(result)
 
+  // Unless the rib is in the way, a whole band of the motif ends at the underarm.
+  claim if lowest <= -@motif.height() <= level < 0 { result == :motif(level + @motif.height()) }
+
   if level < lowest { return :rib }
   (course, rows_in) = @band_at(level)
 

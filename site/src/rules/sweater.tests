@@ -48,6 +48,30 @@ test "a V-neck opens at the center stitch, and a crew neck at a flat bind-off" {
   expect front.rows.first_where(row => row.gap > 0)?.neck_opening() == opening
 }
 
+test "a round neck keeps within a twelfth of an ellipse" {
+  neckline = each(Neckline.crew, :scoop, :turtle)
+  front = Sweater(Design { gauge: extreme_gauges[3], cut: Cut { neckline } }, :m).front
+  gaps = front.rows.map(row => row.gap).filter(gap => gap > 0)
+  for at, gap in gaps {
+    across = F64(gap) / F64(front.last_row().gap)
+    down = 1.0 - F64(at + 1) / F64(gaps.size)
+    expect (Point(across, down).length() - 1.0).abs() < 1.0 / 12.0
+  }
+}
+
+test "a set-in M has the hem, shoulder and cap that were worked out by hand" {
+  sweater = Sweater(easy_design(Cut { sleeve: :set_in, neckline: :scoop }), :m)
+  expect (sweater.front.rows_in(:rib), sweater.sleeve.rows_in(:rib)) == (15, 15)
+
+  // The shoulder goes from needle 40 to 21 in eight rows, and the finish is a ninth step.
+  expect sweater.front.rows.filter(row => row.zone == :shoulder).map(row => row.reach)
+    == [38, 36, 34, 32, 30, 28, 26, 24]
+
+  // After the underarm the cap loses 22 stitches a side, and 5 of those in each end's 7 rows.
+  cap = sweater.sleeve.rows[sweater.sleeve.underarm..].map(row => row.reach)
+  expect [cap[0], cap[6], cap[35], cap[42]] == [31, 26, 14, 9]
+}
+
 test "a crew neckband is about as long as a real one" {
   sweater = Sweater(easy_design(Cut { sleeve: SleeveStyle.all[each(0..3)] }), :m)
   expect 420 <= 5 * sweater.neckband.last_row().stitches() <= 500
