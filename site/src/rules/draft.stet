@@ -256,7 +256,8 @@ fn Draft.neck_edge(self, panel: Outline) -> Int {
 
   last = panel.neck[panel.neck.size - 1]
   straight = @gauge.height_of(panel.above() - last.from - last.rows)
-  prove every slope in panel.neck { slope.stitches <= total(panel.neck) }
+
+  // The edge is at least a millimeter for each stitch of its width, so the band is never empty.
   prove every slope in panel.neck { slope.stitches <= @length_of(slope) <= 500 }
   prove 0 <= straight <= 410
   proof sum_le(panel.neck, it => it.stitches, it => @length_of(it))

@@ -71,9 +71,16 @@ pub proof fn holds_for_front(plan: Draft, pattern: Pattern) {
   claim of_body(outline.knit(pattern), plan.cut.sleeve)
   claim if plan.cut.neckline == :v_neck { of_v_neck(outline.knit(pattern)) }
 
+  // A raglan.
   narrows_evenly(outline, pattern, 1, outline.armhole_rows)
+
+  // A set-in armhole.
   narrows_evenly(outline, pattern, 1, outline.armhole_rows / 3)
+
+  // A shoulder.
   narrows_evenly(outline, pattern, outline.armhole_rows, outline.above())
+
+  // A V-neck.
   spec depth = outline.neck_rows()
   divides_evenly(outline, pattern, outline.above() - depth + 1, outline.above() - depth / 10)
 }
@@ -150,24 +157,10 @@ proof fn follows(edge: [Int], below: Int, slopes: [Slope], grows: Bool, from: In
   } by {
     prove every at in below + from - 1..below + until {
       done_by(slopes, at - below) - done_by(slopes, from - 1) == slope.done_by(at - below)
-    } by {
-      works_alone(slopes, place, at - below)
     }
 
     follows_one(edge, below, slope, grows)
   }
-}
-
-proof fn works_alone(slopes: [Slope], place: Int, level: Level) {
-  require total(slopes) <= max_count and 0 <= place < slopes.size and is_alone(slopes, place)
-
-  spec slope = slopes[place]
-
-  require -max_count < slope.from and slope.from - 1 <= level < slope.until()
-
-  claim done_by(slopes, level) - done_by(slopes, slope.from - 1) == slope.done_by(level)
-
-  sum_differs_at(slopes, place, it => it.done_by(level), it => it.done_by(slope.from - 1))
 }
 
 proof fn follows_one(edge: [Int], below: Int, slope: Slope, grows: Bool) {

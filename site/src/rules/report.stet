@@ -141,12 +141,9 @@ proof fn measures_as_drafted(design: Design, size: BodySize, measure: Measure) {
   spec intended = design.cut.intended(size, measure)
   claim if measure != :shoulders or design.cut.sleeve == :set_in {
     is_only_rounded(design, measure, knitted(design, sweater, measure) - intended)
-  } by {
-    cases measure
   }
 
   measures_back(design.gauge, intended)
   spec saddle = nearness.saddle(sweater.sleeve, design.gauge, design.cut)
-  prove 0 <= saddle <= 30
   if intended >= saddle { measures_back(design.gauge, intended - saddle) }
 }
