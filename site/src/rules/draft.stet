@@ -1,6 +1,6 @@
 // Drafts the outline of each panel from the measurements that are intended.
 import ./gauge { Count, Gauge, Length }
-import ./outline { Outline, total }
+import ./outline { Outline, done_by, total }
 import ./sizes { BodySize, Cut, Measure }
 import ./slope { Slope, runs_alone }
 
@@ -33,6 +33,8 @@ pub fn Draft.front(self) -> Outline {
   claim result.neck_rows() == @gauge.rows_in(@intended(:neck_depth) - @saddle())
   claim if @cut.neckline == :v_neck {
     runs_alone(result.neck, result.neck[0].from + 1, result.above() - result.neck_rows() / 10)
+      and done_by(result.neck, result.neck[0].from) == 1
+      and done_by(result.neck, result.above() - 1 - result.neck_rows() / 10) == total(result.neck)
   }
 
   body = @body()
@@ -68,6 +70,7 @@ spec fn Draft.is_body(self, panel: Outline) -> Bool {
     } else {
       runs_alone(panel.narrowing, 1, panel.armhole_rows / 3)
         and runs_alone(panel.narrowing, panel.armhole_rows, panel.above())
+        and panel.reach_at(panel.armhole_rows / 3 - 1) == @shoulder_reach()
     }
 }
 
@@ -173,6 +176,7 @@ pub fn Draft.sleeve(self) -> Outline {
     result.rib_rows - result.below,
     -((result.below - result.rib_rows) / 10),
   )
+  claim result.widening.size == 1
   claim result.rib_rows == @gauge.rows_in(@cut.sleeve_length.rib)
   claim result.narrowing == @cap()
 

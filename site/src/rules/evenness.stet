@@ -25,22 +25,25 @@ spec fn is_even(edge: [Int], first: Int, last: Int) -> Bool {
   }
 }
 
-// A raglan is one line, from the underarm to the top. Any other armhole narrows over its first
-// third, and its shoulder is one line.
+// A raglan is one line, from the underarm to the top. Any other armhole does its narrowing in
+// its first third, and its shoulder is one line.
 pub spec fn of_body(body: Panel, style: SleeveStyle) -> Bool {
   opaque
 
   (edge, last) = (side_edge(body), body.rows.size - 1)
   if style == :raglan { return is_even(edge, body.underarm, last) }
-  is_even(edge, body.underarm, body.underarm + body.rows_in(:armhole) / 3 - 1)
-    and is_even(edge, body.underarm + body.rows_in(:armhole) - 1, last)
+  third = body.underarm + body.rows_in(:armhole) / 3 - 1
+  top = body.underarm + body.rows_in(:armhole) - 1
+  is_even(edge, body.underarm, third) and is_even(edge, top, last) and edge[third] == edge[top]
 }
 
-// A sleeve's taper is one line, from its cuff to the last tenth of the arm.
+// A sleeve does all its widening in one line, from its cuff to the last tenth of the arm.
 pub spec fn of_taper(sleeve: Panel, rib_rows: Int) -> Bool {
   opaque
 
-  is_even(side_edge(sleeve), rib_rows - 1, sleeve.underarm - 1 - (sleeve.underarm - rib_rows) / 10)
+  edge = side_edge(sleeve)
+  (first, last) = (rib_rows - 1, sleeve.underarm - 1 - (sleeve.underarm - rib_rows) / 10)
+  is_even(edge, first, last) and edge[first] == edge[0] and edge[last] == edge[sleeve.underarm - 1]
 }
 
 // A raglan cap is one line. A set-in cap is three, which meet a sixth of the way from each end.
@@ -58,18 +61,19 @@ pub spec fn of_cap(sleeve: Panel, style: SleeveStyle) -> Bool {
   }
 }
 
-// A V-neck is one line, from its point to the last tenth of its depth.
+// A V-neck opens at one stitch, and widens in one line up to the last tenth of its depth.
 pub spec fn of_v_neck(front: Panel) -> Bool {
   opaque
 
   depth = front.divided_rows()
-  is_even(neck_edge(front), front.rows.size - depth, front.rows.size - 1 - depth / 10)
+  edge = neck_edge(front)
+  (first, last) = (edge.size - depth, edge.size - 1 - depth / 10)
+  is_even(edge, first, last) and edge[first] == 1 and edge[last] == edge[edge.size - 1]
 }
 
 pub proof fn holds_for_front(plan: Draft, pattern: Pattern) {
   spec outline = plan.front()
   claim of_body(outline.knit(pattern), plan.cut.sleeve)
-  claim if plan.cut.neckline == :v_neck { of_v_neck(outline.knit(pattern)) }
 
   // A raglan.
   narrows_evenly(outline, pattern, 1, outline.armhole_rows)
@@ -79,9 +83,20 @@ pub proof fn holds_for_front(plan: Draft, pattern: Pattern) {
 
   // A shoulder.
   narrows_evenly(outline, pattern, outline.armhole_rows, outline.above())
+}
 
-  // A V-neck.
+pub proof fn holds_for_v_neck(plan: Draft, pattern: Pattern) {
+  spec outline = plan.front()
+  spec front = outline.knit(pattern)
+  claim if plan.cut.neckline == :v_neck { of_v_neck(front) }
+
+  // The point of the V, and the row where it has its full width.
   spec depth = outline.neck_rows()
+  prove if plan.cut.neckline == :v_neck {
+    front.rows[front.rows.size - depth].gap == 1
+      and front.rows[front.rows.size - 1 - depth / 10].gap == front.last_row().gap
+  }
+
   divides_evenly(outline, pattern, outline.above() - depth + 1, outline.above() - depth / 10)
 }
 

@@ -82,6 +82,7 @@ pub fn Sweater.new(design: Design, size: BodySize) -> Sweater {
   proof nearness.holds_for_front(plan, design.pattern)
   proof nearness.holds_for_sleeve(plan, design.pattern)
   proof evenness.holds_for_front(plan, design.pattern)
+  proof evenness.holds_for_v_neck(plan, design.pattern)
   proof evenness.holds_for_sleeve(plan, design.pattern)
   Sweater {
     size,
