@@ -26,36 +26,63 @@ change, and with Shift too redoes it.
 
 ## The rules it keeps
 
-These are proved in site/src/rules, for every call that returns.
+These are proved, for every design that the page accepts and every size. Files are in site/src/rules
+unless they have a path.
 
+- **Every design can be drafted,** measured, written out and downloaded. None of that can panic,
+  short of running out of memory, and nor can the search for a change that fits. No piece thins to
+  one stitch, and a neck never closes again. (report.stet, sweater.stet, site/src/downloads.stet)
 - **The stitches add up.** On every panel, starting stitches plus increases minus decreases equal
-  the finishing stitches, and the count is right after each row on the way. (ledger.stet)
-- **Left and right mirror each other,** in the needles that are in work, and in each row's shaping
-  at the sides and the neck. (panel.stet, ledger.stet)
-- **A size whose motif can't fit is flagged.** That's exactly when no whole number of repeats, the
-  same on the front and the back, puts the chest within the tolerance. A size with no flag has
-  whole repeats across its chest, and every measurement that's listed is within the tolerance.
-  Taking those measurements from the rows is only tested, and so is telling a motif from plain
-  stripes. (repeats.stet, report.stet)
+  the finishing stitches, and the count is right after each row on the way. Each change is listed
+  at the edge where it happens. (ledger.stet)
+- **Left and right mirror each other,** in the needles that are in work, in each row's shaping at
+  the sides and the neck, and in the words for it. (panel.stet, ledger.stet)
+- **A size whose motif can't fit is flagged.** That's exactly when a line of the chart changes yarn,
+  and no whole number of repeats, the same on the front and the back, puts the chest within the
+  tolerance. A size is called "Fits" exactly when its motif fits and no measurement is outside the
+  tolerance. (repeats.stet, report.stet, site/src/wording.stet)
+- **Every measurement is reported.** Each measure of the cut is listed with what was intended, and
+  each one that's outside the tolerance is named, whatever else is flagged. The chest is the one
+  that the rows make. Only rounding to whole stitches and rows puts a measurement out, apart from a
+  chest that was moved to fit the motif. Where the other measurements are taken on a panel is the
+  project's own definition, which is tested against figures worked out by hand. (report.stet,
+  nearness.stet)
 - **The motif is centered.** The center needle gets the chart's middle column, and needles that
-  mirror each other get opposite columns. With whole repeats, both edges get the same column.
-  Looking up each column's yarn is only tested. (motif.stet, repeats.stet)
+  mirror each other get opposite columns. If the motif fits, the front and the back meet on the
+  same column at both side seams, on every row below the underarm. (motif.stet, sweater.stet)
+- **The instructions say what the rows are.** Each row has its own number, needles, count and
+  shaping. Someone who starts at "Chart line N from st K" and goes on round the chart has it
+  centered, on both sides of a neck too. A row that's called plain is all in the yarn that's named.
+  The choice between "Dec" and "Bind off", or "Inc" and "Cast on", is only tested.
+  (site/src/instructions.stet)
 - **Stripes match across the seams.** Each row of the front is in the same stripe as that row of the
   back, and each row of a sleeve's cap as the body row that it's linked to. A raglan has no rows
-  left over. The order of the stripes is only tested. (sweater.stet)
-- **Shaping is spread evenly.** Any stretch of one slope gets its share of the stitches, to within
-  less than one. A curve is several slopes, and choosing them is only tested. (slope.stet)
+  left over. Linked edges have equal counts at the sides, the shoulders and the underarms. The order
+  of the stripes is only tested, against a plain stack of bands. (sweater.stet)
+- **Shaping is spread evenly.** On a sleeve's taper, a raglan, a set-in armhole, a shoulder, a
+  V-neck and each of the three slopes of a set-in cap, any stretch of rows gets its share of the
+  stitches, to within less than one. A round neck's slopes are even too, except where it's so
+  shallow that two share a row. How a curve's stitches are divided among its slopes is only tested.
+  (evenness.stet)
+- **A change that's offered clears every flag,** and keeps the shape and the range of sizes. It holds
+  because each candidate is knitted in every size before it's offered. That the smallest change is
+  found, whenever there's one, is only tested, against a plain search. (remedies.stet)
 
 These are only tested:
 
-- that a design can be drafted at all, that no piece thins to one stitch, and that edges which are
-  sewn together have equal counts. These run on generated designs, and at the extreme gauges.
-- the size chart and the intended measurements, the neckband's length, and the changes that are
-  offered for a flag.
-- the wording of the instructions. One test follows the words as a knitter would, and counts.
-- all that the page shows, saves and downloads. Stitches of the body, the close-up and a flat panel
-  are read back from the painted pixels. The sewn-on sleeves and the collar are checked only by
-  where they're laid out.
+- the size chart and the intended measurements, the depth of each rib, and the fit of a set-in or a
+  drop sleeve's top to the armhole.
+- the neckband's length. It's set against a tape laid along the neck's rows, for every neckline. It
+  aims at 95% of that edge, and comes out between about 86% and 96%, shortest at coarse gauges.
+- the sentences that explain a flag, and the layout of both downloads, which are read back for
+  generated designs. Other tests knit those designs from the instructions' words alone.
+- that any design can be drawn, and all that the page shows and saves, including a stroke on the
+  chart that the browser cancels. Stitches of the body, the close-up and a flat panel are read back
+  from the painted pixels. The sewn-on sleeves and the collar are checked only by where they're
+  laid out.
+
+The limits on a design, such as the range of gauges, are checked at run time whenever one is typed,
+linked to or read from the browser's storage. One that breaks them is refused.
 
 Nobody has knitted from these instructions, so make a sample first.
 

@@ -27,8 +27,8 @@ pub fn Instruction.is_shaping(self) -> Bool {
 }
 
 pub fn for_piece(sweater: Sweater, piece: Piece) -> List<Instruction> {
-  claim terminates
   claim never panics
+  claim terminates
   claim writes_out(result, sweater.panel(piece), sweater.pattern)
 
   for_panel(sweater.panel(piece), sweater.pattern)

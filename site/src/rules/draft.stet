@@ -9,7 +9,8 @@ const hem_depth = 60
 const underarm_width = 25
 const back_neck_depth = 20
 
-// `reach` is that of the body, which the motif has had a say in.
+// `reach` is that of the body, which the motif has had a say in. Even the loosest tolerance leaves
+// it as wide as the shoulders.
 pub data Draft { gauge: Gauge, cut: Cut, size: BodySize, reach: Count }
   where gauge.reach_for(cut.intended(size, :shoulders)) <= reach
 
@@ -56,6 +57,7 @@ spec fn Draft.has_neck(self, panel: Outline) -> Bool {
     and panel.above() <= @gauge.rows_in(400)
 }
 
+// What nearness.stet, evenness.stet and the seams rely on, in both the front and the back.
 spec fn Draft.is_body(self, panel: Outline) -> Bool {
   panel.is_knittable()
     and panel.cast_on_reach == @reach

@@ -18,7 +18,7 @@ pub data Outline {
 } where 1 <= rib_rows <= below
 
 // A panel widens between its rib and its underarm, and only narrows or divides above that. Its side
-// edge never runs into the neck, or into the center.
+// edge never runs into the neck, or into the center. A neck opens on its first slope's first row.
 pub spec fn Outline.is_knittable(self) -> Bool {
   opaque
 
@@ -80,6 +80,7 @@ pub fn Outline.knit(self, pattern: Pattern) -> Panel {
   Panel { rows, underarm: @below }
 }
 
+// Rows that lie together are counted by where they begin and end.
 proof fn counts_a_run(rows: [Row], is_counted: fn(Row) -> Bool, from: Int, until: Int) {
   require 0 <= from <= until
   require every at, row in rows { is_counted(row) == (from <= at < until) }
@@ -108,9 +109,8 @@ pub fn Outline.reach_at(self, level: Level) -> Int {
 }
 
 fn Outline.gap_at(self, level: Level) -> Int {
-  claim (result > 0) == (@neck.size > 0 and level >= @neck[0].from)
-
   proved require @is_knittable()
+  claim (result > 0) == (@neck.size > 0 and level >= @neck[0].from)
 
   done_by(@neck, level)
 }

@@ -25,11 +25,12 @@ pub type Sweater {
   pub readonly sleeve: Panel,
   pub readonly neckband: Panel,
 }
+  // Each piece can be knitted from the pattern, and the armhole lies within the front.
   claim every piece: Piece { @panel(piece).is_sound(@pattern) }
+  claim @front.underarm + @front.rows_in(:armhole) <= @front.rows.size
   // At the side seams, every row of the front meets a row of the back in the same stripe.
   claim @front.rows.size == @back.rows.size and @front.underarm == @back.underarm
   claim every at in 0..@front.rows.size { @front.rows[at].course == @back.rows[at].course }
-  claim @front.underarm + @front.rows_in(:armhole) <= @front.rows.size
   // At the armholes, every row of the cap meets a row of the body in the same stripe.
   claim @sleeve.rows.size - @sleeve.underarm <= @front.rows.size - @front.underarm
   claim every level in 0..@sleeve.rows.size - @sleeve.underarm {
