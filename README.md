@@ -61,12 +61,11 @@ unless they have a path.
   of the stripes is only tested, against a plain stack of bands. (sweater.stet)
 - **Shaping is spread evenly.** On a sleeve's taper, a raglan, a set-in armhole, a shoulder, a
   V-neck and each of the three slopes of a set-in cap, any stretch of rows gets its share of the
-  stitches, to within less than one. A round neck's slopes are even too, except where it's so
-  shallow that two share a row. How a curve's stitches are divided among its slopes is only tested.
-  (evenness.stet)
-- **A change that's offered clears every flag,** and keeps the shape and the range of sizes. It holds
-  because each candidate is knitted in every size before it's offered. That the smallest change is
-  found, whenever there's one, is only tested, against a plain search. (remedies.stet)
+  stitches, to within less than one. How a cap's stitches are divided among its slopes is only
+  tested, and so are the rows of a round neck, against an ellipse. (evenness.stet)
+- **A change that's offered clears every flag,** and keeps the shape and the range of sizes. That
+  holds because each candidate is drafted in every size before it's offered. That the smallest
+  change is found, whenever there's one, is only tested, against a plain search. (remedies.stet)
 
 These are only tested:
 

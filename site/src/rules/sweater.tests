@@ -6,7 +6,7 @@ import ./ledger { Ledger }
 import ./library
 import ./motif { Motif, Width }
 import ./samples { easy_design, extreme_gauges }
-import ./sizes { Cut, Fit, Neckline, SleeveStyle }
+import ./sizes { Cut, Fit, Neckline, SleeveLength, SleeveStyle }
 
 // Gives the rows, and then the starting stitches, increases, decreases and finishing stitches.
 fn counts(panel: Panel) -> List<Int> {
@@ -70,6 +70,13 @@ test "a set-in M has the hem, shoulder and cap that were worked out by hand" {
   // After the underarm the cap loses 22 stitches a side, and 5 of those in each end's 7 rows.
   cap = sweater.sleeve.rows[sweater.sleeve.underarm..].map(row => row.reach)
   expect [cap[0], cap[6], cap[35], cap[42]] == [31, 26, 14, 9]
+}
+
+test "each length of sleeve has its own depth of cuff" {
+  rows = SleeveLength.all.map(
+    sleeve_length => Sweater(easy_design(Cut { sleeve_length }), :m).sleeve.rows_in(:rib)
+  )
+  expect rows == [6, 11, 15]
 }
 
 test "a crew neckband is about as long as a real one" {
