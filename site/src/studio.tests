@@ -108,6 +108,18 @@ test "a link opens the design in another browser, without losing the one that wa
   expect neckline(receiver) == "Turtle"
 }
 
+fn link_to(cut: Cut) -> Text { "/?design=" + json.encode(Design { cut }).percent_encode() }
+
+test "a design that a link replaced can be brought back once the link's tab is closed" {
+  own = open_tab("/")
+  for choice in ["Turtle", "Fir"] { own.click(choice) }
+  open_tab(link_to(Cut { neckline: :scoop })).close()
+  own.reload()
+  expect neckline(own) == "Scoop"
+  own.click("Classic, Turtle, Raglan")
+  expect neckline(own) == "Turtle" and own.attribute("Fir", "aria-pressed") == "true"
+}
+
 test "a link that's cut short or out of range is refused" {
   text = each(`{"cut":`, `{"tolerance":-1}`, `{"smallest":"l","largest":"s"}`)
   tab = open_tab("/?design=" + text.percent_encode())
