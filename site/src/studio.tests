@@ -1,7 +1,8 @@
 import json
+import random
 import test_tabs { BrowserTab, css, open_blank_tab, open_tab, wait }
 import ./rules/samples { Choices, extreme_gauges }
-import ./rules/sizes { Cut }
+import ./rules/sizes { Cut, Neckline, SleeveStyle }
 import ./steps { enter, first_chart_line, point_at_stitch }
 
 with test_tabs
@@ -118,6 +119,40 @@ test "a design that a link replaced can be brought back once the link's tab is c
   expect neckline(own) == "Scoop"
   own.click("Classic, Turtle, Raglan")
   expect neckline(own) == "Turtle" and own.attribute("Fir", "aria-pressed") == "true"
+}
+
+fn shape(tab: BrowserTab) -> Text {
+  sleeve = tab.texts(css("[aria-label=Sleeve] [aria-pressed=true]")).join(" ")
+  "Classic, {neckline(tab)}, {sleeve}"
+}
+
+// Each run takes seconds in Chromium, so the steps are drawn from a few seeds.
+test "every design that another has replaced can be brought back, whatever happens after" {
+  set_time_limit(3m)
+  var dice = random.new(each(0..4)), replaced = List<Text>()
+  tab = open_tab("/")
+  usual = shape(tab)
+  for _ in 0..12 {
+    before = shape(tab)
+    cut = Cut { neckline: Neckline.all[dice.below(4)], sleeve: SleeveStyle.all[dice.below(3)] }
+    step = dice.below(6)
+    match step {
+      0 | 1 => tab.visit(link_to(cut))
+      2 => if not replaced.is_empty() { tab.click(replaced[dice.below(replaced.size)]) }
+      3 => tab.click(cut.neckline.label)
+      4 => tab.press("ctrl+z")
+      else => tab.reload()
+    }
+
+    if step <= 2 and before != shape(tab) and before != usual { replaced.push(before) }
+  }
+
+  expect not replaced.is_empty()
+  tab.reload()
+  for wanted in replaced {
+    tab.click(wanted)
+    expect shape(tab) == wanted
+  }
 }
 
 test "a link that's cut short or out of range is refused" {
