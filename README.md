@@ -21,8 +21,9 @@ paint a motif of your own.
 - **All sizes** puts the whole range side by side.
 - **Download** saves every row of every panel and size, as a knitting sheet or a spreadsheet.
 
-The design is kept in the browser, and **Copy link** shares it. Ctrl or Command with Z undoes a
-change, and with Shift too redoes it.
+The design is kept in the browser, and **Copy link** shares it. Opening a link puts your own design
+under **Set aside** in the side bar, where it stays until you discard it. Ctrl or Command with Z
+undoes a change, and with Shift too redoes it, until the tab is reloaded or closed.
 
 ## The rules it keeps
 

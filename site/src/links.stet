@@ -20,9 +20,15 @@ pub action copy_link() {
 task open_linked_design {
   text = router.query("design") else return
   if json.try_decode<Design>(text) is some(linked) {
-    studio.change(it => it = linked)
-    if studio.can_undo {
-      toasts.show("Opened the linked design. Undo brings back your own.")
+    if not studio.open(linked) {
+      toasts.show(
+        "There's no room to set your design aside, so the link wasn't opened.",
+        kind: :error,
+      )
+    } else if studio.set_aside.is_empty() {
+      toasts.show("Opened the linked design.")
+    } else {
+      toasts.show("Opened the linked design. Earlier ones are under “Set aside”.")
     }
   } else {
     toasts.show("That link's design couldn't be read, so this is your own.", kind: :error)

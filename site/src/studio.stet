@@ -1,9 +1,13 @@
-// The design that's being worked on, its history, and the size that's on show.
+// The design that's being worked on, its history, those that are set aside, and the size on show.
+import json { Json }
 import storage
 import extra/undo { History }
 import ./rules/design { Design }
 import ./rules/report { Report }
 import ./rules/sizes { BodySize }
+
+data Shelf { designs: List<Design> = [] }
+Shelf is Json
 
 var history = History<Design>.new()
 var chosen_size = BodySize.l
@@ -12,8 +16,10 @@ var chosen_size = BodySize.l
 var dragged: Text? = none
 
 live saved = storage.slot("design", Design {}, on.outside_change: forget_history())
+live shelf = storage.slot("shelf", Shelf {})
 
 pub live design = @saved.value
+pub live set_aside = @shelf.value.designs
 pub live reports = @design.sizes().map(size => Report(@design, size))
 
 // If the range leaves out the chosen size, the nearest one stands in for it.
@@ -42,6 +48,26 @@ pub fn drag(control: Str, make_change: fn(edit Design)) {
 }
 
 pub fn end_drag() { @dragged = none }
+
+// Undo doesn't outlast its tab, so the design that's replaced is set aside first. If there's no
+// room to save it, it stays open, and this returns false.
+pub fn open(other: Design) -> ignorable Bool {
+  if @design != other and @design != Design {} {
+    put_aside(@design)
+    if @shelf.has_failed { return false }
+  }
+
+  change(it => it = other)
+  true
+}
+
+pub fn put_aside(kept: Design) {
+  @shelf.change(it => if not it.designs.has(kept) { it.designs.push(kept) })
+}
+
+pub fn discard(unwanted: Design) {
+  @shelf.change(it => it.designs.retain(kept => kept != unwanted))
+}
 
 pub fn undo() {
   end_drag()

@@ -155,6 +155,29 @@ test "every design that another has replaced can be brought back, whatever happe
   }
 }
 
+test "a design that's set aside is listed once, and can be discarded and put back" {
+  set_time_limit(120s)
+  tab = open_tab(link_to(Cut { neckline: :turtle }))
+  expect tab.count(css(".kept")) == 0
+  tab.visit(link_to(Cut { neckline: :scoop }))
+  for choice in ["Turtle", "Scoop", "Turtle"] { tab.click("Classic, {choice}, Raglan") }
+  expect tab.texts(css(".kept")) == ["Classic, Turtle, Raglan", "Classic, Scoop, Raglan"]
+  tab.click("Discard Classic, Scoop, Raglan")
+  expect tab.texts(css(".kept")) == ["Classic, Turtle, Raglan"]
+  tab.click("Put it back")
+  tab.reload()
+  expect tab.count(css(".kept")) == 2
+}
+
+test "a link isn't opened if there's no room to set the design aside" {
+  tab = open_tab("/")
+  tab.click("Turtle")
+  tab.set_storage_full(true)
+  tab.visit(link_to(Cut { neckline: :scoop }))
+  expect tab.is_visible("There's no room to set your design aside, so the link wasn't opened.")
+  expect neckline(tab) == "Turtle"
+}
+
 test "a link that's cut short or out of range is refused" {
   text = each(`{"cut":`, `{"tolerance":-1}`, `{"smallest":"l","largest":"s"}`)
   tab = open_tab("/?design=" + text.percent_encode())

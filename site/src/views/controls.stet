@@ -6,9 +6,11 @@ import ../rules/sizes { BodyLength, BodySize, Fit, Neckline, SleeveLength, Sleev
 import ../studio { change }
 import ./chart_editor { ChartEditor }
 import ./fields { Choice, RowCount }
+import ./shelf { Shelf }
 
 pub view Controls() {
   <aside aria-label="Design">
+    if not studio.set_aside.is_empty() { <section><Shelf/></section> }
     <ShapeControls/>
     <PatternControls/>
     <YarnControls/>

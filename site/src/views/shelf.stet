@@ -1,0 +1,35 @@
+// The designs that a link, or another of them, has replaced.
+import icons { Icon }
+import widgets/toasts
+import ../rules/design { Design }
+import ../studio
+
+action discard(design: Design) {
+  overlap if running
+
+  studio.discard(design)
+  if await toasts.show_with_button("Discarded a design.", "Put it back") {
+    studio.put_aside(design)
+  }
+}
+
+pub view Shelf() {
+  <h2>"Set aside"</h2>
+  for at, design in studio.set_aside key at {
+    title = "{design.cut.fit.label}, {design.cut.neckline.label}, {design.cut.sleeve.label}"
+    <div class="kept">
+      <button type="button" aria-pressed={design == studio.design} on.click={studio.open(design)}>
+        {title}
+      </button>
+      <button
+        type="button"
+        class="icon ghost"
+        aria-label="Discard {title}"
+        data-tip="Discard"
+        on.click={discard(design)}
+      >
+        <Icon name={icons.x}/>
+      </button>
+    </div>
+  }
+}
