@@ -23,6 +23,22 @@ test "the sizes that are more than 25 mm from a multiple of 120 are flagged" {
     == [0, 0, 0, 0, -20, 0, 20]
 }
 
+// A cropped XS has 23 of these rows between its rib and its underarm.
+fn cramped(motif: Motif) -> Report {
+  var design = easy_design(Cut { fit: :relaxed, body_length: :cropped })
+  design.gauge.rows = 14
+  design.pattern.placement = :band
+  design.pattern.motif = motif
+  Report(design, :xs)
+}
+
+test "a size that's too short for the motif is flagged, unless the chart is blank" {
+  expect not cramped(Motif { picture: List.filled(23, "#.") }).is_flagged()
+  expect cramped(Motif { picture: List.filled(24, "#.") }).is_flagged()
+  expect cramped(Motif { picture: List.filled(24, "oo") }).is_flagged()
+  expect not cramped(Motif { picture: List.filled(24, "..") }).is_flagged()
+}
+
 test "with no motif, a tight tolerance flags only the measurements that miss it" {
   var design = easy_design(Cut { sleeve: :set_in })
   design.pattern.motif = Motif { picture: [".".repeat(12)] }
