@@ -92,6 +92,16 @@ pub fn Motif.has_repeat(self) -> Bool {
   @picture.any(marks => is_mixed(marks))
 }
 
+// Whether every stitch is in the main yarn, so that there's nothing to see.
+pub fn Motif.is_blank(self) -> Bool {
+  claim never panics
+  claim result == every line in 0..@height() {
+    every column in 0..@width() { @yarn_at(line, column) == :main }
+  }
+
+  @picture.all(marks => marks.bytes.all(mark => mark == '.'))
+}
+
 // The column of the chart that a needle knits. Needle 0 is the center of every panel.
 pub fn column_at(width: Width, needle: Int) -> Int {
   claim 0 <= result < width

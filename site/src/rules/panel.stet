@@ -53,6 +53,14 @@ pub spec fn Panel.underarm_bind_off(self) -> Int {
   if @underarm < @rows.size { @widest_row().reach - @rows[@underarm].reach } else { 0 }
 }
 
+// The rows just below the underarm are the lines of the chart, from the first to the last.
+pub spec fn Panel.has_chest_band(self, pattern: Pattern) -> Bool {
+  opaque
+
+  first = @underarm - pattern.motif.height()
+  first >= 0 and every at in first..@underarm { @rows[at].course == :motif(at - first) }
+}
+
 // No row thins to a single stitch or names a line that the chart lacks. The cast-on is in one
 // piece, and a neck never closes again.
 pub spec fn Panel.is_sound(self, pattern: Pattern) -> Bool {

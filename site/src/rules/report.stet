@@ -44,6 +44,12 @@ pub fn Report.new(design: Design, size: BodySize) -> Report {
       and result.sweater.meets_at_the_sides()
   }
 
+  // A size that isn't flagged has every line of its motif, in order, right round the chest.
+  claim if not result.is_flagged() and not design.pattern.motif.is_blank() {
+    result.sweater.front.has_chest_band(design.pattern)
+      and result.sweater.back.has_chest_band(design.pattern)
+  }
+
   // It's flagged exactly when its motif is cut or a measurement is out.
   claim result.is_flagged()
     == (result.is_motif_cut or any reading in result.readings {
