@@ -40,7 +40,8 @@ unless they have a path.
   the sides and the neck, and in the words for it. (panel.stet, ledger.stet)
 - **A size whose motif can't fit is flagged.** That's exactly when a line of the chart changes yarn,
   and no whole number of repeats, the same on the front and the back, puts the chest within the
-  tolerance. A size is called "Fits" exactly when its motif fits and no measurement is outside the
+  tolerance, or when the motif has more lines than there are rows from the rib to the underarm.
+  Any other size has the whole motif round its chest. A size is called "Fits" exactly when its motif fits and no measurement is outside the
   tolerance. (repeats.stet, report.stet, site/src/wording.stet)
 - **Every measurement is reported.** Each measure of the cut is listed with what was intended, and
   each one that's outside the tolerance is named, whatever else is flagged. The chest is the one
@@ -96,8 +97,8 @@ Nobody has knitted from these instructions, so make a sample first.
   needs a repeat of even width, which can be from 2 to 24.
 - The motif is fitted round the chest, where one of its bands ends at the underarm. A sleeve tapers,
   so there it's centered and the seam cuts it.
-- A band that the rib would cut is left out. If a very tall motif on a short body loses its chest
-  band that way, the chest is still fitted to it.
+- A band that the rib would cut is left out. If that's the body's band round the chest, the size is
+  flagged. A short sleeve can lose its band without a flag.
 - A flagged size keeps its chest to the nearest stitch on each side, even if that cuts the motif.
 - One tolerance applies to every measurement, each taken to the nearest millimeter. A loose one can
   round two sizes to the same chest, and the page then says so.

@@ -27,9 +27,9 @@ pub fn advice(remedy: Remedy) -> Text {
 
 pub fn verdict(report: Report) -> Text {
   claim (result == "Fits") == not report.is_flagged()
-  claim (result == "Motif doesn't fit") == report.is_motif_cut
+  claim (result == "Motif doesn't fit") == (report.is_motif_cut or report.is_motif_too_tall)
 
-  if report.is_motif_cut { return "Motif doesn't fit" }
+  if not report.motif_fits() { return "Motif doesn't fit" }
   if report.is_flagged() { "Out of tolerance" } else { "Fits" }
 }
 
@@ -40,6 +40,12 @@ pub fn explanation(design: Design, report: Report) -> Text {
   fit = report.sweater.motif
   limit = "±{design.tolerance} cm"
   var sentences = List<Text>()
+  if report.is_motif_too_tall {
+    sentences.push(
+      "The motif has {design.pattern.motif.height()} lines, and there are only {report.sweater.front.rows_in(:body)} rows from the rib to the underarm, so its band round the chest is left out."
+    )
+  }
+
   if report.is_motif_cut {
     sentences.push(
       "The nearest whole number of repeats, {fit.repeats}, would put the chest {signed_cm(fit.miss)} cm out, and {limit} is allowed."
@@ -51,7 +57,7 @@ pub fn explanation(design: Design, report: Report) -> Text {
         "The size is kept instead, so the side seams cut the motif."
       }
     )
-  } else if design.pattern.motif.has_repeat() {
+  } else if report.motif_fits() and design.pattern.motif.has_repeat() {
     sentences.push(
       "The front and the back each have {fit.repeats} whole repeats, which meet at the side seams."
     )

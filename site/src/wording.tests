@@ -21,6 +21,16 @@ test "the seams are said to cut the motif exactly when they do" (choices: Choice
   expect explanation(design, report).contains("cut the motif") == is_cut
 }
 
+test "a motif that's too tall is explained, and isn't said to meet at the seams" {
+  var design = easy_design(Cut { fit: :relaxed, body_length: :cropped })
+  design.gauge.rows = 14
+  design.pattern.motif = design.pattern.motif.with_height(24)
+  report = Report(design, :xs)
+  expect verdict(report) == "Motif doesn't fit"
+  expect explanation(design, report)
+    == "The motif has 24 lines, and there are only 23 rows from the rib to the underarm, so its band round the chest is left out."
+}
+
 test advice {
   :allow(4)         => "Allow ±4.0 cm"
   :knit_at(20.2)    => "Knit at 20.2 stitches"

@@ -57,6 +57,8 @@ pub fn Outline.knit(self, pattern: Pattern) -> Panel {
   claim result.rows.size == @below + @above() and result.underarm == @below
   claim result.is_sound(pattern)
   claim result.rows_in(:armhole) == @armhole_rows
+  claim result.rows_in(:body) == @below - @rib_rows
+  claim if pattern.motif.height() <= @below - @rib_rows { result.has_chest_band(pattern) }
   claim result.divided_rows() == @neck_rows()
   claim result.rows[0].reach == @cast_on_reach
   claim result.widest_row().reach == @cast_on_reach + total(@widening)
@@ -71,6 +73,7 @@ pub fn Outline.knit(self, pattern: Pattern) -> Panel {
   }
 
   rows = List.filled_by(@below + @above(), at => @row_at(at - @below, pattern))
+  proof counts_a_run(rows, row => row.zone == :body, @rib_rows, @below)
   proof counts_a_run(rows, row => row.zone == :armhole, @below, @below + @armhole_rows)
   proof counts_a_run(rows, row => row.gap > 0, rows.size - @neck_rows(), rows.size)
   prove every at in 1..rows.size { rows[at - 1].gap <= rows[at].gap } by {

@@ -20,6 +20,7 @@ pub type Report {
   pub readonly readings: List<Reading>,
   pub readonly misses: List<Reading>,
   pub readonly is_motif_cut: Bool,
+  pub readonly is_motif_too_tall: Bool,
 }
   claim any reading in @readings { reading.measure == :chest }
 
@@ -44,15 +45,20 @@ pub fn Report.new(design: Design, size: BodySize) -> Report {
       and result.sweater.meets_at_the_sides()
   }
 
+  // It's too tall exactly when it has more lines than there are rows from the rib to the underarm.
+  claim result.is_motif_too_tall
+    == (not design.pattern.motif.is_blank()
+      and design.pattern.motif.height() > result.sweater.front.rows_in(:body))
+
   // A size that isn't flagged has every line of its motif, in order, right round the chest.
   claim if not result.is_flagged() and not design.pattern.motif.is_blank() {
     result.sweater.front.has_chest_band(design.pattern)
       and result.sweater.back.has_chest_band(design.pattern)
   }
 
-  // It's flagged exactly when its motif is cut or a measurement is out.
+  // It's flagged exactly when its motif is cut or too tall, or a measurement is out.
   claim result.is_flagged()
-    == (result.is_motif_cut or any reading in result.readings {
+    == (result.is_motif_cut or result.is_motif_too_tall or any reading in result.readings {
       (reading.knitted - reading.intended).abs() > design.tolerance.units
     })
 
@@ -98,8 +104,10 @@ pub fn Report.new(design: Design, size: BodySize) -> Report {
     measures_as_drafted(design, size, reading.measure)
   }
 
-  is_motif_cut = design.pattern.motif.has_repeat() and not sweater.motif.fits
-  Report { sweater, readings, misses, is_motif_cut }
+  motif = design.pattern.motif
+  is_motif_cut = motif.has_repeat() and not sweater.motif.fits
+  is_motif_too_tall = not motif.is_blank() and motif.height() > sweater.front.rows_in(:body)
+  Report { sweater, readings, misses, is_motif_cut, is_motif_too_tall }
 }
 
 // Rounding costs up to half a stitch at each edge of each panel that a width crosses, or half a
@@ -113,7 +121,8 @@ spec fn is_only_rounded(design: Design, measure: Measure, difference: Int) -> Bo
   }
 }
 
-pub fn Report.is_flagged(self) -> Bool { @is_motif_cut or not @misses.is_empty() }
+pub fn Report.motif_fits(self) -> Bool { not @is_motif_cut and not @is_motif_too_tall }
+pub fn Report.is_flagged(self) -> Bool { not @motif_fits() or not @misses.is_empty() }
 
 pub fn Report.reading(self, measure: Measure) -> Reading {
   claim result.measure == measure and @readings.has(result)

@@ -13,7 +13,7 @@ pub data Entry { title: Text, figure: Text, detail: Text, is_flagged: Bool = fal
 pub data Line { title: Text, place: Int }
 pub Line is fields.Fields
 
-fn entries(report: Report, has_repeat: Bool) -> List<Entry> {
+fn entries(report: Report) -> List<Entry> {
   measured = report.readings.map(reading => Entry {
     title: reading.measure.label,
     figure: cm(reading.knitted),
@@ -27,27 +27,24 @@ fn entries(report: Report, has_repeat: Bool) -> List<Entry> {
     detail: account(Ledger(report.sweater.panel(piece))),
   })
 
-  if has_repeat { [repeats(report)] + measured + panels } else { measured + panels }
+  if report.sweater.pattern.motif.is_blank() { return measured + panels }
+  [repeats(report)] + measured + panels
 }
 
 fn repeats(report: Report) -> Entry {
-  figure = if report.is_motif_cut {
+  figure = if not report.motif_fits() {
     "Doesn't fit"
-  } else {
+  } else if report.sweater.pattern.motif.has_repeat() {
     "{report.sweater.motif.repeats} repeats"
+  } else {
+    "Fits"
   }
 
-  Entry { title: "Motif", figure, detail: "", is_flagged: report.is_motif_cut }
+  Entry { title: "Motif", figure, detail: "", is_flagged: not report.motif_fits() }
 }
 
 pub view Grading() {
-  live by_size = Map.of(
-    studio.reports,
-    report => (
-      "{report.sweater.size.label}",
-      entries(report, studio.design.pattern.motif.has_repeat()),
-    ),
-  )
+  live by_size = Map.of(studio.reports, report => ("{report.sweater.size.label}", entries(report)))
   live titles = @by_size[studio.design.smallest.label].map(entry => entry.title)
   live lines = List.filled_by(@titles.size, place => Line { title: @titles[place], place })
   live columns = [data_table.column("title", "Size", sortable: false)]

@@ -1,4 +1,8 @@
-import test_tabs { BrowserTab, css }
+import json
+import test_tabs { BrowserTab, css, open_tab }
+import ../rules/motif { Motif }
+import ../rules/samples { easy_design }
+import ../rules/sizes { Cut }
 import ../steps { open_easy_design }
 
 with test_tabs
@@ -24,6 +28,17 @@ test "each size in the range has a column of its own figures" {
     "Body length | 64.1 +0.1 | 66.1 +0.1",
   ]
   expect lines(tab)[11] == "Sleeve | 176 rows 45 + 32 − 66 = 11 | 181 rows 47 + 38 − 74 = 11"
+  expect tab.texts(css(".grading .flagged")) == ["Doesn't fit"]
+}
+
+test "a chart of plain lines is marked in the sizes that are too short for it" {
+  var design = easy_design(Cut { fit: :relaxed, body_length: :cropped })
+  design.gauge.rows = 14
+  design.pattern.motif = Motif { picture: List.filled(24, "oo") }
+  design.largest = :s
+  tab = open_tab("/?design=" + json.encode(design).percent_encode())
+  tab.click("All sizes")
+  expect lines(tab)[0] == "Motif | Doesn't fit | Fits"
   expect tab.texts(css(".grading .flagged")) == ["Doesn't fit"]
 }
 

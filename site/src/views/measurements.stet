@@ -63,7 +63,7 @@ view Remedies() {
 
   <div class="row remedies">
     if @found.is_empty() {
-      "No small change fits every size. Try a narrower motif or a finer yarn."
+      "No small change fits every size. Try a smaller motif or a finer yarn."
     } else {
       "To fit every size:"
     }
