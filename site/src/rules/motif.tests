@@ -29,6 +29,10 @@ test "a chart is resized about its middle and from its foot" {
   expect flag.with_height(1).picture == ["..##"]
 }
 
+test "a wider chart keeps its border unbroken" {
+  expect Motif { picture: ["oooo", "..#."] }.with_width(6).picture == ["oooooo", "...#.."]
+}
+
 test "one stitch changes its yarn" {
   expect flag.with_stitch(0, 1, :accent).picture == ["o...", ".o##"]
 }
