@@ -1,3 +1,5 @@
+import ./samples { Choices }
+
 const flag = Motif { picture: ["o...", "..##"] }
 
 test "lines count from the bottom of the picture" {
@@ -31,6 +33,19 @@ test "a chart is resized about its middle and from its foot" {
 
 test "a wider chart keeps its border unbroken" {
   expect Motif { picture: ["oooo", "..#."] }.with_width(6).picture == ["oooooo", "...#.."]
+}
+
+test "a line that's all in one yarn stays so at any width" (
+  choices: Choices,
+  yarn: Yarn,
+  place: u8,
+  width: Width,
+) {
+  var chart = choices.design().pattern.motif
+  line = Int(place) % chart.height()
+  for column in 0..chart.width() { chart = chart.with_stitch(line, column, yarn) }
+  resized = chart.with_width(width)
+  for column in 0..width { expect resized.yarn_at(line, column) == yarn }
 }
 
 test "one stitch changes its yarn" {
