@@ -54,12 +54,14 @@ pub fn Motif.with_width(self, width: Width) -> Motif {
   claim never panics
   claim result.width() == width and result.height() == @height()
 
-  padding = Yarn.main.mark.repeat(max(width - @width(), 0) / 2)
+  added = max(width - @width(), 0) / 2
   trim = max(@width() - width, 0) / 2
   Motif {
-    picture: @picture.map(
-      marks => "{marks[..1]}{padding}{marks[1 + trim..marks.size - trim]}{padding}"
-    ),
+    picture: @picture.map(marks => {
+      // A line that's all in one yarn stays so.
+      padding = (if is_mixed(marks) { Yarn.main.mark } else { marks[..1] }).repeat(added)
+      "{marks[..1]}{padding}{marks[1 + trim..marks.size - trim]}{padding}"
+    }),
   }
 }
 
