@@ -23,6 +23,15 @@ test "the sizes that are more than 25 mm from a multiple of 120 are flagged" {
     == [0, 0, 0, 0, -20, 0, 20]
 }
 
+test "a motif that's charted three times over fits wherever one of it does" {
+  var design = easy_design(Cut {})
+  design.pattern.motif = Motif { picture: ["#...#...#..."] }
+
+  // 104 stitches on each panel are 26 of the dots, and exactly the chest.
+  report = Report(design, :m)
+  expect report.reading(:chest).difference() == 0 and not report.is_flagged()
+}
+
 // A cropped XS has 23 of these rows between its rib and its underarm.
 fn cramped(motif: Motif) -> Report {
   var design = easy_design(Cut { fit: :relaxed, body_length: :cropped })
