@@ -1,6 +1,6 @@
 import ./gauge { Gauge }
 import ./motif { Motif }
-import ./samples { easy_design }
+import ./samples { Choices, easy_design, runs_on_unbroken }
 import ./sizes { Cut }
 
 test "a set-in M is measured from its stitches and rows" {
@@ -30,6 +30,28 @@ test "a motif that's charted three times over fits wherever one of it does" {
   // 104 stitches on each panel are 26 of the dots, and exactly the chest.
   report = Report(design, :m)
   expect report.reading(:chest).difference() == 0 and not report.is_flagged()
+}
+
+test "the chest is the nearest at which the yarns run on, and is flagged if that's too far" (
+  choices: Choices,
+  copies: u8,
+  size: BodySize,
+) {
+  design = choices.tiled(1 + copies % 4)
+  if not design.pattern.motif.has_repeat() { return }
+  chest = design.cut.intended(size, :chest)
+  nearest = List
+      .filled_by(400, reach => reach)
+      .filter(reach => runs_on_unbroken(design.pattern.motif, reach))
+      .map(reach => (design.gauge.width_of(4 * reach) - chest).abs())
+      .min()
+    else panic("some width always runs on")
+
+  report = Report(design, size)
+  expect report.is_motif_cut == (nearest > design.tolerance.units)
+  if report.is_motif_cut { return }
+  expect runs_on_unbroken(design.pattern.motif, report.sweater.front.widest_row().reach)
+  expect report.reading(:chest).difference().abs() == nearest
 }
 
 // A cropped XS has 23 of these rows between its rib and its underarm.

@@ -59,3 +59,21 @@ pub fn Choices.design(self) -> Design {
     tolerance: @tolerance,
   }
 }
+
+// The same design, with its chart as many times side by side as there's room for, up to `copies`.
+pub fn Choices.tiled(self, copies: Int) -> Design {
+  var design = @design()
+  times = copies.clamp(1, 24 / @width)
+  design.pattern.motif = Motif { picture: design.pattern.motif.picture.map(it => it.repeat(times)) }
+  design
+}
+
+// Whether each line, read on from the right edge of one panel, is what the next panel knits from its
+// left edge. It looks only at the yarns, and knows nothing of repeats.
+pub fn runs_on_unbroken(motif: Motif, reach: Int) -> Bool {
+  motif.picture.all(marks => {
+    from_right = (marks.size / 2 + reach).floor_mod(marks.size)
+    from_left = (marks.size / 2 - reach).floor_mod(marks.size)
+    marks[from_right..] + marks[..from_right] == marks[from_left..] + marks[..from_left]
+  })
+}
