@@ -40,9 +40,11 @@ unless they have a path.
   the sides and the neck, and in the words for it. (panel.stet, ledger.stet)
 - **A size whose motif can't fit is flagged.** That's exactly when a line of the chart changes yarn,
   and no whole number of repeats, the same on the front and the back, puts the chest within the
-  tolerance, or when the motif has more lines than there are rows from the rib to the underarm.
-  Any other size has the whole motif round its chest. A size is called "Fits" exactly when its motif fits and no measurement is outside the
-  tolerance. (repeats.stet, report.stet, site/src/wording.stet)
+  tolerance, or when the chart isn't blank and has more lines than there are rows from the rib to
+  the underarm. Any other size has the whole motif round its chest. A repeat is the narrowest even
+  one that the chart is made of. That no other width would knit up unbroken is only tested. A size
+  is called "Fits" exactly when its motif fits and no measurement is outside the tolerance.
+  (repeats.stet, motif.stet, report.stet, site/src/wording.stet)
 - **Every measurement is reported.** Each measure of the cut is listed with what was intended, and
   each one that's outside the tolerance is named, whatever else is flagged. The chest is the one
   that the rows make. Only rounding to whole stitches and rows puts a measurement out, apart from a
@@ -50,8 +52,8 @@ unless they have a path.
   project's own definition, which is tested against figures worked out by hand. (report.stet,
   nearness.stet)
 - **The motif is centered.** The center needle gets the chart's middle column, and needles that
-  mirror each other get opposite columns. If the motif fits, the front and the back meet on the
-  same column at both side seams, on every row below the underarm. (motif.stet, sweater.stet)
+  mirror each other get opposite columns. If the motif fits, its yarns run on unbroken across
+  both side seams, on every row below the underarm. (motif.stet, sweater.stet)
 - **The instructions say what the rows are.** Each row has its own number, needles, count and
   shaping. Someone who starts at "Chart line N from st K" and goes on round the chart has it
   centered, on both sides of a neck too. A row that's called plain is all in the yarn that's named.

@@ -39,7 +39,12 @@ pub fn explanation(design: Design, report: Report) -> Text {
 
   fit = report.sweater.motif
   limit = "±{design.tolerance} cm"
+  repeat = design.pattern.motif.repeat_width()
   var sentences = List<Text>()
+  if design.pattern.motif.has_repeat() and repeat < design.pattern.motif.width() {
+    sentences.push("The chart repeats every {repeat} stitches.")
+  }
+
   if report.is_motif_too_tall {
     sentences.push(
       "The motif has {design.pattern.motif.height()} lines, and there are only {report.sweater.front.rows_in(:body)} rows from the rib to the underarm, so its band round the chest is left out."
@@ -51,7 +56,7 @@ pub fn explanation(design: Design, report: Report) -> Text {
       "The nearest whole number of repeats, {fit.repeats}, would put the chest {signed_cm(fit.miss)} cm out, and {limit} is allowed."
     )
     sentences.push(
-      if 2 * fit.reach % design.pattern.motif.width() == 0 {
+      if 2 * fit.reach % repeat == 0 {
         "No other width is nearer, so the repeats stay whole."
       } else {
         "The size is kept instead, so the side seams cut the motif."

@@ -1,4 +1,4 @@
-import ./rules/samples { Choices, easy_design }
+import ./rules/samples { Choices, easy_design, runs_on_unbroken }
 import ./rules/sizes { BodySize, Cut }
 
 test "a flagged size whose nearest width is whole repeats isn't said to cut them" {
@@ -13,12 +13,22 @@ test "a flagged size whose nearest width is whole repeats isn't said to cut them
     .contains("No other width is nearer, so the repeats stay whole.")
 }
 
-test "the seams are said to cut the motif exactly when they do" (choices: Choices, size: BodySize) {
-  design = choices.design()
+test "the seams are said to cut the motif exactly when they do" (
+  choices: Choices,
+  copies: u8,
+  size: BodySize,
+) {
+  design = choices.tiled(1 + copies % 4)
   report = Report(design, size)
-  is_cut = design.pattern.motif.has_repeat()
-    and (report.sweater.front.widest_row().stitches() - 1) % choices.width != 0
+  is_cut = not runs_on_unbroken(design.pattern.motif, report.sweater.front.widest_row().reach)
   expect explanation(design, report).contains("cut the motif") == is_cut
+}
+
+test "a chart with several copies of its motif says what it counts as a repeat" {
+  var design = easy_design(Cut {})
+  design.pattern.motif.picture = ["#...#...#..."]
+  expect explanation(design, Report(design, :m))
+    .starts_with("The chart repeats every 4 stitches. The front and the back each have 26 whole")
 }
 
 test "a motif that's too tall is explained, and isn't said to meet at the seams" {

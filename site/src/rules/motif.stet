@@ -1,5 +1,6 @@
 // The chart of a motif, and where it falls on the needles.
 import json { Json }
+import ./gauge { Level }
 
 // `mark` is how a chart writes a stitch in this yarn.
 pub table Yarn | letter: Str | role: Str  | mark: Str {
@@ -92,6 +93,80 @@ pub fn Motif.has_repeat(self) -> Bool {
 
   prove every at, marks in @picture { @changes_yarn(@height() - 1 - at) == is_mixed(marks) }
   @picture.any(marks => is_mixed(marks))
+}
+
+// The narrowest even repeat that the chart is made of. That's its own width, unless it has several
+// copies of the motif side by side.
+pub fn Motif.repeat_width(self) -> Width {
+  claim never panics
+  claim terminates
+  claim @repeats_every(result)
+  claim every narrower: Width {
+    if narrower < result { not @repeats_every(narrower) }
+  }
+
+  claim if not @has_repeat() { result == 2 }
+
+  for half in 1..@width() / 2 {
+    invariant every narrower: Width {
+      if narrower < 2 * half { not @repeats_every(narrower) }
+    }
+
+    if @repeats_every(2 * half) { return 2 * half }
+  }
+
+  @width()
+}
+
+fn Motif.repeats_every(self, stitches: Width) -> Bool {
+  claim never panics
+  claim terminates
+  claim result
+    == (@width() % stitches == 0 and every line in 0..@height() {
+      every column in 0..@width() { @yarn_at(line, column) == @yarn_at(line, column % stitches) }
+    })
+
+  if @width() % stitches != 0 { return false }
+  for line in 0..@height() {
+    for column in 0..@width() {
+      if @yarn_at(line, column) != @yarn_at(line, column % stitches) { return false }
+    }
+  }
+
+  true
+}
+
+// Whether the chart has the same yarns going on from one needle as from another, on every line.
+pub spec fn Motif.runs_on(self, from: Int, to: Int) -> Bool {
+  opaque
+
+  every line in 0..@height() {
+    every step in 0..@width() {
+      @yarn_at(line, column_at(@width(), from + step))
+        == @yarn_at(line, column_at(@width(), to + step))
+    }
+  }
+}
+
+// Across whole repeats, a panel ends where the next one begins.
+pub proof fn whole_repeats_run_on(chart: Motif, reach: Level, repeats: Int) {
+  spec width = chart.width()
+  spec repeat = chart.repeat_width()
+  claim if 2 * reach == repeats * repeat { chart.runs_on(reach, -reach) }
+
+  if 2 * reach == repeats * repeat {
+    prove every step in 0..width {
+      column_at(width, reach + step) % repeat == column_at(width, -reach + step) % repeat
+    } by {
+      keeps_its_place(width, repeat, reach + step, -reach + step, repeats)
+    }
+  }
+}
+
+// Needles that are whole repeats apart knit the same stitch of the repeat.
+proof fn keeps_its_place(width: Width, repeat: Width, one: Int, other: Int, apart: Int) {
+  require width % repeat == 0 and one - other == apart * repeat
+  claim column_at(width, one) % repeat == column_at(width, other) % repeat
 }
 
 // Whether every stitch is in the main yarn, so that there's nothing to see.

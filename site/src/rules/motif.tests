@@ -18,6 +18,13 @@ test "a chart of plain lines has no repeat" {
   expect not Motif { picture: ["oooo", "...."] }.has_repeat()
 }
 
+test "a repeat is the narrowest even width that suits every line" {
+  expect flag.repeat_width() == 4
+  expect Motif { picture: ["#..#..#..#.."] }.repeat_width() == 6
+  expect Motif { picture: ["#.#.#.#.#.#.", "o...o...o..."] }.repeat_width() == 4
+  expect Motif { picture: ["#..#..#..#..", "o...o...o..."] }.repeat_width() == 12
+}
+
 test "a chart that's empty, odd, ragged or has strange marks isn't read" {
   picture = each(`[]`, `[""]`, `["..."]`, `["..", "...."]`, `[".x"]`)
   expect json.try_decode<Motif>(`{"picture":` + picture + `}`) is none

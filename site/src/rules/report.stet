@@ -29,7 +29,7 @@ pub fn Report.new(design: Design, size: BodySize) -> Report {
   claim never panics
   claim terminates
 
-  spec width = design.pattern.motif.width()
+  spec width = design.pattern.motif.repeat_width()
   spec chest = design.cut.intended(size, :chest)
 
   // The motif is flagged exactly when no whole number of repeats is within the tolerance.
@@ -152,6 +152,8 @@ fn knitted(design: Design, sweater: Sweater, measure: Measure) -> Knitted {
 }
 
 proof fn measures_as_drafted(design: Design, size: BodySize, measure: Measure) {
+  require Sweater(design, size) returns _
+
   spec sweater = Sweater(design, size)
   spec intended = design.cut.intended(size, measure)
   claim if measure != :shoulders or design.cut.sleeve == :set_in {

@@ -68,8 +68,8 @@ pub fn Choices.tiled(self, copies: Int) -> Design {
   design
 }
 
-// Whether each line, read on from the right edge of one panel, is what the next panel knits from its
-// left edge. It looks only at the yarns, and knows nothing of repeats.
+// Whether each line, read on from the right edge of one panel, is what the next panel knits from
+// its left edge. It looks only at the yarns, and knows nothing of repeats.
 pub fn runs_on_unbroken(motif: Motif, reach: Int) -> Bool {
   motif.picture.all(marks => {
     from_right = (marks.size / 2 + reach).floor_mod(marks.size)

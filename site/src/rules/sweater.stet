@@ -2,7 +2,7 @@
 import ./design { Design }
 import ./draft { Draft }
 import ./evenness
-import ./motif { column_at }
+import ./motif { whole_repeats_run_on }
 import ./nearness
 import ./panel { Panel }
 import ./pattern { Pattern }
@@ -84,6 +84,7 @@ pub fn Sweater.new(design: Design, size: BodySize) -> Sweater {
 
   motif = fit_motif(design, size)
   plan = Draft { gauge: design.gauge, cut: design.cut, size, reach: motif.reach }
+  proof whole_repeats_run_on(design.pattern.motif, motif.reach, motif.repeats)
   proof nearness.holds_for_front(plan, design.pattern)
   proof nearness.holds_for_sleeve(plan, design.pattern)
   proof evenness.holds_for_front(plan, design.pattern)
@@ -100,22 +101,19 @@ pub fn Sweater.new(design: Design, size: BodySize) -> Sweater {
   }
 }
 
-// On every row below the underarm, the front ends on the chart's column that the back begins with,
-// and the other way about.
+// On every row below the underarm, the back's yarns go on from where the front's end, and the other
+// way about.
 pub spec fn Sweater.meets_at_the_sides(self) -> Bool {
   opaque
 
-  width = @pattern.motif.width()
   every at in 0..@front.underarm {
     (front, back) = (@front.rows[at].reach, @back.rows[at].reach)
-    column_at(width, front) == column_at(width, -back)
-      and column_at(width, back) == column_at(width, -front)
+    @pattern.motif.runs_on(front, -back) and @pattern.motif.runs_on(back, -front)
   }
 }
 
 pub fn fit_motif(design: Design, size: BodySize) -> RepeatFit {
-  // Any width of panel is whole repeats of 2 stitches.
-  width = if design.pattern.motif.has_repeat() { design.pattern.motif.width() } else { 2 }
+  width = design.pattern.motif.repeat_width()
   repeats.fit(design.gauge, width, design.cut.intended(size, :chest), design.tolerance.units)
 }
 
