@@ -115,6 +115,13 @@ fn expect_neckband_fits(design: Design, size: BodySize) {
   expect -stitch.x - 4.0 * stitch.y - 20.0 <= band - 0.95 * edge <= stitch.x + 10.0
 }
 
+test "a double-knit turtleneck isn't pinched" {
+  design = Design { cut: Cut { neckline: :turtle, sleeve: :set_in } }
+
+  // The tape makes its edge 437 mm, and 95% of that is 91 stitches, which the seam adds one to.
+  expect Sweater(design, :m).neckband.last_row().stitches() is 91 | 93
+}
+
 test "every neckband is a twentieth shorter than the edge that it's linked to" {
   set_time_limit(120s)
   gauges = extreme_gauges + library.gauges.map(it => it.value)
