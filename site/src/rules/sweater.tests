@@ -109,10 +109,9 @@ fn expect_neckband_fits(design: Design, size: BodySize) {
   // A band that's as long as its edge would flare.
   expect band < edge
 
-  // It's a twentieth shorter, to the nearest stitch. The draft runs through the steps that the tape
-  // goes round, which saves up to a row in each quarter. It also adds up twenty pieces of edge in
-  // whole millimeters, of which each can be one short or half of one over.
-  expect -stitch.x - 4.0 * stitch.y - 20.0 <= band - 0.95 * edge <= stitch.x + 10.0
+  // It's a twentieth shorter, to the nearest stitch on each side, and a little for rounding
+  // lengths.
+  expect (band - 0.95 * edge).abs() <= stitch.x + 4.0
 }
 
 test "a double-knit turtleneck isn't pinched" {
