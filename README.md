@@ -75,8 +75,8 @@ These are only tested:
 
 - the size chart and the intended measurements, the depth of each rib, and the fit of a set-in or a
   drop sleeve's top to the armhole.
-- the neckband's length. It's set against a tape laid along the neck's rows, for every neckline. It
-  aims at 95% of that edge, and comes out between about 86% and 96%, shortest at coarse gauges.
+- the neckband's length. It's set against a tape laid along the neck's rows, for every neckline. It's
+  95% of that edge, to within a stitch and 4 mm.
 - the sentences that explain a flag, and the layout of both downloads, which are read back for
   generated designs. Other tests knit those designs from the instructions' words alone.
 - that any design can be drawn, and all that the page shows and saves, including a stroke on the

@@ -249,33 +249,45 @@ pub fn Draft.neckband(self) -> Outline {
   claim never panics
   claim result.is_knittable()
 
-  half = @neck_edge(@front()) + @neck_edge(@back()) + 2 * @saddle()
+  // Lengths are added up in tenths of a millimeter, so that rounding each doesn't cost a stitch.
+  crown = if @cut.sleeve == :raglan { @gauge.width_of(10 * 2 * @crown_reach()) } else { 0 }
+  edge = 2 * (@neck_edge(@front()) + @neck_edge(@back()) + crown)
   rows = @gauge.rows_in(@cut.neckline.band)
-  Outline { cast_on_reach: @gauge.reach_for(2 * half * 19 / 20), rib_rows: rows, below: rows }
+  Outline {
+    cast_on_reach: @gauge.reach_for((edge * 19 / 20 + 5) / 10),
+    rib_rows: rows,
+    below: rows,
+  }
 }
 
-// The length of a panel's neck edge, from the center up one side.
+// A panel's neck edge from the center up one side, in tenths of a millimeter. It runs along the
+// foot of the neck's first row, to where each slope's last row begins, and then straight up.
 fn Draft.neck_edge(self, panel: Outline) -> Int {
   proved require @has_neck(panel)
   claim never panics
-  claim 8 <= result <= 2500
+  claim 80 <= result <= 22_500
 
-  last = panel.neck[panel.neck.size - 1]
-  straight = @gauge.height_of(panel.above() - last.from - last.rows)
+  var tenths = 0, level = panel.neck[0].from
+  for at, slope in panel.neck {
+    // The edge is at least a millimeter for each stitch of its width, so the band is never empty.
+    invariant 10 * total(panel.neck[..at]) <= tenths <= 4500 * at
+    invariant 0 <= level <= panel.above()
 
-  // The edge is at least a millimeter for each stitch of its width, so the band is never empty.
-  prove every slope in panel.neck { slope.stitches <= @length_of(slope) <= 500 }
-  prove 0 <= straight <= 410
-  proof sum_le(panel.neck, it => it.stitches, it => @length_of(it))
-  straight + panel.neck.sum(it => @length_of(it))
+    tenths += @diagonal(slope.stitches, (slope.until() - 1 - level).abs())
+    level = slope.until() - 1
+  }
+
+  tenths + @diagonal(0, panel.above() - level)
 }
 
-fn Draft.length_of(self, slope: Slope) -> Int {
-  proved require slope.stitches <= @reach_for(:neck_width) and slope.rows <= @gauge.rows_in(400)
+// It's in tenths of a millimeter.
+fn Draft.diagonal(self, stitches: Count, rows: Count) -> Int {
+  proved require stitches <= @reach_for(:neck_width) and rows <= @gauge.rows_in(400)
   claim never panics
-  claim slope.stitches <= result <= 500
+  claim 10 * stitches <= result <= 4500
 
-  diagonal(@gauge.width_of(slope.stitches), @gauge.height_of(slope.rows))
+  (width, height) = (@gauge.width_of(10 * stitches), @gauge.height_of(10 * rows))
+  prove 10 * stitches <= width <= 1300 and 0 <= height <= 4100
+  prove width * width <= 1300 * 1300 and height * height <= 4100 * 4100
+  (width * width + height * height).isqrt()
 }
-
-fn diagonal(width: Int, height: Int) -> Int { (width * width + height * height).isqrt() }

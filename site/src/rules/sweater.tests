@@ -81,7 +81,7 @@ test "each length of sleeve has its own depth of cuff" {
 
 test "a crew neckband is about as long as a real one" {
   sweater = Sweater(easy_design(Cut { sleeve: SleeveStyle.all[each(0..3)] }), :m)
-  expect 420 <= 5 * sweater.neckband.last_row().stitches() <= 500
+  expect 420 <= 5 * (sweater.neckband.last_row().stitches() - 1) <= 500
 }
 
 // Lays a tape along one half of a panel's neck edge, from the center up. It's pulled taut round
@@ -138,11 +138,11 @@ test "so is the neckband of any design" (cut: Cut, gauge: Gauge, size: BodySize)
   expect_neckband_fits(Design { cut, gauge }, size)
 }
 
-// The edges are in millimeters, and were worked out from the size chart as two straight lines for
-// a V, and otherwise as halves of an ellipse.
+// The edges are in millimeters, and were worked out from the size chart as the straight lines of
+// each neck, with no rounding to stitches or rows.
 test "a set-in M's neckband is within two stitches of what geometry gives" {
   (neckline, edge, rows) =
-    each((Neckline.crew, 448, 6), (:scoop, 612, 5), (:v_neck, 587, 6), (:turtle, 422, 23))
+    each((Neckline.crew, 467, 6), (:scoop, 638, 5), (:v_neck, 595, 6), (:turtle, 439, 23))
   band = Sweater(easy_design(Cut { neckline, sleeve: :set_in }), :m).neckband
   expect (5 * (band.last_row().stitches() - 1) - edge * 19 / 20).abs() <= 2 * 5
   expect band.rows.size == rows and band.rows.all(row => row.course == :rib)
