@@ -9,6 +9,22 @@ tried in Chromium.
     stet prove --thorough             # proves the claims
     stet test --thorough --scripts    # runs the tests, some of which need Chromium
 
+## Questions for the owner
+
+The brief doesn't settle these, and no claim rules them out.
+
+- **May the back be centered half a repeat over?** Each panel now has whole repeats. The usual
+  design's M is flagged, though 9½ on each would run on unbroken at its 103.6 cm.
+- **Should "Widen the repeat" be offered for a motif that joins up?** It adds plain stitches at the
+  join, which breaks the Zigzag's line. The alternative is to offer only a density or a tolerance.
+- **Should a size be flagged when its short sleeve is too short for the band of the motif?** That
+  band is now left out with no flag, as the Selbu rose is in a chunky XS.
+- **Should two sizes with the same chest be flagged?** A loose tolerance can do that. Garment says
+  so, but both are called "Fits", and neither download warns of it.
+- **Is the ease at the seams right?** A neckband is 95% of its edge, and nothing checks that it goes
+  over a head. In the usual yarn, a set-in cap's edge is 2% to 16% longer than its armhole. Neither
+  is listed with the measurements, or held to the tolerance.
+
 ## Using it
 
 Make your choices in the side bar, and pick a size along the top. Under **Edit the chart**, you can
@@ -69,7 +85,8 @@ unless they have a path.
   tested, and so are the rows of a round neck, against an ellipse. (evenness.stet)
 - **A change that's offered clears every flag,** and keeps the shape and the range of sizes. That
   holds because each candidate is drafted in every size before it's offered. That the smallest
-  change is found, whenever there's one, is only tested, against a plain search. (remedies.stet)
+  change is found, whenever there's one, is only tested, against a plain search. So is what a
+  wider repeat does to the chart. (remedies.stet)
 
 These are only tested:
 
@@ -79,10 +96,10 @@ These are only tested:
   95% of that edge, to within a stitch and 4 mm.
 - the sentences that explain a flag, and the layout of both downloads, which are read back for
   generated designs. Other tests knit those designs from the instructions' words alone.
-- that any design can be drawn, and all that the page shows and saves, including a stroke on the
-  chart that the browser cancels. Stitches of the body, the close-up and a flat panel are read back
-  from the painted pixels. The sewn-on sleeves and the collar are checked only by where they're
-  laid out.
+- that any design can be drawn, and all that the page shows and saves, including the designs that
+  are set aside and a stroke on the chart that the browser cancels. Stitches of the body, the
+  close-up and a flat panel are read back from the painted pixels. The sewn-on sleeves and the
+  collar are checked only by where they're laid out.
 
 The limits on a design, such as the range of gauges, are checked at run time whenever one is typed,
 linked to or read from the browser's storage. One that breaks them is refused.
@@ -101,7 +118,8 @@ Nobody has knitted from these instructions, so make a sample first.
   so there it's centered and the seam cuts it.
 - A band that the rib would cut is left out. If that's the body's band round the chest, the size is
   flagged. A short sleeve can lose its band without a flag.
-- A flagged size keeps its chest to the nearest stitch on each side, even if that cuts the motif.
+- A size that whole repeats don't suit keeps its chest to the nearest stitch on each side, even if
+  that cuts the motif.
 - One tolerance applies to every measurement, each taken to the nearest millimeter. A loose one can
   round two sizes to the same chest, and the page then says so.
 - A drop sleeve's rows meet the body's at a right angle, so its stripes can't match at the armhole.
