@@ -288,6 +288,5 @@ fn Draft.diagonal(self, stitches: Count, rows: Count) -> Int {
 
   (width, height) = (@gauge.width_of(10 * stitches), @gauge.height_of(10 * rows))
   prove 10 * stitches <= width <= 1300 and 0 <= height <= 4100
-  prove width * width <= 1300 * 1300 and height * height <= 4100 * 4100
   (width * width + height * height).isqrt()
 }

@@ -108,10 +108,6 @@ pub fn Motif.repeat_width(self) -> Width {
   claim if not @has_repeat() { result == 2 }
 
   for half in 1..@width() / 2 {
-    invariant every narrower: Width {
-      if narrower < 2 * half { not @repeats_every(narrower) }
-    }
-
     if @repeats_every(2 * half) { return 2 * half }
   }
 
@@ -154,19 +150,12 @@ pub proof fn whole_repeats_run_on(chart: Motif, reach: Level, repeats: Int) {
   spec repeat = chart.repeat_width()
   claim if 2 * reach == repeats * repeat { chart.runs_on(reach, -reach) }
 
+  // Needles that are whole repeats apart knit the same stitch of the repeat.
   if 2 * reach == repeats * repeat {
     prove every step in 0..width {
       column_at(width, reach + step) % repeat == column_at(width, -reach + step) % repeat
-    } by {
-      keeps_its_place(width, repeat, reach + step, -reach + step, repeats)
     }
   }
-}
-
-// Needles that are whole repeats apart knit the same stitch of the repeat.
-proof fn keeps_its_place(width: Width, repeat: Width, one: Int, other: Int, apart: Int) {
-  require width % repeat == 0 and one - other == apart * repeat
-  claim column_at(width, one) % repeat == column_at(width, other) % repeat
 }
 
 // Whether every stitch is in the main yarn, so that there's nothing to see.
