@@ -1,5 +1,5 @@
 import test_tabs { css, open_tab }
-import ./steps { enter, open_easy_design, verdicts }
+import ./steps { enter, offers, open_easy_design, verdicts }
 
 with test_tabs
 
@@ -101,4 +101,32 @@ test "every workspace fits a phone" {
 test "random use never breaks the page" {
   set_time_limit(5m)
   open_tab("/").run_random_steps(40)
+}
+
+test "two sizes with the same chest are both flagged, until the range leaves one out" {
+  tab = open_tab("/")
+  enter(tab, "Tolerance, ± cm", "5.1")
+  expect tab.texts(css(".sizes .chest"))[2..4] == ["109.1 cm", "109.1 cm"]
+  expect verdicts(tab) == ["Fits", "Fits", "Same chest", "Same chest", "Fits", "Fits", "Fits"]
+  tab.click("Size M")
+  expect tab.is_visible("M: Same chest")
+  expect tab.is_visible("Its chest comes out the same as in size L.")
+  expect tab.has_text(css(".size-verdict"), "Every measurement is within ±5.1 cm.")
+  tab.click("All sizes")
+  expect tab.texts(css(".grading .flagged")) == ["109.1 +5.1", "109.1 −2.9"]
+
+  tab.type("Largest", "M")
+  expect tab.texts(css(".sizes .chest"))[2] == "109.1 cm"
+  expect verdicts(tab) == ["Fits", "Fits", "Fits"]
+  expect tab.count(css(".grading .flagged")) == 0
+}
+
+test "a change that would give two sizes the same chest isn't offered" {
+  tab = open_tab("/")
+  tab.click("Size M")
+  expect tab.texts(css(".sizes .chest"))[2] == "103.6 cm" and verdicts(tab)[2] == cut
+  expect offers(tab) == []
+  expect tab.has_text(css(".remedies"), "No small change fits every size.")
+  tab.type("Largest", "M")
+  expect offers(tab) == ["Knit at 22.5 stitches", "Allow ±5.1 cm"]
 }

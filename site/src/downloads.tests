@@ -36,6 +36,21 @@ test "the spreadsheet has every row of every panel" with test_tabs {
   expect lines.has("M,Motif doesn't fit,Front,91,Chart line 9 from st 3,,,,L52–R52,105")
 }
 
+test "both downloads warn of two sizes with the same chest" {
+  design = Design { tolerance: 5.1 }
+  sheet = knitting_sheet(design)
+  expect sheet.contains(
+    "==== Size M: Same chest ====\nIts chest comes out the same as in size L.\n"
+  )
+  expect sheet.contains(
+    "==== Size L: Same chest ====\nIts chest comes out the same as in size M.\n"
+  )
+  expect sheet.lines().count(it => it.contains("the same as")) == 2
+  for line in csv.rows(spreadsheet(design), ',')[1..] {
+    expect line[1] == if line[0] is "M" | "L" { "Same chest" } else { "Fits" }
+  }
+}
+
 test "a chart is written with its first line at the bottom" {
   expect chart(Motif { picture: ["o.", ".#"] }).lines()[1..] == ["Line 2   C A", "Line 1   A B"]
 }

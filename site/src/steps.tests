@@ -19,6 +19,8 @@ pub fn open_easy_design() -> BrowserTab {
 
 pub fn verdicts(tab: BrowserTab) -> List<Text> { tab.texts(css(".sizes .verdict")) }
 
+pub fn offers(tab: BrowserTab) -> List<Text> { tab.texts(css(".remedies button")) }
+
 // The letter of the yarn that's painted at a place, in the first colorway, or "-" if there's none.
 pub fn yarn_painted(tab: BrowserTab, canvas: Str, frame: Frame, place: Point) -> Text {
   scale = tab.bounding_box(css(canvas)).width / frame.width
