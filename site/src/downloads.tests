@@ -51,6 +51,52 @@ test "both downloads warn of two sizes with the same chest" {
   }
 }
 
+// A size's part of a knitting sheet, as it's printed.
+data Printed { size: Text, verdict: Text, lines: List<Text>, chest: Text }
+
+fn printed_sizes(sheet: Str) -> List<Printed> {
+  sheet.split_text("==== Size ").list()[1..].map(part => {
+    lines = part.lines().map(line => "{line}")
+    (size, rest) = lines[0].cut_text(": ")
+    chest = lines.first_where(it => it.starts_with("Chest: ") and it.ends_with(")")) else ""
+    Printed {
+      size,
+      verdict: (rest else "").replace(" ====", ""),
+      lines,
+      chest: chest.words().list()[1],
+    }
+  })
+}
+
+test "both downloads flag just the sizes whose printed chests are alike, and the sheet names them" (
+  choices: Choices,
+  one_end: BodySize,
+  other_end: BodySize,
+) {
+  set_time_limit(120s)
+
+  // Few rows keep the files short, and only a loose tolerance makes chests alike.
+  var design = Design { ..choices.design(), tolerance: each(4, 10) }
+  design.gauge.rows = 14
+  design.start_at(BodySize.all[Int(one_end) / 2])
+  design.end_at(BodySize.all[3 + Int(other_end) / 2])
+  sizes = printed_sizes(knitting_sheet(design))
+  rows = csv.rows(spreadsheet(design), ',')
+  expect sizes.size == design.sizes().size
+  for own in sizes {
+    alike = sizes.filter(it => it.size != own.size and it.chest == own.chest).map(it => it.size)
+    warnings = own.lines.filter(it => it.contains("the same as"))
+    if alike.is_empty() {
+      expect warnings == [] and own.verdict != "Same chest"
+    } else {
+      expect own.verdict != "Fits"
+      expect warnings == ["Its chest comes out the same as in size {alike.join(" and ")}."]
+    }
+
+    expect rows.all(row => row[0] != own.size or row[1] == own.verdict)
+  }
+}
+
 test "a chart is written with its first line at the bottom" {
   expect chart(Motif { picture: ["o.", ".#"] }).lines()[1..] == ["Line 2   C A", "Line 1   A B"]
 }

@@ -130,6 +130,17 @@ pub fn Report.reading(self, measure: Measure) -> Reading {
   @readings.first_where(it => it.measure == measure) else panic("this cut has no such measure")
 }
 
+// Two sizes in a range never have the same chest without both being flagged.
+pub proof fn same_chests_are_flagged(design: Design, one: BodySize, other: BodySize) {
+  require one != other and design.sizes().has(one) and design.sizes().has(other)
+
+  spec first = Report(design, one)
+  spec second = Report(design, other)
+  claim if first.reading(:chest).knitted == second.reading(:chest).knitted {
+    first.is_flagged() and second.is_flagged()
+  }
+}
+
 // Widths leave out the half stitch that each seam takes.
 fn knitted(design: Design, sweater: Sweater, measure: Measure) -> Knitted {
   claim never panics
