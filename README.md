@@ -19,8 +19,6 @@ The brief doesn't settle these, and no claim rules them out.
   join, which breaks the Zigzag's line. The alternative is to offer only a density or a tolerance.
 - **Should a size be flagged when its short sleeve is too short for the band of the motif?** That
   band is now left out with no flag, as the Selbu rose is in a chunky XS.
-- **Should two sizes with the same chest be flagged?** A loose tolerance can do that. Garment says
-  so, but both are called "Fits", and neither download warns of it.
 - **Is the ease at the seams right?** A neckband is 95% of its edge, and nothing checks that it goes
   over a head. In the usual yarn, a set-in cap's edge is 2% to 16% longer than its armhole. Neither
   is listed with the measurements, or held to the tolerance.
@@ -59,8 +57,12 @@ unless they have a path.
   tolerance, or when the chart isn't blank and has more lines than there are rows from the rib to
   the underarm. Any other size has the whole motif round its chest. A repeat is the narrowest even
   one that the chart is made of. That no other width would knit up unbroken is only tested. A size
-  is called "Fits" exactly when its motif fits and no measurement is outside the tolerance.
-  (repeats.stet, motif.stet, report.stet, site/src/wording.stet)
+  is called "Fits" exactly when its motif fits, no measurement is outside the tolerance, and no
+  other size has its chest. (repeats.stet, motif.stet, report.stet, site/src/wording.stet)
+- **Two sizes in a range never have the same chest without both being flagged.** Their verdict is
+  "Same chest", unless it's already "Motif doesn't fit" or "Out of tolerance". That the page and
+  both downloads show the verdict, that Garment and the knitting sheet name the other sizes, and
+  that All sizes marks the chest, is only tested. (report.stet, site/src/wording.stet)
 - **Every measurement is reported.** Each measure of the cut is listed with what was intended, and
   each one that's outside the tolerance is named, whatever else is flagged. The chest is the one
   that the rows make. Only rounding to whole stitches and rows puts a measurement out, apart from a
@@ -120,8 +122,7 @@ Nobody has knitted from these instructions, so make a sample first.
   flagged. A short sleeve can lose its band without a flag.
 - A size that whole repeats don't suit keeps its chest to the nearest stitch on each side, even if
   that cuts the motif.
-- One tolerance applies to every measurement, each taken to the nearest millimeter. A loose one can
-  round two sizes to the same chest, and the page then says so.
+- One tolerance applies to every measurement, each taken to the nearest millimeter.
 - A drop sleeve's rows meet the body's at a right angle, so its stripes can't match at the armhole.
 
 ## The code

@@ -6,7 +6,7 @@ import ./rules/ledger { Ledger }
 import ./rules/motif { Motif, Yarn }
 import ./rules/report { Report }
 import ./rules/sweater { Piece }
-import ./wording { account, cm, explanation, making_up, signed_cm, verdict }
+import ./wording { account, cm, explanation, making_up, same_chest_warning, signed_cm, verdict }
 
 const headings: List<Text> = [
   "Row", "Knit", "Left edge", "Neck", "Right edge", "Needles", "Stitches",
@@ -49,7 +49,9 @@ pub fn knitting_sheet(design: Design) -> Text {
   ]
   for size in design.sizes() {
     report = Report(design, size)
-    parts.push("==== Size {size.label}: {verdict(report)} ====\n{explanation(design, report)}")
+    var heading = "==== Size {size.label}: {verdict(report)} ====\n"
+    if same_chest_warning(report) is some(warning) { heading.add("{warning}\n") }
+    parts.push(heading + explanation(design, report))
     parts.push(measurements(report))
     for piece in Piece.all { parts.push(panel_rows(report, piece)) }
   }

@@ -28,12 +28,24 @@ pub fn advice(remedy: Remedy) -> Text {
 pub fn verdict(report: Report) -> Text {
   claim (result == "Fits") == not report.is_flagged()
   claim (result == "Motif doesn't fit") == (report.is_motif_cut or report.is_motif_too_tall)
+  claim (result == "Out of tolerance") == (report.motif_fits() and not report.misses.is_empty())
+  claim (result == "Same chest")
+    == (report.motif_fits() and report.misses.is_empty() and not report.twins.is_empty())
 
   if not report.motif_fits() { return "Motif doesn't fit" }
-  if report.is_flagged() { "Out of tolerance" } else { "Fits" }
+  if not report.misses.is_empty() { return "Out of tolerance" }
+  if report.twins.is_empty() { "Fits" } else { "Same chest" }
 }
 
-// Says why a size is flagged, or how it fits.
+pub fn same_chest_warning(report: Report) -> Text? {
+  claim never panics
+  claim (result is none) == report.twins.is_empty()
+
+  if report.twins.is_empty() { return none }
+  "Its chest comes out the same as in size {report.twins.map(it => "{it.label}").join(" and ")}."
+}
+
+// Says how a size's own motif and measurements fit, or why they don't.
 pub fn explanation(design: Design, report: Report) -> Text {
   claim never panics
 
@@ -72,7 +84,10 @@ pub fn explanation(design: Design, report: Report) -> Text {
     sentences.push("{miss.measure.label}: {signed_cm(miss.difference())} cm is outside {limit}.")
   }
 
-  if not report.is_flagged() { sentences.push("Every measurement is within {limit}.") }
+  if report.motif_fits() and report.misses.is_empty() {
+    sentences.push("Every measurement is within {limit}.")
+  }
+
   sentences.join(" ")
 }
 

@@ -41,6 +41,15 @@ test "a motif that's too tall is explained, and isn't said to meet at the seams"
     == "The motif has 24 lines, and there are only 23 rows from the rib to the underarm, so its band round the chest is left out."
 }
 
+test "a size names every other that has its chest" {
+  var design = Design { ..easy_design(Cut {}), tolerance: 10 }
+  design.pattern.motif = design.pattern.motif.with_width(24)
+
+  // Chests go up by 24 cm, so 88, 96 and 104 all become 96.
+  expect same_chest_warning(Report(design, :s))
+    == "Its chest comes out the same as in size XS and M."
+}
+
 test advice {
   :allow(4)         => "Allow ±4.0 cm"
   :knit_at(20.2)    => "Knit at 20.2 stitches"

@@ -2,7 +2,7 @@
 import ./design { Design, Tolerance }
 import ./gauge { StitchDensity, Tenths }
 import ./motif { Width }
-import ./report { Report }
+import ./report { Report, twins_of }
 import ./sizes { BodySize }
 import ./sweater { fit_motif }
 
@@ -50,8 +50,9 @@ fn is_clear(design: Design) -> Bool {
   claim never panics
   claim if result { has_no_flag(design) }
 
-  // The first test is only there to rule out most designs without knitting them.
+  // The first two tests are only there to rule out most designs without knitting them.
   design.sizes().all(size => fit_motif(design, size).fits)
+    and design.sizes().all(size => twins_of(design, size).is_empty())
     and design.sizes().all(size => not Report(design, size).is_flagged())
 }
 

@@ -4,7 +4,7 @@ import ./gauge { Length, measures_back }
 import ./nearness
 import ./repeats
 import ./sizes { BodySize, Measure }
-import ./sweater { Sweater }
+import ./sweater { Sweater, fit_motif }
 
 // This limit is only there to show that a difference can't overflow.
 pub type Knitted = Int where 0 <= it <= 10_000_000
@@ -14,11 +14,13 @@ pub data Reading { measure: Measure, intended: Length, knitted: Knitted }
 
 pub fn Reading.difference(self) -> Int { @knitted - @intended }
 
-// `misses` are the readings that are outside the tolerance.
+// `misses` are the readings that are outside the tolerance, and `twins` are the other sizes in the
+// range that have the same chest.
 pub type Report {
   pub readonly sweater: Sweater,
   pub readonly readings: List<Reading>,
   pub readonly misses: List<Reading>,
+  pub readonly twins: List<BodySize>,
   pub readonly is_motif_cut: Bool,
   pub readonly is_motif_too_tall: Bool,
 }
@@ -56,11 +58,16 @@ pub fn Report.new(design: Design, size: BodySize) -> Report {
       and result.sweater.back.has_chest_band(design.pattern)
   }
 
-  // It's flagged exactly when its motif is cut or too tall, or a measurement is out.
+  // It's flagged exactly when its motif is cut or too tall, another size has its chest, or a
+  // measurement is out.
+  claim result.twins == twins_of(design, size)
   claim result.is_flagged()
-    == (result.is_motif_cut or result.is_motif_too_tall or any reading in result.readings {
-      (reading.knitted - reading.intended).abs() > design.tolerance.units
-    })
+    == (result.is_motif_cut
+      or result.is_motif_too_tall
+      or not result.twins.is_empty()
+      or any reading in result.readings {
+        (reading.knitted - reading.intended).abs() > design.tolerance.units
+      })
 
   // The misses are all the measurements that are out and no others, even if the motif is flagged.
   claim result.misses
@@ -107,7 +114,28 @@ pub fn Report.new(design: Design, size: BodySize) -> Report {
   motif = design.pattern.motif
   is_motif_cut = motif.has_repeat() and not sweater.motif.fits
   is_motif_too_tall = not motif.is_blank() and motif.height() > sweater.front.rows_in(:body)
-  Report { sweater, readings, misses, is_motif_cut, is_motif_too_tall }
+  twins = twins_of(design, size)
+  Report { sweater, readings, misses, twins, is_motif_cut, is_motif_too_tall }
+}
+
+// A loose tolerance can round two sizes to the same number of repeats.
+pub fn twins_of(design: Design, size: BodySize) -> List<BodySize> {
+  claim never panics
+  claim terminates
+  claim every other: BodySize {
+    result.has(other)
+      == (other != size
+        and design.sizes().has(other)
+        and chest_of(design, other) == chest_of(design, size))
+  }
+
+  chest = chest_of(design, size)
+  design.sizes().filter(other => other != size and chest_of(design, other) == chest)
+}
+
+// What a size's chest will come to, found without knitting it.
+fn chest_of(design: Design, size: BodySize) -> Int {
+  design.gauge.width_of(4 * fit_motif(design, size).reach)
 }
 
 // Rounding costs up to half a stitch at each edge of each panel that a width crosses, or half a
@@ -122,7 +150,10 @@ spec fn is_only_rounded(design: Design, measure: Measure, difference: Int) -> Bo
 }
 
 pub fn Report.motif_fits(self) -> Bool { not @is_motif_cut and not @is_motif_too_tall }
-pub fn Report.is_flagged(self) -> Bool { not @motif_fits() or not @misses.is_empty() }
+
+pub fn Report.is_flagged(self) -> Bool {
+  not @motif_fits() or not @misses.is_empty() or not @twins.is_empty()
+}
 
 pub fn Report.reading(self, measure: Measure) -> Reading {
   claim result.measure == measure and @readings.has(result)
@@ -130,15 +161,16 @@ pub fn Report.reading(self, measure: Measure) -> Reading {
   @readings.first_where(it => it.measure == measure) else panic("this cut has no such measure")
 }
 
-// Two sizes in a range never have the same chest without both being flagged.
+// Two sizes in a range never have the same chest without both being flagged. Each names the other
+// exactly then.
 pub proof fn same_chests_are_flagged(design: Design, one: BodySize, other: BodySize) {
   require one != other and design.sizes().has(one) and design.sizes().has(other)
 
   spec first = Report(design, one)
   spec second = Report(design, other)
-  claim if first.reading(:chest).knitted == second.reading(:chest).knitted {
-    first.is_flagged() and second.is_flagged()
-  }
+  spec are_alike = first.reading(:chest).knitted == second.reading(:chest).knitted
+  claim if are_alike { first.is_flagged() and second.is_flagged() }
+  claim first.twins.has(other) == are_alike
 }
 
 // Widths leave out the half stitch that each seam takes.

@@ -18,7 +18,8 @@ fn entries(report: Report) -> List<Entry> {
     title: reading.measure.label,
     figure: cm(reading.knitted),
     detail: signed_cm(reading.difference()),
-    is_flagged: report.misses.has(reading),
+    is_flagged: report.misses.has(reading)
+      or (reading.measure == :chest and not report.twins.is_empty()),
   })
 
   panels = Piece.all.map(piece => Entry {

@@ -4,7 +4,7 @@ import extra/data_table
 import ../rules/remedies
 import ../rules/report { Report }
 import ../studio
-import ../wording { advice, cm, explanation, signed_cm, verdict }
+import ../wording { advice, cm, explanation, same_chest_warning, signed_cm, verdict }
 
 pub data Line { measure: Text, intended: Text, knitted: Text, difference: Text, is_miss: Bool }
 pub Line is fields.Fields
@@ -38,21 +38,11 @@ pub view Measurements() {
 pub view Verdict() {
   report = studio.report
 
-  // A loose tolerance can round two sizes to the same number of repeats.
-  twins = studio.reports
-    .filter(
-      other => other.sweater.size != report.sweater.size
-        and other.sweater.motif.reach == report.sweater.motif.reach
-    )
-    .map(other => "{other.sweater.size.label}")
-
   <div class="alert size-verdict" class.warning={report.is_flagged()} role="status">
     <div>
       <strong>"{report.sweater.size.label}: {verdict(report)}"</strong>
       <p>{explanation(studio.design, report)}</p>
-      if not twins.is_empty() {
-        <p class="flagged">"Its chest comes out the same as in size {twins.join(" and ")}."</p>
-      }
+      if same_chest_warning(report) is some(warning) { <p class="flagged">{warning}</p> }
       if report.is_flagged() { <Remedies/> }
     </div>
   </div>
