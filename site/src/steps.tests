@@ -39,5 +39,17 @@ pub fn point_at_stitch(tab: BrowserTab, line: Int, stitch: Int) {
 pub fn first_chart_line(tab: BrowserTab) -> Text {
   fills =
     List.filled_by(12, x => tab.attribute(css("#chart .stitch[x='{x}'][y='8']"), "fill") else "")
+  in_letters(fills)
+}
+
+// The yarns of every line of the chart, from the top down, in the first colorway.
+pub fn chart_lines(tab: BrowserTab) -> List<Text> {
+  List.filled_by(tab.count(css("#chart .stitch[x='0']")), y => {
+    line = "#chart .stitch[y='{y}']"
+    in_letters(List.filled_by(tab.count(css(line)), x => tab.attribute(css("{line}[x='{x}']"), "fill") else ""))
+  })
+}
+
+fn in_letters(fills: [Text]) -> Text {
   fills.join("").replace("#2b4568ff", "A").replace("#f4eddfff", "B").replace("#d9603bff", "C")
 }

@@ -3,7 +3,7 @@ import random
 import test_tabs { BrowserTab, css, open_blank_tab, open_tab, wait }
 import ./rules/samples { Choices, extreme_gauges }
 import ./rules/sizes { Cut, Neckline, SleeveStyle }
-import ./steps { enter, first_chart_line, point_at_stitch }
+import ./steps { chart_lines, enter, first_chart_line, point_at_stitch }
 
 with test_tabs
 
@@ -194,4 +194,47 @@ test "each slider sets its own count, and each move of one is a step to undo" {
   expect tab.texts(css(".slider .muted")) == ["none", "1 row"]
   for _ in 0..3 { tab.click("Undo") }
   expect tab.texts(css(".slider .muted")) == ["5 rows", "2 rows"]
+}
+
+// Turns the first stitch of the first line to B.
+fn paint_a_stitch(tab: BrowserTab) {
+  tab.click("Edit the chart")
+  tab.press_in(css("#chart"), "space")
+}
+
+test "a painted chart that a ready-made motif replaced can be brought back after a reload" {
+  tab = open_tab("/")
+  paint_a_stitch(tab)
+  painted = chart_lines(tab)
+  expect painted[8] == "BAAABAAABAAA"
+  for choice in ["Heart", "Fir"] { tab.click(choice) }
+  tab.reload()
+  expect tab.count(css(".kept")) == 1
+
+  // The painted stitch is half a repeat to each side of the middle, on the star's first line.
+  expect tab.count(css(".kept rect[y='11']")) == 2 + 4
+  expect tab.attribute(css(".kept rect[x='6'][y='11']"), "fill") == "#f4eddfff"
+  tab.click("Classic, Crew, Raglan")
+  tab.click("Edit the chart")
+  expect chart_lines(tab) == painted
+}
+
+test "a painted chart stays for as long as there's no room to set it aside" {
+  tab = open_tab("/")
+  paint_a_stitch(tab)
+  painted = chart_lines(tab)
+  tab.set_storage_full(true)
+  for choice in ["Heart", "Heart", "Fir"] {
+    tab.click(choice)
+    expect chart_lines(tab) == painted
+  }
+
+  expect tab.has_text(
+    css("body"),
+    "There's no room to set your design aside, so its chart was kept.",
+  )
+  tab.set_storage_full(false)
+  tab.click("Heart")
+  tab.reload()
+  expect tab.attribute("Heart", "aria-pressed") == "true" and tab.count(css(".kept")) == 1
 }
