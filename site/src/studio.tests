@@ -1,6 +1,9 @@
 import json
 import random
 import test_tabs { BrowserTab, css, open_blank_tab, open_tab, wait }
+import ./rules/library
+import ./rules/motif { Motif }
+import ./rules/pattern { Pattern }
 import ./rules/samples { Choices, extreme_gauges }
 import ./rules/sizes { Cut, Neckline, SleeveStyle }
 import ./steps { chart_lines, enter, first_chart_line, point_at_stitch }
@@ -237,4 +240,61 @@ test "a painted chart stays for as long as there's no room to set it aside" {
   tab.click("Heart")
   tab.reload()
   expect tab.attribute("Heart", "aria-pressed") == "true" and tab.count(css(".kept")) == 1
+}
+
+fn shown_chart(tab: BrowserTab) -> Motif {
+  Motif {
+    picture: chart_lines(tab).map(it => it.replace("A", ".").replace("B", "#").replace("C", "o")),
+  }
+}
+
+test "every painted chart that's replaced is saved, whatever replaces it and however full the storage" {
+  set_time_limit(3m)
+  var dice = random.new(each(0..4)), replaced = List<Motif>()
+  tab = open_tab("/")
+  paint_a_stitch(tab)
+  for _ in 0..20 {
+    before = shown_chart(tab)
+    step = dice.below(8)
+    match step {
+      0 | 1 | 2 => tab.click(library.motifs[dice.below(library.motifs.size)].name)
+      3 => {
+        tab.visit(link_to(Cut { neckline: :scoop }))
+        tab.click("Edit the chart")
+      }
+      4 => if tab.count(css(".kept")) > 0 { tab.click(css(".kept:last-child [aria-pressed]")) }
+      5 => tab.set_storage_full(dice.below(2) == 0)
+      else => for key in ["right", "space"] { tab.press_in(css("#chart"), key) }
+    }
+
+    is_painted = not library.motifs.any(it => it.value == before)
+    if step <= 4 and is_painted and shown_chart(tab) != before { replaced.push(before) }
+    kept = json.decode<Shelf>(tab.stored(:local, "shelf") else "\{}").designs
+    expect replaced.all(chart => kept.any(it => it.pattern.motif == chart))
+  }
+
+  expect not replaced.is_empty()
+}
+
+test "a design that's set aside shows the whole of its own chart, in its own yarns" {
+  set_time_limit(120s)
+  (width, height) = each((2, 1), (22, 15), (24, 24))
+  linked = Design {
+    pattern: Pattern {
+      ..Design {}.pattern,
+      motif: Motif { picture: List.filled(height, "o" + ".".repeat(width - 1)) },
+    },
+    colors: library.colorways[2].value,
+  }
+
+  tab = open_tab("/?design=" + json.encode(linked).percent_encode())
+  for choice in ["Heart", "Fjord"] { tab.click(choice) }
+  frame = (tab.attribute(css(".kept [aria-pressed] svg"), "viewBox") else "").words()
+    .list()
+    .filter_map(it => it.to_int())
+  expect frame[0] <= -width / 2 and width / 2 < frame[0] + frame[2]
+  lines_shown = List
+    .filled_by(frame[3], y => frame[1] + y)
+    .count(y => tab.count(css(".kept rect[x='{width / 2}'][y='{y}'][fill='#dfa83aff']")) == 1)
+  expect lines_shown == height
 }
