@@ -3,6 +3,8 @@ import json { Json }
 import storage
 import extra/undo { History }
 import ./rules/design { Design }
+import ./rules/library
+import ./rules/motif { Motif }
 import ./rules/report { Report }
 import ./rules/sizes { BodySize }
 
@@ -52,13 +54,27 @@ pub fn end_drag() { @dragged = none }
 // Undo doesn't outlast its tab, so the design that's replaced is set aside first. If there's no
 // room to save it, it stays open, and this returns false.
 pub fn open(other: Design) -> ignorable Bool {
-  if @design != other and @design != Design {} {
-    put_aside(@design)
-    if @shelf.has_failed { return false }
-  }
-
+  if @design != other and @design != Design {} and not put_open_design_aside() { return false }
   change(it => it = other)
   true
+}
+
+// A design whose chart isn't ready-made is set aside first. If there's no room to save it, the
+// chart stays, and this returns false.
+pub fn replace_chart(motif: Motif) -> Bool {
+  is_ready_made = library.motifs.any(it => it.value == @design.pattern.motif)
+  if not is_ready_made and not put_open_design_aside() { return false }
+  change(it => it.pattern.motif = motif)
+  true
+}
+
+// Returns false if the design couldn't be saved, and then doesn't list it as though it had been.
+fn put_open_design_aside() -> Bool {
+  was_listed = @set_aside.has(@design)
+  put_aside(@design)
+  is_saved = not @shelf.has_failed
+  if not is_saved and not was_listed { discard(@design) }
+  is_saved
 }
 
 pub fn put_aside(kept: Design) {

@@ -229,7 +229,7 @@ test "a painted chart stays for as long as there's no room to set it aside" {
   tab.set_storage_full(true)
   for choice in ["Heart", "Heart", "Fir"] {
     tab.click(choice)
-    expect chart_lines(tab) == painted
+    expect chart_lines(tab) == painted and tab.count(css(".kept")) == 0
   }
 
   expect tab.has_text(

@@ -1,12 +1,14 @@
 // The side bar, where the design is chosen.
+import widgets/toasts
 import ../rules/library
-import ../rules/motif { Motif, Yarn, column_at }
+import ../rules/motif { Motif, Yarn }
 import ../rules/pattern { Placement, max_spacing, max_stripe }
 import ../rules/sizes { BodyLength, BodySize, Fit, Neckline, SleeveLength, SleeveStyle }
 import ../studio { change }
 import ./chart_editor { ChartEditor }
 import ./fields { Choice, RowCount }
 import ./shelf { Shelf }
+import ./swatch { Swatch }
 
 pub view Controls() {
   <aside aria-label="Design">
@@ -56,6 +58,12 @@ view ShapeControls() {
   </section>
 }
 
+fn choose_motif(motif: Motif) {
+  if not studio.replace_chart(motif) {
+    toasts.show("There's no room to set your design aside, so its chart was kept.", kind: :error)
+  }
+}
+
 view PatternControls() {
   pattern = studio.design.pattern
 
@@ -67,9 +75,9 @@ view PatternControls() {
           type="button"
           class="plain"
           aria-pressed={choice.value == pattern.motif}
-          on.click={change(it => it.pattern.motif = choice.value)}
+          on.click={choose_motif(choice.value)}
         >
-          <Swatch motif={choice.value}/>
+          <Swatch class="swatch" motif={choice.value} colorway={studio.design.colors}/>
           {choice.name}
         </button>
       }
@@ -99,28 +107,6 @@ view PatternControls() {
       on.release={studio.end_drag()}
     />
   </section>
-}
-
-// The middle 21 stitches of a band.
-view Swatch(motif: Motif) {
-  colorway = studio.design.colors
-
-  <svg viewBox="-10 0 21 15" aria-hidden="true" style.background-color="{colorway.main}">
-    for line in 0..motif.height() {
-      for needle in -10..=10 {
-        yarn = motif.yarn_at(line, column_at(motif.width(), needle))
-        if yarn != :main {
-          <rect
-            x={needle}
-            y={7 + motif.height() / 2 - line}
-            width="1"
-            height="1"
-            fill="{colorway.color_of(yarn)}"
-          />
-        }
-      }
-    }
-  </svg>
 }
 
 view YarnControls() {

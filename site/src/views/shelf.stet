@@ -1,8 +1,9 @@
-// The designs that a link, or another of them, has replaced.
+// The designs that a link, a ready-made motif or another of them has replaced.
 import icons { Icon }
 import widgets/toasts
 import ../rules/design { Design }
 import ../studio
+import ./swatch { Swatch }
 
 action discard(design: Design) {
   overlap if running
@@ -19,6 +20,7 @@ pub view Shelf() {
     title = "{design.cut.fit.label}, {design.cut.neckline.label}, {design.cut.sleeve.label}"
     <div class="kept">
       <button type="button" aria-pressed={design == studio.design} on.click={studio.open(design)}>
+        <Swatch class="swatch" motif={design.pattern.motif} colorway={design.colors}/>
         {title}
       </button>
       <button
