@@ -131,3 +131,22 @@ test "a change that would give two sizes the same chest isn't offered" {
   tab.type("Largest", "M")
   expect offers(tab) == ["Knit at 22.5 stitches", "Allow ±5.1 cm"]
 }
+
+test "a size whose sleeve is too short for the motif is flagged, and one with just room isn't" {
+  tab = open_tab("/")
+  tab.type("Yarn weight", "Chunky, 3 gg")
+  for choice in ["Selbu rose", "Short", "Size XS"] { tab.click(choice) }
+  enter(tab, "Tolerance, ± cm", "5.0")
+  expect tab.texts(css(".sizes .chest"))[..2] == ["91.4 cm", "91.4 cm"]
+  expect verdicts(tab)[..2] == [cut, "Same chest"]
+  expect tab.has_text(
+    css(".size-verdict"),
+    "The motif has 13 lines, and the sleeve has only 12 rows from its rib to the underarm",
+  )
+  expect tab.is_visible("Its chest comes out the same as in size S.")
+  tab.click("All sizes")
+  expect tab.texts(css(".grading td"))[..3] == ["Motif", "Doesn't fit", "4 repeats"]
+
+  tab.type("Smallest", "S")
+  expect verdicts(tab)[0] == "Fits"
+}
