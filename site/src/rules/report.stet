@@ -52,10 +52,12 @@ pub fn Report.new(design: Design, size: BodySize) -> Report {
     == (not design.pattern.motif.is_blank()
       and design.pattern.motif.height() > result.sweater.front.rows_in(:body))
 
-  // A size that isn't flagged has every line of its motif, in order, right round the chest.
+  // A size that isn't flagged has every line of its motif, in order, right round the chest and
+  // round each sleeve.
   claim if not result.is_flagged() and not design.pattern.motif.is_blank() {
     result.sweater.front.has_chest_band(design.pattern)
       and result.sweater.back.has_chest_band(design.pattern)
+      and result.sweater.sleeve.has_chest_band(design.pattern)
   }
 
   // It's flagged exactly when its motif is cut or too tall, another size has its chest, or a

@@ -70,6 +70,21 @@ test "a size that's too short for the motif is flagged, unless the chart is blan
   expect not cramped(Motif { picture: List.filled(24, "..") }).is_flagged()
 }
 
+test "a motif that's said to fit has every line below the underarm of each panel" (
+  choices: Choices,
+  size: BodySize,
+) {
+  // The loosest tolerance leaves the height as the usual reason for a motif not to fit.
+  report = Report(Design { ..choices.design(), tolerance: 10 }, size)
+  if report.is_motif_cut or report.sweater.pattern.motif.is_blank() { return }
+  has_every_line = [report.sweater.front, report.sweater.back, report.sweater.sleeve].all(
+    panel => List
+      .filled_by(choices.height, line => line)
+      .all(line => panel.rows[..panel.underarm].any(row => row.course == :motif(line)))
+  )
+  expect report.motif_fits() == has_every_line
+}
+
 test "with no motif, a tight tolerance flags only the measurements that miss it" {
   var design = easy_design(Cut { sleeve: :set_in })
   design.pattern.motif = Motif { picture: [".".repeat(12)] }
