@@ -17,8 +17,6 @@ The brief doesn't settle these, and no claim rules them out.
   design's M is flagged, though 9½ on each would run on unbroken at its 103.6 cm.
 - **Should "Widen the repeat" be offered for a motif that joins up?** It adds plain stitches at the
   join, which breaks the Zigzag's line. The alternative is to offer only a density or a tolerance.
-- **Should a size be flagged when its short sleeve is too short for the band of the motif?** That
-  band is now left out with no flag, as the Selbu rose is in a chunky XS.
 - **Is the ease at the seams right?** A neckband is 95% of its edge, and nothing checks that it goes
   over a head. In the usual yarn, a set-in cap's edge is 2% to 16% longer than its armhole. Neither
   is listed with the measurements, or held to the tolerance.
@@ -56,11 +54,12 @@ unless they have a path.
   the sides and the neck, and in the words for it. (panel.stet, ledger.stet)
 - **A size whose motif can't fit is flagged.** That's exactly when a line of the chart changes yarn,
   and no whole number of repeats, the same on the front and the back, puts the chest within the
-  tolerance, or when the chart isn't blank and has more lines than there are rows from the rib to
-  the underarm. Any other size has the whole motif round its chest. A repeat is the narrowest even
-  one that the chart is made of. That no other width would knit up unbroken is only tested. A size
-  is called "Fits" exactly when its motif fits, no measurement is outside the tolerance, and no
-  other size has its chest. (repeats.stet, motif.stet, report.stet, site/src/wording.stet)
+  tolerance, or when the chart isn't blank and has more lines than the body or the sleeve has rows
+  from its rib to the underarm. Any other size has every line of a chart that isn't blank on the
+  front, the back and the sleeves. A repeat is the narrowest even one that the chart is made of.
+  That no other width would knit up unbroken is only tested. A size is called "Fits" exactly when
+  its motif fits, no measurement is outside the tolerance, and no other size has its chest.
+  (repeats.stet, motif.stet, report.stet, site/src/wording.stet)
 - **Two sizes in a range never have the same chest without both being flagged.** Their verdict is
   "Same chest", unless it's already "Motif doesn't fit" or "Out of tolerance". That the page and
   both downloads show the verdict, that Garment and the knitting sheet name the other sizes, and
@@ -120,8 +119,8 @@ Nobody has knitted from these instructions, so make a sample first.
   needs a repeat of even width, which can be from 2 to 24.
 - The motif is fitted round the chest, where one of its bands ends at the underarm. A sleeve tapers,
   so there it's centered and the seam cuts it.
-- A band that the rib would cut is left out. If that's the body's band round the chest, the size is
-  flagged. A short sleeve can lose its band without a flag.
+- A band that the rib would cut is left out. If that's the motif's band that ends at the underarm,
+  on the body or the sleeve, the size is flagged.
 - A size that whole repeats don't suit keeps its chest to the nearest stitch on each side, even if
   that cuts the motif.
 - One tolerance applies to every measurement, each taken to the nearest millimeter.

@@ -27,7 +27,8 @@ pub fn advice(remedy: Remedy) -> Text {
 
 pub fn verdict(report: Report) -> Text {
   claim (result == "Fits") == not report.is_flagged()
-  claim (result == "Motif doesn't fit") == (report.is_motif_cut or report.is_motif_too_tall)
+  claim (result == "Motif doesn't fit")
+    == (report.is_motif_cut or report.is_body_too_short or report.is_sleeve_too_short)
   claim (result == "Out of tolerance") == (report.motif_fits() and not report.misses.is_empty())
   claim (result == "Same chest")
     == (report.motif_fits() and report.misses.is_empty() and not report.twins.is_empty())
@@ -57,9 +58,15 @@ pub fn explanation(design: Design, report: Report) -> Text {
     sentences.push("The chart repeats every {repeat} stitches.")
   }
 
-  if report.is_motif_too_tall {
+  if report.is_body_too_short {
     sentences.push(
       "The motif has {design.pattern.motif.height()} lines, and there are only {report.sweater.front.rows_in(:body)} rows from the rib to the underarm, so its band round the chest is left out."
+    )
+  }
+
+  if report.is_sleeve_too_short {
+    sentences.push(
+      "The motif has {design.pattern.motif.height()} lines, and the sleeve has only {report.sweater.sleeve.rows_in(:body)} rows from its rib to the underarm, so its band round the sleeve is left out."
     )
   }
 
@@ -74,7 +81,7 @@ pub fn explanation(design: Design, report: Report) -> Text {
         "The size is kept instead, so the side seams cut the motif."
       }
     )
-  } else if report.motif_fits() and design.pattern.motif.has_repeat() {
+  } else if not report.is_body_too_short and design.pattern.motif.has_repeat() {
     sentences.push(
       "The front and the back each have {fit.repeats} whole repeats, which meet at the side seams."
     )

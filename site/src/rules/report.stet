@@ -22,7 +22,8 @@ pub type Report {
   pub readonly misses: List<Reading>,
   pub readonly twins: List<BodySize>,
   pub readonly is_motif_cut: Bool,
-  pub readonly is_motif_too_tall: Bool,
+  pub readonly is_body_too_short: Bool,
+  pub readonly is_sleeve_too_short: Bool,
 }
   claim any reading in @readings { reading.measure == :chest }
 
@@ -47,14 +48,18 @@ pub fn Report.new(design: Design, size: BodySize) -> Report {
       and result.sweater.meets_at_the_sides()
   }
 
-  // It's too tall exactly when it has more lines than there are rows from the rib to the underarm.
-  claim result.is_motif_too_tall
+  // A panel is too short exactly when the motif has more lines than the panel has rows from its rib
+  // to the underarm.
+  claim result.is_body_too_short
     == (not design.pattern.motif.is_blank()
       and design.pattern.motif.height() > result.sweater.front.rows_in(:body))
+  claim result.is_sleeve_too_short
+    == (not design.pattern.motif.is_blank()
+      and design.pattern.motif.height() > result.sweater.sleeve.rows_in(:body))
 
-  // A size that isn't flagged has every line of its motif, in order, right round the chest and
+  // A size whose motif fits has every line of its motif, in order, right round the chest and
   // round each sleeve.
-  claim if not result.is_flagged() and not design.pattern.motif.is_blank() {
+  claim if result.motif_fits() and not design.pattern.motif.is_blank() {
     result.sweater.front.has_chest_band(design.pattern)
       and result.sweater.back.has_chest_band(design.pattern)
       and result.sweater.sleeve.has_chest_band(design.pattern)
@@ -65,7 +70,8 @@ pub fn Report.new(design: Design, size: BodySize) -> Report {
   claim result.twins == twins_of(design, size)
   claim result.is_flagged()
     == (result.is_motif_cut
-      or result.is_motif_too_tall
+      or result.is_body_too_short
+      or result.is_sleeve_too_short
       or not result.twins.is_empty()
       or any reading in result.readings {
         (reading.knitted - reading.intended).abs() > design.tolerance.units
@@ -115,9 +121,10 @@ pub fn Report.new(design: Design, size: BodySize) -> Report {
 
   motif = design.pattern.motif
   is_motif_cut = motif.has_repeat() and not sweater.motif.fits
-  is_motif_too_tall = not motif.is_blank() and motif.height() > sweater.front.rows_in(:body)
+  is_body_too_short = not motif.is_blank() and motif.height() > sweater.front.rows_in(:body)
+  is_sleeve_too_short = not motif.is_blank() and motif.height() > sweater.sleeve.rows_in(:body)
   twins = twins_of(design, size)
-  Report { sweater, readings, misses, twins, is_motif_cut, is_motif_too_tall }
+  Report { sweater, readings, misses, twins, is_motif_cut, is_body_too_short, is_sleeve_too_short }
 }
 
 // A loose tolerance can round two sizes to the same number of repeats.
@@ -151,7 +158,9 @@ spec fn is_only_rounded(design: Design, measure: Measure, difference: Int) -> Bo
   }
 }
 
-pub fn Report.motif_fits(self) -> Bool { not @is_motif_cut and not @is_motif_too_tall }
+pub fn Report.motif_fits(self) -> Bool {
+  not @is_motif_cut and not @is_body_too_short and not @is_sleeve_too_short
+}
 
 pub fn Report.is_flagged(self) -> Bool {
   not @motif_fits() or not @misses.is_empty() or not @twins.is_empty()

@@ -28,10 +28,11 @@ pub type Sweater {
   // Each piece can be knitted from the pattern, and the armhole lies within the front.
   claim every piece: Piece { @panel(piece).is_sound(@pattern) }
   claim @front.underarm + @front.rows_in(:armhole) <= @front.rows.size
-  // If there's room for the motif above the rib, it goes round the chest.
+  // If there's room for the motif above the rib, it goes round the chest, and round the sleeve.
   claim if @pattern.motif.height() <= @front.rows_in(:body) {
     @front.has_chest_band(@pattern) and @back.has_chest_band(@pattern)
   }
+  claim if @pattern.motif.height() <= @sleeve.rows_in(:body) { @sleeve.has_chest_band(@pattern) }
   // At the side seams, every row of the front meets a row of the back in the same stripe.
   claim @front.rows.size == @back.rows.size and @front.underarm == @back.underarm
   claim every at in 0..@front.rows.size { @front.rows[at].course == @back.rows[at].course }
