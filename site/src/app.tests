@@ -150,3 +150,17 @@ test "a size whose sleeve is too short for the motif is flagged, and one with ju
   tab.type("Smallest", "S")
   expect verdicts(tab)[0] == "Fits"
 }
+
+test "widening is offered for the star, but not for a zigzag that it would break" {
+  tab = open_tab("/")
+  tab.type("Yarn weight", "Aran, 4 gg")
+  for choice in ["Zigzag", "Close", "Size S"] { tab.click(choice) }
+  expect offers(tab) == ["Knit at 17.9 stitches", "Allow ±3.3 cm"]
+  tab.click("Edit the chart")
+  tab.click("Wider")
+  expect tab.count(css("#chart .stitch")) == 8 * 5
+
+  tab.type("Yarn weight", "Four-ply, 7 gg")
+  for choice in ["Star", "Relaxed"] { tab.click(choice) }
+  expect offers(tab).has("Widen the repeat to 14")
+}
