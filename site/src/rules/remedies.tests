@@ -24,6 +24,27 @@ fn flags(design: Design) -> Int {
   design.sizes().count(size => Report(design, size).is_flagged())
 }
 
+// Counts the pairs of B or C stitches that touch sideways or diagonally, all round the repeat, on
+// lines that change yarn. It knows nothing of where widening adds its stitches.
+fn touching_pairs(motif: Motif) -> Int {
+  lines = motif.picture.map(it => if it == it[..1].repeat(it.size) {
+    ".".repeat(it.size)
+  } else {
+    "{it}"
+  })
+
+  var pairs = 0
+  for at, marks in lines {
+    for beside in lines[max(at - 1, 0)..min(at + 2, lines.size)] {
+      for column in 0..marks.size {
+        if marks[column] != '.' and beside[(column + 1) % marks.size] != '.' { pairs += 1 }
+      }
+    }
+  }
+
+  pairs
+}
+
 // This tries every candidate on whole sweaters, with no shortcut.
 fn plain_search(design: Design) -> List<Remedy> {
   var found = List<Remedy>()
@@ -43,6 +64,7 @@ fn plain_search(design: Design) -> List<Remedy> {
   for width in design.pattern.motif.width() + 2..=min(design.pattern.motif.width() + 6, 24) by 2 {
     var changed = copy design
     changed.pattern.motif = design.pattern.motif.with_width(width)
+    if touching_pairs(changed.pattern.motif) < touching_pairs(design.pattern.motif) { continue }
     if flags(changed) > 0 { continue }
     found.push(:widen_repeat(width))
     break
@@ -60,6 +82,7 @@ fn plain_search(design: Design) -> List<Remedy> {
 test "the smallest change of each kind is offered, and taking it clears every flag" (
   choices: Choices,
   has_motif: Bool,
+  has_plain_join: Bool,
   one_end: BodySize,
   other_end: BodySize,
 ) {
@@ -69,12 +92,55 @@ test "the smallest change of each kind is offered, and taking it clears every fl
     design.pattern.motif = Motif { picture: [".".repeat(choices.width)] }
   }
 
+  // A random chart nearly always joins up, and so would seldom be widened.
+  if has_plain_join {
+    design.pattern.motif.picture = design.pattern.motif.picture.map(it => ".{it[1..]}")
+  }
+
   design.start_at(one_end)
   design.end_at(other_end)
   if flags(design) == 0 { return }
   offered = for_design(design)
   expect offered == plain_search(design)
   expect offered.all(remedy => flags(remedy.applied_to(design)) == 0)
+}
+
+test "widening is tried for just the small charts in which it parts no stitches that touch" {
+  set_time_limit(120s)
+
+  // These are all the charts of three lines, with two yarns, and of two or four stitches.
+  width = each(2, 4)
+  for bits in 0..1 << (3 * width) {
+    marks = List.filled_by(3 * width, at => if (bits >> at) % 2 == 0 {
+      "."
+    } else if at % 3 == 0 {
+      "o"
+    } else {
+      "#"
+    })
+
+    var design = Design {}
+    design.pattern.motif = Motif { picture: marks.chunks(width).map(it => it.join("")) }
+    expect_widening_is_safe(design)
+  }
+}
+
+test "so it is for a chart of any size" (choices: Choices, kept_lines: u32) {
+  var design = choices.design()
+  for at, marks in copy design.pattern.motif.picture {
+    if (kept_lines >> at) % 2 == 0 {
+      design.pattern.motif.picture[at] = marks[..1].repeat(marks.size)
+    }
+  }
+
+  expect_widening_is_safe(design)
+}
+
+fn expect_widening_is_safe(design: Design) {
+  narrow = design.pattern.motif
+  width = Width.of(narrow.width() + 2) else return
+  is_unbroken = touching_pairs(narrow.with_width(width)) == touching_pairs(narrow)
+  expect widths(design).is_empty() == not is_unbroken
 }
 
 test "a wider repeat keeps every stitch of the motif, about the same center" (choices: Choices) {
