@@ -15,8 +15,6 @@ The brief doesn't settle these, and no claim rules them out.
 
 - **May the back be centered half a repeat over?** Each panel now has whole repeats. The usual
   design's M is flagged, though 9½ on each would run on unbroken at its 103.6 cm.
-- **Should "Widen the repeat" be offered for a motif that joins up?** It adds plain stitches at the
-  join, which breaks the Zigzag's line. The alternative is to offer only a density or a tolerance.
 - **Is the ease at the seams right?** A neckband is 95% of its edge, and nothing checks that it goes
   over a head. In the usual yarn, a set-in cap's edge is 2% to 16% longer than its armhole. Neither
   is listed with the measurements, or held to the tolerance.
@@ -28,7 +26,9 @@ paint a motif of your own.
 
 - **Garment** draws the sweater stitch by stitch, beside its difference from each intended
   measurement and a close-up of the side seam. A flagged size says why, and offers a small change
-  that would fit every size, if it finds one.
+  that would fit every size, if it finds one. It doesn't offer to widen a chart that joins up, where
+  a B or C stitch in the first column touches one in the second or the last, sideways or diagonally.
+  Lines that are all one yarn don't count, and the top line doesn't touch the bottom one.
 - **Row by row** has the instructions for the front, the back, the sleeve and the neckband.
 - **All sizes** puts the whole range side by side.
 - **Download** saves every row of every panel and size, as a knitting sheet or a spreadsheet.
@@ -88,7 +88,8 @@ unless they have a path.
   tested, and so are the rows of a round neck, against an ellipse. (evenness.stet)
 - **A change that's offered clears every flag,** and keeps the shape and the range of sizes. That
   holds because each candidate is drafted in every size before it's offered. That the smallest
-  change is found, whenever there's one, is only tested, against a plain search. So is what a
+  change is found, whenever there's one, is only tested, against a plain search. A wider repeat is
+  never offered for a chart that's found to join up. Finding that is only tested, and so is what a
   wider repeat does to the chart. (remedies.stet)
 
 These are only tested:

@@ -161,6 +161,6 @@ test "widening is offered for the star, but not for a zigzag that it would break
   expect tab.count(css("#chart .stitch")) == 8 * 5
 
   tab.type("Yarn weight", "Four-ply, 7 gg")
-  for choice in ["Star", "Relaxed"] { tab.click(choice) }
+  for choice in ["Star", "Relaxed", "Size 2XL"] { tab.click(choice) }
   expect offers(tab).has("Widen the repeat to 14")
 }

@@ -95,6 +95,27 @@ pub fn Motif.has_repeat(self) -> Bool {
   @picture.any(marks => is_mixed(marks))
 }
 
+// Whether a B or C stitch in the first column touches one in the second or the last, sideways or
+// diagonally. That's where a wider chart gets its new stitches, which would part the two.
+pub fn Motif.joins_up(self) -> Bool {
+  claim never panics
+  claim terminates
+
+  for line in 0..@height() {
+    if not @is_figure(line, 0) { continue }
+    for beside in max(line - 1, 0)..min(line + 2, @height()) {
+      if @is_figure(beside, 1) or @is_figure(beside, @width() - 1) { return true }
+    }
+  }
+
+  false
+}
+
+// A line that's all in one yarn is a border, and no part of the figure.
+fn Motif.is_figure(self, line: Int, column: Int) -> Bool {
+  @changes_yarn(line) and @yarn_at(line, column) != :main
+}
+
 // The narrowest even repeat that the chart is made of. That's its own width, unless it has several
 // copies of the motif side by side.
 pub fn Motif.repeat_width(self) -> Width {

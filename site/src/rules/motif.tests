@@ -1,3 +1,4 @@
+import ./library
 import ./samples { Choices }
 
 const flag = Motif { picture: ["o...", "..##"] }
@@ -53,6 +54,17 @@ test "a line that's all in one yarn stays so at any width" (
   for column in 0..chart.width() { chart = chart.with_stitch(line, column, yarn) }
   resized = chart.with_width(width)
   for column in 0..width { expect resized.yarn_at(line, column) == yarn }
+}
+
+test "of the ready-made motifs, only two join up" {
+  expect library.motifs.filter(it => it.value.joins_up()).map(it => it.name)
+    == ["Selbu rose", "Zigzag"]
+}
+
+test "a chart doesn't join up through a solid line, or from its top to its bottom" {
+  expect Motif { picture: ["#...", "...o"] }.joins_up()
+  expect not Motif { picture: ["#...", "oooo", "...#"] }.joins_up()
+  expect not Motif { picture: ["#...", "....", ".#.#"] }.joins_up()
 }
 
 test "one stitch changes its yarn" {

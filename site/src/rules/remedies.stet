@@ -33,6 +33,11 @@ pub fn for_design(design: Design) -> List<Remedy> {
   // A change that's offered leaves no size flagged.
   claim every remedy in result { has_no_flag(remedy.applied_to(design)) }
 
+  // Nor does it widen a chart that joins up.
+  claim if design.pattern.motif.joins_up() {
+    every remedy in result { remedy is not :widen_repeat(_) }
+  }
+
   [densities(design), widths(design), tolerances(design)].filter_map(
     choices => choices.first_where(it => is_clear(it.applied_to(design)))
   )
@@ -68,6 +73,7 @@ fn densities(design: Design) -> List<Remedy> {
 
 // Only wider repeats are tried, since a narrower one would lose part of the motif.
 fn widths(design: Design) -> List<Remedy> {
+  if design.pattern.motif.joins_up() { return [] }
   [2, 4, 6]
     .filter_map(more => Width.of(design.pattern.motif.width() + more))
     .map(width => Remedy.widen_repeat(width))
