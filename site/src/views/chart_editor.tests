@@ -1,5 +1,5 @@
-import test_tabs { BrowserTab, css }
-import ../steps { first_chart_line, open_easy_design, point_at_stitch, verdicts }
+import test_tabs { BrowserTab, css, open_tab }
+import ../steps { chart_lines, first_chart_line, open_easy_design, point_at_stitch, verdicts }
 
 with test_tabs
 
@@ -22,6 +22,20 @@ test "a stroke paints both sides, may leave the chart, and ends when the pointer
   point_at_stitch(tab, 1, 7)
   expect first_chart_line(tab) == "ACCABAAABACC"
   expect tab.attribute("Star", "aria-pressed") == "false"
+}
+
+test "a stroke paints every stitch between two positions, and is one step to undo" {
+  set_time_limit(120s)
+  tab = open_tab("/")
+  for control in ["Edit the chart", "Mirror", "Paint with C"] { tab.click(control) }
+  star = chart_lines(tab)
+  point_at_stitch(tab, 3, 1)
+  tab.pointer_down()
+  point_at_stitch(tab, 3, 12)
+  tab.pointer_up()
+  expect chart_lines(tab) == star[..6] + ["CCCCCCCCCCCC"] + star[7..]
+  tab.click("Undo")
+  expect tab.attribute("Star", "aria-pressed") == "true" and tab.is_disabled("Undo")
 }
 
 // Draws a finger along the first line, and leaves it down.
