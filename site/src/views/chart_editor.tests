@@ -1,4 +1,8 @@
+import json
+import random
 import test_tabs { BrowserTab, css, open_tab }
+import ../rules/design { Design }
+import ../rules/motif { Motif }
 import ../steps { chart_lines, first_chart_line, open_easy_design, point_at_stitch, verdicts }
 
 with test_tabs
@@ -36,6 +40,70 @@ test "a stroke paints every stitch between two positions, and is one step to und
   expect chart_lines(tab) == star[..6] + ["CCCCCCCCCCCC"] + star[7..]
   tab.click("Undo")
   expect tab.attribute("Star", "aria-pressed") == "true" and tab.is_disabled("Undo")
+}
+
+// A blank chart of the star's size.
+fn open_blank_chart() -> BrowserTab {
+  var blank = Design {}
+  blank.pattern.motif = Motif { picture: List.filled(9, ".".repeat(12)) }
+  tab = open_tab("/?design=" + json.encode(blank).percent_encode())
+  tab.click("Edit the chart")
+  tab
+}
+
+// A line and a stitch, both counted from 1. Line 0 and stitch 13 are among the chart's numbers.
+type Place = (Int, Int)
+
+fn is_on_chart(place: Place) -> Bool { place.0 >= 1 and place.1 <= 12 }
+
+// For each step along a ruler laid between two places, the one or two stitches that are nearest.
+fn under_ruler(from: Place, to: Place) -> List<List<Place>> {
+  steps = max(max((to.0 - from.0).abs(), (to.1 - from.1).abs()), 1)
+  List.filled_by(steps + 1, step => {
+    line = F64(from.0) + F64((to.0 - from.0) * step) / F64(steps)
+    stitch = F64(from.1) + F64((to.1 - from.1) * step) / F64(steps)
+    List
+      .filled_by(9 * 12, at => (1 + at / 12, 1 + at % 12))
+      .filter(it => (F64(it.0) - line).abs() <= 0.5 and (F64(it.1) - stitch).abs() <= 0.5)
+  })
+}
+
+test "any stroke paints just the straight runs between its positions on the chart" {
+  set_time_limit(3m)
+  seed = each(0..6)
+  var dice = random.new(seed), path = List<Place>()
+  for _ in 0..6 {
+    path.push((1 + dice.below(9), 1 + dice.below(12)))
+    if dice.below(4) == 0 {
+      path.push(if dice.below(2) == 0 { (0, 6) } else { (5, 13) })
+    }
+  }
+
+  tab = open_blank_chart()
+  is_mirrored = seed % 2 == 0
+  if not is_mirrored { tab.click("Mirror") }
+  var wanted = List<List<Place>>()
+  for at, place in path {
+    point_at_stitch(tab, place.0, place.1)
+    if at == 0 { tab.pointer_down() }
+    if not is_on_chart(place) { continue }
+    from = if at > 0 and is_on_chart(path[at - 1]) { path[at - 1] } else { place }
+    wanted += under_ruler(from, place)
+  }
+
+  tab.pointer_up()
+  if is_mirrored {
+    wanted += wanted.map(near => near.map(it => (it.0, 1 + (13 - it.1) % 12)))
+  }
+
+  lines = chart_lines(tab)
+  painted = List
+    .filled_by(9 * 12, at => (1 + at / 12, 1 + at % 12))
+    .filter(it => lines[9 - it.0][it.1 - 1] == 'B')
+  expect wanted.all(near => near.any(it => painted.has(it)))
+  expect painted.all(it => wanted.any(near => near.has(it)))
+  tab.click("Undo")
+  expect chart_lines(tab) == List.filled(9, "A".repeat(12))
 }
 
 // Draws a finger along the first line, and leaves it down.
