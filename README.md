@@ -22,7 +22,9 @@ The brief doesn't settle these, and no claim rules them out.
 ## Using it
 
 Make your choices in the side bar, and pick a size along the top. Under **Edit the chart**, you can
-paint a motif of your own.
+paint a motif of your own. A stroke paints a straight run from each position of the pointer on the
+chart to the next. If the pointer leaves the chart, it stops at the last position that was on it, and
+starts afresh where it comes back.
 
 - **Garment** draws the sweater stitch by stitch, beside its difference from each intended
   measurement and a close-up of the side seam. A flagged size says why, and offers a small change
@@ -91,6 +93,8 @@ unless they have a path.
   change is found, whenever there's one, is only tested, against a plain search. A wider repeat is
   never offered for a chart that's found to join up. Finding that is only tested, and so is what a
   wider repeat does to the chart. (remedies.stet)
+- **A run between two stitches of the chart is unbroken,** and doesn't go past either. That it's
+  straight, and that a stroke paints those runs, is only tested. (stroke.stet)
 
 These are only tested:
 

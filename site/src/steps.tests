@@ -46,7 +46,12 @@ pub fn first_chart_line(tab: BrowserTab) -> Text {
 pub fn chart_lines(tab: BrowserTab) -> List<Text> {
   List.filled_by(tab.count(css("#chart .stitch[x='0']")), y => {
     line = "#chart .stitch[y='{y}']"
-    in_letters(List.filled_by(tab.count(css(line)), x => tab.attribute(css("{line}[x='{x}']"), "fill") else ""))
+    in_letters(
+      List.filled_by(
+        tab.count(css(line)),
+        x => tab.attribute(css("{line}[x='{x}']"), "fill") else "",
+      )
+    )
   })
 }
 

@@ -1,9 +1,8 @@
 // One repeat of the motif, to paint with a pointer or the keys.
 import icons { Icon }
 import ../rules/motif { Height, Width, Yarn, opposite_column }
+import ../rules/stroke { Cell, run_between }
 import ../studio
-
-data Cell { line: Int, column: Int }
 
 // The room for the numbers, in cells.
 const margin = 1.2
@@ -13,10 +12,13 @@ var mirrors = true
 
 live chart = studio.design.pattern.motif
 
-fn paint(cell: Cell) {
-  var painted = @chart.with_stitch(cell.line, cell.column, @brush)
-  if @mirrors {
-    painted = painted.with_stitch(cell.line, opposite_column(@chart.width(), cell.column), @brush)
+fn paint(cells: [Cell]) {
+  var painted = copy @chart
+  for cell in cells {
+    painted = painted.with_stitch(cell.line, cell.column, @brush)
+    if @mirrors {
+      painted = painted.with_stitch(cell.line, opposite_column(@chart.width(), cell.column), @brush)
+    }
   }
 
   studio.drag("chart", it => it.pattern.motif = painted)
@@ -93,17 +95,27 @@ view Grid() {
   var is_painting = false
   var last_visited = Cell { line: 0, column: 0 }
 
+  // The stitch that each pointer of this stroke is on. One that has left the chart isn't here.
+  var positions = Map<Int, Cell>()
+
   // The chart may have shrunk since the cursor was moved.
   live cursor = nearest_cell(@last_visited.line, @last_visited.column)
 
   fn drag(event: PointerEvent) {
     if not @is_painting { return }
-    @last_visited = cell_under(event) else return
-    paint(@last_visited)
+    previous = @positions.swap_remove(event.id)
+    cell = cell_under(event) else return
+    @positions[event.id] = cell
+    @last_visited = cell
+
+    // An undo can shrink the chart in the middle of a stroke.
+    from = previous else cell
+    paint(run_between(nearest_cell(from.line, from.column), cell))
   }
 
   fn lift() {
     @is_painting = false
+    @positions.clear()
     studio.end_drag()
   }
 
@@ -115,7 +127,7 @@ view Grid() {
       "ArrowLeft" => @last_visited = nearest_cell(line, column - 1)
       "ArrowRight" => @last_visited = nearest_cell(line, column + 1)
       " " | "Enter" => {
-        paint(@cursor)
+        paint([@cursor])
         lift()
       }
       else => return
@@ -136,6 +148,7 @@ view Grid() {
     on.keydown={press(event)}
     on.pointerdown={
       @is_painting = event.button == 0
+      _ = @positions.swap_remove(event.id)
       drag(event)
     }
     on.pointermove={drag(event)}

@@ -112,6 +112,30 @@ fn touch_stitches(tab: BrowserTab, first: Int, last: Int) {
   tab.finger_move(css("#chart"), F64(last) - 0.5, 8.5)
 }
 
+test "two fingers each paint their own run, and nothing between them" {
+  set_time_limit(120s)
+  tab = open_blank_chart()
+  tab.click("Mirror")
+  tab.finger_down(css("#chart"), 0.5, 8.5, finger: 1)
+  tab.finger_down(css("#chart"), 11.5, 0.5, finger: 2)
+  tab.finger_move(css("#chart"), 11.5, 8.5, finger: 1)
+  tab.finger_move(css("#chart"), 0.5, 0.5, finger: 2)
+  for finger in [1, 2] { tab.finger_up(finger: finger) }
+  expect chart_lines(tab) == ["B".repeat(12)] + List.filled(7, "A".repeat(12)) + ["B".repeat(12)]
+}
+
+test "a stroke goes on if the chart shrinks under it" {
+  set_time_limit(120s)
+  tab = open_blank_chart()
+  for control in ["Mirror", "Wider"] { tab.click(control) }
+  point_at_stitch(tab, 1, 14)
+  tab.pointer_down()
+  for _ in 0..2 { tab.press("ctrl+z") }
+  point_at_stitch(tab, 1, 10)
+  tab.pointer_up()
+  expect first_chart_line(tab) == "AAAAAAAAABBB"
+}
+
 test "a stroke that the browser cancels keeps what it painted, and paints no more" {
   set_time_limit(120s)
   tab = open_chart()
