@@ -61,6 +61,23 @@ test "a saved design that's out of range gives way to the usual one" {
   expect neckline(tab) == shown and tab.count(css(".sizes button")) == 7
 }
 
+const unread_design = "Your saved design couldn't be read, so this is the usual one."
+
+test "a saved design that can't be read is owned up to until the next change, and a first visit isn't" {
+  set_time_limit(120s)
+  tab = open_tab("/")
+  expect not tab.is_visible(unread_design)
+  tab.store(:local, "design", `{"cut":{"neckline":"turtle"},"gauge":{"stitches":99,"rows":30}}`)
+  tab.reload()
+  wait(1m)
+  expect tab.is_visible(unread_design)
+  expect neckline(tab) == "Crew" and tab.value("Stitches in 10 cm") == "22.0"
+  tab.click("Scoop")
+  expect not tab.is_visible(unread_design)
+  tab.reload()
+  expect not tab.is_visible(unread_design)
+}
+
 test "a choice that's made twice is undone once, by a button or the keys" {
   tab = open_tab("/")
   for choice in ["Scoop", "Turtle", "Turtle", "Undo"] { tab.click(choice) }
