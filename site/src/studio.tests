@@ -78,6 +78,54 @@ test "a saved design that can't be read is owned up to until the next change, an
   expect not tab.is_visible(unread_design)
 }
 
+type Damage = intact | cut_short(at: u16) | overwritten(at: u16, digit: u8)
+
+fn Damage.done_to(self, text: Str) -> Text {
+  match self {
+    :intact => text
+    :cut_short(at) => text[..Int(at) % text.size]
+    :overwritten(at, digit) => {
+      place = Int(at) % text.size
+      "{text[..place]}{digit % 10}{text[place + 1..]}"
+    }
+  }
+}
+
+test "the page says just when a saved design, or those set aside, can't be read" (
+  to_design: Damage,
+  to_shelf: Damage,
+) {
+  set_time_limit(3m)
+  own = Design { cut: Cut { neckline: :turtle }, largest: :xs }
+  design_text = to_design.done_to(json.encode(own))
+  shelf_text = to_shelf.done_to(json.encode(Shelf { designs: [own] }))
+  tab = open_blank_tab()
+  tab.store(:local, "design", design_text)
+  tab.store(:local, "shelf", shelf_text)
+  tab.visit("/")
+  expect tab.is_visible(unread_design) == (json.try_decode<Design>(design_text) is none)
+  expect tab.is_visible("The designs that you set aside couldn't be read.")
+    == (json.try_decode<Shelf>(shelf_text) is none)
+}
+
+test "the usual design is never called your own, and no other is called the usual one" {
+  tab = open_blank_tab()
+  tab.store(:local, "design", "broken")
+  tab.visit("/?design=broken")
+  expect tab.is_visible(unread_design) and tab.is_visible("That link's design couldn't be read.")
+  tab.set_storage_full(true)
+  tab.click("Scoop")
+  expect neckline(tab) == "Scoop" and not tab.is_visible(unread_design)
+}
+
+test "a link that's opened over an unreadable design says so" {
+  tab = open_blank_tab()
+  tab.store(:local, "design", "broken")
+  tab.visit(link_to(Cut { neckline: :scoop }))
+  expect tab.is_visible("Opened the linked design. Your saved one couldn't be read.")
+  expect neckline(tab) == "Scoop" and not tab.is_visible(unread_design)
+}
+
 test "a choice that's made twice is undone once, by a button or the keys" {
   tab = open_tab("/")
   for choice in ["Scoop", "Turtle", "Turtle", "Undo"] { tab.click(choice) }
