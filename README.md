@@ -110,7 +110,9 @@ These are only tested:
   collar are checked only by where they're laid out.
 
 The limits on a design, such as the range of gauges, are checked at run time whenever one is typed,
-linked to or read from the browser's storage. One that breaks them is refused.
+linked to or read from the browser's storage. One that breaks them is refused. If the saved design
+can't be read, the usual one is shown, and the page says so until the next change. It also says if
+the designs that were set aside can't be read.
 
 Nobody has knitted from these instructions, so make a sample first.
 

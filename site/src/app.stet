@@ -43,6 +43,16 @@ view Page() {
     </header>
     <Controls/>
     <main>
+      if studio.is_design_unreadable {
+        <div class="alert warning" role="alert">
+          "Your saved design couldn't be read, so this is the usual one."
+        </div>
+      }
+      if studio.is_shelf_unreadable {
+        <div class="alert warning" role="alert">
+          "The designs that you set aside couldn't be read."
+        </div>
+      }
       <SizeStrip/>
       <tabs.Tabs
         id="workspace"

@@ -27,6 +27,10 @@ pub live reports = @design.sizes().map(size => Report(@design, size))
 // If the range leaves out the chosen size, the nearest one stands in for it.
 pub live report = @reports[(Int(@chosen_size) - Int(@design.smallest)).clamp(0, @reports.size - 1)]
 
+// A change that there's no room to save leaves the text unreadable, but replaces the usual design.
+pub live is_design_unreadable = @saved.is_unreadable and @design == Design {}
+pub live is_shelf_unreadable = @shelf.is_unreadable
+
 pub live can_undo = @history.can_undo()
 pub live can_redo = @history.can_redo()
 
