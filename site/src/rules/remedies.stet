@@ -2,9 +2,9 @@
 import ./design { Design, Tolerance }
 import ./gauge { StitchDensity, Tenths }
 import ./motif { Width }
-import ./report { Report, twins_of }
+import ./report { Report }
 import ./sizes { BodySize }
-import ./sweater { fit_motif }
+import ./sweater { fit_repeat }
 
 pub type Remedy = allow(Tolerance) | knit_at(StitchDensity) | widen_repeat(Width)
 
@@ -55,9 +55,10 @@ fn is_clear(design: Design) -> Bool {
   claim never panics
   claim if result { has_no_flag(design) }
 
-  // The first two tests are only there to rule out most designs without knitting them.
-  design.sizes().all(size => fit_motif(design, size).fits)
-    and design.sizes().all(size => twins_of(design, size).is_empty())
+  // The first test is only there to rule out most designs without knitting them.
+  width = design.pattern.motif.repeat_width()
+  fitted = design.sizes().map(size => fit_repeat(design, width, size))
+  fitted.all(one => one.fits and fitted.count(other => other.reach == one.reach) == 1)
     and design.sizes().all(size => not Report(design, size).is_flagged())
 }
 

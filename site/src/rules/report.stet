@@ -1,10 +1,11 @@
 // Measures a sweater from its rows, and flags whatever is outside the tolerance.
 import ./design { Design }
 import ./gauge { Length, measures_back }
+import ./motif { Width }
 import ./nearness
 import ./repeats
 import ./sizes { BodySize, Measure }
-import ./sweater { Sweater, fit_motif }
+import ./sweater { Sweater, fit_repeat }
 
 // This limit is only there to show that a difference can't overflow.
 pub type Knitted = Int where 0 <= it <= 10_000_000
@@ -128,23 +129,27 @@ pub fn Report.new(design: Design, size: BodySize) -> Report {
 }
 
 // A loose tolerance can round two sizes to the same number of repeats.
-pub fn twins_of(design: Design, size: BodySize) -> List<BodySize> {
+fn twins_of(design: Design, size: BodySize) -> List<BodySize> {
   claim never panics
   claim terminates
+
+  spec repeat = design.pattern.motif.repeat_width()
   claim every other: BodySize {
     result.has(other)
       == (other != size
         and design.sizes().has(other)
-        and chest_of(design, other) == chest_of(design, size))
+        and chest_of(design, repeat, other) == chest_of(design, repeat, size))
   }
 
-  chest = chest_of(design, size)
-  design.sizes().filter(other => other != size and chest_of(design, other) == chest)
+  // Finding the repeat is most of the work, so it's done once for all the sizes.
+  width = design.pattern.motif.repeat_width()
+  chest = chest_of(design, width, size)
+  design.sizes().filter(other => other != size and chest_of(design, width, other) == chest)
 }
 
-// What a size's chest will come to, found without knitting it.
-fn chest_of(design: Design, size: BodySize) -> Int {
-  design.gauge.width_of(4 * fit_motif(design, size).reach)
+// What a size's chest will come to with a repeat of this width, found without knitting it.
+fn chest_of(design: Design, width: Width, size: BodySize) -> Int {
+  design.gauge.width_of(4 * fit_repeat(design, width, size).reach)
 }
 
 // Rounding costs up to half a stitch at each edge of each panel that a width crosses, or half a

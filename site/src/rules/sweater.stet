@@ -2,7 +2,7 @@
 import ./design { Design }
 import ./draft { Draft }
 import ./evenness
-import ./motif { whole_repeats_run_on }
+import ./motif { Width, whole_repeats_run_on }
 import ./nearness
 import ./panel { Panel }
 import ./pattern { Pattern }
@@ -114,7 +114,10 @@ pub spec fn Sweater.meets_at_the_sides(self) -> Bool {
 }
 
 pub fn fit_motif(design: Design, size: BodySize) -> RepeatFit {
-  width = design.pattern.motif.repeat_width()
+  fit_repeat(design, design.pattern.motif.repeat_width(), size)
+}
+
+pub fn fit_repeat(design: Design, width: Width, size: BodySize) -> RepeatFit {
   repeats.fit(design.gauge, width, design.cut.intended(size, :chest), design.tolerance.units)
 }
 
