@@ -9,22 +9,12 @@ tried in Chromium.
     stet prove --thorough             # proves the claims
     stet test --thorough --scripts    # runs the tests, some of which need Chromium
 
-## Questions for the owner
-
-The brief doesn't settle these, and no claim rules them out.
-
-- **May the back be centered half a repeat over?** Each panel now has whole repeats. The usual
-  design's M is flagged, though 9½ on each would run on unbroken at its 103.6 cm.
-- **Is the ease at the seams right?** A neckband is 95% of its edge, and nothing checks that it goes
-  over a head. In the usual yarn, a set-in cap's edge is 2% to 16% longer than its armhole. Neither
-  is listed with the measurements, or held to the tolerance.
-
 ## Using it
 
 Make your choices in the side bar, and pick a size along the top. Under **Edit the chart**, you can
 paint a motif of your own. A stroke paints a straight run from each position of the pointer on the
-chart to the next. If the pointer leaves the chart, it stops at the last position that was on it, and
-starts afresh where it comes back.
+chart to the next. If the pointer leaves the chart, the stroke stops at its last position on it,
+and starts afresh where it comes back.
 
 - **Garment** draws the sweater stitch by stitch, beside its difference from each intended
   measurement and a close-up of the side seam. A flagged size says why, and offers a small change
@@ -37,9 +27,9 @@ starts afresh where it comes back.
 
 The design is kept in the browser, and **Copy link** shares it. Opening a link puts your own design
 under **Set aside** in the side bar, and so does choosing a ready-made motif in place of a chart that
-isn't one. It stays there, beside a picture of its motif, until you discard it. If there's no room to
-save it, nothing is replaced, and the page says so. Ctrl or Command with Z undoes a change, and with
-Shift too redoes it, until the tab is reloaded or closed.
+isn't one. It stays there, beside a picture of its motif, until you discard it. If there's no room
+to save it, nothing is replaced, and the page says so. Ctrl or Command with Z undoes a change, and
+with Shift too redoes it, until the tab is reloaded or closed.
 
 ## The rules it keeps
 
@@ -114,7 +104,10 @@ linked to or read from the browser's storage. One that breaks them is refused. I
 can't be read, the usual one is shown, and the page says so until the next change. It also says if
 the designs that were set aside can't be read.
 
-Nobody has knitted from these instructions, so make a sample first.
+Nobody has knitted from these instructions, so make a sample first. The page can't know how the yarn
+stretches. A neckband is always 95% of its edge, and a set-in cap keeps its ease, which in the usual
+yarn makes its edge 2% to 16% longer than its armhole. Neither is measured against the tolerance, so
+check on the sample that the neck goes over a head and the cap lies smooth.
 
 ## What the brief left open
 
@@ -124,6 +117,8 @@ Nobody has knitted from these instructions, so make a sample first.
 - Stitches bound off partway up count as decreases. The finishing stitches are those on the last row.
 - A seam takes half a stitch from each edge, so a body panel is whole repeats plus one stitch. That
   needs a repeat of even width, which can be from 2 to 24.
+- Every size has the motif's middle at center back, as at center front, like the approved sample.
+  The back is never moved half a repeat over, even where that would fit.
 - The motif is fitted round the chest, where one of its bands ends at the underarm. A sleeve tapers,
   so there it's centered and the seam cuts it.
 - A band that the rib would cut is left out. If that's the motif's band that ends at the underarm,
