@@ -26,10 +26,10 @@ and starts afresh where it comes back.
 - **Download** saves every row of every panel and size, as a knitting sheet or a spreadsheet.
 
 The design is kept in the browser, and **Copy link** shares it. Opening a link puts your own design
-under **Set aside** in the side bar, and so does choosing a ready-made motif in place of a chart that
-isn't one. It stays there, beside a picture of its motif, until you discard it. If there's no room
-to save it, nothing is replaced, and the page says so. Ctrl or Command with Z undoes a change, and
-with Shift too redoes it, until the tab is reloaded or closed.
+under **Set aside** in the side bar, and so does choosing a ready-made motif in place of a chart
+that isn't one. It stays there, beside a picture of its motif, until you discard it. If there's no
+room to save it, nothing is replaced, and the page says so. Ctrl or Command with Z undoes a change,
+and with Shift too redoes it, until the tab is reloaded or closed.
 
 ## The rules it keeps
 

@@ -58,8 +58,7 @@ pub fn Report.new(design: Design, size: BodySize) -> Report {
     == (not design.pattern.motif.is_blank()
       and design.pattern.motif.height() > result.sweater.sleeve.rows_in(:body))
 
-  // A size whose motif fits has every line of its motif, in order, right round the chest and
-  // round each sleeve.
+  // A size whose motif fits has every line of it, in order, round the chest and each sleeve.
   claim if result.motif_fits() and not design.pattern.motif.is_blank() {
     result.sweater.front.has_chest_band(design.pattern)
       and result.sweater.back.has_chest_band(design.pattern)

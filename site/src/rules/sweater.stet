@@ -86,6 +86,7 @@ pub fn Sweater.new(design: Design, size: BodySize) -> Sweater {
   motif = fit_motif(design, size)
   plan = Draft { gauge: design.gauge, cut: design.cut, size, reach: motif.reach }
   proof whole_repeats_run_on(design.pattern.motif, motif.reach, motif.repeats)
+  prove if motif.fits { design.pattern.motif.runs_on(motif.reach, -motif.reach) }
   proof nearness.holds_for_front(plan, design.pattern)
   proof nearness.holds_for_sleeve(plan, design.pattern)
   proof evenness.holds_for_front(plan, design.pattern)
