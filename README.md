@@ -23,6 +23,7 @@ and starts afresh where it comes back.
   Lines that are all one yarn don't count, and the top line doesn't touch the bottom one.
 - **Row by row** has the instructions for the front, the back, the sleeve and the neckband.
 - **All sizes** puts the whole range side by side.
+- **Buyer's spec** takes an order's own measurements and tolerances.
 - **Download** saves every row of every panel and size, as a knitting sheet or a spreadsheet.
 
 The design is kept in the browser, and **Copy link** shares it. Opening a link puts your own design
@@ -30,6 +31,45 @@ under **Set aside** in the side bar, and so does choosing a ready-made motif in 
 that isn't one. It stays there, beside a picture of its motif, until you discard it. If there's no
 room to save it, nothing is replaced, and the page says so. Ctrl or Command with Z undoes a change,
 and with Shift too redoes it, until the tab is reloaded or closed.
+
+## The buyer's spec
+
+The table has a line for each measurement, a column for each size in the range, and a tolerance
+column. An empty cell shows the page's own figure, faintly. Figures are finished centimeters, with
+one decimal at most, after a point or a comma. Anything else is refused, and so is a figure outside
+these limits:
+
+Chest 50–200, Body length 30–110, Shoulders 20–70, Armhole depth 12–35, Neck width 10–30, Neck depth
+5–35, Upper arm 22–70, Cuff 10–70, Sleeve seam 5–70, any tolerance 0.1–10.
+
+- **A figure** is that size's intended measurement, whatever shape or range is chosen later. It
+  moves no other, except that the page's own upper arm for a drop sleeve is twice the intended
+  armhole depth. Shoulders, and their tolerance, count only with a set-in sleeve.
+- **A tolerance** replaces the general one for that measurement, in every size. The motif is fitted
+  within the chest's.
+- **Pasting** from a spreadsheet fills rightward and downward from the current cell, as one step to
+  undo. A blank empties its cell. If any cell is refused, or falls outside the table, nothing
+  changes and the page says which.
+- **The table is part of the design,** and is saved, linked, undone and set aside with it. **Clear
+  the spec** sets the design aside, and then empties the table.
+
+Figures that clash are accepted. That size "Can't be knitted", and has its reasons in place of its
+drawing and rows, exactly when:
+
+- the shoulders are wider than half the knitted chest,
+- the neck isn't at least 6 cm narrower than the shoulders (or, without a set-in sleeve, half the
+  knitted chest),
+- the neck is deeper than the armhole,
+- the body isn't at least 15 cm longer than the armhole depth,
+- the cuff is wider than the upper arm,
+- the sleeve seam isn't at least 4 cm longer than its rib, or
+- a drop sleeve's upper arm isn't twice the armhole depth.
+
+When a size's knitted chest is smaller than a smaller size's in the range, both are "Out of order",
+unless another flag applies. Either way, each names the other. The chest of a size that can't be
+knitted isn't compared with any.
+
+The page doesn't judge whether the figures suit a body, or how much ease they give a cap.
 
 ## The rules it keeps
 
@@ -125,7 +165,8 @@ check on the sample that the neck goes over a head and the cap lies smooth.
   on the body or the sleeve, the size is flagged.
 - A size that whole repeats don't suit keeps its chest to the nearest stitch on each side, even if
   that cuts the motif.
-- One tolerance applies to every measurement, each taken to the nearest millimeter.
+- The general tolerance applies to every measurement that has none in the buyer's spec. Each is
+  taken to the nearest millimeter.
 - A drop sleeve's rows meet the body's at a right angle, so its stripes can't match at the armhole.
 
 ## The code
