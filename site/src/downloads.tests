@@ -1,6 +1,11 @@
+import codec
+import json
+import sha256
 import test_tabs
-import ./rules/samples { Choices }
-import ./rules/sizes { BodySize }
+import ./rules/design { Tolerance }
+import ./rules/library
+import ./rules/samples { Choices, extreme_gauges }
+import ./rules/sizes { BodyLength, BodySize, Cut, Fit, Neckline, SleeveLength, SleeveStyle }
 import ./rules/sweater { Sweater }
 import ./steps { open_easy_design }
 
@@ -143,4 +148,39 @@ test "any design's knitting sheet has each instruction under its heading" (
   lines = part.lines()
   starts = headings.filter_map(heading => lines[2].find_bytes(heading))
   expect lines[3..].map(line => under_headings(line, starts)) == rows_to_knit(design, size, piece)
+}
+
+// These checksums were taken before there was a buyer's spec. The first design is a link of that
+// time, and the others go through the shapes, with a mix of gauges, motifs and tolerances.
+test "a design with no buyer's spec has the downloads that it always had" {
+  set_time_limit(5m)
+  (sleeve, checksum) = each(
+    (SleeveStyle.set_in, "c28ff18c245faf9e"),
+    (:raglan, "1c8b5cf029035b09"),
+    (:drop, "7e6693ee824a081e"),
+  )
+  old_link = `{"gauge":{"stitches":18.0,"rows":24.0},"cut":{"fit":"relaxed","neckline":"v_neck","sleeve":"raglan","sleeve_length":"long","body_length":"hip"},"tolerance":5.1,"smallest":"s","largest":"xl"}`
+  var designs: List<Design> = [json.decode<Design>(old_link)]
+  gauges = [extreme_gauges[0], extreme_gauges[2], library.gauges[0].value, library.gauges[2].value]
+  tolerances: List<Tolerance> = [0.2, 3, 10]
+  for fit in Fit.all {
+    for neckline in Neckline.all {
+      at = designs.size
+      var design = Design { gauge: gauges[(at + at / 4) % 4], tolerance: tolerances[at / 2 % 3] }
+      design.pattern.motif = library.motifs[at % library.motifs.size].value
+      design.cut = Cut {
+        fit,
+        neckline,
+        sleeve,
+        sleeve_length: SleeveLength.all[at % 3],
+        body_length: BodyLength.all[at / 3 % 3],
+      }
+
+      designs.push(design)
+    }
+  }
+
+  var hash = sha256.Sha256()
+  for design in designs { hash.add(knitting_sheet(design) + spreadsheet(design)) }
+  expect codec.hex(hash.digest()[..8]) == checksum
 }
