@@ -1,5 +1,6 @@
 // Everything that the technician chooses.
 import json { Json }
+import ./buyer_spec { BuyerSpec }
 import ./gauge { Gauge, Tenths }
 import ./library { Colorway }
 import ./pattern { Pattern }
@@ -21,6 +22,7 @@ pub data Design {
   tolerance: Tolerance = 3,
   smallest: BodySize = :xs,
   largest: BodySize = :xxxl,
+  buyer: BuyerSpec = BuyerSpec {},
 } where Int(smallest) <= Int(largest)
 
 pub Design is Json

@@ -61,16 +61,17 @@ pub data Cut {
 
 pub Cut is Json
 
-pub table Measure | label: Str {
-  chest           | "Chest"
-  length          | "Body length"
-  shoulders       | "Shoulders"
-  armhole         | "Armhole depth"
-  neck_width      | "Neck width"
-  neck_depth      | "Neck depth"
-  upper_arm       | "Upper arm"
-  cuff            | "Cuff"
-  sleeve          | "Sleeve seam"
+// `least` and `most` are the limits on a buyer's figure.
+pub table Measure | label: Str      | least: Int | most: Int {
+  chest           | "Chest"         | 500        | 2000
+  length          | "Body length"   | 300        | 1100
+  shoulders       | "Shoulders"     | 200        | 700
+  armhole         | "Armhole depth" | 120        | 350
+  neck_width      | "Neck width"    | 100        | 300
+  neck_depth      | "Neck depth"    | 50         | 350
+  upper_arm       | "Upper arm"     | 220        | 700
+  cuff            | "Cuff"          | 100        | 700
+  sleeve          | "Sleeve seam"   | 50         | 700
 }
 
 // Only a set-in sleeve leaves the shoulders a width of their own.

@@ -1,0 +1,58 @@
+import ./design { Design }
+
+test read_figure {
+  "108"                    => 108
+  "65.5"                   => 65.5
+  "65,5"                   => 65.5
+  " 65,0 "                 => 65
+  ".5"                     => 0.5
+  "104.25"                 => none
+  "104.20"                 => none
+  "1,040"                  => none
+  "1,0.4"                  => none
+  "65."                    => none
+  "."                      => none
+  ""                       => none
+  "+65"                    => none
+  "-65"                    => none
+  "6 5"                    => none
+  "1e2"                    => none
+  "65 cm"                  => none
+  "6.½"                    => none
+  "9999999999999999999999" => none
+}
+
+test "each cell takes its limits, and nothing beyond them" (size: BodySize) {
+  (measure, least, most) = each(
+    (Measure.chest, 50, 200),
+    (:length, 30, 110),
+    (:shoulders, 20, 70),
+    (:armhole, 12, 35),
+    (:neck_width, 10, 30),
+    (:neck_depth, 5, 35),
+    (:upper_arm, 22, 70),
+    (:cuff, 10, 70),
+    (:sleeve, 5, 70),
+  )
+  var table = BuyerSpec {}
+  figure = Cell { measure, column: :size(size) }
+  expect table.enter(figure, "{least}") and table.enter(figure, "{most}")
+  expect not table.enter(figure, "{least - 1}.9") and not table.enter(figure, "{most}.1")
+  tolerance = Cell { measure, column: :tolerance }
+  expect table.enter(tolerance, "0.1") and table.enter(tolerance, "10")
+  expect not table.enter(tolerance, "0") and not table.enter(tolerance, "10.1")
+  expect (table.get(figure)?.units, table.get(tolerance)?.units) == (some(10 * most), some(100))
+  expect table.filled_cells() == 2
+  expect table.enter(figure, " ") and table.enter(tolerance, "") and table == BuyerSpec {}
+}
+
+test "a table is kept with its design, and one that's outside the limits can't be read" {
+  var design = Design {}
+  expect design.buyer.enter(Cell { measure: :cuff, column: :size(:l) }, "38.1")
+  expect design.buyer.enter(Cell { measure: :chest, column: :tolerance }, "2.5")
+  saved = json.encode(design)
+  expect json.try_decode<Design>(saved) == design
+  for (good, bad) in [("38.1", "70.1"), ("38.1", "38.15"), ("2.5", "10.5"), ("cuff", "hood")] {
+    expect json.try_decode<Design>(saved.replace(good, bad)) is none
+  }
+}
