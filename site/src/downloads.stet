@@ -4,7 +4,7 @@ import ./instructions { Instruction }
 import ./rules/design { Design }
 import ./rules/ledger { Ledger }
 import ./rules/motif { Motif, Yarn }
-import ./rules/report { Report }
+import ./rules/report { Reading, Report }
 import ./rules/sweater { Piece }
 import ./wording { account, cm, explanation, making_up, same_chest_warning, signed_cm, verdict }
 
@@ -52,7 +52,7 @@ pub fn knitting_sheet(design: Design) -> Text {
     var heading = "==== Size {size.label}: {verdict(report)} ====\n"
     if same_chest_warning(report) is some(warning) { heading.add("{warning}\n") }
     parts.push(heading + explanation(design, report))
-    parts.push(measurements(report))
+    parts.push(measurements(design, report))
     for piece in Piece.all { parts.push(panel_rows(report, piece)) }
   }
 
@@ -82,12 +82,14 @@ fn chart(motif: Motif) -> Text {
   text
 }
 
-fn measurements(report: Report) -> Text {
-  report.readings
-    .map(
-      it => "{it.measure.label}: {cm(it.knitted)} cm ({signed_cm(it.difference())} from {cm(it.intended)})"
-    )
-    .join("\n")
+fn measurements(design: Design, report: Report) -> Text {
+  report.readings.map(reading => measurement(design, reading)).join("\n")
+}
+
+fn measurement(design: Design, reading: Reading) -> Text {
+  allowed = design.buyer.tolerances.get(reading.measure).map(it => ", ±{it} allowed") else ""
+  comparison = "{signed_cm(reading.difference())} from {cm(reading.intended)}{allowed}"
+  "{reading.measure.label}: {cm(reading.knitted)} cm ({comparison})"
 }
 
 fn panel_rows(report: Report, piece: Piece) -> Text {

@@ -4,7 +4,7 @@ import sha256
 import test_tabs
 import ./rules/design { Tolerance }
 import ./rules/library
-import ./rules/samples { Choices, extreme_gauges }
+import ./rules/samples { Choices, extreme_gauges, with_cell }
 import ./rules/sizes { BodyLength, BodySize, Cut, Fit, Neckline, SleeveLength, SleeveStyle }
 import ./rules/sweater { Sweater }
 import ./steps { open_easy_design }
@@ -183,4 +183,27 @@ test "a design with no buyer's spec has the downloads that it always had" {
   var hash = sha256.Sha256()
   for design in designs { hash.add(knitting_sheet(design) + spreadsheet(design)) }
   expect codec.hex(hash.digest()[..8]) == checksum
+}
+
+fn sheet_verdicts(design: Design) -> List<Text> {
+  printed_sizes(knitting_sheet(design)).map(it => it.verdict)
+}
+
+test "a tolerance for the neck flags only the necks that miss it" {
+  design = with_cell(Design {}, :neck_width, :tolerance, "0.3")
+  expect sheet_verdicts(design)
+    == ["Out of tolerance"] + sheet_verdicts(Design {})[1..6].list() + ["Out of tolerance"]
+  sizes = printed_sizes(knitting_sheet(design))
+  expect sizes[0].lines.has("Neck width: 16.4 cm (+0.4 from 16.0, ±0.3 allowed)")
+  expect sizes[0].lines.has("Chest: 87.3 cm (−0.7 from 88.0)")
+  expect sizes[6].lines[1].ends_with("Neck width: −0.4 cm is outside ±0.3 cm.")
+}
+
+test "the motif is fitted within the chest's own tolerance" {
+  sizes = printed_sizes(knitting_sheet(with_cell(Design {}, :chest, :tolerance, "2")))
+  expect sizes[1..4].map(it => "{it.verdict} {it.chest}")
+    == ["Motif doesn't fit 96.4", "Motif doesn't fit 103.6", "Motif doesn't fit 112.7"]
+  expect sizes[1].lines[1].contains("+2.2 cm out, and ±2.0 cm is allowed.")
+  expect sizes[4].verdict == "Fits"
+  expect sizes[4].lines.has("Chest: 120.0 cm (−2.0 from 122.0, ±2.0 allowed)")
 }

@@ -4,7 +4,7 @@ import ./rules/gauge { Tenths }
 import ./rules/ledger { Ledger }
 import ./rules/remedies { Remedy }
 import ./rules/report { Report }
-import ./rules/sizes { SleeveStyle }
+import ./rules/sizes { Measure, SleeveStyle }
 
 pub fn cm(millimeters: Int) -> Text { "{Tenths.units(millimeters)}" }
 
@@ -51,7 +51,6 @@ pub fn explanation(design: Design, report: Report) -> Text {
   claim never panics
 
   fit = report.sweater.motif
-  limit = "±{design.tolerance} cm"
   repeat = design.pattern.motif.repeat_width()
   var sentences = List<Text>()
   if design.pattern.motif.has_repeat() and repeat < design.pattern.motif.width() {
@@ -72,7 +71,7 @@ pub fn explanation(design: Design, report: Report) -> Text {
 
   if report.is_motif_cut {
     sentences.push(
-      "The nearest whole number of repeats, {fit.repeats}, would put the chest {signed_cm(fit.miss)} cm out, and {limit} is allowed."
+      "The nearest whole number of repeats, {fit.repeats}, would put the chest {signed_cm(fit.miss)} cm out, and {limit(design, :chest)} is allowed."
     )
     sentences.push(
       if 2 * fit.reach % repeat == 0 {
@@ -88,15 +87,31 @@ pub fn explanation(design: Design, report: Report) -> Text {
   }
 
   for miss in report.misses {
-    sentences.push("{miss.measure.label}: {signed_cm(miss.difference())} cm is outside {limit}.")
+    sentences.push(
+      "{miss.measure.label}: {signed_cm(miss.difference())} cm is outside {limit(design, miss.measure)}."
+    )
   }
 
   if report.motif_fits() and report.misses.is_empty() {
-    sentences.push("Every measurement is within {limit}.")
+    sentences.push("Every measurement is within {limits(design)}.")
   }
 
   sentences.join(" ")
 }
+
+fn limit(design: Design, measure: Measure) -> Text { "±{design.tolerance_for(measure)} cm" }
+
+// Each tolerance that counts for this cut, with the general one last.
+fn limits(design: Design) -> Text {
+  measures = design.cut.measures()
+  own = measures.filter(it => design.buyer.tolerances.has(it))
+  if own.is_empty() { return "±{design.tolerance} cm" }
+  named = own.map(it => "{limit(design, it)} for {in_a_sentence(it)}").join(", ")
+  rest = if own.size < measures.size { ", and ±{design.tolerance} cm for the rest" } else { "" }
+  "its tolerance: {named}{rest}"
+}
+
+fn in_a_sentence(measure: Measure) -> Text { measure.label.lower_ascii() }
 
 pub fn making_up(style: SleeveStyle) -> Text {
   sleeves = match style {

@@ -1,4 +1,4 @@
-import ./rules/samples { Choices, easy_design, runs_on_unbroken }
+import ./rules/samples { Choices, easy_design, runs_on_unbroken, with_cell }
 import ./rules/sizes { BodySize, Cut }
 
 test "a flagged size whose nearest width is whole repeats isn't said to cut them" {
@@ -54,4 +54,15 @@ test advice {
   :allow(4)         => "Allow ±4.0 cm"
   :knit_at(20.2)    => "Knit at 20.2 stitches"
   :widen_repeat(14) => "Widen the repeat to 14"
+}
+
+test "a size that fits names each tolerance that counts, and the general one only if it's used" {
+  var design = with_cell(Design {}, :shoulders, :tolerance, "1")
+  expect explanation(design, Report(design, :l)).ends_with("Every measurement is within ±3.0 cm.")
+  design = with_cell(with_cell(design, :neck_width, :tolerance, "0.3"), :chest, :tolerance, "4")
+  expect explanation(design, Report(design, :l)).ends_with(
+    "within its tolerance: ±4.0 cm for chest, ±0.3 cm for neck width, and ±3.0 cm for the rest."
+  )
+  for measure in Measure.all { design = with_cell(design, measure, :tolerance, "5") }
+  expect not explanation(design, Report(design, :l)).contains("3.0")
 }

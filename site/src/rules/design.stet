@@ -4,7 +4,7 @@ import ./buyer_spec { BuyerSpec }
 import ./gauge { Gauge, Tenths }
 import ./library { Colorway }
 import ./pattern { Pattern }
-import ./sizes { BodySize, Cut }
+import ./sizes { BodySize, Cut, Measure }
 
 // It's in centimeters, so its units are millimeters.
 pub type Tolerance = Tenths where 0.1 <= it <= 10, "Enter 0.1 to 10 cm."
@@ -34,6 +34,10 @@ pub fn Design.sizes(self) -> List<BodySize> {
   }
 
   BodySize.all[Int(@smallest)..Int(@largest) + 1]
+}
+
+pub fn Design.tolerance_for(self, measure: Measure) -> Tolerance {
+  @buyer.tolerances.get(measure) else @tolerance
 }
 
 // If one end of the range is moved past the other, it takes that along.

@@ -15,6 +15,9 @@ pub fn Remedy.applied_to(self, design: Design) -> Design {
   claim result.smallest == design.smallest and result.largest == design.largest
   claim result.cut == design.cut
 
+  // Nor does it alter the buyer's spec.
+  claim identical(result.buyer, design.buyer)
+
   var changed = copy design
   match self {
     :allow(tolerance) => changed.tolerance = tolerance

@@ -1,5 +1,5 @@
 import ./motif { Motif }
-import ./samples { Choices, easy_design }
+import ./samples { Choices, easy_design, with_cell }
 import ./sizes { Cut }
 
 test "one size can be mended in each of three ways" {
@@ -11,6 +11,12 @@ test "one size can be mended in each of three ways" {
   // Eight repeats of 14 are exactly 112 cm.
   expect for_design(Design { ..design, smallest: :l, largest: :l })
     == [:knit_at(19.8), :widen_repeat(14), :allow(4)]
+}
+
+test "a looser general tolerance is offered only where it's the one that's missed" {
+  design = Design { ..easy_design(Cut {}), smallest: :m, largest: :m, tolerance: 3 }
+  expect for_design(with_cell(design, :chest, :tolerance, "3")) == [:knit_at(20.2)]
+  expect for_design(with_cell(design, :cuff, :tolerance, "3")) == [:knit_at(20.2), :allow(4)]
 }
 
 test "a huge repeat in a coarse yarn has no remedy" {

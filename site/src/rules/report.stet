@@ -1,4 +1,4 @@
-// Measures a sweater from its rows, and flags whatever is outside the tolerance.
+// Measures a sweater from its rows, and flags whatever is outside its tolerance.
 import ./design { Design }
 import ./gauge { Length, measures_back }
 import ./motif { Width }
@@ -15,8 +15,8 @@ pub data Reading { measure: Measure, intended: Length, knitted: Knitted }
 
 pub fn Reading.difference(self) -> Int { @knitted - @intended }
 
-// `misses` are the readings that are outside the tolerance, and `twins` are the other sizes in the
-// range that have the same chest.
+// `misses` are the readings that are outside their tolerance, and `twins` are the other sizes in
+// the range that have the same chest.
 pub type Report {
   pub readonly sweater: Sweater,
   pub readonly readings: List<Reading>,
@@ -36,10 +36,11 @@ pub fn Report.new(design: Design, size: BodySize) -> Report {
   spec width = design.pattern.motif.repeat_width()
   spec chest = design.cut.intended(size, :chest)
 
-  // The motif is flagged exactly when no whole number of repeats is within the tolerance.
+  // The motif is flagged exactly when no whole number of repeats is within the chest's tolerance.
   claim result.is_motif_cut
     == (design.pattern.motif.has_repeat() and every count: u16 {
-      (repeats.chest_with(design.gauge, width, count) - chest).abs() > design.tolerance.units
+      (repeats.chest_with(design.gauge, width, count) - chest).abs()
+        > design.tolerance_for(:chest).units
     })
 
   // A motif that isn't flagged never has a broken repeat at the side seams.
@@ -74,12 +75,13 @@ pub fn Report.new(design: Design, size: BodySize) -> Report {
       or result.is_sleeve_too_short
       or not result.twins.is_empty()
       or any reading in result.readings {
-        (reading.knitted - reading.intended).abs() > design.tolerance.units
+        (reading.knitted - reading.intended).abs() > design.tolerance_for(reading.measure).units
       })
 
   // The misses are all the measurements that are out and no others, even if the motif is flagged.
-  claim result.misses
-    == result.readings.filter(it => (it.knitted - it.intended).abs() > design.tolerance.units)
+  claim result.misses == result.readings.filter(
+    it => (it.knitted - it.intended).abs() > design.tolerance_for(it.measure).units
+  )
 
   // Each measure of the cut is listed, beside what was intended for this size.
   claim result.readings.map(it => it.measure) == design.cut.measures()
@@ -107,11 +109,11 @@ pub fn Report.new(design: Design, size: BodySize) -> Report {
     knitted: knitted(design, sweater, measure),
   })
 
-  misses = readings.filter(reading => reading.difference().abs() > design.tolerance.units)
+  misses = readings.filter(it => it.difference().abs() > design.tolerance_for(it.measure).units)
   proof filter_same(
     readings,
-    it => it.difference().abs() > design.tolerance.units,
-    it => (it.knitted - it.intended).abs() > design.tolerance.units,
+    it => it.difference().abs() > design.tolerance_for(it.measure).units,
+    it => (it.knitted - it.intended).abs() > design.tolerance_for(it.measure).units,
   )
   prove every reading in readings {
     is_only_rounded(design, reading.measure, reading.knitted - reading.intended)

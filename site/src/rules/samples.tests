@@ -1,10 +1,11 @@
 import random
+import ./buyer_spec { Cell, Column }
 import ./design { Design, Tolerance }
 import ./gauge { Gauge }
 import ./library
 import ./motif { Height, Motif, Width, Yarn }
 import ./pattern { Pattern, Placement, Spacing, StripeRows }
-import ./sizes { Cut }
+import ./sizes { Cut, Measure }
 
 // A stitch is 5 mm wide and a row 4 mm high, which makes answers easy to work out by hand. The
 // star repeats every 12 stitches.
@@ -20,6 +21,13 @@ pub fn easy_design(cut: Cut) -> Design {
     },
     tolerance: 2.5,
   }
+}
+
+// The design, with one more cell of the buyer's spec filled in.
+pub fn with_cell(design: Design, measure: Measure, column: Column, text: Str) -> Design {
+  var changed = copy design
+  expect changed.buyer.enter(Cell { measure, column }, text)
+  changed
 }
 
 pub const extreme_gauges: List<Gauge> = [

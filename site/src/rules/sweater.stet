@@ -119,7 +119,7 @@ pub fn fit_motif(design: Design, size: BodySize) -> RepeatFit {
 }
 
 pub fn fit_repeat(design: Design, width: Width, size: BodySize) -> RepeatFit {
-  repeats.fit(design.gauge, width, design.cut.intended(size, :chest), design.tolerance.units)
+  repeats.fit(design.gauge, width, design.cut.intended(size, :chest), design.tolerance_for(:chest).units)
 }
 
 pub fn Sweater.panel(self, piece: Piece) -> read Panel {
