@@ -32,6 +32,13 @@ pub fn BuyerSpec.get(self, cell: Cell) -> Tenths? {
   }
 }
 
+// It's in millimeters.
+pub fn BuyerSpec.figure(self, size: BodySize, measure: Measure) -> Int? {
+  claim if result is some(given) { measure.least <= given <= measure.most }
+
+  @figures.get((size, measure))?.units
+}
+
 pub fn BuyerSpec.filled_cells(self) -> Int { @figures.size + @tolerances.size }
 
 // Fills a cell from what was typed, or empties it if that's blank. Returns false if it's refused.

@@ -1,7 +1,7 @@
 // Everything that the technician chooses.
 import json { Json }
 import ./buyer_spec { BuyerSpec }
-import ./gauge { Gauge, Tenths }
+import ./gauge { Gauge, Length, Tenths }
 import ./library { Colorway }
 import ./pattern { Pattern }
 import ./sizes { BodySize, Cut, Measure }
@@ -34,6 +34,23 @@ pub fn Design.sizes(self) -> List<BodySize> {
   }
 
   BodySize.all[Int(@smallest)..Int(@largest) + 1]
+}
+
+// The buyer's figure if there is one, and otherwise the page's own.
+pub fn Design.intended(self, size: BodySize, measure: Measure) -> Length {
+  claim never panics
+  claim measure.least <= result <= measure.most
+
+  @buyer.figure(size, measure) else @own_figure(size, measure)
+}
+
+// A drop sleeve has no cap, so its width follows the armhole, even if that's the buyer's.
+pub fn Design.own_figure(self, size: BodySize, measure: Measure) -> Length {
+  if measure == :upper_arm and @cut.sleeve == :drop {
+    return 2 * (@buyer.figure(size, :armhole) else @cut.intended(size, :armhole))
+  }
+
+  @cut.intended(size, measure)
 }
 
 pub fn Design.tolerance_for(self, measure: Measure) -> Tolerance {
