@@ -3,9 +3,11 @@ import widgets/tabs
 import widgets/toasts
 import widgets/tooltips
 import ./studio
+import ./views/clashes { Clashes }
 import ./views/controls { Controls }
 import ./views/garment { Garment }
 import ./views/grading { Grading }
+import ./views/measurements { Remedies }
 import ./views/panels { Panels }
 import ./views/size_strip { SizeStrip }
 import ./views/toolbar { Toolbar }
@@ -64,10 +66,12 @@ view Page() {
         view label(tab) { {tab.label} }
       </tabs.Tabs>
       <tabs.Panel id="workspace" class="workspace">
-        match @workspace {
-          :garment => <Garment/>
-          :panels => <Panels/>
-          :grading => <Grading/>
+        match (@workspace, studio.outcome.report) {
+          (:garment, some(report)) => <Garment report={report}/>
+          (:garment, none) => <Clashes outcome={studio.outcome}><Remedies/></Clashes>
+          (:panels, some(report)) => <Panels sweater={report.sweater}/>
+          (:panels, none) => <Clashes outcome={studio.outcome}/>
+          (:grading, _) => <Grading/>
         }
       </tabs.Panel>
     </main>

@@ -4,9 +4,13 @@ import ./instructions { Instruction }
 import ./rules/design { Design }
 import ./rules/ledger { Ledger }
 import ./rules/motif { Motif, Yarn }
+import ./rules/outcome { Outcome }
 import ./rules/report { Reading, Report }
+import ./rules/sizes { BodySize }
 import ./rules/sweater { Piece }
-import ./wording { account, cm, explanation, making_up, same_chest_warning, signed_cm, verdict }
+import ./wording {
+  account, cm, explanation, making_up, reasons, same_chest_warning, signed_cm, verdict,
+}
 
 const headings: List<Text> = [
   "Row", "Knit", "Left edge", "Neck", "Right edge", "Needles", "Stitches",
@@ -25,9 +29,14 @@ pub fn spreadsheet(design: Design) -> Text {
   var writer = csv.Writer.for_people(',')
   writer.write_row(["Size", "Verdict", "Panel"] + headings)
   for size in design.sizes() {
-    report = Report(design, size)
+    outcome = Outcome(design, size)
+    report = outcome.report else {
+      writer.write_row([size.label, verdict(outcome)] + List.filled(1 + headings.size, Text()))
+      continue
+    }
+
     for piece in Piece.all {
-      place: List<Text> = [size.label, verdict(report), piece.label]
+      place: List<Text> = [size.label, verdict(outcome), piece.label]
       for line in instructions.for_piece(report.sweater, piece) {
         writer.write_row(copy place + cells(line))
       }
@@ -48,8 +57,13 @@ pub fn knitting_sheet(design: Design) -> Text {
     making_up(design.cut.sleeve),
   ]
   for size in design.sizes() {
-    report = Report(design, size)
-    var heading = "==== Size {size.label}: {verdict(report)} ====\n"
+    outcome = Outcome(design, size)
+    var heading = "==== Size {size.label}: {verdict(outcome)} ====\n"
+    report = outcome.report else {
+      parts.push(heading + reasons(design, outcome).join("\n"))
+      continue
+    }
+
     if same_chest_warning(report) is some(warning) { heading.add("{warning}\n") }
     parts.push(heading + explanation(design, report))
     parts.push(measurements(design, report))
@@ -83,12 +97,13 @@ fn chart(motif: Motif) -> Text {
 }
 
 fn measurements(design: Design, report: Report) -> Text {
-  report.readings.map(reading => measurement(design, reading)).join("\n")
+  report.readings.map(reading => measurement(design, report.sweater.size, reading)).join("\n")
 }
 
-fn measurement(design: Design, reading: Reading) -> Text {
+fn measurement(design: Design, size: BodySize, reading: Reading) -> Text {
   allowed = design.buyer.tolerances.get(reading.measure).map(it => ", ±{it} allowed") else ""
-  comparison = "{signed_cm(reading.difference())} from {cm(reading.intended)}{allowed}"
+  whose = if design.buyer.figure(size, reading.measure) is none { "" } else { "the buyer's " }
+  comparison = "{signed_cm(reading.difference())} from {whose}{cm(reading.intended)}{allowed}"
   "{reading.measure.label}: {cm(reading.knitted)} cm ({comparison})"
 }
 

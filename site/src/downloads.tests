@@ -5,7 +5,7 @@ import test_tabs
 import ./rules/design { Tolerance }
 import ./rules/library
 import ./rules/samples { Choices, extreme_gauges, with_cell }
-import ./rules/sizes { BodyLength, BodySize, Cut, Fit, Neckline, SleeveLength, SleeveStyle }
+import ./rules/sizes { BodyLength, Cut, Fit, Neckline, SleeveLength, SleeveStyle }
 import ./rules/sweater { Sweater }
 import ./steps { open_easy_design }
 
@@ -68,7 +68,7 @@ fn printed_sizes(sheet: Str) -> List<Printed> {
       size,
       verdict: (rest else "").replace(" ====", ""),
       lines,
-      chest: chest.words().list()[1],
+      chest: chest.words().list().get(1) else "",
     }
   })
 }
@@ -117,7 +117,7 @@ test "any design's spreadsheet reads back as its instructions" (choices: Choices
   design = Design { ..choices.design(), smallest: size, largest: size }
   lines = csv.rows(spreadsheet(design), ',')
   expect lines[0][3..] == ["Row", "Knit", "Left edge", "Neck", "Right edge", "Needles", "Stitches"]
-  expect lines[1..].all(it => it[0] == size.label and it[1] == verdict(Report(design, size)))
+  expect lines[1..].all(it => it[0] == size.label and it[1] == verdict(Outcome(design, size)))
   for piece in Piece.all {
     expect lines.filter(it => it[2] == piece.label).map(it => it[3..].list())
       == rows_to_knit(design, size, piece)
@@ -206,4 +206,39 @@ test "the motif is fitted within the chest's own tolerance" {
   expect sizes[1].lines[1].contains("+2.2 cm out, and ±2.0 cm is allowed.")
   expect sizes[4].verdict == "Fits"
   expect sizes[4].lines.has("Chest: 120.0 cm (−2.0 from 122.0, ±2.0 allowed)")
+}
+
+test "the sheet knits to the buyer's figures, and says which they are" {
+  var design = with_cell(Design { largest: :l }, :chest, :size(:m), "108")
+  design = with_cell(with_cell(design, :chest, :size(:l), "119"), :length, :size(:m), "65,5")
+  expect sheet_verdicts(design) == List.filled(4, "Fits")
+  lines = printed_sizes(knitting_sheet(design))[2].lines
+  expect lines.has("Chest: 109.1 cm (+1.1 from the buyer's 108.0)")
+  expect lines.has("Body length: 65.4 cm (−0.1 from the buyer's 65.5)")
+  expect lines.count(it => it.contains("buyer's")) == 2
+  front = rows_to_knit(design, :m, :front)
+  expect front[0][1] == "Cast on 121 in A" and front[front.size - 2][0] == "188"
+  expect knitting_sheet(with_cell(design, :chest, :tolerance, "2"))
+    .contains("Chest: 109.1 cm (+1.1 from the buyer's 108.0, ±2.0 allowed)")
+}
+
+test "a size that can't be knitted has no rows in either download, and the others keep theirs" {
+  design = with_cell(Design {}, :cuff, :size(:l), "38.1")
+  (sizes, before) =
+    (printed_sizes(knitting_sheet(design)), printed_sizes(knitting_sheet(Design {})))
+  expect sizes[3].lines.filter(it => not it.is_empty())
+    == ["L: Can't be knitted ====", "The cuff, 38.1 cm, is wider than the upper arm, 38.0 cm."]
+  expect sizes.filter(it => it.size != "L") == before.filter(it => it.size != "L")
+  rows = csv.rows(spreadsheet(design), ',')
+  expect rows.filter(it => it[0] == "L")
+    == [["L", "Can't be knitted", "", "", "", "", "", "", "", ""]]
+  expect rows.filter(it => it[0] != "L")
+    == csv.rows(spreadsheet(Design {}), ',').filter(it => it[0] != "L")
+  expect sheet_verdicts(with_cell(design, :cuff, :size(:l), "38.0"))[3] == "Fits"
+}
+
+test "the chest of a size that can't be knitted isn't compared with others" {
+  design = with_cell(Design { tolerance: 5.1 }, :cuff, :size(:l), "38.1")
+  expect sheet_verdicts(design)[2..4] == ["Fits", "Can't be knitted"]
+  expect not knitting_sheet(design).contains("the same as")
 }

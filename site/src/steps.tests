@@ -1,7 +1,9 @@
 // Steps that several page tests share.
+import json
 import test_tabs { BrowserTab, css, open_tab }
 import ./drawing/point { Point }
 import ./drawing/strip { Frame }
+import ./rules/design { Design }
 
 pub fn enter(tab: BrowserTab, field: Str, text: Str) {
   tab.type(field, text)
@@ -15,6 +17,10 @@ pub fn open_easy_design() -> BrowserTab {
   enter(tab, "Rows in 10 cm", "25")
   tab.click("Size M")
   tab
+}
+
+pub fn open_design(design: Design) -> BrowserTab {
+  open_tab("/?design=" + json.encode(design).percent_encode())
 }
 
 pub fn verdicts(tab: BrowserTab) -> List<Text> { tab.texts(css(".sizes .verdict")) }

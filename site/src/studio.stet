@@ -5,7 +5,7 @@ import extra/undo { History }
 import ./rules/design { Design }
 import ./rules/library
 import ./rules/motif { Motif }
-import ./rules/report { Report }
+import ./rules/outcome { Outcome }
 import ./rules/sizes { BodySize }
 
 data Shelf { designs: List<Design> = [] }
@@ -22,10 +22,11 @@ live shelf = storage.slot("shelf", Shelf {})
 
 pub live design = @saved.value
 pub live set_aside = @shelf.value.designs
-pub live reports = @design.sizes().map(size => Report(@design, size))
+pub live outcomes = @design.sizes().map(size => Outcome(@design, size))
 
 // If the range leaves out the chosen size, the nearest one stands in for it.
-pub live report = @reports[(Int(@chosen_size) - Int(@design.smallest)).clamp(0, @reports.size - 1)]
+pub live outcome =
+  @outcomes[(Int(@chosen_size) - Int(@design.smallest)).clamp(0, @outcomes.size - 1)]
 
 // A change that there's no room to save leaves the text unreadable, but replaces the usual design.
 pub live is_design_unreadable = @saved.is_unreadable and @design == Design {}

@@ -1,10 +1,13 @@
 // How lengths and flags are put into words.
 import ./rules/design { Design }
+import ./rules/figures { Clash, Figures, above_cuff, below_armhole, beside_neck }
 import ./rules/gauge { Tenths }
 import ./rules/ledger { Ledger }
+import ./rules/outcome { Outcome }
 import ./rules/remedies { Remedy }
 import ./rules/report { Report }
-import ./rules/sizes { Measure, SleeveStyle }
+import ./rules/sizes { BodySize, Measure, SleeveStyle }
+import ./rules/sweater { chest_of }
 
 pub fn cm(millimeters: Int) -> Text { "{Tenths.units(millimeters)}" }
 
@@ -25,7 +28,15 @@ pub fn advice(remedy: Remedy) -> Text {
   }
 }
 
-pub fn verdict(report: Report) -> Text {
+pub fn verdict(outcome: Outcome) -> Text {
+  claim (result == "Fits") == not outcome.is_flagged()
+  claim (result == "Can't be knitted") == not outcome.clashes.is_empty()
+  claim if outcome.report is some(report) { result == knitted_verdict(report) }
+
+  knitted_verdict(outcome.report else return "Can't be knitted")
+}
+
+pub fn knitted_verdict(report: Report) -> Text {
   claim (result == "Fits") == not report.is_flagged()
   claim (result == "Motif doesn't fit")
     == (report.is_motif_cut or report.is_body_too_short or report.is_sleeve_too_short)
@@ -44,6 +55,34 @@ pub fn same_chest_warning(report: Report) -> Text? {
 
   if report.twins.is_empty() { return none }
   "Its chest comes out the same as in size {report.twins.map(it => "{it.label}").join(" and ")}."
+}
+
+pub fn reasons(design: Design, outcome: Outcome) -> List<Text> {
+  claim never panics
+  claim result.size == outcome.clashes.size
+
+  outcome.clashes.map(clash => reason(design, outcome.size, clash))
+}
+
+fn reason(design: Design, size: BodySize, clash: Clash) -> Text {
+  claim never panics
+
+  figures = Figures(design, size)
+  chest = chest_of(design, design.pattern.motif.repeat_width(), size)
+  half_chest = "half the knitted chest of {cm(chest)} cm"
+  armhole = "the armhole depth, {cm(figures.armhole)} cm"
+  shoulders = "shoulders, {cm(figures.shoulders)} cm"
+  upper_arm = "upper arm, {cm(figures.upper_arm)} cm"
+  across = if design.cut.sleeve == :set_in { "the {shoulders}" } else { half_chest }
+  match clash {
+    :wide_shoulders => "The {shoulders}, are wider than {half_chest}."
+    :wide_neck => "The neck width, {cm(figures.neck_width)} cm, isn't at least {beside_neck / 10} cm narrower than {across}."
+    :deep_neck => "The neck depth, {cm(figures.neck_depth)} cm, is more than {armhole}."
+    :short_body => "The body length, {cm(figures.length)} cm, isn't at least {below_armhole / 10} cm more than {armhole}."
+    :wide_cuff => "The cuff, {cm(figures.cuff)} cm, is wider than the {upper_arm}."
+    :short_sleeve => "The sleeve seam, {cm(figures.sleeve)} cm, isn't at least {above_cuff / 10} cm longer than its rib, {cm(design.cut.sleeve_length.rib)} cm."
+    :unmatched_drop => "The drop sleeve's {upper_arm}, isn't twice {armhole}."
+  }
 }
 
 // Says how a size's own motif and measurements fit, or why they don't.

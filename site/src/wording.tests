@@ -1,5 +1,5 @@
 import ./rules/samples { Choices, easy_design, runs_on_unbroken, with_cell }
-import ./rules/sizes { BodySize, Cut }
+import ./rules/sizes { Cut }
 
 test "a flagged size whose nearest width is whole repeats isn't said to cut them" {
   var design = easy_design(Cut {})
@@ -36,7 +36,7 @@ test "a motif that's too tall is explained, and isn't said to meet at the seams"
   design.gauge.rows = 14
   design.pattern.motif = design.pattern.motif.with_height(24)
   report = Report(design, :xs)
-  expect verdict(report) == "Motif doesn't fit"
+  expect knitted_verdict(report) == "Motif doesn't fit"
   expect explanation(design, report)
     == "The motif has 24 lines, and there are only 23 rows from the rib to the underarm, so its band round the chest is left out."
 }
@@ -65,4 +65,26 @@ test "a size that fits names each tolerance that counts, and the general one onl
   )
   for measure in Measure.all { design = with_cell(design, measure, :tolerance, "5") }
   expect not explanation(design, Report(design, :l)).contains("3.0")
+}
+
+test "every reason that a size can't be knitted is given, with its figures" {
+  var design = Design { cut: Cut { sleeve: :set_in } }
+  figures = ["50", "30", "27.4", "20", "22", "21", "30", "31", "9.9"]
+  for at, text in figures { design = with_cell(design, Measure.all[at], :size(:m), text) }
+  design.tolerance = 5
+  expect reasons(design, Outcome(design, :m)) == [
+    "The shoulders, 27.4 cm, are wider than half the knitted chest of 54.5 cm.",
+    "The neck width, 22.0 cm, isn't at least 6 cm narrower than the shoulders, 27.4 cm.",
+    "The neck depth, 21.0 cm, is more than the armhole depth, 20.0 cm.",
+    "The body length, 30.0 cm, isn't at least 15 cm more than the armhole depth, 20.0 cm.",
+    "The cuff, 31.0 cm, is wider than the upper arm, 30.0 cm.",
+    "The sleeve seam, 9.9 cm, isn't at least 4 cm longer than its rib, 6.0 cm.",
+  ]
+
+  design.cut.sleeve = :drop
+  said = reasons(design, Outcome(design, :m))
+  expect said.size == 6
+  expect said[0]
+    == "The neck width, 22.0 cm, isn't at least 6 cm narrower than half the knitted chest of 54.5 cm."
+  expect said[5] == "The drop sleeve's upper arm, 30.0 cm, isn't twice the armhole depth, 20.0 cm."
 }

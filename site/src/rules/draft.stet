@@ -1,7 +1,8 @@
 // Drafts the outline of each panel from the measurements that are intended.
+import ./figures { Figures }
 import ./gauge { Count, Gauge, Length }
 import ./outline { Outline, done_by, total }
-import ./sizes { BodySize, Cut, Measure }
+import ./sizes { Cut, Measure }
 import ./slope { Slope, runs_alone }
 
 // These are in millimeters.
@@ -9,12 +10,22 @@ const hem_depth = 60
 const underarm_width = 25
 const back_neck_depth = 20
 
-// `reach` is that of the body, which the motif has had a say in. Even the loosest tolerance leaves
-// it as wide as the shoulders.
-pub data Draft { gauge: Gauge, cut: Cut, size: BodySize, reach: Count }
-  where gauge.reach_for(cut.intended(size, :shoulders)) <= reach
+// `reach` is that of the body, which the motif has had a say in.
+pub type Draft {
+  pub readonly gauge: Gauge,
+  pub readonly cut: Cut,
+  pub readonly figures: Figures,
+  pub readonly reach: Count,
+}
+  claim @figures.agree(@cut, @gauge.width_of(4 * @reach))
 
-fn Draft.intended(self, measure: Measure) -> Length { @cut.intended(@size, measure) }
+pub fn Draft.new(gauge: Gauge, cut: Cut, figures: Figures, reach: Count) -> Draft {
+  proved require figures.agree(cut, gauge.width_of(4 * reach))
+
+  Draft { gauge, cut, figures, reach }
+}
+
+fn Draft.intended(self, measure: Measure) -> Length { @figures.of(measure) }
 fn Draft.reach_for(self, measure: Measure) -> Count { @gauge.reach_for(@intended(measure)) }
 fn Draft.rows_for(self, measure: Measure) -> Count { @gauge.rows_in(@intended(measure)) }
 
@@ -265,12 +276,12 @@ pub fn Draft.neckband(self) -> Outline {
 fn Draft.neck_edge(self, panel: Outline) -> Int {
   proved require @has_neck(panel)
   claim never panics
-  claim 80 <= result <= 22_500
+  claim 80 <= result <= 26_000
 
   var tenths = 0, level = panel.neck[0].from
   for at, slope in panel.neck {
     // The edge is at least a millimeter for each stitch of its width, so the band is never empty.
-    invariant 10 * total(panel.neck[..at]) <= tenths <= 4500 * at
+    invariant 10 * total(panel.neck[..at]) <= tenths <= 5200 * at
     invariant 0 <= level <= panel.above()
 
     tenths += @diagonal(slope.stitches, (slope.until() - 1 - level).abs())
@@ -284,9 +295,9 @@ fn Draft.neck_edge(self, panel: Outline) -> Int {
 fn Draft.diagonal(self, stitches: Count, rows: Count) -> Int {
   proved require stitches <= @reach_for(:neck_width) and rows <= @gauge.rows_in(400)
   claim never panics
-  claim 10 * stitches <= result <= 4500
+  claim 10 * stitches <= result <= 5200
 
   (width, height) = (@gauge.width_of(10 * stitches), @gauge.height_of(10 * rows))
-  prove 10 * stitches <= width <= 1300 and 0 <= height <= 4100
+  prove 10 * stitches <= width <= 1600 and 0 <= height <= 4100
   (width * width + height * height).isqrt()
 }

@@ -2,9 +2,10 @@
 import ./design { Design, Tolerance }
 import ./gauge { StitchDensity, Tenths }
 import ./motif { Width }
+import ./outcome { Outcome }
 import ./report { Report }
 import ./sizes { BodySize }
-import ./sweater { fit_repeat }
+import ./sweater { can_knit, clashes_of, fit_repeat }
 
 pub type Remedy = allow(Tolerance) | knit_at(StitchDensity) | widen_repeat(Width)
 
@@ -49,7 +50,7 @@ pub fn for_design(design: Design) -> List<Remedy> {
 spec fn has_no_flag(design: Design) -> Bool {
   every size: BodySize {
     if Int(design.smallest) <= Int(size) <= Int(design.largest) {
-      not Report(design, size).is_flagged()
+      can_knit(design, size) and not Report(design, size).is_flagged()
     }
   }
 }
@@ -58,11 +59,12 @@ fn is_clear(design: Design) -> Bool {
   claim never panics
   claim if result { has_no_flag(design) }
 
-  // The first test is only there to rule out most designs without knitting them.
+  // The first two tests are only there to rule out most designs without knitting them.
   width = design.pattern.motif.repeat_width()
   fitted = design.sizes().map(size => fit_repeat(design, width, size))
   fitted.all(one => one.fits and fitted.count(other => other.reach == one.reach) == 1)
-    and design.sizes().all(size => not Report(design, size).is_flagged())
+    and design.sizes().all(size => clashes_of(design, width, size).is_empty())
+    and design.sizes().all(size => not Outcome(design, size).is_flagged())
 }
 
 // A machine's tension can move the density by about a twentieth without a change of yarn.

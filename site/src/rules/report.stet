@@ -1,11 +1,10 @@
 // Measures a sweater from its rows, and flags whatever is outside its tolerance.
 import ./design { Design }
 import ./gauge { Length, measures_back }
-import ./motif { Width }
 import ./nearness
 import ./repeats
 import ./sizes { BodySize, Measure }
-import ./sweater { Sweater, fit_repeat }
+import ./sweater { Sweater, can_knit, chest_of, clashes_of }
 
 // This limit is only there to show that a difference can't overflow.
 pub type Knitted = Int where 0 <= it <= 10_000_000
@@ -29,12 +28,14 @@ pub type Report {
   claim any reading in @readings { reading.measure == :chest }
 
 pub fn Report.new(design: Design, size: BodySize) -> Report {
-  // Every design that the page accepts can be drafted and measured.
+  proved require can_knit(design, size)
+
+  // Every size whose figures don't clash can be drafted and measured.
   claim never panics
   claim terminates
 
   spec width = design.pattern.motif.repeat_width()
-  spec chest = design.cut.intended(size, :chest)
+  spec chest = design.intended(size, :chest)
 
   // The motif is flagged exactly when no whole number of repeats is within the chest's tolerance.
   claim result.is_motif_cut
@@ -86,7 +87,7 @@ pub fn Report.new(design: Design, size: BodySize) -> Report {
   // Each measure of the cut is listed, beside what was intended for this size.
   claim result.readings.map(it => it.measure) == design.cut.measures()
   claim every reading in result.readings {
-    reading.intended == design.cut.intended(size, reading.measure)
+    reading.intended == design.intended(size, reading.measure)
   }
 
   // Only the motif can put a measurement out by more than rounding does, and only the chest.
@@ -105,7 +106,7 @@ pub fn Report.new(design: Design, size: BodySize) -> Report {
   sweater = Sweater(design, size)
   readings = design.cut.measures().map(measure => Reading {
     measure,
-    intended: design.cut.intended(size, measure),
+    intended: design.intended(size, measure),
     knitted: knitted(design, sweater, measure),
   })
 
@@ -139,18 +140,18 @@ fn twins_of(design: Design, size: BodySize) -> List<BodySize> {
     result.has(other)
       == (other != size
         and design.sizes().has(other)
+        and can_knit(design, other)
         and chest_of(design, repeat, other) == chest_of(design, repeat, size))
   }
 
   // Finding the repeat is most of the work, so it's done once for all the sizes.
   width = design.pattern.motif.repeat_width()
   chest = chest_of(design, width, size)
-  design.sizes().filter(other => other != size and chest_of(design, width, other) == chest)
-}
-
-// What a size's chest will come to with a repeat of this width, found without knitting it.
-fn chest_of(design: Design, width: Width, size: BodySize) -> Int {
-  design.gauge.width_of(4 * fit_repeat(design, width, size).reach)
+  design.sizes().filter(
+    other => other != size
+      and chest_of(design, width, other) == chest
+      and clashes_of(design, width, other).is_empty()
+  )
 }
 
 // Rounding costs up to half a stitch at each edge of each panel that a width crosses, or half a
@@ -182,6 +183,7 @@ pub fn Report.reading(self, measure: Measure) -> Reading {
 // exactly then.
 pub proof fn same_chests_are_flagged(design: Design, one: BodySize, other: BodySize) {
   require one != other and design.sizes().has(one) and design.sizes().has(other)
+  require can_knit(design, one) and can_knit(design, other)
 
   spec first = Report(design, one)
   spec second = Report(design, other)
@@ -212,10 +214,10 @@ fn knitted(design: Design, sweater: Sweater, measure: Measure) -> Knitted {
 }
 
 proof fn measures_as_drafted(design: Design, size: BodySize, measure: Measure) {
-  require Sweater(design, size) returns _
+  require can_knit(design, size) and Sweater(design, size) returns _
 
   spec sweater = Sweater(design, size)
-  spec intended = design.cut.intended(size, measure)
+  spec intended = design.intended(size, measure)
   claim if measure != :shoulders or design.cut.sleeve == :set_in {
     is_only_rounded(design, measure, knitted(design, sweater, measure) - intended)
   }

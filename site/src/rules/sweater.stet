@@ -2,6 +2,7 @@
 import ./design { Design }
 import ./draft { Draft }
 import ./evenness
+import ./figures { Clash, Figures }
 import ./motif { Width, whole_repeats_run_on }
 import ./nearness
 import ./panel { Panel }
@@ -48,6 +49,8 @@ pub type Sweater {
   claim @front.underarm_bind_off() == @sleeve.underarm_bind_off()
 
 pub fn Sweater.new(design: Design, size: BodySize) -> Sweater {
+  // Nothing can make rows for a size whose figures clash.
+  proved require can_knit(design, size)
   claim never panics
   claim terminates
 
@@ -67,9 +70,9 @@ pub fn Sweater.new(design: Design, size: BodySize) -> Sweater {
     nearness.saddle(result.sleeve, design.gauge, design.cut),
     design.gauge,
     design.cut,
-    size,
+    Figures(design, size),
   )
-  claim nearness.of_sleeve(result.sleeve, design.gauge, design.cut, size)
+  claim nearness.of_sleeve(result.sleeve, design.gauge, Figures(design, size))
 
   // The shaping is spread evenly. The back has the same side edges as the front.
   claim evenness.of_body(result.front, design.cut.sleeve)
@@ -84,7 +87,7 @@ pub fn Sweater.new(design: Design, size: BodySize) -> Sweater {
   }
 
   motif = fit_motif(design, size)
-  plan = Draft { gauge: design.gauge, cut: design.cut, size, reach: motif.reach }
+  plan = Draft(design.gauge, design.cut, Figures(design, size), motif.reach)
   proof whole_repeats_run_on(design.pattern.motif, motif.reach, motif.repeats)
   prove if motif.fits { design.pattern.motif.runs_on(motif.reach, -motif.reach) }
   proof nearness.holds_for_front(plan, design.pattern)
@@ -119,7 +122,26 @@ pub fn fit_motif(design: Design, size: BodySize) -> RepeatFit {
 }
 
 pub fn fit_repeat(design: Design, width: Width, size: BodySize) -> RepeatFit {
-  repeats.fit(design.gauge, width, design.cut.intended(size, :chest), design.tolerance_for(:chest).units)
+  repeats.fit(
+    design.gauge,
+    width,
+    design.intended(size, :chest),
+    design.tolerance_for(:chest).units,
+  )
+}
+
+// What a size's chest will come to with a repeat of this width, found without knitting it.
+pub fn chest_of(design: Design, width: Width, size: BodySize) -> Int {
+  design.gauge.width_of(4 * fit_repeat(design, width, size).reach)
+}
+
+pub fn clashes_of(design: Design, width: Width, size: BodySize) -> List<Clash> {
+  Figures(design, size).clashes(design.cut, chest_of(design, width, size))
+}
+
+pub spec fn can_knit(design: Design, size: BodySize) -> Bool {
+  Figures(design, size)
+    .agree(design.cut, chest_of(design, design.pattern.motif.repeat_width(), size))
 }
 
 pub fn Sweater.panel(self, piece: Piece) -> read Panel {

@@ -2,25 +2,27 @@
 import extra/zoomable { Zoom, Zoomable }
 import ../drawing/close_up
 import ../drawing/flat_lay
+import ../rules/report { Report }
+import ../rules/sweater { Sweater }
 import ../studio
 import ./knitting { Knitting }
 import ./measurements { Measurements, Verdict }
 
-pub view Garment() {
+pub view Garment(report: Report) {
   <div class="garment">
-    <Picture/>
+    <Picture sweater={report.sweater}/>
     <div class="stack">
-      <Verdict/>
-      <Measurements/>
-      <SideSeam/>
+      <Verdict report={report}/>
+      <Measurements report={report}/>
+      <SideSeam sweater={report.sweater}/>
     </div>
   </div>
 }
 
-view Picture() {
+view Picture(sweater: Sweater) {
   var shows_back = false
   var zoom = Zoom.new()
-  live scene = flat_lay.scene(studio.design, studio.report.sweater, @shows_back)
+  live scene = flat_lay.scene(studio.design, sweater, @shows_back)
 
   <figure class="worktop">
     <Zoomable label="The sweater" zoom={edit @zoom} fills={true}>
@@ -44,11 +46,11 @@ view Picture() {
 fn description(shows_back: Bool) -> Text {
   cut = studio.design.cut
   side = if shows_back { "Back" } else { "Front" }
-  "{side} of size {studio.report.sweater.size.label}: {cut.neckline.label}, {cut.sleeve.label}"
+  "{side} of size {studio.outcome.size.label}: {cut.neckline.label}, {cut.sleeve.label}"
 }
 
-view SideSeam() {
-  live scene = close_up.side_seam(studio.design, studio.report.sweater)
+view SideSeam(sweater: Sweater) {
+  live scene = close_up.side_seam(studio.design, sweater)
 
   <figure class="close-up">
     <Knitting id="seam" class="seam" scene={@scene} pixels={700} label="Close-up of the side seam"/>

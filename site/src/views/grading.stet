@@ -1,21 +1,34 @@
 // Every size side by side.
 import fields
 import extra/data_table
+import ../rules/design { Design }
 import ../rules/ledger { Ledger }
+import ../rules/outcome { Outcome }
 import ../rules/report { Report }
 import ../rules/sweater { Piece }
 import ../studio
-import ../wording { account, cm, signed_cm }
+import ../wording { account, cm, signed_cm, verdict }
+import ./clashes { AllClashes }
 
 // What one size has on one line of the table.
-pub data Entry { title: Text, figure: Text, detail: Text, is_flagged: Bool = false }
+pub data Entry { figure: Text, detail: Text = "", is_flagged: Bool = false }
 
 pub data Line { title: Text, place: Int }
 pub Line is fields.Fields
 
-fn entries(report: Report) -> List<Entry> {
+fn titles(design: Design) -> List<Text> {
+  motif: List<Text> = if design.pattern.motif.is_blank() { [] } else { ["Motif"] }
+  motif + design.cut.measures().map(it => "{it.label}") + Piece.all.map(it => "{it.label}")
+}
+
+// There's one for each title.
+fn entries(design: Design, outcome: Outcome) -> List<Entry> {
+  report = outcome.report else {
+    blanks = List.filled(titles(design).size - 1, Entry { figure: "—" })
+    return [Entry { figure: verdict(outcome), is_flagged: true }] + blanks
+  }
+
   measured = report.readings.map(reading => Entry {
-    title: reading.measure.label,
     figure: cm(reading.knitted),
     detail: signed_cm(reading.difference()),
     is_flagged: report.misses.has(reading)
@@ -23,12 +36,11 @@ fn entries(report: Report) -> List<Entry> {
   })
 
   panels = Piece.all.map(piece => Entry {
-    title: piece.label,
     figure: "{report.sweater.panel(piece).rows.size} rows",
     detail: account(Ledger(report.sweater.panel(piece))),
   })
 
-  if report.sweater.pattern.motif.is_blank() { return measured + panels }
+  if design.pattern.motif.is_blank() { return measured + panels }
   [repeats(report)] + measured + panels
 }
 
@@ -41,13 +53,13 @@ fn repeats(report: Report) -> Entry {
     "Fits"
   }
 
-  Entry { title: "Motif", figure, detail: "", is_flagged: not report.motif_fits() }
+  Entry { figure, is_flagged: not report.motif_fits() }
 }
 
 pub view Grading() {
-  live by_size = Map.of(studio.reports, report => ("{report.sweater.size.label}", entries(report)))
-  live titles = @by_size[studio.design.smallest.label].map(entry => entry.title)
-  live lines = List.filled_by(@titles.size, place => Line { title: @titles[place], place })
+  live by_size = Map.of(studio.outcomes, it => ("{it.size.label}", entries(studio.design, it)))
+  live headings = titles(studio.design)
+  live lines = List.filled_by(@headings.size, place => Line { title: @headings[place], place })
   live columns = [data_table.column("title", "Size", sortable: false)]
     + @by_size.keys().map(size => data_table.column(size, size, numeric: true, has_data: false))
   live table = data_table.table(@lines, line => line.title, @columns)
@@ -72,4 +84,5 @@ pub view Grading() {
     "Measurements are in cm as knitted, each with its difference from what was intended. "
     "Under a panel's rows are its stitches: starting + increased − decreased = finishing."
   </p>
+  <AllClashes/>
 }

@@ -4,7 +4,7 @@ import extra/data_table
 import ../rules/remedies
 import ../rules/report { Report }
 import ../studio
-import ../wording { advice, cm, explanation, same_chest_warning, signed_cm, verdict }
+import ../wording { advice, cm, explanation, knitted_verdict, same_chest_warning, signed_cm }
 
 pub data Line { measure: Text, intended: Text, knitted: Text, difference: Text, is_miss: Bool }
 pub Line is fields.Fields
@@ -19,14 +19,14 @@ fn lines(report: Report) -> List<Line> {
   })
 }
 
-pub view Measurements() {
+pub view Measurements(report: Report) {
   live columns = [
     data_table.column("measure", "In cm", sortable: false),
     data_table.column("intended", "Intended", sortable: false, numeric: true),
     data_table.column("knitted", "Knitted", sortable: false, numeric: true),
     data_table.column("difference", "Out by", sortable: false, numeric: true),
   ]
-  live table = data_table.table(lines(studio.report), line => line.measure, @columns)
+  live table = data_table.table(lines(report), line => line.measure, @columns)
 
   <data_table.Table table={@table} label="Measurements" cards={false} class="measurements">
     view cell(line, field) {
@@ -35,12 +35,10 @@ pub view Measurements() {
   </data_table.Table>
 }
 
-pub view Verdict() {
-  report = studio.report
-
+pub view Verdict(report: Report) {
   <div class="alert size-verdict" class.warning={report.is_flagged()} role="status">
     <div>
-      <strong>"{report.sweater.size.label}: {verdict(report)}"</strong>
+      <strong>"{report.sweater.size.label}: {knitted_verdict(report)}"</strong>
       <p>{explanation(studio.design, report)}</p>
       if same_chest_warning(report) is some(warning) { <p class="flagged">{warning}</p> }
       if report.is_flagged() { <Remedies/> }
@@ -48,14 +46,16 @@ pub view Verdict() {
   </div>
 }
 
-view Remedies() {
+pub view Remedies() {
   live found = remedies.for_design(studio.design)
 
   <div class="row remedies">
-    if @found.is_empty() {
-      "No small change fits every size. Try a smaller motif or a finer yarn."
-    } else {
+    if not @found.is_empty() {
       "To fit every size:"
+    } else if studio.design.buyer.filled_cells() > 0 {
+      "No small change fits every size. Check the buyer's spec, or try a smaller motif or a finer yarn."
+    } else {
+      "No small change fits every size. Try a smaller motif or a finer yarn."
     }
     for at, remedy in @found key at {
       <button

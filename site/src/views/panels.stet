@@ -5,7 +5,7 @@ import ../drawing/strip { stitch_size }
 import ../instructions { Instruction }
 import ../rules/ledger { Ledger }
 import ../rules/panel { Panel }
-import ../rules/sweater { Piece }
+import ../rules/sweater { Piece, Sweater }
 import ../studio
 import ../wording { making_up }
 import ./knitting { Knitting }
@@ -16,19 +16,19 @@ var shows_only_shaping = false
 // The number of the row that's being followed, where 0 is the cast-on.
 var chosen_row = 0
 
-live panel = studio.report.sweater.panel(@piece)
-live current_row = min(@chosen_row, @panel.rows.size)
-live lines = instructions.for_piece(studio.report.sweater, @piece)
-
 fn is_listed(line: Instruction) -> Bool { line.is_shaping() or not @shows_only_shaping }
 
-fn follow(row: Int) {
-  @chosen_row = row
-  nearest = @lines[@current_row..].first_where(line => is_listed(line)) else return
-  Window.reveal_row("rows", nearest.row)
-}
+pub view Panels(sweater: Sweater) {
+  live panel = sweater.panel(@piece)
+  live current_row = min(@chosen_row, @panel.rows.size)
+  live lines = instructions.for_piece(sweater, @piece)
 
-pub view Panels() {
+  fn follow(row: Int) {
+    @chosen_row = row
+    nearest = @lines[@current_row..].first_where(line => is_listed(line)) else return
+    Window.reveal_row("rows", nearest.row)
+  }
+
   <div class="panels">
     <div class="stack">
       <div class="segmented" role="group" aria-label="Panel">
@@ -46,7 +46,7 @@ pub view Panels() {
           </button>
         }
       </div>
-      <Picture/>
+      <Picture panel={@panel} current_row={@current_row}/>
       <label>
         <span class="place">
           if @current_row == 0 {
@@ -73,7 +73,7 @@ pub view Panels() {
         <input type="checkbox" role="switch" checked={edit @shows_only_shaping}/>
         "Only rows with shaping"
       </label>
-      <Rows/>
+      <Rows lines={@lines} current_row={@current_row}/>
     </div>
   </div>
 }
@@ -90,11 +90,11 @@ view Account(ledger: Ledger) {
   </p>
 }
 
-view Picture() {
-  live scene = flat_panel.scene(@panel, studio.design.gauge)
+view Picture(panel: Panel, current_row: Int) {
+  live scene = flat_panel.scene(panel, studio.design.gauge)
 
   frame = @scene.frame
-  y = -F64(@current_row) * stitch_size(studio.design.gauge).y
+  y = -F64(current_row) * stitch_size(studio.design.gauge).y
 
   <figure>
     <Knitting
@@ -108,7 +108,7 @@ view Picture() {
       viewBox="{-frame.width / 2.0} {-frame.top} {frame.width} {frame.height}"
       aria-hidden="true"
     >
-      for at, mark in flat_panel.shaping_marks(@panel, studio.design.gauge) key at {
+      for at, mark in flat_panel.shaping_marks(panel, studio.design.gauge) key at {
         <circle cx={mark.x} cy={-mark.y} r={frame.width / 160.0}/>
       }
       <line x1={-frame.width / 2.0} x2={frame.width / 2.0} y1={y} y2={y}/>
@@ -121,9 +121,9 @@ fn column(field: Str, label: Str, width: data_table.Width?) -> data_table.Column
   data_table.column(field, label, sortable: false, width: width, cell_class: "wrap")
 }
 
-view Rows() {
-  live current = @lines[@current_row].row
-  live shown = @lines.filter(line => is_listed(line))
+view Rows(lines: List<Instruction>, current_row: Int) {
+  live current = lines[current_row].row
+  live shown = lines.filter(line => is_listed(line))
   live columns = [
     column("row", "Row", 52),
     column("knit", "Knit", none),
@@ -143,7 +143,7 @@ view Rows() {
           class="link row-link"
           aria-label="Follow row {line.row}"
           aria-current={if line.row == @current { "true" } else { none }}
-          on.click={@chosen_row = @lines.find(line) else 0}
+          on.click={@chosen_row = lines.find(line) else 0}
         >
           {line.row}
         </button>

@@ -5,22 +5,24 @@ import ../wording { cm, verdict }
 
 pub view SizeStrip() {
   <div class="sizes" role="group" aria-label="Size on show">
-    for report in studio.reports key report.sweater.size {
-      size = report.sweater.size
+    for outcome in studio.outcomes key outcome.size {
+      size = outcome.size
       <button
         type="button"
         class="plain"
-        class.is-flagged={report.is_flagged()}
+        class.is-flagged={outcome.is_flagged()}
         aria-label="Size {size.label}"
         aria-describedby="verdict-{size.name}"
-        aria-pressed={size == studio.report.sweater.size}
+        aria-pressed={size == studio.outcome.size}
         on.click={studio.show_size(size)}
       >
         <strong>{size.label}</strong>
-        <span class="chest">"{cm(report.reading(:chest).knitted)} cm"</span>
+        <span class="chest">
+          if outcome.report is some(report) { "{cm(report.reading(:chest).knitted)} cm" }
+        </span>
         <span class="verdict" id="verdict-{size.name}">
-          <Icon name={if report.is_flagged() { icons.flag } else { icons.check }}/>
-          <span class="words">{verdict(report)}</span>
+          <Icon name={if outcome.is_flagged() { icons.flag } else { icons.check }}/>
+          <span class="words">{verdict(outcome)}</span>
         </span>
       </button>
     }

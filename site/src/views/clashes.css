@@ -1,0 +1,1 @@
+.clashes + :global(.clashes) { margin-top: 0.5rem }
