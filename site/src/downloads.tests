@@ -81,7 +81,7 @@ test "both downloads flag just the sizes whose printed chests are alike, and the
   set_time_limit(120s)
 
   // Few rows keep the files short, and only a loose tolerance makes chests alike.
-  var design = Design { ..choices.design(), tolerance: each(4, 10) }
+  var design = Choices { ..choices, tolerance: each(4, 10) }.design()
   design.gauge.rows = 14
   design.start_at(BodySize.all[Int(one_end) / 2])
   design.end_at(BodySize.all[3 + Int(other_end) / 2])

@@ -21,11 +21,15 @@ pub fn scene(design: Design, sweater: Sweater, shows_back: Bool) -> Scene {
   fold = poses.map(pose => pose.fold)
   creases = [side, fold, poses[..sweater.sleeve.underarm].map(pose => pose.seam)]
   collar_top = Point(0.0, neck_top(design, sweater) + 0.7 * F64(design.cut.neckline.band))
+
+  // A cuff's inner corner hangs below its fold. The margin has room for that unless the cuff is
+  // wide.
+  cuff = poses[0].seam.plus(Point(0.0, 35.0))
   Scene {
     inside: far.filter(it => it.corner.y > 0.0),
     outside: sleeve + sleeve.map(it => it.mirrored()) + near,
     creases: creases + creases.map(line => line.map(it => it.mirrored())),
-    frame: Frame.around(side + fold + [collar_top], picture_shape, 45.0),
+    frame: Frame.around(side + fold + [collar_top, cuff], picture_shape, 45.0),
   }
 }
 

@@ -1,6 +1,6 @@
 import ../rules/panel { Span }
-import ../rules/samples { Choices, easy_design, extreme_gauges }
-import ../rules/sizes { BodySize, Cut, SleeveStyle }
+import ../rules/samples { Choices, easy_design, extreme_gauges, with_any_figures, with_cell }
+import ../rules/sizes { BodySize, Cut, Measure, SleeveStyle }
 import ../rules/sweater { Piece }
 import ./close_up
 import ./flat_panel
@@ -25,10 +25,24 @@ test "the whole sweater is inside the frame" (
   size: BodySize,
   is_coarse: Bool,
   shows_back: Bool,
+  buyer_seed: u16?,
 ) {
   var design = easy_design(cut)
   if is_coarse { design.gauge = extreme_gauges[0] }
-  lay = scene(design, Sweater(design, size), shows_back)
+  if buyer_seed is some(seed) { design = with_any_figures(design, seed) }
+  expect_framed(scene(design, Sweater(design, size), shows_back))
+}
+
+test "so is a wide cuff that hangs below the hem" {
+  var design = easy_design(Cut { sleeve: :drop, body_length: :cropped })
+  for (measure, text) in [(Measure.armhole, "35"), (:cuff, "70"), (:sleeve, "70")] {
+    design = with_cell(design, measure, :size(:m), text)
+  }
+
+  expect_framed(scene(design, Sweater(design, :m), false))
+}
+
+fn expect_framed(lay: Scene) {
   for drawn in lay.inside + lay.outside {
     expect drawn.corner.x.abs() < lay.frame.width / 2.0
     expect lay.frame.top - lay.frame.height < drawn.corner.y < lay.frame.top

@@ -1,6 +1,7 @@
+import ./buyer_spec { BuyerSpec, Cell, Column }
 import ./motif { Motif }
 import ./samples { Choices, easy_design, with_cell }
-import ./sizes { Cut }
+import ./sizes { Cut, Measure }
 
 test "one size can be mended in each of three ways" {
   design = Design { ..easy_design(Cut {}), smallest: :m, largest: :m, tolerance: 3 }
@@ -27,7 +28,7 @@ test "a huge repeat in a coarse yarn has no remedy" {
 }
 
 fn flags(design: Design) -> Int {
-  design.sizes().count(size => Report(design, size).is_flagged())
+  design.sizes().count(size => Outcome(design, size).is_flagged())
 }
 
 // Counts the pairs of B or C stitches that touch sideways or diagonally, all round the repeat, on
@@ -85,15 +86,26 @@ fn plain_search(design: Design) -> List<Remedy> {
   found
 }
 
+type Nudge = Int where -60 <= it <= 60
+
 test "the smallest change of each kind is offered, and taking it clears every flag" (
   choices: Choices,
   has_motif: Bool,
   has_plain_join: Bool,
   one_end: BodySize,
   other_end: BodySize,
+  given: (Measure, Column, Nudge)?,
 ) {
   set_time_limit(120s)
   var design = choices.design()
+
+  // Figures that are chosen freely seldom leave anything to offer, so one near the page's is tried.
+  if given is some((measure, column, nudge)) {
+    design.buyer = BuyerSpec {}
+    near = if column is :size(size) { design.intended(size, measure) } else { 20 }
+    _ = design.buyer.enter(Cell { measure, column }, "{Tenths.units(near + nudge)}")
+  }
+
   if not has_motif {
     design.pattern.motif = Motif { picture: [".".repeat(choices.width)] }
   }

@@ -39,7 +39,7 @@ test "the chest is the nearest at which the yarns run on, and is flagged if that
 ) {
   design = choices.tiled(1 + copies % 4)
   if not design.pattern.motif.has_repeat() { return }
-  chest = design.cut.intended(size, :chest)
+  chest = design.intended(size, :chest)
   nearest = List
       .filled_by(400, reach => reach)
       .filter(reach => runs_on_unbroken(design.pattern.motif, reach))
@@ -75,7 +75,7 @@ test "a motif that's said to fit has every line below the underarm of each panel
   size: BodySize,
 ) {
   // The loosest tolerance leaves the height as the usual reason for a motif not to fit.
-  report = Report(Design { ..choices.design(), tolerance: 10 }, size)
+  report = Report(Choices { ..choices, tolerance: 10 }.design(), size)
   if report.is_motif_cut or report.sweater.pattern.motif.is_blank() { return }
   has_every_line = [report.sweater.front, report.sweater.back, report.sweater.sleeve].all(
     panel => List

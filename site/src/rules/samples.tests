@@ -1,11 +1,12 @@
 import random
 import ./buyer_spec { Cell, Column }
 import ./design { Design, Tolerance }
-import ./gauge { Gauge }
+import ./gauge { Gauge, Tenths }
 import ./library
 import ./motif { Height, Motif, Width, Yarn }
 import ./pattern { Pattern, Placement, Spacing, StripeRows }
-import ./sizes { Cut, Measure }
+import ./sizes { BodySize, Cut, Measure }
+import ./sweater { chest_of }
 
 // A stitch is 5 mm wide and a row 4 mm high, which makes answers easy to work out by hand. The
 // star repeats every 12 stitches.
@@ -48,6 +49,7 @@ pub data Choices {
   width: Width,
   height: Height,
   seed: u16,
+  buyer_seed: u16? = none,
 }
 
 // Its chart is lopsided, so that reading it backward or from the wrong stitch shows.
@@ -60,12 +62,52 @@ pub fn Choices.design(self) -> Design {
   }
 
   motif = Motif { picture }
-  Design {
+  design = Design {
     gauge: @gauge,
     cut: @cut,
     pattern: Pattern { motif, placement: @placement, spacing: @spacing, stripe: @stripe },
     tolerance: @tolerance,
   }
+
+  with_any_figures(design, @buyer_seed else return design)
+}
+
+// Gives every size a buyer's figures that don't clash. Half of them are as far as they can go.
+pub fn with_any_figures(design: Design, seed: Int) -> Design {
+  var dice = random.new(seed), changed = copy design
+  for size in BodySize.all {
+    for measure in [Measure.chest, :armhole, :shoulders, :length, :neck_width, :neck_depth, :upper_arm, :cuff, :sleeve] {
+      (least, most) = room_for(changed, size, measure)
+      figure = match dice.below(4) {
+        0 => least
+        1 => most
+        else => least + dice.below(most - least + 1)
+      }
+
+      changed.buyer.figures[(size, measure)] = Tenths.units(figure)
+    }
+  }
+
+  changed
+}
+
+// The least and the most that a figure can be, given those that were chosen before it.
+fn room_for(design: Design, size: BodySize, measure: Measure) -> (Int, Int) {
+  armhole = design.intended(size, :armhole)
+  half_chest = chest_of(design, design.pattern.motif.repeat_width(), size) / 2
+  across = if design.cut.sleeve == :set_in { design.intended(size, :shoulders) } else { half_chest }
+  (least, most) = match measure {
+    :shoulders if design.cut.sleeve == :set_in => (0, half_chest)
+    :length => (armhole + 150, 9999)
+    :neck_width => (0, across - 60)
+    :neck_depth => (0, armhole)
+    :upper_arm if design.cut.sleeve == :drop => (2 * armhole, 2 * armhole)
+    :cuff => (0, design.intended(size, :upper_arm))
+    :sleeve => (design.cut.sleeve_length.rib + 40, 9999)
+    else => (0, 9999)
+  }
+
+  (max(least, measure.least), min(most, measure.most))
 }
 
 // The same design, with its chart as many times side by side as there's room for, up to `copies`.

@@ -5,7 +5,7 @@ import ./gauge { Gauge }
 import ./ledger { Ledger }
 import ./library
 import ./motif { Motif, Width }
-import ./samples { easy_design, extreme_gauges }
+import ./samples { easy_design, extreme_gauges, with_any_figures, with_cell }
 import ./sizes { Cut, Fit, Neckline, SleeveLength, SleeveStyle }
 
 // Gives the rows, and then the starting stitches, increases, decreases and finishing stitches.
@@ -50,7 +50,12 @@ test "a V-neck opens at the center stitch, and a crew neck at a flat bind-off" {
 
 test "a round neck keeps within a twelfth of an ellipse" {
   neckline = each(Neckline.crew, :scoop, :turtle)
-  front = Sweater(Design { gauge: extreme_gauges[3], cut: Cut { neckline } }, :m).front
+  (width, depth) = each(("", ""), ("10", "5"), ("30", "5"), ("10", "35"), ("30", "35"))
+  var design = Design { gauge: extreme_gauges[3], cut: Cut { neckline } }
+  design =
+    with_cell(with_cell(design, :neck_width, :size(:m), width), :neck_depth, :size(:m), depth)
+  if depth == "35" { design = with_cell(design, :armhole, :size(:m), depth) }
+  front = Sweater(design, :m).front
   gaps = front.rows.map(row => row.gap).filter(gap => gap > 0)
   for at, gap in gaps {
     across = F64(gap) / F64(front.last_row().gap)
@@ -203,4 +208,16 @@ test "so can the most cramped and the roomiest, at the ends of the range of gaug
       expect_knittable(design, :xxxl)
     }
   }
+}
+
+test "so can any buyer's figures that don't clash" (cut: Cut, gauge: Gauge, seed: u16) {
+  set_time_limit(120s)
+  design = with_any_figures(Design { cut, gauge }, seed)
+  for size in BodySize.all { expect_knittable(design, size) }
+}
+
+test "a neckband fits the edge of any buyer's neck" (cut: Cut, gauge: Gauge, seed: u16) {
+  set_time_limit(120s)
+  design = with_any_figures(Design { cut, gauge }, seed)
+  for size in BodySize.all { expect_neckband_fits(design, size) }
 }
