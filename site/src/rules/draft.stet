@@ -2,7 +2,7 @@
 import ./figures { Figures }
 import ./gauge { Count, Gauge, Length }
 import ./outline { Outline, done_by, total }
-import ./sizes { Cut, Measure }
+import ./sizes { BodySize, Cut, Measure }
 import ./slope { Slope, runs_alone }
 
 // These are in millimeters.
@@ -278,14 +278,27 @@ fn Draft.neck_edge(self, panel: Outline) -> Int {
   claim never panics
   claim 80 <= result <= 26_000
 
-  var tenths = 0, level = panel.neck[0].from
+  // A neck that's narrower than any in the size chart has so few stitches to a slope that its edge
+  // can bend both ways. There the band runs straight past each corner that juts in.
+  is_narrow = @intended(:neck_width) < BodySize.xs.neck
+  var tenths = 0, level = panel.neck[0].from, gap = 0, across = 0
   for at, slope in panel.neck {
     // The edge is at least a millimeter for each stitch of its width, so the band is never empty.
-    invariant 10 * total(panel.neck[..at]) <= tenths <= 5200 * at
+    invariant 10 * gap <= tenths <= 5200 * at
+    invariant 0 <= gap <= across and across == total(panel.neck[..at])
+    invariant if at == panel.neck.size { gap == across }
     invariant 0 <= level <= panel.above()
 
-    tenths += @diagonal(slope.stitches, (slope.until() - 1 - level).abs())
-    level = slope.until() - 1
+    across += slope.stitches
+    rise = slope.until() - 1 - level
+    juts_in = is_narrow and panel.neck[at + 1..].any(later => {
+      last_row = later.until() - 1
+      (last_row - level) * (across - gap) < rise * (done_by(panel.neck, last_row) - gap)
+    })
+
+    if juts_in { continue }
+    tenths += @diagonal(across - gap, rise.abs())
+    (gap, level) = (across, slope.until() - 1)
   }
 
   tenths + @diagonal(0, panel.above() - level)

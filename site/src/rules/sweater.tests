@@ -221,3 +221,12 @@ test "a neckband fits the edge of any buyer's neck" (cut: Cut, gauge: Gauge, see
   design = with_any_figures(Design { cut, gauge }, seed)
   for size in BodySize.all { expect_neckband_fits(design, size) }
 }
+
+test "so does that of a narrow neck in a coarse yarn, whose slopes bend both ways" {
+  (gauge, sleeve, depth) = each(
+    (Gauge { stitches: 13.4, rows: 14.5 }, SleeveStyle.set_in, "6.7"),
+    (Gauge { stitches: 19.1, rows: 14.3 }, SleeveStyle.raglan, "5.5"),
+  )
+  design = with_cell(Design { gauge, cut: Cut { sleeve } }, :neck_width, :size(:m), "10")
+  expect_neckband_fits(with_cell(design, :neck_depth, :size(:m), depth), :m)
+}
