@@ -1,5 +1,7 @@
 import test_tabs { css, open_tab }
-import ./steps { enter, offers, open_easy_design, verdicts }
+import ./rules/design { Design }
+import ./rules/samples { with_cell }
+import ./steps { enter, offers, open_design, open_easy_design, verdicts }
 
 with test_tabs
 
@@ -163,4 +165,22 @@ test "widening is offered for the star, but not for a zigzag that it would break
   tab.type("Yarn weight", "Four-ply, 7 gg")
   for choice in ["Star", "Relaxed", "Size 2XL"] { tab.click(choice) }
   expect offers(tab).has("Widen the repeat to 14")
+}
+
+test "two sizes whose chests are out of order name each other, until the range leaves one out" {
+  tab = open_design(with_cell(Design {}, :chest, :size(:s), "76"))
+  expect tab.texts(css(".sizes .chest"))[..2] == ["87.3 cm", "76.4 cm"]
+  expect verdicts(tab)[..3] == ["Out of order", "Out of order", cut]
+  tab.click("Size XS")
+  expect tab.texts(css(".size-verdict .flagged")) == ["Its chest comes out larger than in size S."]
+  tab.click("Size S")
+  expect tab.texts(css(".size-verdict .flagged"))
+    == ["Its chest comes out smaller than in size XS."]
+  tab.click("All sizes")
+  expect tab.texts(css(".grading .flagged"))
+      .filter(it => it != "Doesn't fit")
+      .map(it => "{it[..4]}")
+    == ["87.3", "76.4"]
+  tab.type("Smallest", "S")
+  expect verdicts(tab)[0] == "Fits"
 }

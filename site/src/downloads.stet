@@ -9,7 +9,7 @@ import ./rules/report { Reading, Report }
 import ./rules/sizes { BodySize }
 import ./rules/sweater { Piece }
 import ./wording {
-  account, cm, explanation, making_up, reasons, same_chest_warning, signed_cm, verdict,
+  account, chest_warnings, cm, explanation, making_up, reasons, signed_cm, verdict,
 }
 
 const headings: List<Text> = [
@@ -64,7 +64,7 @@ pub fn knitting_sheet(design: Design) -> Text {
       continue
     }
 
-    if same_chest_warning(report) is some(warning) { heading.add("{warning}\n") }
+    for warning in chest_warnings(report) { heading.add("{warning}\n") }
     parts.push(heading + explanation(design, report))
     parts.push(measurements(design, report))
     for piece in Piece.all { parts.push(panel_rows(report, piece)) }

@@ -73,7 +73,7 @@ fn printed_sizes(sheet: Str) -> List<Printed> {
   })
 }
 
-test "both downloads flag just the sizes whose printed chests are alike, and the sheet names them" (
+test "both downloads flag just the sizes whose printed chests are alike or out of order, and the sheet names them" (
   choices: Choices,
   one_end: BodySize,
   other_end: BodySize,
@@ -100,7 +100,29 @@ test "both downloads flag just the sizes whose printed chests are alike, and the
 
     expect rows.all(row => row[0] != own.size or row[1] == own.verdict)
   }
+
+  expect_order_is_flagged(sizes)
 }
+
+fn expect_order_is_flagged(sizes: [Printed]) {
+  for at, own in sizes {
+    above = sizes[..at].filter(it => girth(it) > girth(own)).map(it => it.size).join(" and ")
+    below = sizes[at + 1..].filter(it => girth(it) < girth(own)).map(it => it.size).join(" and ")
+    var warnings = List<Text>()
+    if above != "" {
+      warnings.push("Its chest comes out smaller than in size {above}.")
+    }
+
+    if below != "" {
+      warnings.push("Its chest comes out larger than in size {below}.")
+    }
+
+    expect own.lines.filter(it => it.contains(" than in size ")) == warnings
+    expect own.verdict != if warnings.is_empty() { "Out of order" } else { "Fits" }
+  }
+}
+
+fn girth(size: Printed) -> F64 { size.chest.to_float() else panic("{size.size} has no chest") }
 
 test "a chart is written with its first line at the bottom" {
   expect chart(Motif { picture: ["o.", ".#"] }).lines()[1..] == ["Line 2   C A", "Line 1   A B"]
@@ -241,4 +263,29 @@ test "the chest of a size that can't be knitted isn't compared with others" {
   design = with_cell(Design { tolerance: 5.1 }, :cuff, :size(:l), "38.1")
   expect sheet_verdicts(design)[2..4] == ["Fits", "Can't be knitted"]
   expect not knitting_sheet(design).contains("the same as")
+  expect not knitting_sheet(with_cell(design, :chest, :size(:l), "60")).contains("Its chest")
+}
+
+test "both downloads flag a mistyped chest, and the size that it's out of order with" {
+  design = with_cell(Design {}, :chest, :size(:s), "76")
+  sizes = printed_sizes(knitting_sheet(design))
+  expect sizes[..2].map(it => "{it.verdict} {it.chest} {it.lines[1]}") == [
+    "Out of order 87.3 Its chest comes out larger than in size S.",
+    "Out of order 76.4 Its chest comes out smaller than in size XS.",
+  ]
+  for line in csv.rows(spreadsheet(design), ',') {
+    expect (line[1] == "Out of order") == (line[0] is "XS" | "S")
+  }
+}
+
+test "any other flag comes before that, and the sizes are still named" {
+  var design = with_cell(Design { largest: :l }, :chest, :size(:l), "87")
+  design = with_cell(design, :chest, :size(:s), "103.6")
+  sizes = printed_sizes(knitting_sheet(design))
+  expect sizes.map(it => it.verdict)
+    == ["Same chest", "Motif doesn't fit", "Motif doesn't fit", "Same chest"]
+  expect sizes[3].lines[1..3] == [
+    "Its chest comes out the same as in size XS.",
+    "Its chest comes out smaller than in size S and M.",
+  ]
 }

@@ -43,18 +43,35 @@ pub fn knitted_verdict(report: Report) -> Text {
   claim (result == "Out of tolerance") == (report.motif_fits() and not report.misses.is_empty())
   claim (result == "Same chest")
     == (report.motif_fits() and report.misses.is_empty() and not report.twins.is_empty())
+  claim (result == "Out of order")
+    == (report.motif_fits()
+      and report.misses.is_empty()
+      and report.twins.is_empty()
+      and not report.out_of_order.is_empty())
 
   if not report.motif_fits() { return "Motif doesn't fit" }
   if not report.misses.is_empty() { return "Out of tolerance" }
-  if report.twins.is_empty() { "Fits" } else { "Same chest" }
+  if not report.twins.is_empty() { return "Same chest" }
+  if report.out_of_order.is_empty() { "Fits" } else { "Out of order" }
 }
 
-pub fn same_chest_warning(report: Report) -> Text? {
+pub fn chest_warnings(report: Report) -> List<Text> {
   claim never panics
-  claim (result is none) == report.twins.is_empty()
+  claim result.is_empty() == not report.is_chest_misgraded()
 
-  if report.twins.is_empty() { return none }
-  "Its chest comes out the same as in size {report.twins.map(it => "{it.label}").join(" and ")}."
+  smaller = report.out_of_order.filter(it => Int(it) < Int(report.sweater.size))
+  larger = report.out_of_order.filter(it => Int(it) >= Int(report.sweater.size))
+  compared("the same as", report.twins)
+    + compared("smaller than", smaller)
+    + compared("larger than", larger)
+}
+
+fn compared(how: Str, sizes: [BodySize]) -> List<Text> {
+  claim never panics
+  claim result.is_empty() == sizes.is_empty()
+
+  if sizes.is_empty() { return [] }
+  ["Its chest comes out {how} in size {sizes.map(it => "{it.label}").join(" and ")}."]
 }
 
 pub fn reasons(design: Design, outcome: Outcome) -> List<Text> {

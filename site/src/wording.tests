@@ -46,8 +46,7 @@ test "a size names every other that has its chest" {
   design.pattern.motif = design.pattern.motif.with_width(24)
 
   // Chests go up by 24 cm, so 88, 96 and 104 all become 96.
-  expect same_chest_warning(Report(design, :s))
-    == "Its chest comes out the same as in size XS and M."
+  expect chest_warnings(Report(design, :s)) == ["Its chest comes out the same as in size XS and M."]
 }
 
 test advice {

@@ -14,13 +14,15 @@ pub data Reading { measure: Measure, intended: Length, knitted: Knitted }
 
 pub fn Reading.difference(self) -> Int { @knitted - @intended }
 
-// `misses` are the readings that are outside their tolerance, and `twins` are the other sizes in
-// the range that have the same chest.
+// `misses` are the readings that are outside their tolerance. Of the other sizes in the range,
+// `twins` have the same chest, and `out_of_order` are smaller sizes with a larger chest, or larger
+// sizes with a smaller one.
 pub type Report {
   pub readonly sweater: Sweater,
   pub readonly readings: List<Reading>,
   pub readonly misses: List<Reading>,
   pub readonly twins: List<BodySize>,
+  pub readonly out_of_order: List<BodySize>,
   pub readonly is_motif_cut: Bool,
   pub readonly is_body_too_short: Bool,
   pub readonly is_sleeve_too_short: Bool,
@@ -67,14 +69,16 @@ pub fn Report.new(design: Design, size: BodySize) -> Report {
       and result.sweater.sleeve.has_chest_band(design.pattern)
   }
 
-  // It's flagged exactly when its motif is cut or too tall, another size has its chest, or a
-  // measurement is out.
+  // It's flagged exactly when its motif is cut or too tall, another size has its chest or is out of
+  // order with it, or a measurement is out.
   claim result.twins == twins_of(design, size)
+  claim result.out_of_order == out_of_order_with(design, size)
   claim result.is_flagged()
     == (result.is_motif_cut
       or result.is_body_too_short
       or result.is_sleeve_too_short
       or not result.twins.is_empty()
+      or not result.out_of_order.is_empty()
       or any reading in result.readings {
         (reading.knitted - reading.intended).abs() > design.tolerance_for(reading.measure).units
       })
@@ -126,8 +130,16 @@ pub fn Report.new(design: Design, size: BodySize) -> Report {
   is_motif_cut = motif.has_repeat() and not sweater.motif.fits
   is_body_too_short = not motif.is_blank() and motif.height() > sweater.front.rows_in(:body)
   is_sleeve_too_short = not motif.is_blank() and motif.height() > sweater.sleeve.rows_in(:body)
-  twins = twins_of(design, size)
-  Report { sweater, readings, misses, twins, is_motif_cut, is_body_too_short, is_sleeve_too_short }
+  Report {
+    sweater,
+    readings,
+    misses,
+    twins: twins_of(design, size),
+    out_of_order: out_of_order_with(design, size),
+    is_motif_cut,
+    is_body_too_short,
+    is_sleeve_too_short,
+  }
 }
 
 // A loose tolerance can round two sizes to the same number of repeats.
@@ -154,6 +166,37 @@ fn twins_of(design: Design, size: BodySize) -> List<BodySize> {
   )
 }
 
+// Only a buyer's figure can do this, as when a chest is mistyped.
+fn out_of_order_with(design: Design, size: BodySize) -> List<BodySize> {
+  claim never panics
+  claim terminates
+
+  spec repeat = design.pattern.motif.repeat_width()
+  claim every other: BodySize {
+    result.has(other)
+      == (design.sizes().has(other)
+        and can_knit(design, other)
+        and are_reversed(
+          size,
+          chest_of(design, repeat, size),
+          other,
+          chest_of(design, repeat, other),
+        ))
+  }
+
+  width = design.pattern.motif.repeat_width()
+  chest = chest_of(design, width, size)
+  design.sizes().filter(
+    other => are_reversed(size, chest, other, chest_of(design, width, other))
+      and clashes_of(design, width, other).is_empty()
+  )
+}
+
+fn are_reversed(size: BodySize, chest: Int, other: BodySize, other_chest: Int) -> Bool {
+  (Int(other) < Int(size) and other_chest > chest)
+    or (Int(other) > Int(size) and other_chest < chest)
+}
+
 // Rounding costs up to half a stitch at each edge of each panel that a width crosses, or half a
 // row.
 spec fn is_only_rounded(design: Design, measure: Measure, difference: Int) -> Bool {
@@ -170,7 +213,11 @@ pub fn Report.motif_fits(self) -> Bool {
 }
 
 pub fn Report.is_flagged(self) -> Bool {
-  not @motif_fits() or not @misses.is_empty() or not @twins.is_empty()
+  not @motif_fits() or not @misses.is_empty() or @is_chest_misgraded()
+}
+
+pub fn Report.is_chest_misgraded(self) -> Bool {
+  not @twins.is_empty() or not @out_of_order.is_empty()
 }
 
 pub fn Report.reading(self, measure: Measure) -> Reading {
@@ -190,6 +237,19 @@ pub proof fn same_chests_are_flagged(design: Design, one: BodySize, other: BodyS
   spec are_alike = first.reading(:chest).knitted == second.reading(:chest).knitted
   claim if are_alike { first.is_flagged() and second.is_flagged() }
   claim first.twins.has(other) == are_alike
+}
+
+// A size never has a smaller chest than a smaller size in the range without both being flagged.
+// Each names the other exactly then.
+pub proof fn reversed_chests_are_flagged(design: Design, smaller: BodySize, larger: BodySize) {
+  require Int(smaller) < Int(larger) and design.sizes().has(smaller) and design.sizes().has(larger)
+  require can_knit(design, smaller) and can_knit(design, larger)
+
+  spec first = Report(design, smaller)
+  spec second = Report(design, larger)
+  spec shrinks = second.reading(:chest).knitted < first.reading(:chest).knitted
+  claim if shrinks { first.is_flagged() and second.is_flagged() }
+  claim first.out_of_order.has(larger) == shrinks and second.out_of_order.has(smaller) == shrinks
 }
 
 // Widths leave out the half stitch that each seam takes.

@@ -32,7 +32,7 @@ fn entries(design: Design, outcome: Outcome) -> List<Entry> {
     figure: cm(reading.knitted),
     detail: signed_cm(reading.difference()),
     is_flagged: report.misses.has(reading)
-      or (reading.measure == :chest and not report.twins.is_empty()),
+      or (reading.measure == :chest and report.is_chest_misgraded()),
   })
 
   panels = Piece.all.map(piece => Entry {

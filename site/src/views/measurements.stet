@@ -4,7 +4,7 @@ import extra/data_table
 import ../rules/remedies
 import ../rules/report { Report }
 import ../studio
-import ../wording { advice, cm, explanation, knitted_verdict, same_chest_warning, signed_cm }
+import ../wording { advice, chest_warnings, cm, explanation, knitted_verdict, signed_cm }
 
 pub data Line { measure: Text, intended: Text, knitted: Text, difference: Text, is_miss: Bool }
 pub Line is fields.Fields
@@ -40,7 +40,7 @@ pub view Verdict(report: Report) {
     <div>
       <strong>"{report.sweater.size.label}: {knitted_verdict(report)}"</strong>
       <p>{explanation(studio.design, report)}</p>
-      if same_chest_warning(report) is some(warning) { <p class="flagged">{warning}</p> }
+      for warning in chest_warnings(report) { <p class="flagged">{warning}</p> }
       if report.is_flagged() { <Remedies/> }
     </div>
   </div>
