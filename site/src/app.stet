@@ -3,6 +3,7 @@ import widgets/tabs
 import widgets/toasts
 import widgets/tooltips
 import ./studio
+import ./views/buyer_table { BuyerTable }
 import ./views/clashes { Clashes }
 import ./views/controls { Controls }
 import ./views/garment { Garment }
@@ -16,6 +17,7 @@ table Workspace | label: Str {
   garment       | "Garment"
   panels        | "Row by row"
   grading       | "All sizes"
+  buyer         | "Buyer's spec"
 }
 
 type Action = undo | redo
@@ -72,6 +74,7 @@ view Page() {
           (:panels, some(report)) => <Panels sweater={report.sweater}/>
           (:panels, none) => <Clashes outcome={studio.outcome}/>
           (:grading, _) => <Grading/>
+          (:buyer, _) => <BuyerTable/>
         }
       </tabs.Panel>
     </main>

@@ -94,7 +94,7 @@ test "every workspace fits a phone" {
   set_time_limit(120s)
   tab = open_tab("/")
   tab.resize(390, 800)
-  for title in ["Garment", "Row by row", "All sizes"] {
+  for title in ["Garment", "Row by row", "All sizes", "Buyer's spec"] {
     tab.click(title)
     expect not tab.overflows_horizontally(css("html"))
     expect not tab.overflows_horizontally(css(".sizes"))

@@ -4,6 +4,7 @@ import test_tabs { BrowserTab, css, open_tab }
 import ./drawing/point { Point }
 import ./drawing/strip { Frame }
 import ./rules/design { Design }
+import ./rules/sizes { Measure }
 
 pub fn enter(tab: BrowserTab, field: Str, text: Str) {
   tab.type(field, text)
@@ -22,6 +23,29 @@ pub fn open_easy_design() -> BrowserTab {
 pub fn open_design(design: Design) -> BrowserTab {
   open_tab("/?design=" + json.encode(design).percent_encode())
 }
+
+pub fn open_spec() -> BrowserTab {
+  tab = open_tab("/")
+  tab.click("Buyer's spec")
+  tab
+}
+
+// The selector of a cell of the buyer's spec. `heading` is a size, or "Tolerance, ±".
+pub fn spec_cell(tab: BrowserTab, measure: Measure, heading: Str) -> Text {
+  column = tab.texts(css(".buyer-table th")).find(heading) else panic("no column is {heading}")
+  ".buyer-table tbody tr:nth-child({Int(measure) + 1}) td:nth-child({column + 1})"
+}
+
+// Types over a cell of the buyer's spec, or empties it if there's nothing to type.
+pub fn type_cell(tab: BrowserTab, measure: Measure, heading: Str, text: Str) {
+  tab.click(css(spec_cell(tab, measure, heading)))
+  if text.is_empty() { return tab.press("delete") }
+  for key in text.chars { tab.press("{key}") }
+  tab.press("enter")
+}
+
+// The cells of the buyer's spec that are filled, line by line.
+pub fn buyers_figures(tab: BrowserTab) -> List<Text> { tab.texts(css(".figure:not(.own)")) }
 
 pub fn verdicts(tab: BrowserTab) -> List<Text> { tab.texts(css(".sizes .verdict")) }
 

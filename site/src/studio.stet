@@ -2,6 +2,7 @@
 import json { Json }
 import storage
 import extra/undo { History }
+import ./rules/buyer_spec { Cell, Refusal }
 import ./rules/design { Design }
 import ./rules/library
 import ./rules/motif { Motif }
@@ -55,6 +56,14 @@ pub fn drag(control: Str, make_change: fn(edit Design)) {
 }
 
 pub fn end_drag() { @dragged = none }
+
+// Fills cells of the buyer's spec as one step to undo, unless any is refused.
+pub fn fill(entries: [(Cell, Text)]) -> List<Refusal> {
+  var buyer = copy @design.buyer
+  refusals = buyer.fill(entries)
+  change(it => it.buyer = buyer)
+  refusals
+}
 
 // Undo doesn't outlast its tab, so the design that's replaced is set aside first. If there's no
 // room to save it, it stays open, and this returns false.

@@ -1,4 +1,5 @@
 // How lengths and flags are put into words.
+import ./rules/buyer_spec { Refusal }
 import ./rules/design { Design }
 import ./rules/figures { Clash, Figures, above_cuff, below_armhole, beside_neck }
 import ./rules/gauge { Tenths }
@@ -25,6 +26,20 @@ pub fn advice(remedy: Remedy) -> Text {
     :allow(tolerance) => "Allow ±{tolerance} cm"
     :knit_at(density) => "Knit at {density} stitches"
     :widen_repeat(width) => "Widen the repeat to {width}"
+  }
+}
+
+pub fn complaint(refusal: Refusal) -> Text {
+  match refusal {
+    :not_allowed(cell) => {
+      name = match cell.column {
+        :size(size) => "{size.label}'s {in_a_sentence(cell.measure)}"
+        :tolerance => "The tolerance for {in_a_sentence(cell.measure)}"
+      }
+
+      (least, most) = cell.limits()
+      "{name} must be {cm(least).replace(".0", "")} to {cm(most).replace(".0", "")} cm, with one decimal at most."
+    }
   }
 }
 

@@ -72,6 +72,22 @@ pub fn BuyerSpec.enter(edit self, cell: Cell, text: Str) -> Bool {
   true
 }
 
+pub type Refusal = not_allowed(Cell)
+
+// Enters all of these, or else none of them, and returns the refusals.
+pub fn BuyerSpec.fill(edit self, entries: [(Cell, Text)]) -> List<Refusal> {
+  claim never panics
+  claim result.is_empty() or identical(self, old self)
+
+  var filled = copy self, refusals = List<Refusal>()
+  for (cell, text) in entries {
+    if not filled.enter(cell, text) { refusals.push(:not_allowed(cell)) }
+  }
+
+  if refusals.is_empty() { self = filled }
+  refusals
+}
+
 // Reads centimeters that have one decimal at most, after a point or a comma.
 fn read_figure(text: Str) -> Tenths? {
   claim never panics

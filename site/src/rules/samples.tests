@@ -76,7 +76,17 @@ pub fn Choices.design(self) -> Design {
 pub fn with_any_figures(design: Design, seed: Int) -> Design {
   var dice = random.new(seed), changed = copy design
   for size in BodySize.all {
-    for measure in [Measure.chest, :armhole, :shoulders, :length, :neck_width, :neck_depth, :upper_arm, :cuff, :sleeve] {
+    for measure in [
+      Measure.chest,
+      :armhole,
+      :shoulders,
+      :length,
+      :neck_width,
+      :neck_depth,
+      :upper_arm,
+      :cuff,
+      :sleeve,
+    ] {
       (least, most) = room_for(changed, size, measure)
       figure = match dice.below(4) {
         0 => least

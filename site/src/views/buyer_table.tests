@@ -1,0 +1,147 @@
+import test_tabs { BrowserTab, css, open_tab }
+import ../steps { buyers_figures, offers, open_spec, spec_cell, type_cell, verdicts }
+
+with test_tabs
+
+const tolerance = "Tolerance, ±"
+const clashing = "Can't be knitted"
+
+fn faint_figure(tab: BrowserTab, measure: Measure, heading: Str) -> Text {
+  tab.texts(css("{spec_cell(tab, measure, heading)} .own")).join(" ")
+}
+
+fn marked(tab: BrowserTab) -> List<Text> { tab.texts(css(".clash + .figure")) }
+
+test "the table has a line for each measurement, and a column for each size in the range" {
+  tab = open_spec()
+  tab.type("Smallest", "M")
+  tab.type("Largest", "L")
+  expect tab.texts(css(".buyer-table th")) == ["In cm", "M", "L", tolerance]
+  expect tab.texts(css(".buyer-table td:first-child"))[..4]
+    == ["Chest", "Body length", "Shoulders (unused)", "Armhole depth"]
+  expect tab.texts(css(".own")).chunks(3).map(it => it.join(" ")) == [
+    "104.0 112.0 3.0", "62.0 64.0 3.0", "40.0 42.0 3.0", "23.0 24.5 3.0", "17.0 17.5 3.0",
+    "8.5 8.7 3.0", "35.5 38.0 3.0", "21.0 22.0 3.0", "45.0 46.0 3.0",
+  ]
+  expect tab.has_text(css("main"), "Shoulders count only with a set-in sleeve.")
+  tab.click("Set-in")
+  expect tab.texts(css(".buyer-table td:first-child"))[2] == "Shoulders"
+}
+
+test "figures stay through a change of shape or range, a reload and a link" {
+  set_time_limit(120s)
+  tab = open_spec()
+  tab.type("Largest", "L")
+  type_cell(tab, :chest, "M", "108")
+  type_cell(tab, :chest, "L", "119")
+  type_cell(tab, :length, "M", "65,5")
+  figures: List<Text> = ["108.0", "119.0", "65.5"]
+  expect buyers_figures(tab) == figures and verdicts(tab) == List.filled(4, "Fits")
+  expect faint_figure(tab, :upper_arm, "M") == "35.5"
+  tab.click("Oversized")
+  expect buyers_figures(tab) == figures and faint_figure(tab, :upper_arm, "M") == "40.5"
+  expect tab.texts(css(".sizes .chest"))[2] == "109.1 cm"
+
+  tab.type("Largest", "S")
+  expect buyers_figures(tab) == []
+  tab.reload()
+  tab.type("Largest", "L")
+  for control in ["Buyer's spec", "Copy link"] { tab.click(control) }
+  expect buyers_figures(tab) == figures
+  (_, query) = (tab.copied() else "").cut('=')
+  receiver = open_tab("/?design=" + (query else ""), browser: "colleague")
+  receiver.click("Buyer's spec")
+  expect buyers_figures(receiver) == figures
+}
+
+test "a tolerance counts in every size until its cell is emptied" {
+  set_time_limit(120s)
+  tab = open_spec()
+  usual = verdicts(tab)
+  type_cell(tab, :neck_width, tolerance, "0.3")
+  expect verdicts(tab) == ["Out of tolerance"] + usual[1..6].list() + ["Out of tolerance"]
+  type_cell(tab, :neck_width, tolerance, "")
+  expect verdicts(tab) == usual and buyers_figures(tab) == []
+  type_cell(tab, :chest, tolerance, "2")
+  expect verdicts(tab)[1..4] == List.filled(3, "Motif doesn't fit") and verdicts(tab)[4] == "Fits"
+  for control in ["Garment", "Size S"] { tab.click(control) }
+  expect tab.count(css(".remedies")) == 1 and not offers(tab).any(it => it.starts_with("Allow"))
+}
+
+test "what isn't a figure within the limits is refused, and the page says what's allowed" {
+  set_time_limit(120s)
+  tab = open_spec()
+  type_cell(tab, :chest, "M", "108")
+  type_cell(tab, :chest, "M", each("104.25", "49.9", "big"))
+  expect tab.is_visible("M's chest must be 50 to 200 cm, with one decimal at most.")
+  type_cell(tab, :cuff, tolerance, "0")
+  expect tab.is_visible("The tolerance for cuff must be 0.1 to 10 cm, with one decimal at most.")
+  expect buyers_figures(tab) == ["108.0"]
+  tab.press("ctrl+z")
+  expect buyers_figures(tab) == [] and tab.is_disabled("Undo")
+}
+
+test "figures that clash are kept, and their cells are marked" {
+  set_time_limit(120s)
+  tab = open_spec()
+  type_cell(tab, :cuff, "L", "38.1")
+  expect verdicts(tab)[3] == clashing and marked(tab) == ["38.0", "38.1"]
+  expect tab.is_visible("The cuff, 38.1 cm, is wider than the upper arm, 38.0 cm.")
+  type_cell(tab, :cuff, "L", "38.0")
+  expect verdicts(tab)[3] == "Fits" and marked(tab) == []
+}
+
+test "shoulders count only with a set-in sleeve" {
+  set_time_limit(120s)
+  tab = open_spec()
+  tab.click("Set-in")
+  type_cell(tab, :shoulders, "L", "54.6")
+  expect verdicts(tab)[3] == clashing and marked(tab) == ["112.0", "54.6"]
+  expect tab.is_visible(
+    "The shoulders, 54.6 cm, are wider than half the knitted chest of 109.1 cm."
+  )
+  tab.click("Raglan")
+  expect verdicts(tab)[3] == "Fits" and marked(tab) == []
+  tab.click("Set-in")
+  expect verdicts(tab)[3] == clashing
+  type_cell(tab, :shoulders, "L", "54.5")
+  expect verdicts(tab)[3] == "Fits"
+}
+
+test "a drop sleeve's own upper arm follows the buyer's armhole" {
+  set_time_limit(120s)
+  tab = open_spec()
+  tab.click("Drop")
+  type_cell(tab, :armhole, "L", "25")
+  expect (faint_figure(tab, :upper_arm, "L"), faint_figure(tab, :cuff, "L")) == ("50.0", "22.0")
+  tab.click("Garment")
+  expect tab.texts(css(".measurements td"))[20..24] == ["Upper arm", "50.0", "50.0", "0.0"]
+  expect tab.is_visible("L: Fits")
+  tab.click("Buyer's spec")
+  type_cell(tab, :upper_arm, "L", "48")
+  expect verdicts(tab)[3] == clashing and marked(tab) == ["25.0", "48.0"]
+}
+
+test "a figure that's being typed in one tab doesn't wipe out another tab's" {
+  set_time_limit(120s)
+  (first, second) = (open_spec(), open_spec())
+  first.click(css(spec_cell(first, :chest, "M")))
+  for key in ["1", "0"] { first.press(key) }
+  type_cell(second, :chest, "L", "119")
+  for key in ["8", "enter"] { first.press(key) }
+  expect buyers_figures(first) == ["108.0", "119.0"]
+    and buyers_figures(second) == ["108.0", "119.0"]
+}
+
+test "the keys reach every cell on a phone, and nothing moves while one is open" {
+  set_time_limit(120s)
+  tab = open_spec()
+  tab.resize(390, 800)
+  tab.click(css(spec_cell(tab, :chest, "XS")))
+  below = tab.bounding_box(css(spec_cell(tab, :length, "XS")))
+  for key in ["down", "down", "up", "up", "9"] { tab.press(key) }
+  expect (tab.bounding_box(css(spec_cell(tab, :length, "XS"))).y - below.y).abs() < 1.0
+  for key in ["escape", "end"] { tab.press(key) }
+  last = tab.bounding_box(css(spec_cell(tab, :chest, tolerance)))
+  expect last.x + last.width <= 390.0 and buyers_figures(tab) == []
+}
