@@ -2,7 +2,7 @@
 import json { Json }
 import storage
 import extra/undo { History }
-import ./rules/buyer_spec { Cell, Refusal }
+import ./rules/buyer_spec { BuyerSpec, Refusal }
 import ./rules/design { Design }
 import ./rules/library
 import ./rules/motif { Motif }
@@ -57,10 +57,10 @@ pub fn drag(control: Str, make_change: fn(edit Design)) {
 
 pub fn end_drag() { @dragged = none }
 
-// Fills cells of the buyer's spec as one step to undo, unless any is refused.
-pub fn fill(entries: [(Cell, Text)]) -> List<Refusal> {
+// Changes the buyer's spec as one step to undo, and returns what was refused.
+pub fn change_spec(make_change: fn(edit BuyerSpec) -> List<Refusal>) -> List<Refusal> {
   var buyer = copy @design.buyer
-  refusals = buyer.fill(entries)
+  refusals = make_change(edit buyer)
   change(it => it.buyer = buyer)
   refusals
 }

@@ -40,6 +40,9 @@ pub fn complaint(refusal: Refusal) -> Text {
       (least, most) = cell.limits()
       "{name} must be {cm(least).replace(".0", "")} to {cm(most).replace(".0", "")} cm, with one decimal at most."
     }
+    :over_the_names => "The first cell of each line falls outside the table, on the names of the measurements. Choose a cell to the right of those."
+    :too_wide(line, cell) => "Line {line} of the paste falls outside the table from cell {cell} on, past the tolerance column."
+    :too_long(line) => "The paste falls outside the table from line {line} on, below the sleeve seam."
   }
 }
 

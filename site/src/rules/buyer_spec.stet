@@ -72,7 +72,13 @@ pub fn BuyerSpec.enter(edit self, cell: Cell, text: Str) -> Bool {
   true
 }
 
-pub type Refusal = not_allowed(Cell)
+// `line` and `cell` count from 1, in what was pasted, and are the first that fall outside the
+// table.
+pub type Refusal =
+  | not_allowed(Cell)
+  | over_the_names
+  | too_wide(line: Int, cell: Int)
+  | too_long(line: Int)
 
 // Enters all of these, or else none of them, and returns the refusals.
 pub fn BuyerSpec.fill(edit self, entries: [(Cell, Text)]) -> List<Refusal> {
@@ -84,6 +90,39 @@ pub fn BuyerSpec.fill(edit self, entries: [(Cell, Text)]) -> List<Refusal> {
     if not filled.enter(cell, text) { refusals.push(:not_allowed(cell)) }
   }
 
+  if refusals.is_empty() { self = filled }
+  refusals
+}
+
+// Fills rightward and downward from the line of `top`, where `columns` are those from the current
+// one on. If any cell is refused or falls outside the table, nothing changes.
+pub fn BuyerSpec.paste(
+  edit self,
+  lines: [List<Text>],
+  top: Measure,
+  columns: [Column],
+) -> List<Refusal> {
+  claim never panics
+  claim result.is_empty() or identical(self, old self)
+  claim if result.is_empty() {
+    Int(top) + lines.size <= Measure.all.size and every line in lines { line.size <= columns.size }
+  }
+
+  var entries = List<(Cell, Text)>(), outside = List<Refusal>()
+  for down, line in lines {
+    measure = Measure.all.get(Int(top) + down) else {
+      outside.push(:too_long(down + 1))
+      break
+    }
+
+    if line.size > columns.size { outside.push(:too_wide(down + 1, columns.size + 1)) }
+    for across in 0..min(line.size, columns.size) {
+      entries.push((Cell { measure, column: columns[across] }, line[across]))
+    }
+  }
+
+  var filled = copy self
+  refusals = filled.fill(entries) + outside
   if refusals.is_empty() { self = filled }
   refusals
 }

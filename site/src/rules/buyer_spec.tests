@@ -1,4 +1,6 @@
+import random
 import ./design { Design }
+import ./samples { with_any_figures }
 
 test read_figure {
   "108"                    => 108
@@ -54,5 +56,57 @@ test "a table is kept with its design, and one that's outside the limits can't b
   expect json.try_decode<Design>(saved) == design
   for (good, bad) in [("38.1", "70.1"), ("38.1", "38.15"), ("2.5", "10.5"), ("cuff", "hood")] {
     expect json.try_decode<Design>(saved.replace(good, bad)) is none
+  }
+}
+
+type Pasted = blank | lowest | highest | word
+
+fn Pasted.text(self, cell: Cell) -> Text {
+  match self {
+    :blank => ""
+    :lowest => "{Tenths.units(cell.limits().0)}"
+    :highest => "{cell.limits().1 / 10},0"
+    :word => "n/a"
+  }
+}
+
+test "a paste fills just the cells that it lies over, or else none" (
+  top: Measure,
+  has_words: Bool,
+  seed: u16,
+) {
+  columns: List<Column> = [:size(:l), :size(:xl), :tolerance]
+  before = with_any_figures(Design {}, seed).buyer
+  var dice = random.new(seed), lines = List<List<Text>>(), wanted = Map<Cell, Pasted>(), fits = true
+  for down in 0..1 + dice.below(4) {
+    lines.push([])
+    for across in 0..if dice.below(8) == 0 { 4 } else { 1 + dice.below(3) } {
+      pasted = Pasted.all[dice.below(if has_words { 4 } else { 3 })]
+      if Int(top) + down > 8 or across > 2 {
+        fits = false
+        lines[down].push("")
+        continue
+      }
+
+      cell = Cell { measure: Measure.all[Int(top) + down], column: columns[across] }
+      lines[down].push(pasted.text(cell))
+      wanted[cell] = pasted
+    }
+  }
+
+  var table = copy before
+  refusals = table.paste(lines, top, columns)
+  expect refusals.any(it => it is not :not_allowed(_)) == not fits
+  for measure in Measure.all {
+    for column in BodySize.all.map(it => Column.size(it)) + [Column.tolerance] {
+      cell = Cell { measure, column }
+      expect refusals.has(:not_allowed(cell)) == (wanted.get(cell) == :word)
+      expect table.get(cell)?.units == match wanted.get(cell) {
+        some(:blank) if refusals.is_empty() => none
+        some(:lowest) if refusals.is_empty() => cell.limits().0
+        some(:highest) if refusals.is_empty() => cell.limits().1
+        else => before.get(cell)?.units
+      }
+    }
   }
 }

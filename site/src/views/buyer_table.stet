@@ -2,9 +2,10 @@
 import fields
 import icons { Icon }
 import extra/data_table
+import extra/data_table/clipboard_text
 import extra/data_table/grid
 import widgets/toasts
-import ../rules/buyer_spec { Cell, Column }
+import ../rules/buyer_spec { Cell, Column, Refusal }
 import ../rules/design { Design }
 import ../rules/sizes { BodySize, Measure }
 import ../studio
@@ -34,11 +35,12 @@ fn line_for(design: Design, measure: Measure) -> Line {
   Line { measure, xs, s, m, l, xl, xxl, xxxl, tolerance }
 }
 
+fn column_named(field: Str) -> Column {
+  BodySize.from_name(field).map(it => Column.size(it)) else :tolerance
+}
+
 fn cell_at(line: Line, field: Str) -> Cell {
-  Cell {
-    measure: line.measure,
-    column: BodySize.from_name(field).map(it => Column.size(it)) else :tolerance,
-  }
+  Cell { measure: line.measure, column: column_named(field) }
 }
 
 fn column(field: Str, label: Str, width: data_table.Width) -> data_table.Column {
@@ -50,14 +52,17 @@ pub view BuyerTable() {
     <Grid/>
     <p class="muted">
       "Figures are finished centimeters, and a faint one is the page's own. "
+      "Type over a cell, or paste cells from a spreadsheet. "
       "Shoulders count only with a set-in sleeve."
     </p>
     <div><AllClashes/></div>
   </div>
 }
 
-// grid.Grid would say that it had changed cells that were refused, so this has its own frame.
+// grid.Grid would say that it had changed cells that were refused, and not which cells of a paste
+// fall outside it. So this puts a frame of its own round the grid's cursor and rows.
 view Grid() {
+  var refused_paste = List<Refusal>()
   live lines = Measure.all.map(measure => line_for(studio.design, measure))
   live columns = [column("measure", "In cm", 140)]
     + studio.design.sizes().map(size => column(size.name, size.label, 72))
@@ -72,7 +77,33 @@ view Grid() {
         field => (cell_at(change.after, field), @table.cell_text(change.after, field))
       )
     )
-    for refusal in studio.fill(entries) { toasts.show(complaint(refusal), kind: :error) }
+    for refusal in studio.change_spec(it => it.fill(entries)) {
+      toasts.show(complaint(refusal), kind: :error)
+    }
+  }
+
+  fn paste(event: TextEvent) {
+    corner = @cursor.block else return
+
+    // Part of a figure goes into the cell that's open, but a spreadsheet's cells never do.
+    is_cells = event.text.has('\t') or event.text.has('\n')
+    if event.text.is_empty() or (event.in_text_field and not is_cells) { return }
+    event.prevent_default()
+    @cursor.cancel()
+    room = @columns[corner.left..].map(it => column_named(it.field))
+    @refused_paste = if corner.left == 0 {
+      [:over_the_names]
+    } else {
+      studio.change_spec(
+        it => it.paste(clipboard_text.read(event.text), Measure.all[corner.top], room)
+      )
+    }
+  }
+
+  task forget_refusals {
+    restart on studio.design
+
+    @refused_paste = []
   }
 
   <div
@@ -89,6 +120,7 @@ view Grid() {
       aria-multiselectable="true"
       aria-activedescendant={@cursor.cell.map(cell => @cursor.id_of(cell))}
       on.keydown={_ = @cursor.press(event)}
+      on.paste={paste(event)}
       on.pointerup={@cursor.end_drag()}
     >
       <thead>
@@ -108,6 +140,14 @@ view Grid() {
       </tbody>
     </table>
   </div>
+  if not @refused_paste.is_empty() {
+    <div class="alert danger refusals" role="alert">
+      <div>
+        <strong>"Nothing was pasted."</strong>
+        for at, refusal in @refused_paste key at { <p>{complaint(refusal)}</p> }
+      </div>
+    </div>
+  }
 }
 
 view Contents(line: Line, field: Text) {

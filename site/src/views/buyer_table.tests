@@ -1,5 +1,9 @@
-import test_tabs { BrowserTab, css, open_tab }
-import ../steps { buyers_figures, offers, open_spec, spec_cell, type_cell, verdicts }
+import json
+import test_tabs { BrowserTab, css, open_tab, wait }
+import ../drawing/flat_lay
+import ../drawing/point { Point }
+import ../rules/sweater { Sweater }
+import ../steps { buyers_figures, offers, open_spec, spec_cell, type_cell, verdicts, yarn_painted }
 
 with test_tabs
 
@@ -144,4 +148,98 @@ test "the keys reach every cell on a phone, and nothing moves while one is open"
   for key in ["escape", "end"] { tab.press(key) }
   last = tab.bounding_box(css(spec_cell(tab, :chest, tolerance)))
   expect last.x + last.width <= 390.0 and buyers_figures(tab) == []
+}
+
+fn open_s_to_l() -> BrowserTab {
+  tab = open_spec()
+  tab.type("Smallest", "S")
+  tab.type("Largest", "L")
+  tab
+}
+
+fn paste_on(tab: BrowserTab, measure: Measure, heading: Str, text: Str) {
+  tab.click(css(spec_cell(tab, measure, heading)))
+  tab.paste("Buyer's measurements", text)
+}
+
+fn refusals(tab: BrowserTab) -> List<Text> { tab.texts(css(".refusals p")) }
+
+test "a paste fills rightward and downward, as one step to undo" {
+  set_time_limit(120s)
+  tab = open_s_to_l()
+  end = each("\n", "\r\n")
+  paste_on(tab, :chest, "S", "88\t98.5\t109{end}59\t\t63{end}")
+  expect buyers_figures(tab) == ["88.0", "98.5", "109.0", "59.0", "63.0"]
+  expect verdicts(tab) == List.filled(3, "Fits")
+  tab.click("All sizes")
+  expect tab.texts(css(".entry > :first-child"))[3..9]
+    == ["87.3", "98.2", "109.1", "59.0", "62.0", "63.0"]
+  for control in ["Buyer's spec", "Undo"] { tab.click(control) }
+  expect buyers_figures(tab) == [] and tab.count(css(".sizes button")) == 3
+
+  paste_on(tab, :chest, "S", "88\t98.5\t109{end}59\t\t630{end}")
+  expect buyers_figures(tab) == [] and not tab.is_disabled("Redo")
+  expect refusals(tab) == ["L's body length must be 30 to 110 cm, with one decimal at most."]
+  tab.click("Redo")
+  expect refusals(tab) == []
+}
+
+test "a paste runs on into the tolerance column, and a blank empties its cell" {
+  set_time_limit(120s)
+  tab = open_s_to_l()
+  paste_on(tab, :cuff, "L", "22\t0,5\n46\t1")
+  expect buyers_figures(tab) == ["22.0", "0.5", "46.0", "1.0"]
+  paste_on(tab, :cuff, "L", "\n45\t\n")
+  expect buyers_figures(tab) == ["0.5", "45.0"]
+  paste_on(tab, :sleeve, "L", "\r\n")
+  expect buyers_figures(tab) == ["0.5"]
+}
+
+test "a paste that falls outside the table changes nothing, and the page says where" {
+  set_time_limit(120s)
+  tab = open_s_to_l()
+  paste_on(tab, :cuff, "L", "22\t1\t1\n460\n1\n1\n")
+  expect refusals(tab) == [
+    "L's sleeve seam must be 5 to 70 cm, with one decimal at most.",
+    "Line 1 of the paste falls outside the table from cell 3 on, past the tolerance column.",
+    "The paste falls outside the table from line 3 on, below the sleeve seam.",
+  ]
+  paste_on(tab, :chest, "In cm", "88\t98\n")
+  expect refusals(tab).size == 1 and refusals(tab)[0].contains("on the names of the measurements")
+  expect buyers_figures(tab) == []
+}
+
+test "a spreadsheet's cells can be pasted on a cell that's open, and so can part of a figure" {
+  set_time_limit(120s)
+  tab = open_s_to_l()
+  tab.click(css(spec_cell(tab, :chest, "M")))
+  tab.press("1")
+  tab.paste(css(".buyer-table input"), "08")
+  tab.press("enter")
+  tab.press("6")
+  tab.paste(css(".buyer-table input"), "61\t63\n")
+  expect buyers_figures(tab) == ["108.0", "61.0", "63.0"]
+  tab.press("ctrl+z")
+  expect buyers_figures(tab) == ["108.0"]
+}
+
+test "a child's column can be pasted, and is drawn whole" {
+  set_time_limit(120s)
+  tab = open_spec()
+  tab.type("Largest", "XS")
+  paste_on(tab, :chest, "XS", "66\n42\n26\n15\n14\n6\n25\n15\n30\n")
+  expect verdicts(tab) == ["Fits"] and tab.texts(css(".sizes .chest")) == ["65.5 cm"]
+  tab.click("Row by row")
+  expect tab.texts(css(".account b"))[0] == "73" and tab.is_visible("Cast-on, with 118 rows to go")
+
+  tab.click("Garment")
+  wait(1s)
+  design = json.decode<Design>(tab.stored(:local, "design") else "")
+  frame = flat_lay.scene(design, Sweater(design, :xs), false).frame
+
+  // These are the hem, both cuffs and the neckband, and then beside, below and above them.
+  knitted = [Point(0.0, -235.0), Point(290.0, -240.0), Point(-290.0, -240.0), Point(0.0, 125.0)]
+  bare = [Point(205.0, -235.0), Point(0.0, -255.0), Point(0.0, 200.0)]
+  expect knitted.map(it => yarn_painted(tab, "#sweater", frame, it)) == List.filled(4, "A")
+  expect bare.map(it => yarn_painted(tab, "#sweater", frame, it)) == List.filled(3, "-")
 }
