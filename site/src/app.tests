@@ -184,3 +184,18 @@ test "two sizes whose chests are out of order name each other, until the range l
   tab.type("Smallest", "S")
   expect verdicts(tab)[0] == "Fits"
 }
+
+test "Garment shows which figures are the buyer's, and each tolerance from the table" {
+  design = with_cell(Design {}, :chest, :size(:l), "119")
+  tab = open_design(with_cell(design, :neck_width, :tolerance, "0.1"))
+  lines = tab.texts(css(".measurements td")).chunks(4).map(cells => cells.join(" | "))
+  expect lines[..4] == [
+    "Chest | buyer's 119.0 | 120.0 | +1.0",
+    "Body length | 64.0 | 64.0 | 0.0",
+    "Armhole depth | 24.5 | 24.7 | +0.2",
+    "Neck width ±0.1 | 17.5 | 17.3 | −0.2",
+  ]
+  expect tab.has_text(css(".size-verdict"), "Neck width: −0.2 cm is outside ±0.1 cm.")
+  tab.click("Size S")
+  expect tab.count(css(".buyers")) == 0
+}

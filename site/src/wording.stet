@@ -17,6 +17,12 @@ pub fn signed_cm(millimeters: Int) -> Text {
   "{sign}{cm(millimeters.abs())}"
 }
 
+// A measurement's name, with its tolerance if the buyer's spec gives one.
+pub fn title_of(design: Design, measure: Measure) -> Text {
+  allowed = design.buyer.tolerances.get(measure).map(it => " ±{it}") else ""
+  "{measure.label}{allowed}"
+}
+
 pub fn account(ledger: Ledger) -> Text {
   "{ledger.starting} + {ledger.increases} − {ledger.decreases} = {ledger.finishing}"
 }

@@ -7,18 +7,18 @@ import ../rules/outcome { Outcome }
 import ../rules/report { Report }
 import ../rules/sweater { Piece }
 import ../studio
-import ../wording { account, cm, signed_cm, verdict }
+import ../wording { account, cm, signed_cm, title_of, verdict }
 import ./clashes { AllClashes }
 
-// What one size has on one line of the table.
-pub data Entry { figure: Text, detail: Text = "", is_flagged: Bool = false }
+// What one size has on one line of the table. `buyers` is the buyer's figure, in millimeters.
+pub data Entry { figure: Text, detail: Text = "", buyers: Int? = none, is_flagged: Bool = false }
 
 pub data Line { title: Text, place: Int }
 pub Line is fields.Fields
 
 fn titles(design: Design) -> List<Text> {
   motif: List<Text> = if design.pattern.motif.is_blank() { [] } else { ["Motif"] }
-  motif + design.cut.measures().map(it => "{it.label}") + Piece.all.map(it => "{it.label}")
+  motif + design.cut.measures().map(it => title_of(design, it)) + Piece.all.map(it => "{it.label}")
 }
 
 // There's one for each title.
@@ -31,6 +31,7 @@ fn entries(design: Design, outcome: Outcome) -> List<Entry> {
   measured = report.readings.map(reading => Entry {
     figure: cm(reading.knitted),
     detail: signed_cm(reading.difference()),
+    buyers: design.buyer.figure(outcome.size, reading.measure),
     is_flagged: report.misses.has(reading)
       or (reading.measure == :chest and report.is_chest_misgraded()),
   })
@@ -75,6 +76,7 @@ pub view Grading() {
         >
           <span>{shown.figure}</span> " " <small>{shown.detail}</small>
         </span>
+        if shown.buyers is some(given) { <small class="buyers">"buyer's {cm(given)}"</small> }
       } else {
         {line.title}
       }

@@ -1,9 +1,9 @@
 import json
 import test_tabs { BrowserTab, css, open_tab }
 import ../rules/motif { Motif }
-import ../rules/samples { easy_design }
+import ../rules/samples { easy_design, with_cell }
 import ../rules/sizes { Cut }
-import ../steps { open_easy_design }
+import ../steps { open_design, open_easy_design }
 
 with test_tabs
 
@@ -48,4 +48,14 @@ test "lines come and go with the motif and the shoulders" {
   tab.click("Set-in")
   expect lines(tab)[0] == "Chest | 112.0 0.0 | 122.0 0.0"
   expect lines(tab)[2] == "Shoulders | 42.0 0.0 | 45.0 +0.5"
+}
+
+test "the buyer's figures and tolerances are shown, and no others are called the buyer's" {
+  var design = Design { ..easy_design(Cut {}), smallest: :l, largest: :xl }
+  design = with_cell(with_cell(design, :length, :size(:xl), "70.3"), :chest, :tolerance, "2")
+  tab = open_design(with_cell(design, :shoulders, :size(:l), "42"))
+  tab.click("All sizes")
+  expect lines(tab)[1..3]
+    == ["Chest ±2.0 | 112.0 0.0 | 120.0 −2.0", "Body length | 64.1 +0.1 | 70.5 +0.2 buyer's 70.3"]
+  expect tab.count(css(".buyers")) == 1
 }

@@ -1,21 +1,23 @@
 // How the size on show compares with what was intended.
 import fields
 import extra/data_table
+import ../rules/design { Design }
 import ../rules/remedies
 import ../rules/report { Report }
 import ../studio
-import ../wording { advice, chest_warnings, cm, explanation, knitted_verdict, signed_cm }
+import ../wording { advice, chest_warnings, cm, explanation, knitted_verdict, signed_cm, title_of }
 
-pub data Line { measure: Text, intended: Text, knitted: Text, difference: Text, is_miss: Bool }
+pub data Line { measure: Text, intended: Text, knitted: Text, difference: Text, is_miss: Bool, is_buyers: Bool }
 pub Line is fields.Fields
 
-fn lines(report: Report) -> List<Line> {
+fn lines(design: Design, report: Report) -> List<Line> {
   report.readings.map(reading => Line {
-    measure: reading.measure.label,
+    measure: title_of(design, reading.measure),
     intended: cm(reading.intended),
     knitted: cm(reading.knitted),
     difference: signed_cm(reading.difference()),
     is_miss: report.misses.has(reading),
+    is_buyers: design.buyer.figure(report.sweater.size, reading.measure) is not none,
   })
 }
 
@@ -26,10 +28,11 @@ pub view Measurements(report: Report) {
     data_table.column("knitted", "Knitted", sortable: false, numeric: true),
     data_table.column("difference", "Out by", sortable: false, numeric: true),
   ]
-  live table = data_table.table(lines(report), line => line.measure, @columns)
+  live table = data_table.table(lines(studio.design, report), line => line.measure, @columns)
 
   <data_table.Table table={@table} label="Measurements" cards={false} class="measurements">
     view cell(line, field) {
+      if field == "intended" and line.is_buyers { <small class="buyers">"buyer's "</small> }
       <span class.flagged={line.is_miss}>{@table.cell_text(line, field)}</span>
     }
   </data_table.Table>
