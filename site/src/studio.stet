@@ -82,6 +82,14 @@ pub fn replace_chart(motif: Motif) -> Bool {
   true
 }
 
+// The design is set aside first. If there's no room to save it, the spec stays, and this returns
+// false.
+pub fn clear_spec() -> Bool {
+  if not put_open_design_aside() { return false }
+  change(it => it.buyer = BuyerSpec {})
+  true
+}
+
 // Returns false if the design couldn't be saved, and then doesn't list it as though it had been.
 fn put_open_design_aside() -> Bool {
   was_listed = @set_aside.has(@design)

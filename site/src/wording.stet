@@ -35,6 +35,13 @@ pub fn advice(remedy: Remedy) -> Text {
   }
 }
 
+pub fn spec_summary(design: Design) -> Text {
+  filled = design.buyer.filled_cells()
+  hidden = design.buyer.figures.count((place, _) => not design.sizes().has(place.0))
+  outside = if hidden > 0 { ", {hidden} of them outside the range of sizes" } else { "" }
+  "The buyer's spec has {filled.with_noun("cell", "cells")} filled{outside}."
+}
+
 pub fn complaint(refusal: Refusal) -> Text {
   match refusal {
     :not_allowed(cell) => {
@@ -48,7 +55,8 @@ pub fn complaint(refusal: Refusal) -> Text {
     }
     :over_the_names => "The first cell of each line falls outside the table, on the names of the measurements. Choose a cell to the right of those."
     :too_wide(line, cell) => "Line {line} of the paste falls outside the table from cell {cell} on, past the tolerance column."
-    :too_long(line) => "The paste falls outside the table from line {line} on, below the sleeve seam."
+    :too_long(line) =>
+      "The paste falls outside the table from line {line} on, below the sleeve seam."
   }
 }
 

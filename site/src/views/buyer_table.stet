@@ -47,6 +47,12 @@ fn column(field: Str, label: Str, width: data_table.Width) -> data_table.Column 
   data_table.column(field, label, sortable: false, width: width, numeric: field != "measure")
 }
 
+fn clear_spec() {
+  if not studio.clear_spec() {
+    toasts.show("There's no room to set your design aside, so its spec was kept.", kind: :error)
+  }
+}
+
 pub view BuyerTable() {
   <div class="stack">
     <Grid/>
@@ -55,6 +61,15 @@ pub view BuyerTable() {
       "Type over a cell, or paste cells from a spreadsheet. "
       "Shoulders count only with a set-in sleeve."
     </p>
+    <div>
+      <button
+        type="button"
+        disabled={studio.design.buyer.filled_cells() == 0}
+        on.click={clear_spec()}
+      >
+        "Clear the spec"
+      </button>
+    </div>
     <div><AllClashes/></div>
   </div>
 }

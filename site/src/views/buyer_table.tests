@@ -243,3 +243,56 @@ test "a child's column can be pasted, and is drawn whole" {
   expect knitted.map(it => yarn_painted(tab, "#sweater", frame, it)) == List.filled(4, "A")
   expect bare.map(it => yarn_painted(tab, "#sweater", frame, it)) == List.filled(3, "-")
 }
+
+test "the side bar counts every cell that's filled" {
+  set_time_limit(120s)
+  tab = open_spec()
+  expect tab.texts(css("aside .filled-cells")) == ["The buyer's spec has 0 cells filled."]
+  paste_on(tab, :chest, "3XL", "140\t2\n70")
+  expect tab.is_visible("The buyer's spec has 3 cells filled.")
+  tab.type("Largest", "L")
+  expect tab.is_visible(
+    "The buyer's spec has 3 cells filled, 2 of them outside the range of sizes."
+  )
+}
+
+test "a spec that's cleared can be brought back after a reload" {
+  set_time_limit(120s)
+  tab = open_spec()
+  expect tab.is_disabled("Clear the spec")
+  type_cell(tab, :chest, "S", "76")
+  type_cell(tab, :cuff, "XS", "19")
+  type_cell(tab, :cuff, tolerance, "1")
+  tab.type("Smallest", "S")
+  tab.click("Clear the spec")
+  tab.reload()
+  expect tab.texts(css(".sizes .chest"))[0] == "98.2 cm"
+  expect tab.is_visible("The buyer's spec has 0 cells filled.")
+  expect tab.texts(css(".kept")) == ["Classic, Crew, Raglan, buyer's spec"]
+  for control in ["Classic, Crew, Raglan, buyer's spec", "Buyer's spec"] { tab.click(control) }
+  expect buyers_figures(tab) == ["76.0", "1.0"] and tab.texts(css(".sizes .chest"))[0] == "76.4 cm"
+}
+
+test "a spec stays if there's no room to set it aside, and clearing it can be undone" {
+  set_time_limit(120s)
+  tab = open_spec()
+  type_cell(tab, :chest, "S", "76")
+  tab.set_storage_full(true)
+  tab.click("Clear the spec")
+  expect tab.is_visible("There's no room to set your design aside, so its spec was kept.")
+  expect buyers_figures(tab) == ["76.0"] and tab.count(css(".kept")) == 0
+  tab.set_storage_full(false)
+  tab.click("Clear the spec")
+  expect buyers_figures(tab) == []
+  tab.click("Undo")
+  expect buyers_figures(tab) == ["76.0"]
+}
+
+test "a link sets aside a design that has nothing of its own but a spec" {
+  set_time_limit(120s)
+  tab = open_spec()
+  type_cell(tab, :chest, "S", "76")
+  tab.visit("/?design=" + `{"tolerance":2.0}`.percent_encode())
+  expect tab.is_visible("The buyer's spec has 0 cells filled.")
+  expect tab.texts(css(".kept")) == ["Classic, Crew, Raglan, buyer's spec"]
+}

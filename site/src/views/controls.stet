@@ -5,6 +5,7 @@ import ../rules/motif { Motif, Yarn }
 import ../rules/pattern { Placement, max_spacing, max_stripe }
 import ../rules/sizes { BodyLength, BodySize, Fit, Neckline, SleeveLength, SleeveStyle }
 import ../studio { change }
+import ../wording { spec_summary }
 import ./chart_editor { ChartEditor }
 import ./fields { Choice, RowCount }
 import ./shelf { Shelf }
@@ -55,6 +56,7 @@ view ShapeControls() {
       chosen={Int(cut.sleeve_length)}
       on.choose={change(it => it.cut.sleeve_length = SleeveLength.all[value])}
     />
+    <small class="muted filled-cells">{spec_summary(studio.design)}</small>
   </section>
 }
 
@@ -210,7 +212,7 @@ view RangeControls() {
       />
     </label>
     <small class="muted">
-      "How far any measurement may be from what's intended, up to 10 cm. The chest uses this room to fit whole repeats."
+      "How far any measurement may be from what's intended, up to 10 cm, unless the buyer's spec says otherwise. The chest uses this room to fit whole repeats."
     </small>
   </section>
 }

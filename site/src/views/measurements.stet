@@ -7,7 +7,15 @@ import ../rules/report { Report }
 import ../studio
 import ../wording { advice, chest_warnings, cm, explanation, knitted_verdict, signed_cm, title_of }
 
-pub data Line { measure: Text, intended: Text, knitted: Text, difference: Text, is_miss: Bool, is_buyers: Bool }
+pub data Line {
+  measure: Text,
+  intended: Text,
+  knitted: Text,
+  difference: Text,
+  is_miss: Bool,
+  is_buyers: Bool,
+}
+
 pub Line is fields.Fields
 
 fn lines(design: Design, report: Report) -> List<Line> {

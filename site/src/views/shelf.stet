@@ -1,4 +1,4 @@
-// The designs that a link, a ready-made motif or another of them has replaced.
+// The designs that a link, a ready-made motif, clearing the spec or another of them has replaced.
 import icons { Icon }
 import widgets/toasts
 import ../rules/design { Design }
@@ -17,7 +17,8 @@ action discard(design: Design) {
 pub view Shelf() {
   <h2>"Set aside"</h2>
   for at, design in studio.set_aside key at {
-    title = "{design.cut.fit.label}, {design.cut.neckline.label}, {design.cut.sleeve.label}"
+    whose = if design.buyer.filled_cells() > 0 { ", buyer's spec" } else { "" }
+    title = "{design.cut.fit.label}, {design.cut.neckline.label}, {design.cut.sleeve.label}{whose}"
     <div class="kept">
       <button type="button" aria-pressed={design == studio.design} on.click={studio.open(design)}>
         <Swatch class="swatch" motif={design.pattern.motif} colorway={design.colors}/>
