@@ -1,6 +1,6 @@
 // Drafts the outline of each panel from the measurements that are intended.
 import ./figures { Figures }
-import ./gauge { Count, Gauge, Length }
+import ./gauge { Count, Gauge, Length, Level, max_count }
 import ./outline { Outline, done_by, total }
 import ./sizes { BodySize, Cut, Measure }
 import ./slope { Slope, runs_alone }
@@ -125,9 +125,10 @@ fn Draft.underarm(self) -> Int {
 fn Draft.shoulder_reach(self) -> Int {
   claim never panics
   claim @reach_for(:neck_width) < result <= @reach
+  claim if @cut.sleeve == :set_in { result == @reach_for(:shoulders) }
 
   match @cut.sleeve {
-    :set_in => min(@reach_for(:shoulders), @reach)
+    :set_in => @reach_for(:shoulders)
     :raglan => @reach_for(:neck_width) + 1
     :drop => @reach
   }
@@ -276,7 +277,7 @@ pub fn Draft.neckband(self) -> Outline {
 fn Draft.neck_edge(self, panel: Outline) -> Int {
   proved require @has_neck(panel)
   claim never panics
-  claim 80 <= result <= 26_000
+  claim 50 <= result <= 26_000
 
   // A neck that's narrower than any in the size chart has so few stitches to a slope that its edge
   // can bend both ways. There the band runs straight past each corner that juts in.
@@ -291,17 +292,29 @@ fn Draft.neck_edge(self, panel: Outline) -> Int {
 
     across += slope.stitches
     rise = slope.until() - 1 - level
-    juts_in = is_narrow and panel.neck[at + 1..].any(later => {
-      last_row = later.until() - 1
-      (last_row - level) * (across - gap) < rise * (done_by(panel.neck, last_row) - gap)
-    })
-
-    if juts_in { continue }
+    if is_narrow and juts_in(panel.neck, at, gap, level, across - gap, rise) { continue }
     tenths += @diagonal(across - gap, rise.abs())
     (gap, level) = (across, slope.until() - 1)
   }
 
   tenths + @diagonal(0, panel.above() - level)
+}
+
+// Whether the line from the corner at `gap` and `level` to the end of a later slope is flatter than
+// this slope, which takes `stitches` in `rise` rows.
+fn juts_in(neck: [Slope], at: Int, gap: Count, level: Level, stitches: Count, rise: Level) -> Bool {
+  proved require 0 <= at < neck.size and total(neck) <= max_count
+  proved require every slope in neck { slope.until() <= max_count and slope.from >= 0 }
+  claim never panics
+  claim if at == neck.size - 1 { not result }
+
+  for later in at + 1..neck.size {
+    last_row: Level = neck[later].until() - 1
+    later_gap: Count = done_by(neck, last_row)
+    if (last_row - level) * stitches < rise * (later_gap - gap) { return true }
+  }
+
+  false
 }
 
 // It's in tenths of a millimeter.

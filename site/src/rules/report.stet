@@ -107,6 +107,11 @@ pub fn Report.new(design: Design, size: BodySize) -> Report {
     if reading.measure == :chest { reading.knitted == design.gauge.width_of(round_chest) }
   }
 
+  // That's the chest that was foreseen, to find its clashes and to compare it with other sizes.
+  claim every reading in result.readings {
+    if reading.measure == :chest { reading.knitted == chest_of(design, width, size) }
+  }
+
   sweater = Sweater(design, size)
   readings = design.cut.measures().map(measure => Reading {
     measure,

@@ -132,6 +132,9 @@ pub fn fit_repeat(design: Design, width: Width, size: BodySize) -> RepeatFit {
 
 // What a size's chest will come to with a repeat of this width, found without knitting it.
 pub fn chest_of(design: Design, width: Width, size: BodySize) -> Int {
+  claim never panics
+  claim 0 <= result <= 10_000_000
+
   design.gauge.width_of(4 * fit_repeat(design, width, size).reach)
 }
 
@@ -140,6 +143,8 @@ pub fn clashes_of(design: Design, width: Width, size: BodySize) -> List<Clash> {
 }
 
 pub spec fn can_knit(design: Design, size: BodySize) -> Bool {
+  opaque
+
   Figures(design, size)
     .agree(design.cut, chest_of(design, design.pattern.motif.repeat_width(), size))
 }
