@@ -1,7 +1,7 @@
 import test_tabs { css, open_tab }
 import ./rules/design { Design }
 import ./rules/samples { with_cell }
-import ./steps { enter, offers, open_design, open_easy_design, verdicts }
+import ./steps { enter, offers, open_design, open_easy_design, spec_cell, verdicts }
 
 with test_tabs
 
@@ -198,4 +198,14 @@ test "Garment shows which figures are the buyer's, and each tolerance from the t
   expect tab.has_text(css(".size-verdict"), "Neck width: −0.2 cm is outside ±0.1 cm.")
   tab.click("Size S")
   expect tab.count(css(".buyers")) == 0
+}
+
+test "no figure is cut off by what the buyer's spec adds to it" {
+  set_time_limit(120s)
+  design = with_cell(with_cell(Design {}, :length, :size(:l), "105.5"), :armhole, :tolerance, "10")
+  tab = open_design(with_cell(design, :shoulders, :size(:xxxl), "70"))
+  expect not tab.overflows_horizontally(css(".measurements"))
+  for control in ["Set-in", "Buyer's spec"] { tab.click(control) }
+  expect not tab.overflows_horizontally(css(".buyer-table"))
+  expect not tab.overflows_horizontally(css(spec_cell(tab, :chest, "3XL")))
 }

@@ -80,7 +80,7 @@ view Grid() {
   var refused_paste = List<Refusal>()
   live lines = Measure.all.map(measure => line_for(studio.design, measure))
   live columns = [column("measure", "In cm", 140)]
-    + studio.design.sizes().map(size => column(size.name, size.label, 72))
+    + studio.design.sizes().map(size => column(size.name, size.label, 80))
     + [column("tolerance", "Tolerance, ±", 110)]
   live table = data_table.table(@lines, line => line.measure.name, @columns, is_paged: false)
   live cursor =
@@ -115,6 +115,12 @@ view Grid() {
     }
   }
 
+  // A phone has no key to open a cell with. The grid would drop what's typed when another cell is
+  // tapped, so a touch anywhere but in the field keeps it first.
+  fn open_by_touch(event: PointerEvent) {
+    if event.touch and @cursor.editing is none { @cursor.open() }
+  }
+
   task forget_refusals {
     restart on studio.design
 
@@ -136,6 +142,8 @@ view Grid() {
       aria-activedescendant={@cursor.cell.map(cell => @cursor.id_of(cell))}
       on.keydown={_ = @cursor.press(event)}
       on.paste={paste(event)}
+      on.click={open_by_touch(event)}
+      on.pointerdown={if event.touch { _ = @cursor.keep() }}
       on.pointerup={@cursor.end_drag()}
     >
       <thead>
@@ -149,7 +157,11 @@ view Grid() {
         for index in 0..@lines.size {
           row = @table.row_at(index) else continue
           <grid.GridRow table={@table} cursor={@cursor} index={index} row={row} cell={Contents}>
-            view editor(editing) { <grid.Editor cursor={@cursor} editing={editing}/> }
+            view editor(editing) {
+              <div on.pointerdown={event.stop_propagation()}>
+                <grid.Editor cursor={@cursor} editing={editing}/>
+              </div>
+            }
           </grid.GridRow>
         }
       </tbody>

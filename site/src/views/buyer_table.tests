@@ -1,9 +1,11 @@
 import json
-import test_tabs { BrowserTab, css, open_tab, wait }
+import test_tabs { BrowserTab, css, open_blank_tab, open_tab, wait }
 import ../drawing/flat_lay
 import ../drawing/point { Point }
 import ../rules/sweater { Sweater }
-import ../steps { buyers_figures, offers, open_spec, spec_cell, type_cell, verdicts, yarn_painted }
+import ../steps {
+  buyers_figures, enter, offers, open_spec, spec_cell, type_cell, verdicts, yarn_painted,
+}
 
 with test_tabs
 
@@ -124,6 +126,17 @@ test "a drop sleeve's own upper arm follows the buyer's armhole" {
   tab.click("Buyer's spec")
   type_cell(tab, :upper_arm, "L", "48")
   expect verdicts(tab)[3] == clashing and marked(tab) == ["25.0", "48.0"]
+}
+
+test "a figure is kept by clicking elsewhere too" {
+  set_time_limit(120s)
+  tab = open_spec()
+  tab.click(css(spec_cell(tab, :chest, "S")))
+  for key in ["9", "8"] { tab.press(key) }
+  tab.click(css(spec_cell(tab, :length, "S")))
+  for key in ["6", "1"] { tab.press(key) }
+  for control in ["All sizes", "Buyer's spec"] { tab.click(control) }
+  expect buyers_figures(tab) == ["98.0", "61.0"]
 }
 
 test "a figure that's being typed in one tab doesn't wipe out another tab's" {
@@ -295,4 +308,19 @@ test "a link sets aside a design that has nothing of its own but a spec" {
   tab.visit("/?design=" + `{"tolerance":2.0}`.percent_encode())
   expect tab.is_visible("The buyer's spec has 0 cells filled.")
   expect tab.texts(css(".kept")) == ["Classic, Crew, Raglan, buyer's spec"]
+}
+
+test "a cell can be opened by touch, and keeps its figure when another is tapped" {
+  set_time_limit(120s)
+  tab = open_blank_tab()
+  tab.add_touch_screen()
+  tab.visit("/")
+  tab.tap("Buyer's spec")
+  tab.tap(css(spec_cell(tab, :chest, "S")))
+  tab.type(css(".buyer-table input"), "98,5")
+  tab.tap(css(".buyer-table input"))
+  expect tab.value(css(".buyer-table input")) == "98,5"
+  tab.tap(css(spec_cell(tab, :length, "S")))
+  enter(tab, css(".buyer-table input"), "61")
+  expect buyers_figures(tab) == ["98.5", "61.0"]
 }

@@ -1,2 +1,2 @@
 .remedies { --gap: 0.4rem; margin-top: 0.5rem }
-.buyers { color: var(--primary-text); font-size: 0.72rem }
+.buyers { display: block; color: var(--primary-text); font-size: 0.72rem }

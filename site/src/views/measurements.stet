@@ -31,7 +31,7 @@ fn lines(design: Design, report: Report) -> List<Line> {
 
 pub view Measurements(report: Report) {
   live columns = [
-    data_table.column("measure", "In cm", sortable: false),
+    data_table.column("measure", "In cm", sortable: false, cell_class: "wrap"),
     data_table.column("intended", "Intended", sortable: false, numeric: true),
     data_table.column("knitted", "Knitted", sortable: false, numeric: true),
     data_table.column("difference", "Out by", sortable: false, numeric: true),
