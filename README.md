@@ -48,10 +48,12 @@ Chest 50–200, Body length 30–110, Shoulders 20–70, Armhole depth 12–35, 
 - **A tolerance** replaces the general one for that measurement, in every size. The motif is fitted
   within the chest's.
 - **Pasting** from a spreadsheet fills rightward and downward from the current cell, as one step to
-  undo. A blank empties its cell. If any cell is refused, or falls outside the table, nothing
-  changes and the page says which.
+  undo. A blank empties its cell. If any cell is refused, or falls outside the table, even a blank
+  one, nothing changes and the page says which. If several cells are selected, it starts at their
+  top left. Delete empties the selected cells.
 - **The table is part of the design,** and is saved, linked, undone and set aside with it. **Clear
-  the spec** sets the design aside, and then empties the table.
+  the spec** sets the design aside, and then empties the table. That includes the figures of sizes
+  outside the range, which the side bar counts too.
 
 Figures that clash are accepted. That size "Can't be knitted", and has its reasons in place of its
 drawing and rows, exactly when:
@@ -73,31 +75,44 @@ The page doesn't judge whether the figures suit a body, or how much ease they gi
 
 ## The rules it keeps
 
-These are proved, for every design that the page accepts and every size. Files are in site/src/rules
-unless they have a path.
+These are proved, for every design that the page accepts. After the first, they're about the sizes
+that can be knitted. Files are in site/src/rules unless they have a path.
 
-- **Every design can be drafted,** measured, written out and downloaded. None of that can panic,
-  short of running out of memory, and nor can the search for a change that fits. No piece thins to
-  one stitch, and a neck never closes again. (report.stet, sweater.stet, site/src/downloads.stet)
+- **A size "Can't be knitted" exactly when its figures clash,** in one of the seven ways above, and
+  then no code can make rows for it. A size with none of the buyer's figures never clashes. The
+  words of each reason, the cells that are marked, and what the page and the downloads have in place
+  of the rows are only tested. (figures.stet, outcome.stet, sweater.stet, site/src/wording.stet)
+- **A size that "Fits" is within tolerance of every buyer's figure that counts,** each by its own
+  tolerance. That a figure moves no other is only tested. (outcome.stet)
+- **The table holds only figures within the limits,** and an entry or a paste that's refused changes
+  nothing. Reading a figure from its text, the values of the limits, and which cell each part of a
+  paste goes to are only tested. (buyer_spec.stet)
+- **Every size whose figures don't clash can be drafted,** measured and written out, and every
+  design can be downloaded. None of that can panic, short of running out of memory, and nor can the
+  search for a change that fits. No piece thins to one stitch, and a neck never closes again.
+  (report.stet, sweater.stet, site/src/downloads.stet)
 - **The stitches add up.** On every panel, starting stitches plus increases minus decreases equal
   the finishing stitches, and the count is right after each row on the way. Each change is listed
   at the edge where it happens. (ledger.stet)
 - **Left and right mirror each other,** in the needles that are in work, in each row's shaping at
   the sides and the neck, and in the words for it. (panel.stet, ledger.stet)
 - **A size whose motif can't fit is flagged.** That's exactly when a line of the chart changes yarn,
-  and no whole number of repeats, the same on the front and the back, puts the chest within the
+  and no whole number of repeats, the same on the front and the back, puts the chest within its
   tolerance, or when the chart isn't blank and has more lines than the body or the sleeve has rows
   from its rib to the underarm. Any other size has every line of a chart that isn't blank on the
   front, the back and the sleeves. A repeat is the narrowest even one that the chart is made of.
   That no other width would knit up unbroken is only tested. A size is called "Fits" exactly when
-  its motif fits, no measurement is outside the tolerance, and no other size has its chest.
-  (repeats.stet, motif.stet, report.stet, site/src/wording.stet)
+  its motif fits, no measurement is outside its tolerance, and no other size has its chest or is out
+  of order with it. (repeats.stet, motif.stet, report.stet, site/src/wording.stet)
 - **Two sizes in a range never have the same chest without both being flagged.** Their verdict is
   "Same chest", unless it's already "Motif doesn't fit" or "Out of tolerance". That the page and
   both downloads show the verdict, that Garment and the knitting sheet name the other sizes, and
   that All sizes marks the chest, is only tested. (report.stet, site/src/wording.stet)
+- **A size never has a smaller chest than a smaller size without both being flagged.** Their verdict
+  is "Out of order", unless it's already one of those three. Showing it, naming the other sizes and
+  marking the chest are only tested, in the same way. (report.stet, site/src/wording.stet)
 - **Every measurement is reported.** Each measure of the cut is listed with what was intended, and
-  each one that's outside the tolerance is named, whatever else is flagged. The chest is the one
+  each one that's outside its tolerance is named, whatever else is flagged. The chest is the one
   that the rows make. Only rounding to whole stitches and rows puts a measurement out, apart from a
   chest that was moved to fit the motif. Where the other measurements are taken on a panel is the
   project's own definition, which is tested against figures worked out by hand. (report.stet,
@@ -118,20 +133,22 @@ unless they have a path.
   V-neck and each of the three slopes of a set-in cap, any stretch of rows gets its share of the
   stitches, to within less than one. How a cap's stitches are divided among its slopes is only
   tested, and so are the rows of a round neck, against an ellipse. (evenness.stet)
-- **A change that's offered clears every flag,** and keeps the shape and the range of sizes. That
-  holds because each candidate is drafted in every size before it's offered. That the smallest
-  change is found, whenever there's one, is only tested, against a plain search. A wider repeat is
-  never offered for a chart that's found to join up. Finding that is only tested, and so is what a
-  wider repeat does to the chart. (remedies.stet)
+- **A change that's offered clears every flag,** and keeps the shape, the range of sizes and the
+  buyer's spec. That holds because each candidate is drafted in every size before it's offered. That
+  the smallest change is found, whenever there's one, is only tested, against a plain search. A
+  wider repeat is never offered for a chart that's found to join up. Finding that is only tested,
+  and so is what a wider repeat does to the chart. (remedies.stet)
 - **A run between two stitches of the chart is unbroken,** and doesn't go past either. That it's
   straight, and that a stroke paints those runs, is only tested. (stroke.stet)
 
 These are only tested:
 
-- the size chart and the intended measurements, the depth of each rib, and the fit of a set-in or a
+- that a design with an empty table has the downloads that it had before there was one. Those of 49
+  designs are set against checksums.
+- the size chart and the page's own figures, the depth of each rib, and the fit of a set-in or a
   drop sleeve's top to the armhole.
-- the neckband's length. It's set against a tape laid along the neck's rows, for every neckline. It's
-  95% of that edge, to within a stitch and 4 mm.
+- the neckband's length. It's set against a tape laid along the neck's rows, for every neckline.
+  It's 95% of that edge, to within a stitch and 4 mm.
 - the sentences that explain a flag, and the layout of both downloads, which are read back for
   generated designs. Other tests knit those designs from the instructions' words alone.
 - that any design can be drawn, and all that the page shows and saves, including the designs that
@@ -146,15 +163,17 @@ the designs that were set aside can't be read.
 
 Nobody has knitted from these instructions, so make a sample first. The page can't know how the yarn
 stretches. A neckband is always 95% of its edge, and a set-in cap keeps its ease, which in the usual
-yarn makes its edge 2% to 16% longer than its armhole. Neither is measured against the tolerance, so
-check on the sample that the neck goes over a head and the cap lies smooth.
+yarn and with the page's own figures makes its edge 2% to 16% longer than its armhole. Neither is
+measured against the tolerance, so check on the sample that the neck goes over a head and the cap
+lies smooth.
 
 ## What the brief left open
 
 - The size chart and the ease are this project's own, and are in rules/sizes.stet.
 - Instructions are for a flat-bed machine that can shape both edges on any row. The rib and the
   motif are counted at the same gauge as plain knitting.
-- Stitches bound off partway up count as decreases. The finishing stitches are those on the last row.
+- Stitches bound off partway up count as decreases. The finishing stitches are those on the last
+  row.
 - A seam takes half a stitch from each edge, so a body panel is whole repeats plus one stitch. That
   needs a repeat of even width, which can be from 2 to 24.
 - Every size has the motif's middle at center back, as at center front, like the approved sample.
@@ -174,6 +193,8 @@ check on the sample that the neck goes over a head and the cap lies smooth.
 In site/src, rules/ has the knitting, drawing/ lays out and paints the stitches, studio.stet has the
 state, and views/ has the page.
 
-It uses Stet's look, data_table, zoomable, undo, icons, tabs, menus, toasts, tooltips and shortcuts.
-It leaves out panes, since the side bar has to move below the garment on a phone, and dialog, since
-the garment should stay in view while its chart is painted.
+It uses Stet's look, data_table and its grid, zoomable, undo, icons, tabs, menus, toasts, tooltips
+and shortcuts. The buyer's spec has the grid's cursor and rows, but not its outer view or its paste,
+which would report refused cells as changed and wouldn't say which fall outside the table. It leaves
+out panes, since the side bar has to move below the garment on a phone, and dialog, since the
+garment should stay in view while its chart is painted.
