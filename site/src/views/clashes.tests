@@ -36,6 +36,6 @@ test "a change is offered only if it lets the size be knitted, and it leaves the
   tab = open_design(with_cell(design, :shoulders, :size(:l), "54.6"))
   expect offers(tab) == ["Knit at 21.9 stitches", "Widen the repeat to 14"]
   tab.click("Knit at 21.9 stitches")
-  expect verdicts(tab) == ["Fits"] and tab.texts(css(".measurements td"))[9].starts_with("54.6")
+  expect verdicts(tab) == ["Fits"] and tab.texts(css(".measurements td"))[9] == "buyer's 54.6"
   expect offers(open_design(with_cell(design, :cuff, :size(:l), "38.1"))) == []
 }
