@@ -75,8 +75,8 @@ The page doesn't judge whether the figures suit a body, or how much ease they gi
 
 ## The rules it keeps
 
-These are proved, for every design that the page accepts. After the first, they're about the sizes
-that can be knitted. Files are in site/src/rules unless they have a path.
+These are proved, for every design that the page accepts. Those about rows or chests are for the
+sizes that can be knitted. Files are in site/src/rules unless they have a path.
 
 - **A size "Can't be knitted" exactly when its figures clash,** in one of the seven ways above, and
   then no code can make rows for it. A size with none of the buyer's figures never clashes. The
