@@ -32,6 +32,24 @@ that isn't one. It stays there, beside a picture of its motif, until you discard
 room to save it, nothing is replaced, and the page says so. Ctrl or Command with Z undoes a change,
 and with Shift too redoes it, until the tab is reloaded or closed.
 
+## The ribs
+
+Under Shape, **Hem rib, cm** and **Cuff rib, cm** each take 1 to 15, with one decimal at most, after
+a point or a comma. Anything else is refused. An empty field shows the page's own depth faintly, and
+uses it. The hem is the front's and the back's, and the neckband has no field.
+
+- **A depth is for the whole range,** whatever shape or yarn is chosen later. It's saved, linked,
+  undone and set aside with the design. **Clear the spec** and an offered change leave it alone.
+- **A rib has the nearest whole rows,** and a half rounds up. It takes them from the knitting above
+  it, or gives them back, so it moves no measurement. Bands and stripes keep their places, and a
+  sleeve's taper starts above its rib.
+- **For each field that's filled,** Garment and the knitting sheet say what the size's rows come to,
+  as in "Hem rib: 8.0 cm (24 rows)".
+- **A rib that a size has no room for is cut short in that size,** and both say so, though it isn't
+  a flag. A hem stops at the underarm, which only a buyer's figures can bring that near. A cuff
+  stops 4 cm short of the page's own sleeve seam, as it may on a short arm. If the seam is the
+  buyer's, the cuff isn't cut short, and the two clash, as below.
+
 ## The buyer's spec
 
 The table has a line for each measurement, a column for each size in the range, and a tolerance
