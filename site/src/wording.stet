@@ -129,7 +129,7 @@ fn reason(design: Design, size: BodySize, clash: Clash) -> Text {
     :deep_neck => "The neck depth, {cm(figures.neck_depth)} cm, is more than {armhole}."
     :short_body => "The body length, {cm(figures.length)} cm, isn't at least {below_armhole / 10} cm more than {armhole}."
     :wide_cuff => "The cuff, {cm(figures.cuff)} cm, is wider than the {upper_arm}."
-    :short_sleeve => "The sleeve seam, {cm(figures.sleeve)} cm, isn't at least {above_cuff / 10} cm longer than its rib, {cm(design.cut.sleeve_length.rib)} cm."
+    :short_sleeve => "The sleeve seam, {cm(figures.sleeve)} cm, isn't at least {above_cuff / 10} cm longer than its rib, {cm(figures.cuff_rib)} cm."
     :unmatched_drop => "The drop sleeve's {upper_arm}, isn't twice {armhole}."
   }
 }

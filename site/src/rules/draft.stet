@@ -6,7 +6,6 @@ import ./sizes { BodySize, Cut, Measure }
 import ./slope { Slope, runs_alone }
 
 // These are in millimeters.
-const hem_depth = 60
 const underarm_width = 25
 const back_neck_depth = 20
 
@@ -95,10 +94,12 @@ fn Draft.body(self) -> Outline {
 
   armhole_rows = @rows_for(:armhole)
   shoulder_rows = if @cut.sleeve == :raglan { 0 } else { @gauge.rows_in(@cut.sleeve.rise) }
+  below = @gauge.rows_in(@intended(:length) - @saddle()) - armhole_rows - shoulder_rows
   Outline {
     cast_on_reach: @reach,
-    rib_rows: @gauge.rows_in(hem_depth),
-    below: @gauge.rows_in(@intended(:length) - @saddle()) - armhole_rows - shoulder_rows,
+    // A rib is never shaped, so on a short body a deep hem stops at the underarm.
+    rib_rows: min(@gauge.rows_in(@cut.rib_depth(:hem)), below),
+    below,
     armhole_rows,
     shoulder_rows,
     narrowing: @armhole(armhole_rows) + [@shoulder(armhole_rows, shoulder_rows)],
@@ -191,10 +192,10 @@ pub fn Draft.sleeve(self) -> Outline {
     -((result.below - result.rib_rows) / 10),
   )
   claim result.widening.size == 1
-  claim result.rib_rows == @gauge.rows_in(@cut.sleeve_length.rib)
+  claim result.rib_rows == @gauge.rows_in(@figures.cuff_rib)
   claim result.narrowing == @cap()
 
-  rib_rows = @gauge.rows_in(@cut.sleeve_length.rib)
+  rib_rows = @gauge.rows_in(@figures.cuff_rib)
   below = @rows_for(:sleeve)
   tapering_rows = below - rib_rows
   growth = @reach_for(:upper_arm) - @reach_for(:cuff)

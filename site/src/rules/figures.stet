@@ -14,9 +14,11 @@ pub type Figures {
   pub readonly upper_arm: Length,
   pub readonly cuff: Length,
   pub readonly sleeve: Length,
+  pub readonly cuff_rib: Length,
 }
   // The page's own figures are within the limits on a buyer's.
   claim every measure: Measure { measure.least <= @of(measure) <= measure.most }
+  claim 10 <= @cuff_rib <= 150
 
 pub fn Figures.new(design: Design, size: BodySize) -> Figures {
   claim never panics
@@ -32,7 +34,15 @@ pub fn Figures.new(design: Design, size: BodySize) -> Figures {
     upper_arm: design.intended(size, :upper_arm),
     cuff: design.intended(size, :cuff),
     sleeve: design.intended(size, :sleeve),
+    cuff_rib: cuff_rib(design, size),
   }
+}
+
+// The page's own figures never clash, so a rib stops short of a sleeve seam that's one of them.
+fn cuff_rib(design: Design, size: BodySize) -> Length {
+  depth = design.cut.rib_depth(:cuff)
+  if design.buyer.figure(size, :sleeve) is not none { return depth }
+  min(depth, design.intended(size, :sleeve) - above_cuff)
 }
 
 pub fn Figures.of(self, measure: Measure) -> Length {
@@ -83,7 +93,7 @@ fn Figures.has(self, clash: Clash, cut: Cut, chest: Int) -> Bool {
     :deep_neck => @neck_depth > @armhole
     :short_body => @length < @armhole + below_armhole
     :wide_cuff => @cuff > @upper_arm
-    :short_sleeve => @sleeve < cut.sleeve_length.rib + above_cuff
+    :short_sleeve => @sleeve < @cuff_rib + above_cuff
     :unmatched_drop => cut.sleeve == :drop and @upper_arm != 2 * @armhole
   }
 }
@@ -96,7 +106,7 @@ pub spec fn Figures.agree(self, cut: Cut, chest: Int) -> Bool {
     and @neck_depth <= @armhole
     and @length - @armhole >= 150
     and @cuff <= @upper_arm
-    and @sleeve - cut.sleeve_length.rib >= 40
+    and @sleeve - @cuff_rib >= 40
     and if cut.sleeve == :drop { @upper_arm == 2 * @armhole }
 }
 

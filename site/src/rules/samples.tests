@@ -5,6 +5,7 @@ import ./gauge { Gauge, Tenths }
 import ./library
 import ./motif { Height, Motif, Width, Yarn }
 import ./pattern { Pattern, Placement, Spacing, StripeRows }
+import ./ribs { Ribs }
 import ./sizes { BodySize, Cut, Measure }
 import ./sweater { chest_of }
 
@@ -29,6 +30,10 @@ pub fn with_cell(design: Design, measure: Measure, column: Column, text: Str) ->
   var changed = copy design
   expect changed.buyer.enter(Cell { measure, column }, text)
   changed
+}
+
+pub fn with_ribs(design: Design, ribs: Ribs) -> Design {
+  Design { ..design, cut: Cut { ..design.cut, ribs } }
 }
 
 pub const extreme_gauges: List<Gauge> = [
@@ -113,7 +118,7 @@ fn room_for(design: Design, size: BodySize, measure: Measure) -> (Int, Int) {
     :neck_depth => (0, armhole)
     :upper_arm if design.cut.sleeve == :drop => (2 * armhole, 2 * armhole)
     :cuff => (0, design.intended(size, :upper_arm))
-    :sleeve => (design.cut.sleeve_length.rib + 40, 9999)
+    :sleeve => (design.cut.rib_depth(:cuff) + 40, 9999)
     else => (0, 9999)
   }
 

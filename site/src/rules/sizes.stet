@@ -1,6 +1,7 @@
 // The size chart, and the measurements that a cut intends for each size. All are in millimeters.
 import json { Json }
 import ./gauge { Length }
+import ./ribs { Rib, Ribs }
 
 // The wearer's measurements. `arm` runs from the underarm to the wrist.
 pub table BodySize | label: Str | chest: Int | length: Int | shoulders: Int | armhole: Int
@@ -38,7 +39,7 @@ pub table SleeveStyle | label: Str | rise: Int | deepening: Int {
   drop                | "Drop"     | 45        | -20
 }
 
-// `percent` is how much of the arm is covered, and `rib` is the depth of the cuff.
+// `percent` is how much of the arm is covered, and `rib` is the page's own depth for the cuff.
 pub table SleeveLength | label: Str | percent: Int | rib: Int {
   short                | "Short"    | 20           | 25
   three_quarter        | "¾"        | 68           | 45
@@ -57,9 +58,27 @@ pub data Cut {
   sleeve: SleeveStyle = :raglan,
   sleeve_length: SleeveLength = :long,
   body_length: BodyLength = :hip,
+  ribs: Ribs = Ribs {},
 }
 
 pub Cut is Json
+
+const own_hem = 60
+
+// The depth that was chosen if there is one, and otherwise the page's own.
+pub fn Cut.rib_depth(self, rib: Rib) -> Length {
+  claim never panics
+  claim 10 <= result <= 150
+
+  @ribs.get(rib)?.units else @own_rib_depth(rib)
+}
+
+pub fn Cut.own_rib_depth(self, rib: Rib) -> Length {
+  match rib {
+    :hem => own_hem
+    :cuff => @sleeve_length.rib
+  }
+}
 
 // `least` and `most` are the limits on a buyer's figure.
 pub table Measure | label: Str      | least: Int | most: Int {

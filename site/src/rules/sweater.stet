@@ -77,7 +77,7 @@ pub fn Sweater.new(design: Design, size: BodySize) -> Sweater {
   // The shaping is spread evenly. The back has the same side edges as the front.
   claim evenness.of_body(result.front, design.cut.sleeve)
   claim if design.cut.neckline == :v_neck { evenness.of_v_neck(result.front) }
-  claim evenness.of_taper(result.sleeve, design.gauge.rows_in(design.cut.sleeve_length.rib))
+  claim evenness.of_taper(result.sleeve, design.gauge.rows_in(Figures(design, size).cuff_rib))
   claim evenness.of_cap(result.sleeve, design.cut.sleeve)
 
   // A raglan seam has no rows left over on either side.
