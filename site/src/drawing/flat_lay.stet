@@ -34,10 +34,10 @@ pub fn scene(design: Design, sweater: Sweater, shows_back: Bool) -> Scene {
 }
 
 fn body(panel: Panel, stitch: Point) -> List<Strip> {
-  rib_rows = panel.rows_in(:rib)
+  pulling = pulling_rows(panel)
   var strips = List<Strip>()
   for at, row in panel.rows {
-    drawn = Point(stitch.x * pull_in(at, rib_rows), stitch.y)
+    drawn = Point(stitch.x * pull_in(at, pulling), stitch.y)
     strips.append(level_row(row, F64(at - panel.underarm) * stitch.y, drawn))
   }
 
@@ -45,16 +45,20 @@ fn body(panel: Panel, stitch: Point) -> List<Strip> {
 }
 
 // Rib draws a hem in a little.
-fn pull_in(row: Int, rib_rows: Int) -> F64 {
-  1.0 - 0.045 * (1.5 - F64(row) / F64(rib_rows)).clamp(0.0, 0.8)
+fn pull_in(row: Int, pulling: Int) -> F64 {
+  1.0 - 0.045 * (1.5 - F64(row) / F64(pulling)).clamp(0.0, 0.8)
 }
 
+// The pull reaches half as far again as these rows. It has to end by the underarm, or the body
+// would part from the sleeves.
+fn pulling_rows(panel: Panel) -> Int { min(panel.rows_in(:rib), panel.underarm * 2 / 3) }
+
 fn side_edge(panel: Panel, stitch: Point) -> List<Point> {
-  rib_rows = panel.rows_in(:rib)
+  pulling = pulling_rows(panel)
   List.filled_by(
     panel.rows.size,
     at => Point(
-      F64(panel.rows[at].reach) * stitch.x * pull_in(at, rib_rows),
+      F64(panel.rows[at].reach) * stitch.x * pull_in(at, pulling),
       F64(at - panel.underarm) * stitch.y,
     ),
   )

@@ -1,4 +1,5 @@
 import ../rules/panel { Span }
+import ../rules/ribs { Ribs }
 import ../rules/samples { Choices, easy_design, extreme_gauges, with_any_figures, with_cell }
 import ../rules/sizes { BodySize, Cut, Measure, SleeveStyle }
 import ../rules/sweater { Piece }
@@ -12,6 +13,26 @@ test "each row of a cap is drawn from the edge of the body row that it's linked 
   cap = sleeve_pose.poses(sweater, style, stitch)[sweater.sleeve.underarm..].map(pose => pose.seam)
   expect cap[0] == Point(260.0 - 25.0, 0.0)
   expect cap == side_edge(sweater.front, stitch)[sweater.front.underarm..][..cap.size]
+}
+
+test "so it is when the hem reaches the underarm" {
+  design = with_cell(easy_design(Cut { ribs: Ribs { hem: 15 } }), :length, :size(:m), "38")
+  sweater = Sweater(design, :m)
+  stitch = Point(5.0, 4.0)
+  cap = sleeve_pose.poses(sweater, :raglan, stitch)[sweater.sleeve.underarm..].map(it => it.seam)
+  expect sweater.front.rows_in(:body) == 0
+  expect cap == side_edge(sweater.front, stitch)[sweater.front.underarm..][..cap.size]
+}
+
+test "the ribs are drawn as deep as they're knitted" {
+  design = easy_design(Cut { ribs: Ribs { hem: 8, cuff: 4 } })
+  sweater = Sweater(design, :m)
+  hem = body(sweater.front, Point(5.0, 4.0)).filter(it => it.course == :rib)
+  expect hem.size == 20 and hem[19].corner.y + hem[19].up.y - hem[0].corner.y == 80.0
+
+  // Below the underarm, there's the hem and each of the cuffs.
+  expect scene(design, sweater, false).outside.count(it => it.course == :rib and it.corner.y < 0.0)
+    == 20 + 2 * 10
 }
 
 test "every stitch of the body is drawn" {
