@@ -7,6 +7,7 @@ import ./rules/ledger { Ledger }
 import ./rules/outcome { Outcome }
 import ./rules/remedies { Remedy }
 import ./rules/report { Report }
+import ./rules/ribs { Rib }
 import ./rules/sizes { BodySize, Measure, SleeveStyle }
 import ./rules/sweater { chest_of }
 
@@ -58,6 +59,10 @@ pub fn complaint(refusal: Refusal) -> Text {
     :too_long(line) =>
       "The paste falls outside the table from line {line} on, below the sleeve seam."
   }
+}
+
+pub fn rib_complaint(rib: Rib) -> Text {
+  "{rib.label} must be 1 to 15 cm, with one decimal at most."
 }
 
 pub fn verdict(outcome: Outcome) -> Text {

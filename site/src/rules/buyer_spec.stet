@@ -128,7 +128,7 @@ pub fn BuyerSpec.paste(
 }
 
 // Reads centimeters that have one decimal at most, after a point or a comma.
-fn read_figure(text: Str) -> Tenths? {
+pub fn read_figure(text: Str) -> Tenths? {
   claim never panics
 
   written = text.trim().replace(",", ".")

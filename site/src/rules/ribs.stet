@@ -1,5 +1,6 @@
 // The depths that are chosen for the ribs.
 import json { Json }
+import ./buyer_spec { read_figure }
 import ./gauge { Tenths }
 
 pub table Rib | label: Str {
@@ -19,4 +20,30 @@ pub fn Ribs.get(self, rib: Rib) -> RibDepth? {
     :hem => @hem
     :cuff => @cuff
   }
+}
+
+// Sets a depth from what was typed, or removes it if that's blank. Returns false if it's refused.
+pub fn Ribs.enter(edit self, rib: Rib, text: Str) -> Bool {
+  claim never panics
+  claim result == (text.is_blank() or (read_figure(text) is some(figure) and 1 <= figure <= 15))
+  claim if result {
+    @get(rib)?.units == if text.is_blank() { none } else { read_figure(text)?.units }
+  } else {
+    identical(self, old self)
+  }
+
+  claim every other: Rib { other == rib or @get(other) == (old self).get(other) }
+
+  var depth: RibDepth? = none
+  if not text.is_blank() {
+    figure = read_figure(text) else return false
+    depth = RibDepth.of(figure) else return false
+  }
+
+  match rib {
+    :hem => @hem = depth
+    :cuff => @cuff = depth
+  }
+
+  true
 }

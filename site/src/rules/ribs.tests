@@ -122,6 +122,29 @@ test "with the page's own figures, the hem and a long arm's cuff have room for a
   }
 }
 
+// The hem's depth once this is typed over one of 2 cm.
+fn hem_after(text: Str) -> Text {
+  var ribs = Ribs { hem: 2 }
+  if not ribs.enter(:hem, text) { return "refused" }
+  ribs.hem.map(it => "{it}") else "empty"
+}
+
+test hem_after {
+  "1"                    => "1.0"
+  "15"                   => "15.0"
+  " 8.5 "                => "8.5"
+  "10,5"                 => "10.5"
+  ""                     => "empty"
+  " "                    => "empty"
+  "0.9"                  => "refused"
+  "15.1"                 => "refused"
+  "8.25"                 => "refused"
+  "-8"                   => "refused"
+  "1e1"                  => "refused"
+  "8 cm"                 => "refused"
+  "99999999999999999999" => "refused"
+}
+
 test "a design from before there were depths has none, and one beyond the limits isn't read" {
   expect json.decode<Design>(`{"cut":{"fit":"close"}}`).cut.ribs == Ribs {}
   expect json.decode<Design>(`{"cut":{"ribs":{"hem":15}}}`).cut.ribs == Ribs { hem: 15 }

@@ -3,9 +3,10 @@ import widgets/toasts
 import ../rules/library
 import ../rules/motif { Motif, Yarn }
 import ../rules/pattern { Placement, max_spacing, max_stripe }
+import ../rules/ribs { Rib }
 import ../rules/sizes { BodyLength, BodySize, Fit, Neckline, SleeveLength, SleeveStyle }
 import ../studio { change }
-import ../wording { spec_summary }
+import ../wording { cm, rib_complaint, spec_summary }
 import ./chart_editor { ChartEditor }
 import ./fields { Choice, RowCount }
 import ./shelf { Shelf }
@@ -56,8 +57,27 @@ view ShapeControls() {
       chosen={Int(cut.sleeve_length)}
       on.choose={change(it => it.cut.sleeve_length = SleeveLength.all[value])}
     />
+    <div class="side-by-side">
+      for rib in Rib.all {
+        <label>
+          "{rib.label}, cm"
+          <input
+            inputmode="decimal"
+            value={cut.ribs.get(rib).map(it => "{it}") else ""}
+            placeholder={cm(cut.own_rib_depth(rib))}
+            on.change={enter_rib(rib, value)}
+          />
+        </label>
+      }
+    </div>
     <small class="muted filled-cells">{spec_summary(studio.design)}</small>
   </section>
+}
+
+fn enter_rib(rib: Rib, text: Str) {
+  var ribs = copy studio.design.cut.ribs
+  if not ribs.enter(rib, text) { return toasts.show(rib_complaint(rib), kind: :error) }
+  change(it => it.cut.ribs = ribs)
 }
 
 fn choose_motif(motif: Motif) {

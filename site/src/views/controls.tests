@@ -1,0 +1,89 @@
+import test_tabs { BrowserTab, css, open_tab }
+import ../steps { enter, offers, open_spec, type_cell, verdicts }
+
+with test_tabs
+
+const hem = "Hem rib, cm"
+const cuff = "Cuff rib, cm"
+
+// The rows of rib on L's front and on its sleeve, as the spreadsheet has them.
+fn rib_rows(tab: BrowserTab) -> List<Int> {
+  for control in ["Download", "Every row (CSV)"] { tab.click(control) }
+  file = tab.downloads().last()?.body.utf8_lossy().replace("\"", "") else ""
+  rows = file.lines().filter(it => it.starts_with("L,") and it.contains("1×1 rib"))
+  ["Front", "Sleeve"].map(piece => rows.count(it => it.contains(",{piece},")))
+}
+
+test "the depths stay through another yarn and arm, and an empty field shows the page's own" {
+  set_time_limit(120s)
+  tab = open_tab("/")
+  expect [hem, cuff].map(it => (tab.value(it), tab.attribute(it, "placeholder") else ""))
+    == [("", "6.0"), ("", "6.0")]
+  enter(tab, hem, "8")
+  enter(tab, cuff, "5")
+  tab.type("Yarn weight", "Chunky, 3 gg")
+  tab.click("¾")
+  expect rib_rows(tab) == [16, 10]
+  enter(tab, cuff, "")
+  expect tab.value(cuff) == "" and tab.attribute(cuff, "placeholder") == "4.5"
+  expect rib_rows(tab) == [16, 9]
+}
+
+test "a depth that isn't allowed is refused, with what is" {
+  set_time_limit(120s)
+  tab = open_tab("/")
+  enter(tab, hem, each("0.9", "15.1", "8.25", "deep"))
+  expect tab.is_visible("Hem rib must be 1 to 15 cm, with one decimal at most.")
+  expect tab.value(hem) == "" and tab.is_disabled("Undo") and rib_rows(tab) == [18, 18]
+}
+
+test "a refusal leaves the depth that was there" {
+  set_time_limit(120s)
+  tab = open_tab("/")
+  enter(tab, cuff, "10,5")
+  enter(tab, cuff, "16")
+  expect tab.is_visible("Cuff rib must be 1 to 15 cm, with one decimal at most.")
+  expect tab.value(cuff) == "10.5" and rib_rows(tab) == [18, 32]
+}
+
+test "L fits with the shallowest hem and with the deepest" {
+  set_time_limit(120s)
+  (depth, rows) = each(("1", 3), ("15", 45))
+  tab = open_tab("/")
+  enter(tab, hem, depth)
+  expect rib_rows(tab) == [rows, 18] and verdicts(tab)[3] == "Fits"
+}
+
+test "a depth is undone, saved, linked and set aside, and outlasts the spec" {
+  set_time_limit(120s)
+  tab = open_spec()
+  type_cell(tab, :chest, "L", "110")
+  enter(tab, hem, "8")
+  tab.click("Undo")
+  expect tab.value(hem) == "" and tab.is_visible("The buyer's spec has 1 cell filled.")
+  tab.click("Redo")
+  expect tab.value(hem) == "8.0"
+  tab.reload()
+  expect tab.value(hem) == "8.0"
+
+  tab.click("Copy link")
+  (_, query) = (tab.copied() else "").cut('?')
+  expect open_tab("/?{query else ""}", browser: "another").value(hem) == "8.0"
+
+  for control in ["Buyer's spec", "Clear the spec"] { tab.click(control) }
+  expect tab.value(hem) == "8.0" and tab.is_visible("The buyer's spec has 0 cells filled.")
+  enter(tab, hem, "3")
+  tab.click("Classic, Crew, Raglan, buyer's spec")
+  expect tab.value(hem) == "8.0"
+}
+
+test "an offered change leaves the depths alone" {
+  set_time_limit(120s)
+  tab = open_tab("/")
+  tab.type("Largest", "M")
+  enter(tab, hem, "8")
+  enter(tab, cuff, "5")
+  tab.click(offers(tab)[0])
+  expect verdicts(tab) == ["Fits", "Fits", "Fits"]
+  expect (tab.value(hem), tab.value(cuff)) == ("8.0", "5.0")
+}
