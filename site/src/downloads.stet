@@ -9,7 +9,8 @@ import ./rules/report { Reading, Report }
 import ./rules/sizes { BodySize }
 import ./rules/sweater { Piece }
 import ./wording {
-  account, chest_warnings, cm, explanation, making_up, reasons, signed_cm, verdict,
+  account, chest_warnings, cm, explanation, making_up, reasons, rib_lines, rib_warnings, signed_cm,
+  verdict,
 }
 
 const headings: List<Text> = [
@@ -97,7 +98,8 @@ fn chart(motif: Motif) -> Text {
 }
 
 fn measurements(design: Design, report: Report) -> Text {
-  report.readings.map(reading => measurement(design, report.sweater.size, reading)).join("\n")
+  measured = report.readings.map(reading => measurement(design, report.sweater.size, reading))
+  (measured + rib_lines(design, report.sweater) + rib_warnings(design, report.sweater)).join("\n")
 }
 
 fn measurement(design: Design, size: BodySize, reading: Reading) -> Text {

@@ -4,7 +4,8 @@ import sha256
 import test_tabs
 import ./rules/design { Tolerance }
 import ./rules/library
-import ./rules/samples { Choices, extreme_gauges, with_cell }
+import ./rules/ribs { Ribs }
+import ./rules/samples { Choices, extreme_gauges, with_cell, with_ribs }
 import ./rules/sizes { BodyLength, Cut, Fit, Neckline, SleeveLength, SleeveStyle }
 import ./rules/sweater { Sweater }
 import ./steps { open_easy_design }
@@ -288,4 +289,66 @@ test "any other flag comes before that, and the sizes are still named" {
     "Its chest comes out the same as in size XS.",
     "Its chest comes out smaller than in size S and M.",
   ]
+}
+
+// What each size's part of the sheet says of its ribs.
+fn printed_ribs(design: Design) -> List<List<Text>> {
+  printed_sizes(knitting_sheet(design))
+    .map(size => size.lines.filter(it => it.contains(" rib: ") or it.contains(" no room ")))
+}
+
+test "the sheet gives the depth of just the ribs that were chosen" {
+  design = Design { smallest: :l, largest: :l }
+  expect printed_ribs(design) == [[]]
+  expect printed_ribs(with_ribs(design, Ribs { hem: 8 })) == [["Hem rib: 8.0 cm (24 rows)"]]
+  expect printed_ribs(with_ribs(design, Ribs { cuff: 10.5 })) == [["Cuff rib: 10.7 cm (32 rows)"]]
+  expect printed_ribs(with_ribs(Design { ..design, gauge: extreme_gauges[0] }, Ribs { hem: 1 }))
+    == [["Hem rib: 0.7 cm (1 row)"]]
+}
+
+test "it says which sizes have no room for a rib, and what they get" {
+  cut = Cut { sleeve_length: :short, ribs: Ribs { hem: 15, cuff: 5 } }
+  design = with_cell(Design { cut, smallest: :s, largest: :l }, :length, :size(:l), "39.5")
+  expect printed_ribs(design) == [
+    [
+      "Hem rib: 15.0 cm (45 rows)",
+      "Cuff rib: 4.7 cm (14 rows)",
+      "This size has no room for a cuff rib of 5.0 cm, so it stops about 4 cm below the underarm.",
+    ],
+    ["Hem rib: 15.0 cm (45 rows)", "Cuff rib: 5.0 cm (15 rows)"],
+    [
+      "Hem rib: 12.0 cm (36 rows)",
+      "Cuff rib: 5.0 cm (15 rows)",
+      "This size has no room for a hem rib of 15.0 cm, so it stops at the underarm.",
+    ],
+  ]
+}
+
+test "the depth that any sheet gives a rib is what its printed rows come to" (
+  choices: Choices,
+  size: BodySize,
+) {
+  set_time_limit(120s)
+  design = Design { ..choices.design(), smallest: size, largest: size }
+  sheet = knitting_sheet(design)
+  for (name, piece, chosen) in [
+    ("Hem", "Front", design.cut.ribs.hem),
+    ("Hem", "Back", design.cut.ribs.hem),
+    ("Cuff", "Sleeve", design.cut.ribs.cuff),
+  ] {
+    said = sheet.lines().filter(it => it.starts_with("{name} rib: "))
+    expect said.size == if chosen is none { 0 } else { 1 }
+    asked = chosen else continue
+    words = said[0].words().list()
+    part =
+      sheet.split_text("\n\n").list().first_where(it => it.starts_with("{size.label} {piece},"))
+    rows = (part else "").lines().count(it => it.contains("1×1 rib"))
+    row_height = 100.0 / F64(design.gauge.rows.units)
+    expect words[4] == "({rows}"
+    expect ((words[2].to_float() else 0.0) - F64(rows) * row_height).abs() < 0.0501
+
+    // It's within half a row of what was asked for, or else the sheet says that it isn't.
+    is_short = F64(asked.units) / 10.0 - F64(rows) * row_height > row_height / 2.0 - 0.000001
+    expect sheet.contains("no room for a {name.lower_ascii()} rib") == is_short
+  }
 }

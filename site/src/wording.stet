@@ -2,14 +2,14 @@
 import ./rules/buyer_spec { Refusal }
 import ./rules/design { Design }
 import ./rules/figures { Clash, Figures, above_cuff, below_armhole, beside_neck }
-import ./rules/gauge { Tenths }
+import ./rules/gauge { Gauge, Tenths }
 import ./rules/ledger { Ledger }
 import ./rules/outcome { Outcome }
 import ./rules/remedies { Remedy }
 import ./rules/report { Report }
 import ./rules/ribs { Rib }
 import ./rules/sizes { BodySize, Measure, SleeveStyle }
-import ./rules/sweater { chest_of }
+import ./rules/sweater { Sweater, chest_of }
 
 pub fn cm(millimeters: Int) -> Text { "{Tenths.units(millimeters)}" }
 
@@ -109,6 +109,39 @@ fn compared(how: Str, sizes: [BodySize]) -> List<Text> {
 
   if sizes.is_empty() { return [] }
   ["Its chest comes out {how} in size {sizes.map(it => "{it.label}").join(" and ")}."]
+}
+
+// What each rib that has a chosen depth comes out at.
+pub fn rib_lines(design: Design, sweater: Sweater) -> List<Text> {
+  claim never panics
+
+  Rib.all
+    .filter(rib => design.cut.ribs.get(rib) is not none)
+    .map(rib => rib_line(design.gauge, sweater, rib))
+}
+
+fn rib_line(gauge: Gauge, sweater: Sweater, rib: Rib) -> Text {
+  claim never panics
+
+  rows = sweater.rib_rows(rib)
+  "{rib.label}: {cm(gauge.height_of(rows))} cm ({rows.with_noun("row", "rows")})"
+}
+
+pub fn rib_warnings(design: Design, sweater: Sweater) -> List<Text> {
+  claim never panics
+
+  Rib.all
+    .filter(rib => sweater.rib_rows(rib) < design.gauge.rows_in(design.cut.rib_depth(rib)))
+    .map(rib => no_room_for(rib, design.cut.rib_depth(rib)))
+}
+
+fn no_room_for(rib: Rib, depth: Int) -> Text {
+  end = match rib {
+    :hem => "at the underarm"
+    :cuff => "about {above_cuff / 10} cm below the underarm"
+  }
+
+  "This size has no room for a {rib.label.lower_ascii()} of {cm(depth)} cm, so it stops {end}."
 }
 
 pub fn reasons(design: Design, outcome: Outcome) -> List<Text> {

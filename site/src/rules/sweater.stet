@@ -8,6 +8,7 @@ import ./nearness
 import ./panel { Panel }
 import ./pattern { Pattern }
 import ./repeats { RepeatFit }
+import ./ribs { Rib }
 import ./sizes { BodySize }
 
 pub table Piece | label: Str | copies: Int {
@@ -155,5 +156,12 @@ pub fn Sweater.panel(self, piece: Piece) -> read Panel {
     :back => @back
     :sleeve => @sleeve
     :neckband => @neckband
+  }
+}
+
+pub fn Sweater.rib_rows(self, rib: Rib) -> Int {
+  match rib {
+    :hem => @front.rows_in(:rib)
+    :cuff => @sleeve.rows_in(:rib)
   }
 }

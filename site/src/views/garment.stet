@@ -6,7 +6,7 @@ import ../rules/report { Report }
 import ../rules/sweater { Sweater }
 import ../studio
 import ./knitting { Knitting }
-import ./measurements { Measurements, Verdict }
+import ./measurements { Measurements, RibDepths, Verdict }
 
 pub view Garment(report: Report) {
   <div class="garment">
@@ -14,6 +14,7 @@ pub view Garment(report: Report) {
     <div class="stack">
       <Verdict report={report}/>
       <Measurements report={report}/>
+      <RibDepths report={report}/>
       <SideSeam sweater={report.sweater}/>
     </div>
   </div>

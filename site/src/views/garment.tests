@@ -1,10 +1,10 @@
-import test_tabs { BrowserTab, css, wait }
+import test_tabs { BrowserTab, css, open_tab, wait }
 import ../drawing/point { Point }
 import ../drawing/strip { Frame }
 import ../rules/samples { easy_design }
 import ../rules/sizes { Cut }
 import ../rules/sweater { Sweater }
-import ../steps { open_easy_design, yarn_painted }
+import ../steps { enter, open_easy_design, yarn_painted }
 
 with test_tabs
 
@@ -73,4 +73,36 @@ test "a lopsided motif is painted the same way round as its chart" {
   for key in ["right", "space"] { tab.press_in(css("#chart"), key) }
   wait(1s)
   expect middle_of_row(tab, -9) == "ACAABAAABAAAA"
+}
+
+test "each rib that's chosen has its depth, for the size on show" {
+  set_time_limit(120s)
+  tab = open_tab("/")
+  expect tab.count(css(".ribs")) == 0
+  enter(tab, "Hem rib, cm", "8")
+  expect tab.texts(css(".ribs p")) == ["Hem rib: 8.0 cm (24 rows)"]
+  expect tab.texts(css(".measurements td"))[4..8] == ["Body length", "64.0", "64.0", "0.0"]
+
+  enter(tab, "Hem rib, cm", "")
+  enter(tab, "Cuff rib, cm", "5")
+  tab.click("Short")
+  expect tab.texts(css(".ribs p")) == ["Cuff rib: 5.0 cm (15 rows)"]
+  tab.click("Size XS")
+  expect tab.texts(css(".ribs p")) == [
+    "Cuff rib: 4.7 cm (14 rows)",
+    "This size has no room for a cuff rib of 5.0 cm, so it stops about 4 cm below the underarm.",
+  ]
+}
+
+test "a deeper hem is painted over the stripe that it would cut" {
+  set_time_limit(120s)
+  tab = open_easy_design()
+  tab.click("All over")
+  wait(1s)
+
+  // This is row 20 of the 91 below the underarm.
+  expect middle_of_row(tab, -72) == "CCCCCCCCCCCCC"
+  enter(tab, "Hem rib, cm", "8")
+  wait(1s)
+  expect middle_of_row(tab, -72) == "AAAAAAAAAAAAA"
 }

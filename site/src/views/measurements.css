@@ -1,2 +1,3 @@
 .remedies { --gap: 0.4rem; margin-top: 0.5rem }
 .buyers { display: block; color: var(--primary-text); font-size: 0.72rem }
+.ribs p { margin: 0; font-variant-numeric: tabular-nums }

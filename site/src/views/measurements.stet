@@ -5,7 +5,7 @@ import ../rules/design { Design }
 import ../rules/remedies
 import ../rules/report { Report }
 import ../studio
-import ../wording { advice, chest_warnings, cm, explanation, knitted_verdict, signed_cm, title_of }
+import ../wording { advice, chest_warnings, cm, explanation, knitted_verdict, rib_lines, rib_warnings, signed_cm, title_of }
 
 pub data Line {
   measure: Text,
@@ -44,6 +44,17 @@ pub view Measurements(report: Report) {
       <span class.flagged={line.is_miss}>{@table.cell_text(line, field)}</span>
     }
   </data_table.Table>
+}
+
+pub view RibDepths(report: Report) {
+  ribs = rib_lines(studio.design, report.sweater)
+
+  if not ribs.is_empty() {
+    <div class="ribs">
+      for line in ribs { <p>{line}</p> }
+      for warning in rib_warnings(studio.design, report.sweater) { <p class="flagged">{warning}</p> }
+    </div>
+  }
 }
 
 pub view Verdict(report: Report) {
