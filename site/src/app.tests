@@ -1,7 +1,9 @@
 import test_tabs { css, open_tab }
 import ./rules/design { Design }
 import ./rules/samples { with_cell }
+import ./rules/sizes { Measure }
 import ./steps { enter, offers, open_design, open_easy_design, spec_cell, verdicts }
+import ./wording { cm }
 
 with test_tabs
 
@@ -208,4 +210,28 @@ test "no figure is cut off by what the buyer's spec adds to it" {
   for control in ["Set-in", "Buyer's spec"] { tab.click(control) }
   expect not tab.overflows_horizontally(css(".buyer-table"))
   expect not tab.overflows_horizontally(css(spec_cell(tab, :chest, "3XL")))
+}
+
+// The test's browser has scroll bars that take no room. So the window is narrowed until the column
+// beside the garment has just the width that one of 17 pixels would leave it on a laptop.
+test "every “Out by” figure is whole in a column that has a scroll bar" {
+  set_time_limit(120s)
+  var design = Design {}
+  if each(false, true) {
+    for measure in Measure.all {
+      design = with_cell(design, measure, :size(:l), cm(design.own_figure(:l, measure)))
+    }
+  }
+
+  tab = open_design(design)
+  tab.resize(1366, 768)
+  room = tab.bounding_box(css(".garment .stack")).width - 17.0
+  tab.resize(362, 768)
+  column = tab.bounding_box(css(".garment .stack"))
+  expect column.width <= room
+  expect tab.texts(css(".measurements :is(th, td):last-child"))[..2] == ["Out by", "−2.9"]
+  expect not tab.overflows_horizontally(css(".measurements"))
+  for cell in tab.bounding_boxes(css(".measurements :is(th, td):last-child")) {
+    expect cell.x + cell.width <= column.x + column.width + 0.5
+  }
 }
