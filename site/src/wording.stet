@@ -2,14 +2,14 @@
 import ./rules/buyer_spec { Refusal }
 import ./rules/design { Design }
 import ./rules/figures { Clash, Figures, above_cuff, below_armhole, beside_neck }
-import ./rules/gauge { Gauge, Tenths }
+import ./rules/gauge { Count, Gauge, Tenths }
 import ./rules/ledger { Ledger }
 import ./rules/outcome { Outcome }
 import ./rules/remedies { Remedy }
 import ./rules/report { Report }
 import ./rules/ribs { Rib }
 import ./rules/sizes { BodySize, Measure, SleeveStyle }
-import ./rules/sweater { Sweater, chest_of }
+import ./rules/sweater { Sweater, can_knit, chest_of }
 
 pub fn cm(millimeters: Int) -> Text { "{Tenths.units(millimeters)}" }
 
@@ -125,6 +125,23 @@ fn rib_line(gauge: Gauge, sweater: Sweater, rib: Rib) -> Text {
 
   rows = sweater.rib_rows(rib)
   "{rib.label}: {cm(gauge.height_of(rows))} cm ({rows.with_noun("row", "rows")})"
+}
+
+// The depth that's shown for a rib is the one that its rows make, on every panel that has it.
+pub proof fn shows_the_knitted_rib(design: Design, size: BodySize, rib: Rib, rows: Count) {
+  require can_knit(design, size)
+
+  spec sweater = Sweater(design, size)
+  spec is_knitted = match rib {
+    :hem => sweater.front.has_rib(rows) and sweater.back.has_rib(rows)
+    :cuff => sweater.sleeve.has_rib(rows)
+  }
+
+  claim is_knitted == (rows == sweater.rib_rows(rib))
+  claim if is_knitted {
+    rib_line(design.gauge, sweater, rib)
+      == "{rib.label}: {cm(design.gauge.height_of(rows))} cm ({rows.with_noun("row", "rows")})"
+  }
 }
 
 pub fn rib_warnings(design: Design, sweater: Sweater) -> List<Text> {

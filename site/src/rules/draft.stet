@@ -73,6 +73,7 @@ spec fn Draft.is_body(self, panel: Outline) -> Bool {
     and panel.cast_on_reach == @reach
     and panel.widening.is_empty()
     and panel.below + panel.above() == @gauge.rows_in(@intended(:length) - @saddle())
+    and panel.rib_rows == min(@gauge.rows_in(@cut.rib_depth(:hem)), panel.below)
     and panel.armhole_rows == @rows_for(:armhole)
     and (panel.shoulder_rows == 0) == (@cut.sleeve == :raglan)
     and panel.underarm_bind_off() == @underarm()

@@ -24,6 +24,11 @@ pub fn Figures.new(design: Design, size: BodySize) -> Figures {
   claim never panics
   claim every measure: Measure { result.of(measure) == design.intended(size, measure) }
 
+  // A cuff has the depth that's asked for, unless that would clash with the page's own sleeve seam.
+  spec asked = design.cut.rib_depth(:cuff)
+  spec is_cramped = design.buyer.figure(size, :sleeve) is none and result.sleeve - asked < 40
+  claim result.cuff_rib == if is_cramped { result.sleeve - 40 } else { asked }
+
   Figures {
     chest: design.intended(size, :chest),
     length: design.intended(size, :length),

@@ -31,8 +31,8 @@ fn divide_rounding(amount: Int, divisor: Int) -> Int {
 pub fn Gauge.rows_in(self, length: Length) -> Count {
   claim never panics
 
-  // The answer is never more than half a row out.
-  claim 2 * (result * meter - length * @rows.units).abs() <= meter
+  // The answer is never more than half a row out, and a half rounds up.
+  claim -meter < 2 * (result * meter - length * @rows.units) <= meter
 
   divide_rounding(length * @rows.units, meter)
 }

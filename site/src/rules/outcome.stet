@@ -56,6 +56,7 @@ pub proof fn own_figures_can_be_knitted(design: Design, size: BodySize) {
 
 proof fn size_chart_agrees(figures: Figures, cut: Cut, size: BodySize, chest: Int) {
   require Measure.all.all(measure => figures.of(measure) == cut.intended(size, measure))
+  require figures.cuff_rib <= figures.sleeve - 40
   require chest >= cut.intended(size, :chest) - 100
   claim figures.agree(cut, chest)
 }

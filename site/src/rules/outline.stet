@@ -56,6 +56,7 @@ pub fn Outline.knit(self, pattern: Pattern) -> Panel {
   claim never panics
   claim result.rows.size == @below + @above() and result.underarm == @below
   claim result.is_sound(pattern)
+  claim result.has_rib(@rib_rows)
   claim result.rows_in(:armhole) == @armhole_rows
   claim result.rows_in(:body) == @below - @rib_rows
   claim if pattern.motif.height() <= @below - @rib_rows { result.has_chest_band(pattern) }
@@ -73,6 +74,7 @@ pub fn Outline.knit(self, pattern: Pattern) -> Panel {
   }
 
   rows = List.filled_by(@below + @above(), at => @row_at(at - @below, pattern))
+  proof counts_a_run(rows, row => row.zone == :rib, 0, @rib_rows)
   proof counts_a_run(rows, row => row.zone == :body, @rib_rows, @below)
   proof counts_a_run(rows, row => row.zone == :armhole, @below, @below + @armhole_rows)
   proof counts_a_run(rows, row => row.gap > 0, rows.size - @neck_rows(), rows.size)

@@ -61,6 +61,15 @@ pub spec fn Panel.has_chest_band(self, pattern: Pattern) -> Bool {
   first >= 0 and every at in first..@underarm { @rows[at].course == :motif(at - first) }
 }
 
+// The first `rows` rows are knitted in rib, and no others are.
+pub spec fn Panel.has_rib(self, rows: Int) -> Bool {
+  opaque
+
+  1 <= rows <= @underarm
+    and @rows_in(:rib) == rows
+    and every at, row in @rows { (row.course == :rib) == (at < rows) }
+}
+
 // No row thins to a single stitch or names a line that the chart lacks. The cast-on is in one
 // piece, and a neck never closes again.
 pub spec fn Panel.is_sound(self, pattern: Pattern) -> Bool {

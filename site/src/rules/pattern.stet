@@ -33,6 +33,7 @@ pub fn Pattern.has_line_for(self, course: Course) -> Bool {
 pub fn Pattern.course_at(self, level: Level, lowest: Level) -> Course {
   claim never panics
   claim @has_line_for(result)
+  claim (result == :rib) == (level < lowest)
 
   // Unless the rib is in the way, a whole band of the motif ends at the underarm.
   claim if lowest <= -@motif.height() <= level < 0 { result == :motif(level + @motif.height()) }

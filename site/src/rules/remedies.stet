@@ -12,7 +12,7 @@ pub type Remedy = allow(Tolerance) | knit_at(StitchDensity) | widen_repeat(Width
 pub fn Remedy.applied_to(self, design: Design) -> Design {
   claim never panics
 
-  // A remedy never clears a flag by dropping a size, or by changing the shape.
+  // A remedy never clears a flag by dropping a size, or by changing the shape or its ribs.
   claim result.smallest == design.smallest and result.largest == design.largest
   claim result.cut == design.cut
 

@@ -3,7 +3,8 @@ import ./design { Design }
 import ./gauge { Length, measures_back }
 import ./nearness
 import ./repeats
-import ./sizes { BodySize, Measure }
+import ./ribs { Ribs }
+import ./sizes { BodySize, Cut, Measure }
 import ./sweater { Sweater, can_knit, chest_of, clashes_of }
 
 // This limit is only there to show that a difference can't overflow.
@@ -98,6 +99,9 @@ pub fn Report.new(design: Design, size: BodySize) -> Report {
   claim every reading in result.readings {
     is_only_rounded(design, reading.measure, reading.knitted - reading.intended)
   }
+
+  // Each measurement is taken from the rows.
+  claim result.is_measured(design)
 
   // The chest is what this size's front and back come to, less a stitch for each side seam.
   claim result.sweater == Sweater(design, size)
@@ -226,6 +230,8 @@ pub fn Report.is_chest_misgraded(self) -> Bool {
 }
 
 pub fn Report.reading(self, measure: Measure) -> Reading {
+  require @readings.any(it => it.measure == measure)
+  claim never panics
   claim result.measure == measure and @readings.has(result)
 
   @readings.first_where(it => it.measure == measure) else panic("this cut has no such measure")
@@ -255,6 +261,44 @@ pub proof fn reversed_chests_are_flagged(design: Design, smaller: BodySize, larg
   spec shrinks = second.reading(:chest).knitted < first.reading(:chest).knitted
   claim if shrinks { first.is_flagged() and second.is_flagged() }
   claim first.out_of_order.has(larger) == shrinks and second.out_of_order.has(smaller) == shrinks
+}
+
+// A rib's depth never moves a finished measurement.
+pub proof fn ribs_move_nothing(design: Design, ribs: Ribs, size: BodySize) {
+  spec other = Design { ..design, cut: Cut { ..design.cut, ribs } }
+
+  require can_knit(design, size) and can_knit(other, size)
+
+  spec before = Report(design, size).readings
+  spec after = Report(other, size).readings
+  claim before.size == after.size and every at in 0..before.size {
+    before[at].measure == after[at].measure and before[at].knitted == after[at].knitted
+  }
+
+  prove every reading in before {
+    knitted(design, Sweater(design, size), reading.measure)
+      == knitted(other, Sweater(other, size), reading.measure)
+  } by {
+    measures_alike(design, ribs, size, reading.measure)
+  }
+}
+
+proof fn measures_alike(design: Design, ribs: Ribs, size: BodySize, measure: Measure) {
+  spec other = Design { ..design, cut: Cut { ..design.cut, ribs } }
+
+  require can_knit(design, size) and can_knit(other, size)
+
+  claim if measure != :shoulders or design.cut.sleeve == :set_in {
+    knitted(design, Sweater(design, size), measure) == knitted(other, Sweater(other, size), measure)
+  }
+}
+
+spec fn Report.is_measured(self, design: Design) -> Bool {
+  opaque
+
+  every reading in @readings {
+    reading.knitted == knitted(design, @sweater, reading.measure)
+  }
 }
 
 // Widths leave out the half stitch that each seam takes.

@@ -69,6 +69,7 @@ const own_hem = 60
 pub fn Cut.rib_depth(self, rib: Rib) -> Length {
   claim never panics
   claim 10 <= result <= 150
+  claim if @ribs.get(rib) is some(chosen) { result == chosen.units }
 
   @ribs.get(rib)?.units else @own_rib_depth(rib)
 }

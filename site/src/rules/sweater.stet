@@ -73,7 +73,19 @@ pub fn Sweater.new(design: Design, size: BodySize) -> Sweater {
     design.cut,
     Figures(design, size),
   )
+  claim nearness.saddle(result.sleeve, design.gauge, design.cut)
+    == if design.cut.sleeve == :raglan {
+      design.gauge.width_of(design.gauge.reach_for(2 * design.cut.sleeve.rise))
+    } else {
+      0
+    }
+
   claim nearness.of_sleeve(result.sleeve, design.gauge, Figures(design, size))
+
+  // So does each rib, though a hem stops at the underarm.
+  spec hem_rows = min(design.gauge.rows_in(design.cut.rib_depth(:hem)), result.front.underarm)
+  claim result.front.has_rib(hem_rows) and result.back.has_rib(hem_rows)
+  claim result.sleeve.has_rib(design.gauge.rows_in(Figures(design, size).cuff_rib))
 
   // The shaping is spread evenly. The back has the same side edges as the front.
   claim evenness.of_body(result.front, design.cut.sleeve)

@@ -5,7 +5,10 @@ import ../rules/design { Design }
 import ../rules/remedies
 import ../rules/report { Report }
 import ../studio
-import ../wording { advice, chest_warnings, cm, explanation, knitted_verdict, rib_lines, rib_warnings, signed_cm, title_of }
+import ../wording {
+  advice, chest_warnings, cm, explanation, knitted_verdict, rib_lines, rib_warnings, signed_cm,
+  title_of,
+}
 
 pub data Line {
   measure: Text,
@@ -52,7 +55,9 @@ pub view RibDepths(report: Report) {
   if not ribs.is_empty() {
     <div class="ribs">
       for line in ribs { <p>{line}</p> }
-      for warning in rib_warnings(studio.design, report.sweater) { <p class="flagged">{warning}</p> }
+      for warning in rib_warnings(studio.design, report.sweater) {
+        <p class="flagged">{warning}</p>
+      }
     </div>
   }
 }
