@@ -135,6 +135,17 @@ sizes that can be knitted. Files are in site/src/rules unless they have a path.
   chest that was moved to fit the motif. Where the other measurements are taken on a panel is the
   project's own definition, which is tested against figures worked out by hand. (report.stet,
   nearness.stet)
+- **A rib has the nearest whole rows to its depth,** or to where it's cut short, and the front and
+  the back have the same hem. A field takes a depth exactly when it's from 1 to 15 cm, and an entry
+  that's refused changes nothing. Reading it from its text, the page's own depths, and the warning
+  that a rib was cut short are only tested. (ribs.stet, figures.stet, sweater.stet)
+- **The depth that's shown for a rib is the one that its rows make.** The line has the number of
+  rows that are knitted in rib, and their height to the nearest millimeter. That Garment and the
+  knitting sheet have that line for just the fields that are filled is only tested.
+  (site/src/wording.stet)
+- **A rib's depth never moves a finished measurement.** A size has the same ones with any depths at
+  which it can be knitted. That the neckband, the bands and the stripes stay put is only tested.
+  (report.stet)
 - **The motif is centered.** The center needle gets the chart's middle column, and needles that
   mirror each other get opposite columns. If the motif fits, its yarns run on unbroken across
   both side seams, on every row below the underarm. (motif.stet, sweater.stet)
@@ -151,20 +162,22 @@ sizes that can be knitted. Files are in site/src/rules unless they have a path.
   V-neck and each of the three slopes of a set-in cap, any stretch of rows gets its share of the
   stitches, to within less than one. How a cap's stitches are divided among its slopes is only
   tested, and so are the rows of a round neck, against an ellipse. (evenness.stet)
-- **A change that's offered clears every flag,** and keeps the shape, the range of sizes and the
-  buyer's spec. That holds because each candidate is drafted in every size before it's offered. That
-  the smallest change is found, whenever there's one, is only tested, against a plain search. A
-  wider repeat is never offered for a chart that's found to join up. Finding that is only tested,
-  and so is what a wider repeat does to the chart. (remedies.stet)
+- **A change that's offered clears every flag,** and keeps the shape, the ribs, the range of sizes
+  and the buyer's spec. That holds because each candidate is drafted in every size before it's
+  offered. That the smallest change is found, whenever there's one, is only tested, against a plain
+  search. A wider repeat is never offered for a chart that's found to join up. Finding that is only
+  tested, and so is what a wider repeat does to the chart. (remedies.stet)
 - **A run between two stitches of the chart is unbroken,** and doesn't go past either. That it's
   straight, and that a stroke paints those runs, is only tested. (stroke.stet)
 
 These are only tested:
 
-- that a design with an empty table has the downloads that it had before there was one. Those of 49
-  designs are set against checksums.
-- the size chart and the page's own figures, the depth of each rib, and the fit of a set-in or a
+- that a design with an empty table and no depths for its ribs has the downloads that it had before
+  there were either. Those of 49 designs are set against checksums.
+- the size chart and the page's own figures, the depth of the neckband, and the fit of a set-in or a
   drop sleeve's top to the armhole.
+- that the "Out by" figures are whole beside a scroll bar. The tests' browser has none that take up
+  room, so the column is narrowed by as much.
 - the neckband's length. It's set against a tape laid along the neck's rows, for every neckline.
   It's 95% of that edge, to within a stitch and 4 mm.
 - the sentences that explain a flag, and the layout of both downloads, which are read back for
