@@ -96,15 +96,20 @@ The page doesn't judge whether the figures suit a body, or how much ease they gi
 These are proved, for every design that the page accepts. Those about rows or chests are for the
 sizes that can be knitted. Files are in site/src/rules unless they have a path.
 
+The proofs cover the rows, figures and verdicts that are worked out. **Getting those onto the page
+and into the downloads is only tested.** That includes writing a length in centimeters, marking a
+cell, and the sentences that explain a flag or a clash. So is reading a figure from what's typed.
+
 - **A size "Can't be knitted" exactly when its figures clash,** in one of the seven ways above, and
-  then no code can make rows for it. A size with none of the buyer's figures never clashes. The
-  words of each reason, the cells that are marked, and what the page and the downloads have in place
-  of the rows are only tested. (figures.stet, outcome.stet, sweater.stet, site/src/wording.stet)
-- **A size that "Fits" is within tolerance of every buyer's figure that counts,** each by its own
-  tolerance. That a figure moves no other is only tested. (outcome.stet)
-- **The table holds only figures within the limits,** and an entry or a paste that's refused changes
-  nothing. Reading a figure from its text, the values of the limits, and which cell each part of a
-  paste goes to are only tested. (buyer_spec.stet)
+  then no code can make rows for it. A size with none of the buyer's figures never clashes.
+  (figures.stet, outcome.stet, sweater.stet, site/src/wording.stet)
+- **A size "Fits" exactly when nothing is flagged:** its motif fits, every measurement is within its
+  tolerance, and no other size has its chest or is out of order with it. So it's within tolerance of
+  every buyer's figure that counts. That a figure moves no other is only tested. (outcome.stet,
+  report.stet, site/src/wording.stet)
+- **The buyer's spec holds only figures within the limits,** and an entry or a paste that's refused
+  changes nothing. The values of the limits, that one bad cell stops a whole paste, and which cell
+  each part of a paste goes to are only tested. (buyer_spec.stet)
 - **Every size whose figures don't clash can be drafted,** measured and written out, and every
   design can be downloaded. None of that can panic, short of running out of memory, and nor can the
   search for a change that fits. No piece thins to one stitch, and a neck never closes again.
@@ -114,38 +119,31 @@ sizes that can be knitted. Files are in site/src/rules unless they have a path.
   at the edge where it happens. (ledger.stet)
 - **Left and right mirror each other,** in the needles that are in work, in each row's shaping at
   the sides and the neck, and in the words for it. (panel.stet, ledger.stet)
-- **A size whose motif can't fit is flagged.** That's exactly when a line of the chart changes yarn,
-  and no whole number of repeats, the same on the front and the back, puts the chest within its
-  tolerance, or when the chart isn't blank and has more lines than the body or the sleeve has rows
-  from its rib to the underarm. Any other size has every line of a chart that isn't blank on the
-  front, the back and the sleeves. A repeat is the narrowest even one that the chart is made of.
-  That no other width would knit up unbroken is only tested. A size is called "Fits" exactly when
-  its motif fits, no measurement is outside its tolerance, and no other size has its chest or is out
-  of order with it. (repeats.stet, motif.stet, report.stet, site/src/wording.stet)
-- **Two sizes in a range never have the same chest without both being flagged.** Their verdict is
-  "Same chest", unless it's already "Motif doesn't fit" or "Out of tolerance". That the page and
-  both downloads show the verdict, that Garment and the knitting sheet name the other sizes, and
-  that All sizes marks the chest, is only tested. (report.stet, site/src/wording.stet)
-- **A size never has a smaller chest than a smaller size without both being flagged.** Their verdict
-  is "Out of order", unless it's already one of those three. Showing it, naming the other sizes and
-  marking the chest are only tested, in the same way. (report.stet, site/src/wording.stet)
-- **Every measurement is reported.** Each measure of the cut is listed with what was intended, and
-  each one that's outside its tolerance is named, whatever else is flagged. The chest is the one
-  that the rows make. Only rounding to whole stitches and rows puts a measurement out, apart from a
-  chest that was moved to fit the motif. Where the other measurements are taken on a panel is the
-  project's own definition, which is tested against figures worked out by hand. (report.stet,
-  nearness.stet)
-- **A rib has the nearest whole rows to its depth,** or to where it's cut short, and the front and
-  the back have the same hem. A field takes a depth exactly when it's from 1 to 15 cm, and an entry
-  that's refused changes nothing. Reading it from its text, the page's own depths, and the warning
-  that a rib was cut short are only tested. (ribs.stet, figures.stet, sweater.stet)
-- **The depth that's shown for a rib is the one that its rows make.** The line has the number of
-  rows that are knitted in rib, and their height to the nearest millimeter. That Garment and the
-  knitting sheet have that line for just the fields that are filled is only tested.
-  (site/src/wording.stet)
-- **A rib's depth never moves a finished measurement.** A size has the same ones with any depths at
-  which it can be knitted. That the neckband, the bands and the stripes stay put is only tested.
-  (report.stet)
+- **A size whose motif can't fit is flagged,** in exactly two cases. One is that no whole number of
+  repeats, the same on the front and the back, puts the chest within its tolerance. That only
+  applies if a line of the chart changes yarn. The other is that a chart that isn't blank has more
+  lines than the body or the sleeve has rows from its rib to the underarm. Any other size has the
+  chart's whole height on the front, the back and the sleeves. A repeat is the narrowest even one
+  that the chart is made of. That no other width would knit up unbroken is only tested.
+  (repeats.stet, motif.stet, report.stet)
+- **Two sizes in a range are both flagged if they have the same chest,** or if the larger size has
+  the smaller chest. The verdict is the first of these that applies: "Motif doesn't fit", "Out of
+  tolerance", "Same chest" and "Out of order". No other measurement is compared between sizes.
+  (report.stet, site/src/wording.stet)
+- **Every measurement is reported,** with what was intended. Each one that's outside its tolerance
+  is picked out, whatever else is flagged. Only rounding to whole stitches and rows puts one out,
+  apart from a chest that was moved to fit the motif. The chest is the one that the rows make. Where
+  the other measurements are taken on a panel is the project's own definition, which is tested
+  against figures worked out by hand. (report.stet, nearness.stet)
+- **A rib has the nearest whole rows to its depth,** unless it's cut short as described above. The
+  front and the back have the same hem. A chosen depth is always from 1 to 15 cm, and an entry
+  that's refused changes nothing. The page's own depths, and the warning that a rib was cut short,
+  are only tested. (ribs.stet, figures.stet, sweater.stet)
+- **The depth that's shown for a rib is the one that its rows make.** Its line gives the number of
+  rows that are knitted in rib, and their height to the nearest millimeter. (site/src/wording.stet)
+- **A rib's depth never moves a finished measurement.** It can still change the verdict, since a
+  deep rib may leave no room for the motif, or clash with the buyer's sleeve seam. That the
+  neckband, the bands and the stripes stay put is only tested. (report.stet)
 - **The motif is centered.** The center needle gets the chart's middle column, and needles that
   mirror each other get opposite columns. If the motif fits, its yarns run on unbroken across
   both side seams, on every row below the underarm. (motif.stet, sweater.stet)
@@ -154,23 +152,24 @@ sizes that can be knitted. Files are in site/src/rules unless they have a path.
   centered, on both sides of a neck too. A row that's called plain is all in the yarn that's named.
   The choice between "Dec" and "Bind off", or "Inc" and "Cast on", is only tested.
   (site/src/instructions.stet)
-- **Stripes match across the seams.** Each row of the front is in the same stripe as that row of the
-  back, and each row of a sleeve's cap as the body row that it's linked to. A raglan has no rows
-  left over. Linked edges have equal counts at the sides, the shoulders and the underarms. The order
-  of the stripes is only tested, against a plain stack of bands. (sweater.stet)
-- **Shaping is spread evenly.** On a sleeve's taper, a raglan, a set-in armhole, a shoulder, a
-  V-neck and each of the three slopes of a set-in cap, any stretch of rows gets its share of the
-  stitches, to within less than one. How a cap's stitches are divided among its slopes is only
-  tested, and so are the rows of a round neck, against an ellipse. (evenness.stet)
+- **Stripes match wherever a seam is linked row for row.** That's the side seams, the whole of a
+  raglan, and the sides of a set-in cap. It leaves out the top of that cap, and a drop sleeve's
+  armhole. The edges that meet at the sides, the shoulders and the underarms have equal counts. The
+  order of the stripes is only tested, against a plain stack of bands. (sweater.stet)
+- **Shaping is spread evenly along each slope.** Any stretch of its rows gets its share of the
+  stitches, to within less than one. The slopes are a sleeve's taper, a raglan, a shoulder, a
+  V-neck, the lowest third of a set-in armhole, and the three parts of a set-in cap. Nothing limits
+  how steep one is. How a cap's stitches are divided among its parts is only tested, and so are the
+  rows of a round neck, against an ellipse. (evenness.stet)
 - **A change that's offered clears every flag,** and keeps the shape, the ribs, the range of sizes
   and the buyer's spec. That holds because each candidate is drafted in every size before it's
   offered. That the smallest change is found, whenever there's one, is only tested, against a plain
   search. A wider repeat is never offered for a chart that's found to join up. Finding that is only
   tested, and so is what a wider repeat does to the chart. (remedies.stet)
-- **A run between two stitches of the chart is unbroken,** and doesn't go past either. That it's
-  straight, and that a stroke paints those runs, is only tested. (stroke.stet)
+- **A painted run between two stitches of the chart has no gap,** and doesn't go past either. That
+  it's straight, and that a stroke paints those runs, is only tested. (stroke.stet)
 
-These are only tested:
+These are only tested too:
 
 - that a design with an empty table and no depths for its ribs has the downloads that it had before
   there were either. Those of 49 designs are set against checksums.
@@ -180,12 +179,13 @@ These are only tested:
   room, so the column is narrowed by as much.
 - the neckband's length. It's set against a tape laid along the neck's rows, for every neckline.
   It's 95% of that edge, to within a stitch and 4 mm.
-- the sentences that explain a flag, and the layout of both downloads, which are read back for
-  generated designs. Other tests knit those designs from the instructions' words alone.
-- that any design can be drawn, and all that the page shows and saves, including the designs that
-  are set aside and a stroke on the chart that the browser cancels. Stitches of the body, the
-  close-up and a flat panel are read back from the painted pixels. The sewn-on sleeves and the
-  collar are checked only by where they're laid out.
+- the layout of both downloads, which are read back for generated designs. Other tests knit those
+  designs from the instructions' words alone.
+- saving, links, undo, the designs that are set aside, and a stroke on the chart that the browser
+  cancels.
+- that any design can be drawn. Stitches of the body, the close-up and a flat panel are read back
+  from the painted pixels. The sewn-on sleeves and the collar are checked only by where they're laid
+  out.
 
 The limits on a design, such as the range of gauges, are checked at run time whenever one is typed,
 linked to or read from the browser's storage. One that breaks them is refused. If the saved design
