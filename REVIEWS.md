@@ -64,3 +64,53 @@ None of these breaks a stated rule, but each could hurt.
   one too, with 10 seconds to put each back.
 - **Should the densities and the general tolerance take a comma?** The ribs and the buyer's spec do.
   In an English browser, 22,5 stitches is refused with only "This isn't valid."
+
+## 2027-01-08, at 847d679
+
+I looked where the review above didn't. The code hasn't changed since, so its bugs still stand. I
+used the built page in Chromium with an emulated touch screen, at 390, 800 and 1280 wide, and with a
+mouse and keys. No real phone was tried. I tried painting charts from 2 by 1 to 24 by 24, German,
+French and Italian browsers, copying cells, pasting after the range has changed, Ctrl+Z outside the
+text fields, Back after a link, a link with every cell filled, and saved set-aside designs that were
+cut short.
+
+I also opened 48 random designs, with many figures at their limits, and looked at each drawing.
+Garment, All sizes and the knitting sheet gave the same measurements. For 12 of them I scrolled
+through every panel in Row by row, and each row was the spreadsheet's. Nothing panicked.
+
+### Bugs
+
+1. **On a touch screen, a buyer's figure is lost when you tap a cell on another line.**
+   - Input: on a first visit, by touch alone, open Buyer's spec. Tap XS's chest and type 90. Tap
+     XS's body length, type 60, and press Enter.
+   - Right: both figures are kept, as they are with a mouse, or when the next cell is on the same
+     line. README.md says that a figure is the size's intended measurement, and that the table is
+     saved with the design.
+   - Seen: the 90 is gone, with no message, and Undo doesn't bring it back. The sheet has "Size XS:
+     Fits" and "Chest: 87.3 cm (−0.7 from 88.0)", from the page's own figure. Filling five cells
+     down a column in this way keeps only the last.
+   - Also: a correction is lost in the same way. Type 90 over a saved 88 and tap the cell below, and
+     the 88 stays, in bold, as the buyer's. Swiping the table sideways from another line loses the
+     figure too.
+   - It happens at 390 and 1280 wide, and with the tests' own `tab.tap`. The figure is kept if you
+     press Enter or tap the open field first. The test "a cell can be opened by touch, and keeps
+     its figure when another is tapped" taps the open field first.
+
+### For the owner to decide
+
+None of these breaks a stated rule, but each could hurt.
+
+- **Should scrolling on a phone be able to change the design?** At 390 by 800, the open Selbu rose
+  chart is taller than the side bar and nearly as wide, so a swipe that's meant to scroll past it
+  paints stitches. A swipe up that starts on the Stripe slider scrolls, and also took the stripe
+  from 2 rows to 6. Both are saved at once.
+- **Should a tab say when another has replaced its design?** With an order open, follow a link in a
+  second tab. The first tab becomes the linked design with no message, and can't undo. Its Download
+  then gives the linked design. The order is under "Set aside". README.md doesn't say that tabs
+  share one design.
+- **Should a drop sleeve's instructions say where the underarm is?** With Drop, L's front reaches it
+  after row 115, but no row says so, and there's no shaping to show it. The sheet says to sew the
+  sleeve "along the armhole", and leaves the row to be worked out from the measurements.
+- **Should a short drop sleeve be drawn whole?** With Drop, Short and Oversized, L's sleeve is drawn
+  joined to about the top two thirds of its armhole. Most of its band of motif is hidden behind the
+  body, so it looks like a cap sleeve.
