@@ -1,6 +1,6 @@
 // Steps that several page tests share.
 import json
-import test_tabs { BrowserTab, css, open_tab }
+import test_tabs { BrowserTab, css, open_blank_tab, open_tab }
 import ./drawing/point { Point }
 import ./drawing/strip { Frame }
 import ./rules/design { Design }
@@ -87,4 +87,12 @@ pub fn chart_lines(tab: BrowserTab) -> List<Text> {
 
 fn in_letters(fills: [Text]) -> Text {
   fills.join("").replace("#2b4568ff", "A").replace("#f4eddfff", "B").replace("#d9603bff", "C")
+}
+
+pub fn open_by_touch(width: Int) -> BrowserTab {
+  tab = open_blank_tab()
+  tab.add_touch_screen()
+  tab.resize(width, 800)
+  tab.visit("/")
+  tab
 }

@@ -4,7 +4,8 @@ import ../drawing/flat_lay
 import ../drawing/point { Point }
 import ../rules/sweater { Sweater }
 import ../steps {
-  buyers_figures, enter, offers, open_spec, spec_cell, type_cell, verdicts, yarn_painted,
+  buyers_figures, enter, offers, open_by_touch, open_spec, spec_cell, type_cell, verdicts,
+  yarn_painted,
 }
 
 with test_tabs
@@ -323,4 +324,51 @@ test "a cell can be opened by touch, and keeps its figure when another is tapped
   tab.tap(css(spec_cell(tab, :length, "S")))
   enter(tab, css(".buyer-table input"), "61")
   expect buyers_figures(tab) == ["98.5", "61.0"]
+}
+
+fn tap_and_type(tab: BrowserTab, measure: Measure, heading: Str, text: Str) {
+  tab.tap(css(spec_cell(tab, measure, heading)))
+  tab.type(css(".buyer-table input"), text)
+}
+
+test "figures that are tapped in down a column are all kept, each as a step to undo" {
+  set_time_limit(120s)
+  tab = open_by_touch(each(390, 1280))
+  tab.tap("Buyer's spec")
+  tap_and_type(tab, :chest, "XS", "92")
+  tap_and_type(tab, :length, "XS", "60")
+  tab.press("enter")
+  for control in ["Download", "Knitting sheet (text)"] { tab.tap(control) }
+  sheet = tab.downloads()[0].text()
+  expect sheet.contains("Size XS: Motif doesn't fit")
+  expect sheet.contains("Chest: 92.7 cm (+0.7 from the buyer's 92.0)")
+  expect sheet.contains("Body length: 60.0 cm (0.0 from the buyer's 60.0)")
+  tab.tap("Undo")
+  expect buyers_figures(tab) == ["92.0"]
+  tab.tap("Undo")
+  expect buyers_figures(tab) == []
+}
+
+test "a correction is kept or refused when a finger taps the cell below, or swipes the table" {
+  set_time_limit(120s)
+  tab = open_by_touch(390)
+  tab.tap("Buyer's spec")
+  tap_and_type(tab, :chest, "XS", "88")
+  tab.press("enter")
+  below = css(spec_cell(tab, :length, "XS"))
+  tap_and_type(tab, :chest, "XS", "90")
+  tab.tap(below)
+  expect buyers_figures(tab) == ["90.0"]
+
+  tap_and_type(tab, :chest, "XS", "89")
+  swiped = css(spec_cell(tab, :armhole, "S"))
+  tab.finger_down(swiped, 60.0, 15.0)
+  tab.finger_move(swiped, 20.0, 15.0)
+  tab.finger_up()
+  expect buyers_figures(tab) == ["89.0"]
+
+  tap_and_type(tab, :chest, "XS", "300")
+  tab.tap(below)
+  expect buyers_figures(tab) == ["89.0"]
+  expect tab.is_visible("XS's chest must be 50 to 200 cm, with one decimal at most.")
 }
