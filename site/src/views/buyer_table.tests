@@ -372,3 +372,14 @@ test "a correction is kept or refused when a finger taps the cell below, or swip
   expect buyers_figures(tab) == ["89.0"]
   expect tab.is_visible("XS's chest must be 50 to 200 cm, with one decimal at most.")
 }
+
+test "a paste that's refused leaves what was being typed" {
+  set_time_limit(120s)
+  tab = open_s_to_l()
+  tab.click(css(spec_cell(tab, :length, "M")))
+  for key in ["6", "1"] { tab.press(key) }
+  tab.paste(css(".buyer-table input"), "62\t630\n")
+  expect refusals(tab) == ["L's body length must be 30 to 110 cm, with one decimal at most."]
+  tab.press("enter")
+  expect buyers_figures(tab) == ["61.0"]
+}

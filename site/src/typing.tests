@@ -1,0 +1,116 @@
+// What happens to a figure that's typed, in every field that takes one.
+import json
+import test_tabs { BrowserTab, css }
+import ./rules/buyer_spec { Cell }
+import ./rules/design { Design }
+import ./steps { open_by_touch, open_spec, spec_cell }
+
+with test_tabs
+
+// Each takes the whole numbers from `least` to nine more. None takes 300.
+table Field | label: Str          | least: Int | refusal: Str {
+  chest     | "S's chest"         | 91         | "S's chest must be 50 to 200 cm"
+  hem       | "Hem rib, cm"       | 1          | "Hem rib must be 1 to 15 cm"
+  cuff      | "Cuff rib, cm"      | 1          | "Cuff rib must be 1 to 15 cm"
+  stitches  | "Stitches in 10 cm" | 11         | "Enter 10 to 70 stitches."
+  rows      | "Rows in 10 cm"     | 15         | "Enter 14 to 100 rows."
+  tolerance | "Tolerance, ± cm"   | 1          | "Enter 0.1 to 10 cm."
+}
+
+fn Field.figure_in(self, design: Design) -> Text {
+  match self {
+    :chest =>
+      design.buyer.get(Cell { measure: :chest, column: :size(:s) }).map(it => "{it}") else ""
+    :hem => design.cut.ribs.hem.map(it => "{it}") else ""
+    :cuff => design.cut.ribs.cuff.map(it => "{it}") else ""
+    :stitches => "{design.gauge.stitches}"
+    :rows => "{design.gauge.rows}"
+    :tolerance => "{design.tolerance}"
+  }
+}
+
+fn Field.input(self) -> Text {
+  if self == :chest { css(".buyer-table input") } else { @label }
+}
+
+fn saved_design(tab: BrowserTab) -> Design {
+  json.decode<Design>(tab.stored(:local, "design") else "\{}")
+}
+
+type Exit = key(Text) | click(Text) | tap(Text) | swipe(Text) | broken_touch(Text)
+
+fn Exit.take_in(self, tab: BrowserTab) {
+  match self {
+    :key(key) => tab.press(key)
+    :click(place) => tab.click(place)
+    :tap(place) => tab.tap(place)
+    :swipe(place) => {
+      tab.finger_down(place, 60.0, 15.0)
+      tab.finger_move(place, 20.0, 15.0)
+      tab.finger_up()
+    }
+    :broken_touch(place) => {
+      tab.finger_down(place, 60.0, 15.0)
+      tab.cancel_touch()
+    }
+  }
+}
+
+fn exits(tab: BrowserTab) -> List<Exit> {
+  in_table = [
+    spec_cell(tab, :chest, "XS"),
+    spec_cell(tab, :length, "S"),
+    spec_cell(tab, :cuff, "In cm"),
+    ".buyer-table th:nth-child(2)",
+  ].map(it => css(it))
+  elsewhere: List<Text> = ["All sizes", "Size XS", "Crew", "Stripe", css("h1")]
+
+  var found: List<Exit> = [:key("enter"), :key("tab"), :key("shift+tab")]
+  for place in in_table + elsewhere { found += [:click(place), :tap(place)] }
+  for place in in_table { found += [:swipe(place), :broken_touch(place)] }
+  found
+}
+
+test "a figure that's typed and left is kept, or refused with a message, however it's left" {
+  set_time_limit(5m)
+  field = each(Field.chest, Field.hem, Field.stitches)
+  tab = open_by_touch(1280)
+  tab.type("Largest", "S")
+  tab.tap("Buyer's spec")
+  var wrong = List<(Exit, Text)>()
+  for at, exit in exits(tab) {
+    figure = field.least + at % 10
+    for text in ["{figure}", "300"] {
+      tab.reload()
+      tab.tap("Buyer's spec")
+      tab.tap(if field == :chest { css(spec_cell(tab, :chest, "S")) } else { field.label })
+      tab.type(field.input(), text)
+      expect not tab.has_text(css("body"), field.refusal)
+      exit.take_in(tab)
+      is_right = field.figure_in(saved_design(tab)) == "{figure}.0"
+        and tab.has_text(css("body"), field.refusal) == (text == "300")
+      if not is_right { wrong.push((exit, text)) }
+    }
+  }
+
+  expect wrong == []
+}
+
+test "a figure outlasts a drag of the mouse, whether that began before it was typed or in its field" {
+  set_time_limit(120s)
+  is_in_field = each(false, true)
+  tab = open_spec()
+  tab.hover(css(spec_cell(tab, :chest, "S")))
+  tab.pointer_down()
+  if is_in_field { tab.pointer_up() }
+  for key in ["9", "8"] { tab.press(key) }
+  if is_in_field {
+    tab.hover(Field.chest.input())
+    tab.pointer_down()
+  }
+
+  tab.hover(css(spec_cell(tab, :length, "S")))
+  tab.pointer_up()
+  tab.press("enter")
+  expect Field.chest.figure_in(saved_design(tab)) == "98.0"
+}
