@@ -32,6 +32,10 @@ that isn't one. It stays there, beside a picture of its motif, until you discard
 room to save it, nothing is replaced, and the page says so. Ctrl or Command with Z undoes a change,
 and with Shift too redoes it, until the tab is reloaded or closed.
 
+A figure that you type is entered by Enter or by leaving its field, and is then kept, or refused
+with a message. A finger leaves a field as a mouse does, and also by swiping the table, the chart or
+a slider.
+
 ## The ribs
 
 Under Shape, **Hem rib, cm** and **Cuff rib, cm** each take 1 to 15, with one decimal at most, after

@@ -3,6 +3,7 @@ import widgets/tabs
 import widgets/toasts
 import widgets/tooltips
 import ./studio
+import ./typing
 import ./views/buyer_table { BuyerTable }
 import ./views/clashes { Clashes }
 import ./views/controls { Controls }
@@ -39,7 +40,12 @@ fn run_shortcut(event: KeyEvent) {
 }
 
 view Page() {
-  <div class="app" class.shows-garment={@workspace == :garment} on.keydown={run_shortcut(event)}>
+  <div
+    class="app"
+    class.shows-garment={@workspace == :garment}
+    on.keydown={run_shortcut(event)}
+    on.pointerdown={typing.leave_field_by_touch(event)}
+  >
     <header>
       <img src="/icon.svg" alt="" width="28" height="28"/>
       <h1>"Sweater Stitch Configurator"</h1>

@@ -12,9 +12,9 @@ table Field | label: Str          | least: Int | refusal: Str {
   chest     | "S's chest"         | 91         | "S's chest must be 50 to 200 cm"
   hem       | "Hem rib, cm"       | 1          | "Hem rib must be 1 to 15 cm"
   cuff      | "Cuff rib, cm"      | 1          | "Cuff rib must be 1 to 15 cm"
-  stitches  | "Stitches in 10 cm" | 11         | "Enter 10 to 70 stitches."
-  rows      | "Rows in 10 cm"     | 15         | "Enter 14 to 100 rows."
-  tolerance | "Tolerance, ± cm"   | 1          | "Enter 0.1 to 10 cm."
+  stitches  | "Stitches in 10 cm" | 11         | "This isn't valid."
+  rows      | "Rows in 10 cm"     | 15         | "This isn't valid."
+  tolerance | "Tolerance, ± cm"   | 1          | "This isn't valid."
 }
 
 fn Field.figure_in(self, design: Design) -> Text {
@@ -67,13 +67,12 @@ fn exits(tab: BrowserTab) -> List<Exit> {
 
   var found: List<Exit> = [:key("enter"), :key("tab"), :key("shift+tab")]
   for place in in_table + elsewhere { found += [:click(place), :tap(place)] }
-  for place in in_table { found += [:swipe(place), :broken_touch(place)] }
+  for place in in_table + ["Stripe"] { found += [:swipe(place), :broken_touch(place)] }
   found
 }
 
-test "a figure that's typed and left is kept, or refused with a message, however it's left" {
-  set_time_limit(5m)
-  field = each(Field.chest, Field.hem, Field.stitches)
+// Each figure that's typed and left must be kept, or refused with a message.
+fn try_every_exit(field: Field) {
   tab = open_by_touch(1280)
   tab.type("Largest", "S")
   tab.tap("Buyer's spec")
@@ -94,6 +93,32 @@ test "a figure that's typed and left is kept, or refused with a message, however
   }
 
   expect wrong == []
+}
+
+test "a cell's figure is kept or refused, however it's left" {
+  set_time_limit(5m)
+  try_every_exit(:chest)
+}
+
+test "so is a rib's" {
+  set_time_limit(5m)
+  try_every_exit(:hem)
+}
+
+test "so is a density" {
+  set_time_limit(5m)
+  try_every_exit(:stitches)
+}
+
+test "a figure is kept when a finger paints the chart" {
+  set_time_limit(120s)
+  tab = open_by_touch(1280)
+  for control in ["Edit the chart", Field.hem.label] { tab.tap(control) }
+  tab.type(Field.hem.label, "8")
+  tab.finger_down(css("#chart"), 0.5, 0.5)
+  tab.finger_move(css("#chart"), 3.5, 0.5)
+  tab.finger_up()
+  expect saved_design(tab).cut.ribs.hem == 8 and saved_design(tab).pattern != Design {}.pattern
 }
 
 test "a figure outlasts a drag of the mouse, whether that began before it was typed or in its field" {

@@ -104,7 +104,6 @@ view Grid() {
     is_cells = event.text.has('\t') or event.text.has('\n')
     if event.text.is_empty() or (event.in_text_field and not is_cells) { return }
     event.prevent_default()
-    @cursor.cancel()
     room = @columns[corner.left..].map(it => column_named(it.field))
     @refused_paste = if corner.left == 0 {
       [:over_the_names]
@@ -113,12 +112,19 @@ view Grid() {
         it => it.paste(clipboard_text.read(event.text), Measure.all[corner.top], room)
       )
     }
+
+    if @refused_paste.is_empty() { @cursor.cancel() }
   }
 
-  // A phone has no key to open a cell with. The grid would drop what's typed when another cell is
-  // tapped, so a touch anywhere but in the field keeps it first.
+  // A phone has no key to open a cell with.
   fn open_by_touch(event: PointerEvent) {
     if event.touch and @cursor.editing is none { @cursor.open() }
+  }
+
+  // The grid drops what's typed if a drag selects another line. After a tap it takes one to be
+  // still under way, so the next finger to land on a cell would do that.
+  fn stop_selecting_while_typing() {
+    if @cursor.editing is not none { @cursor.end_drag() }
   }
 
   task forget_refusals {
@@ -143,7 +149,7 @@ view Grid() {
       on.keydown={_ = @cursor.press(event)}
       on.paste={paste(event)}
       on.click={open_by_touch(event)}
-      on.pointerdown={if event.touch { _ = @cursor.keep() }}
+      on.pointerover={stop_selecting_while_typing()}
       on.pointerup={@cursor.end_drag()}
     >
       <thead>
@@ -157,11 +163,7 @@ view Grid() {
         for index in 0..@lines.size {
           row = @table.row_at(index) else continue
           <grid.GridRow table={@table} cursor={@cursor} index={index} row={row} cell={Contents}>
-            view editor(editing) {
-              <div on.pointerdown={event.stop_propagation()}>
-                <grid.Editor cursor={@cursor} editing={editing}/>
-              </div>
-            }
+            view editor(editing) { <grid.Editor cursor={@cursor} editing={editing}/> }
           </grid.GridRow>
         }
       </tbody>
