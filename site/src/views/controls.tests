@@ -87,3 +87,39 @@ test "an offered change leaves the depths alone" {
   expect verdicts(tab) == ["Fits", "Fits", "Fits"]
   expect (tab.value(hem), tab.value(cuff)) == ("8.0", "5.0")
 }
+
+fn chest_of_l(tab: BrowserTab) -> Text { tab.texts(css(".sizes .chest"))[3] }
+
+test "the keys undo and redo a density that's been entered, from its own field" {
+  set_time_limit(120s)
+  stitches = "Stitches in 10 cm"
+  tab = open_tab("/")
+  enter(tab, stitches, "25")
+  expect chest_of_l(tab) == "112.0 cm"
+  tab.press("ctrl+z")
+  expect (tab.value(stitches), chest_of_l(tab)) == ("22.0", "109.1 cm")
+  tab.press("ctrl+shift+z")
+  expect (tab.value(stitches), chest_of_l(tab)) == ("25.0", "112.0 cm")
+  expect tab.is_focused(stitches)
+  tab.press("ctrl+z")
+  tab.reload()
+  expect (tab.value(stitches), chest_of_l(tab)) == ("22.0", "109.1 cm")
+
+  enter(tab, "Tolerance, ± cm", "2")
+  expect verdicts(tab)[3] == "Motif doesn't fit"
+  tab.press("ctrl+z")
+  expect (tab.value("Tolerance, ± cm"), verdicts(tab)[3]) == ("3.0", "Fits")
+}
+
+test "the keys undo a depth that's been entered, but only the typing of one that hasn't" {
+  set_time_limit(120s)
+  tab = open_tab("/")
+  enter(tab, hem, "8")
+  tab.press("ctrl+z")
+  expect tab.value(hem) == "" and rib_rows(tab) == [18, 18]
+  enter(tab, hem, "9")
+  expect tab.value(hem) == "9.0" and rib_rows(tab) == [27, 18]
+  tab.type(cuff, "5")
+  tab.press("ctrl+z")
+  expect (tab.value(hem), tab.value(cuff)) == ("9.0", "") and rib_rows(tab) == [27, 18]
+}
