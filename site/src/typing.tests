@@ -1,5 +1,6 @@
 // What happens to a figure that's typed, in every field that takes one.
 import json
+import random
 import test_tabs { BrowserTab, css }
 import ./rules/buyer_spec { Cell }
 import ./rules/design { Design }
@@ -138,4 +139,103 @@ test "a figure outlasts a drag of the mouse, whether that began before it was ty
   tab.pointer_up()
   tab.press("enter")
   expect Field.chest.figure_in(saved_design(tab)) == "98.0"
+}
+
+// What the page should hold, going by README.md. `designs` has each version's figures, in the order
+// of Field.all, and `typed` is what has been typed in `field` and not entered.
+data Model {
+  designs: List<List<Text>>,
+  at: Int = 0,
+  field: Field = :hem,
+  typed: Text? = none,
+  undone_typing: Text? = none,
+}
+
+fn Model.enter(edit self) {
+  @undone_typing = none
+  text = @typed.take() else return
+  if text == "300" { return }
+  var figures = copy @designs[@at]
+  figures[Int(@field)] = "{text}.0"
+  if figures == @designs[@at] { return }
+  @designs = @designs[..@at + 1] + [figures]
+  @at += 1
+}
+
+fn Model.undo(edit self) {
+  @undone_typing = @typed.take()
+  if @undone_typing is none { @at = max(@at - 1, 0) }
+}
+
+fn Model.redo(edit self) {
+  if @typed is none { @typed = @undone_typing.take() }
+  if @typed is none { @at = min(@at + 1, @designs.size - 1) }
+}
+
+fn figures_in(design: Design) -> List<Text> { Field.all.map(it => it.figure_in(design)) }
+
+fn expect_as_modeled(tab: BrowserTab, model: Model) {
+  expect figures_in(saved_design(tab)) == model.designs[model.at]
+  for field in Field.all {
+    if field == model.field and model.typed is some(text) {
+      expect tab.value(field.input()) == text
+    } else if tab.count(field.input()) > 0 {
+      figure = model.designs[model.at][Int(field)]
+      shown = tab.value(field.input())
+      expect shown == figure or "{shown}.0" == figure
+    }
+  }
+}
+
+// Each run takes seconds, so the steps are drawn from a few seeds. A touch screen makes it run in
+// Chromium, whose own history of the fields is what has to be kept out.
+test "a field shows the design's figure or its own typing, and the keys undo just one of the two" {
+  set_time_limit(5m)
+  var dice = random.new(each(0..4)), model = Model { designs: [figures_in(Design {})] }
+  tab = open_by_touch(1280)
+  tab.tap("Buyer's spec")
+  for _ in 0..80 {
+    match dice.below(12) {
+      0 | 1 => {
+        field = Field.all[dice.below(Field.all.size)]
+        if field != model.field { model.enter() }
+        model.field = field
+        if field != :chest {
+          tab.click(field.label)
+        } else if tab.count(field.input()) == 0 {
+          tab.tap(css(spec_cell(tab, :chest, "S")))
+        }
+      }
+      2..=5 => if tab.count(model.field.input()) > 0 and tab.is_focused(model.field.input()) {
+        // There are few figures, so that one often comes back after it's been undone.
+        text = if dice.below(5) == 0 { "300" } else { "{model.field.least + dice.below(2)}" }
+        tab.type(model.field.input(), text)
+        (model.typed, model.undone_typing) = (text, none)
+        if dice.below(2) == 0 {
+          tab.press("enter")
+          model.enter()
+
+          // A density or a tolerance that's refused stays in its field, and is marked.
+          if tab.count(css(":invalid")) > 0 { model.typed = text }
+        }
+      }
+      6..=8 => {
+        tab.press("ctrl+z")
+        model.undo()
+      }
+      9 | 10 => {
+        tab.press("ctrl+shift+z")
+        model.redo()
+      }
+      else => if not tab.is_disabled("Undo") {
+        tab.click("Undo")
+        model.enter()
+        model.undo()
+      }
+    }
+
+    expect_as_modeled(tab, model)
+  }
+
+  expect model.designs.size > 1
 }
