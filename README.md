@@ -34,7 +34,9 @@ and with Shift too redoes it, until the tab is reloaded or closed.
 
 A figure that you type is entered by Enter or by leaving its field, and is then kept, or refused
 with a message. A finger leaves a field as a mouse does, and also by swiping the table, the chart or
-a slider.
+a slider. Once a figure is entered, the undo keys do what the buttons do, even in its field. Until
+then, Ctrl+Z takes back all of that typing and nothing else, and with Shift it brings it back. A
+density or a general tolerance that's refused stays in its field, marked, and counts as typing.
 
 ## The ribs
 

@@ -1,4 +1,3 @@
-import widgets/shortcuts
 import widgets/tabs
 import widgets/toasts
 import widgets/tooltips
@@ -13,6 +12,7 @@ import ./views/measurements { Remedies }
 import ./views/panels { Panels }
 import ./views/size_strip { SizeStrip }
 import ./views/toolbar { Toolbar }
+import ./views/undo_keys { run_shortcut }
 
 table Workspace | label: Str {
   garment       | "Garment"
@@ -21,23 +21,7 @@ table Workspace | label: Str {
   buyer         | "Buyer's spec"
 }
 
-type Action = undo | redo
-
-const commands = [
-  shortcuts.Command { id: Action.undo, label: "Undo", keys: "mod+z" },
-  shortcuts.Command { id: Action.redo, label: "Redo", keys: "mod+shift+z" },
-]
-
 var workspace = Workspace.garment
-var listener = shortcuts.Listener()
-
-fn run_shortcut(event: KeyEvent) {
-  pressed = @listener.press(event, commands) else return
-  match pressed {
-    :undo => studio.undo()
-    :redo => studio.redo()
-  }
-}
 
 view Page() {
   <div

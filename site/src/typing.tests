@@ -4,7 +4,7 @@ import random
 import test_tabs { BrowserTab, css }
 import ./rules/buyer_spec { Cell }
 import ./rules/design { Design }
-import ./steps { open_by_touch, open_spec, spec_cell }
+import ./steps { enter, open_by_touch, open_spec, spec_cell }
 
 with test_tabs
 
@@ -187,6 +187,11 @@ fn expect_as_modeled(tab: BrowserTab, model: Model) {
   }
 }
 
+fn go_to(tab: BrowserTab, field: Field) {
+  is_shut = tab.count(field.input()) == 0
+  tab.tap(if is_shut { css(spec_cell(tab, :chest, "S")) } else { field.input() })
+}
+
 // Each run takes seconds, so the steps are drawn from a few seeds. A touch screen makes it run in
 // Chromium, whose own history of the fields is what has to be kept out.
 test "a field shows the design's figure or its own typing, and the keys undo just one of the two" {
@@ -200,13 +205,11 @@ test "a field shows the design's figure or its own typing, and the keys undo jus
         field = Field.all[dice.below(Field.all.size)]
         if field != model.field { model.enter() }
         model.field = field
-        if field != :chest {
-          tab.click(field.label)
-        } else if tab.count(field.input()) == 0 {
-          tab.tap(css(spec_cell(tab, :chest, "S")))
-        }
+        go_to(tab, field)
       }
-      2..=5 => if tab.count(model.field.input()) > 0 and tab.is_focused(model.field.input()) {
+      2..=5 => {
+        go_to(tab, model.field)
+
         // There are few figures, so that one often comes back after it's been undone.
         text = if dice.below(5) == 0 { "300" } else { "{model.field.least + dice.below(2)}" }
         tab.type(model.field.input(), text)
@@ -238,4 +241,61 @@ test "a field shows the design's figure or its own typing, and the keys undo jus
   }
 
   expect model.designs.size > 1
+}
+
+test "in a cell that a key has opened, the keys undo its typing and no other field's" {
+  set_time_limit(120s)
+  tab = open_by_touch(1280)
+  enter(tab, Field.stitches.label, "25")
+  tab.click("Buyer's spec")
+  tab.click(css(spec_cell(tab, :chest, "S")))
+  for key in ["9", "ctrl+z"] { tab.press(key) }
+  expect tab.value(Field.chest.input()) == "" and saved_design(tab).gauge.stitches == 25
+  for key in ["ctrl+shift+z", "8", "enter", "up", "f2"] { tab.press(key) }
+  expect tab.value(Field.chest.input()) == "98.0"
+
+  // The cell is open, but nothing's been typed in it.
+  tab.press("ctrl+z")
+  expect figures_in(saved_design(tab)) == ["", "", "", "25.0", "30.0", "3.0"]
+  for key in ["9", "7", "enter"] { tab.press(key) }
+  expect Field.chest.figure_in(saved_design(tab)) == "97.0"
+}
+
+test "a field that has the cursor and no typing follows a change in another tab" {
+  set_time_limit(120s)
+  field = each(Field.chest, Field.hem, Field.stitches)
+  (first, second) = (open_by_touch(1280), open_by_touch(1280))
+  for tab in [first, second] { tab.tap("Buyer's spec") }
+  go_to(first, field)
+  go_to(second, field)
+  enter(second, field.input(), "{field.least}")
+  expect first.count(field.input()) == 0 or first.value(field.input()) == "{field.least}.0"
+  first.tap("All sizes")
+  expect field.figure_in(saved_design(first)) == "{field.least}.0"
+}
+
+test "a figure that's refused can be undone in its field, and one that was undone can be typed again" {
+  set_time_limit(120s)
+  stitches = Field.stitches.label
+  tab = open_by_touch(1280)
+  for text in ["25", "300"] { enter(tab, stitches, text) }
+  tab.press("ctrl+z")
+  expect tab.value(stitches) == "25.0" and tab.count(css(":invalid")) == 0
+  tab.press("ctrl+z")
+  expect tab.value(stitches) == "22.0" and saved_design(tab).gauge.stitches == 22
+  enter(tab, stitches, "25")
+  tab.type(stitches, "26")
+  for key in ["ctrl+z", "ctrl+shift+z", "tab"] { tab.press(key) }
+  expect saved_design(tab).gauge.stitches == 26
+}
+
+test "typing that's been undone and redone is still refused, with a message" {
+  set_time_limit(120s)
+  (field, exit) = (each(Field.chest, Field.hem, Field.stitches), each("enter", "tab"))
+  tab = open_by_touch(1280)
+  tab.tap("Buyer's spec")
+  go_to(tab, field)
+  tab.type(field.input(), "300")
+  for key in ["ctrl+z", "ctrl+shift+z", exit] { tab.press(key) }
+  expect tab.has_text(css("body"), field.refusal) and saved_design(tab) == Design {}
 }

@@ -11,6 +11,7 @@ import ../rules/sizes { BodySize, Measure }
 import ../studio
 import ../wording { cm, complaint }
 import ./clashes { AllClashes }
+import ./undo_keys { FieldUndo }
 
 // The grid edits a record's fields, so there's one for each size, by its name.
 pub data Line {
@@ -127,6 +128,16 @@ view Grid() {
     if @cursor.editing is not none { @cursor.end_drag() }
   }
 
+  // Another tab may change a cell that's open here, with nothing typed in it.
+  task close_outdated_cell {
+    restart on @lines
+
+    editing = @cursor.editing else return
+    opened_with = @table.cell_text(editing.record, editing.column.field)
+    now = @table.cell_text(@lines[Int(editing.record.measure)], editing.column.field)
+    if editing.text == opened_with and now != opened_with { @cursor.cancel() }
+  }
+
   task forget_refusals {
     restart on studio.design
 
@@ -163,7 +174,14 @@ view Grid() {
         for index in 0..@lines.size {
           row = @table.row_at(index) else continue
           <grid.GridRow table={@table} cursor={@cursor} index={index} row={row} cell={Contents}>
-            view editor(editing) { <grid.Editor cursor={@cursor} editing={editing}/> }
+            view editor(editing) {
+              <FieldUndo
+                figure={@table.cell_text(row.record, editing.column.field)}
+                on.leave={@cursor.cancel()}
+              >
+                <grid.Editor cursor={@cursor} editing={editing}/>
+              </FieldUndo>
+            }
           </grid.GridRow>
         }
       </tbody>

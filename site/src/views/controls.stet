@@ -11,6 +11,7 @@ import ./chart_editor { ChartEditor }
 import ./fields { Choice, RowCount }
 import ./shelf { Shelf }
 import ./swatch { Swatch }
+import ./undo_keys { FieldUndo }
 
 pub view Controls() {
   <aside aria-label="Design">
@@ -59,15 +60,18 @@ view ShapeControls() {
     />
     <div class="side-by-side">
       for rib in Rib.all {
-        <label>
-          "{rib.label}, cm"
-          <input
-            inputmode="decimal"
-            value={cut.ribs.get(rib).map(it => "{it}") else ""}
-            placeholder={cm(cut.own_rib_depth(rib))}
-            on.change={enter_rib(rib, value)}
-          />
-        </label>
+        depth = cut.ribs.get(rib).map(it => "{it}") else ""
+        <FieldUndo figure={depth}>
+          <label>
+            "{rib.label}, cm"
+            <input
+              inputmode="decimal"
+              value={depth}
+              placeholder={cm(cut.own_rib_depth(rib))}
+              on.change={enter_rib(rib, value)}
+            />
+          </label>
+        </FieldUndo>
       }
     </div>
     <small class="muted filled-cells">{spec_summary(studio.design)}</small>
@@ -153,22 +157,26 @@ view YarnControls() {
       if weight is none { <option value="own">"Your own swatch"</option> }
     </select>
     <div class="side-by-side">
-      <label>
-        "Stitches in 10 cm"
-        <input
-          inputmode="decimal"
-          value={gauge.stitches}
-          on.change={change(it => it.gauge.stitches = value)}
-        />
-      </label>
-      <label>
-        "Rows in 10 cm"
-        <input
-          inputmode="decimal"
-          value={gauge.rows}
-          on.change={change(it => it.gauge.rows = value)}
-        />
-      </label>
+      <FieldUndo figure="{gauge.stitches}">
+        <label>
+          "Stitches in 10 cm"
+          <input
+            inputmode="decimal"
+            value={gauge.stitches}
+            on.change={change(it => it.gauge.stitches = value)}
+          />
+        </label>
+      </FieldUndo>
+      <FieldUndo figure="{gauge.rows}">
+        <label>
+          "Rows in 10 cm"
+          <input
+            inputmode="decimal"
+            value={gauge.rows}
+            on.change={change(it => it.gauge.rows = value)}
+          />
+        </label>
+      </FieldUndo>
     </div>
     <small class="muted">"From 10 to 70 stitches, and 14 to 100 rows."</small>
     <ColorControls/>
@@ -223,14 +231,16 @@ view RangeControls() {
         </select>
       </label>
     </div>
-    <label>
-      "Tolerance, ± cm"
-      <input
-        inputmode="decimal"
-        value={studio.design.tolerance}
-        on.change={change(it => it.tolerance = value)}
-      />
-    </label>
+    <FieldUndo figure="{studio.design.tolerance}">
+      <label>
+        "Tolerance, ± cm"
+        <input
+          inputmode="decimal"
+          value={studio.design.tolerance}
+          on.change={change(it => it.tolerance = value)}
+        />
+      </label>
+    </FieldUndo>
     <small class="muted">
       "How far any measurement may be from what's intended, up to 10 cm, unless the buyer's spec says otherwise. The chest uses this room to fit whole repeats."
     </small>
