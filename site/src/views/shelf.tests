@@ -1,4 +1,7 @@
-import test_tabs { BrowserTab, css, open_tab }
+import json
+import test_tabs { BrowserTab, css, open_blank_tab }
+import ../rules/samples { with_cell }
+import ../rules/sizes { Cut, Fit, Neckline, SleeveStyle }
 import ../steps { buyers_figures, open_spec, type_cell }
 
 with test_tabs
@@ -19,4 +22,45 @@ test "a long name is whole, and clear of its ×, and a click on its end opens th
   expect buyers_figures(tab) == ["130.0"] and tab.is_visible(name)
   tab.click("Discard {name}")
   expect not tab.is_visible(name)
+}
+
+// There's one for each name that a design can have.
+fn every_name() -> List<Design> {
+  var designs = List<Design>()
+  for fit in Fit.all {
+    for neckline in Neckline.all {
+      for sleeve in SleeveStyle.all {
+        design = Design { cut: Cut { fit, neckline, sleeve }, largest: :xs }
+        designs += [design, with_cell(design, :chest, :size(:xs), "90")]
+      }
+    }
+  }
+
+  designs
+}
+
+test "every name is inside the button that opens its design, on any screen" {
+  set_time_limit(3m)
+  designs = every_name()
+  tab = open_blank_tab()
+  if each(false, true) { tab.add_touch_screen() }
+  tab.store(:local, "shelf", `{"designs":` + json.encode(designs) + "}")
+  tab.visit("/")
+  names = css(".kept [aria-pressed]")
+  for width in [320, 390, 800, 960, 1366] {
+    tab.resize(width, 768)
+    expect not tab.overflows_horizontally(names)
+    expect not tab.overflows_horizontally(css("aside"))
+    (boxes, crosses) = (tab.bounding_boxes(names), tab.bounding_boxes(css(".kept .icon")))
+    expect boxes.size == designs.size
+    for at, box in boxes { expect box.x + box.width < crosses[at].x }
+
+    // A finger at the very end of the longest name still opens it.
+    longest = "Oversized, V-neck, Raglan, buyer's spec"
+    box = tab.bounding_box(longest)
+    tab.finger_down(longest, box.width - 2.0, box.height / 2.0)
+    tab.finger_up()
+    expect tab.attribute(longest, "aria-pressed") == "true" and tab.count(names) == designs.size
+    tab.click("Undo")
+  }
 }
