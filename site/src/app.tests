@@ -1,7 +1,9 @@
-import test_tabs { css, open_tab }
+import test_tabs { BrowserTab, css, open_tab }
 import ./rules/design { Design }
+import ./rules/library
+import ./rules/motif { Motif }
 import ./rules/samples { with_cell }
-import ./rules/sizes { Measure }
+import ./rules/sizes { BodySize, Measure }
 import ./steps { enter, offers, open_design, open_easy_design, spec_cell, verdicts }
 import ./wording { cm }
 
@@ -167,6 +169,28 @@ test "widening is offered for the star, but not for a zigzag that it would break
   tab.type("Yarn weight", "Four-ply, 7 gg")
   for choice in ["Star", "Relaxed", "Size 2XL"] { tab.click(choice) }
   expect offers(tab).has("Widen the repeat to 14")
+}
+
+fn open_chart(picture: List<Text>, size: BodySize) -> BrowserTab {
+  var design = Design { smallest: size, largest: size }
+  design.pattern.motif = Motif { picture }
+  open_design(design)
+}
+
+test "widening is offered for one heart, but not for two side by side" {
+  set_time_limit(120s)
+  heart = library.motifs[4].value.picture
+  tab = open_chart(heart.map(it => it.repeat(2)), :xl)
+  expect offers(tab) == ["Knit at 21.8 stitches", "Allow ±3.8 cm"]
+  tab.click("Heart")
+  expect offers(tab) == ["Knit at 21.8 stitches", "Widen the repeat to 12", "Allow ±3.8 cm"]
+  tab.click("Widen the repeat to 12")
+  expect tab.texts(css(".sizes .chest")) == ["120.0 cm"] and verdicts(tab) == ["Fits"]
+}
+
+test "nor is it offered for two copies of an odd width" {
+  tab = open_chart(["...#......#...", "..###....###..", "...#......#..."], :s)
+  expect offers(tab) == ["Knit at 22.7 stitches", "Allow ±5.8 cm"]
 }
 
 test "two sizes whose chests are out of order name each other, until the range leaves one out" {
