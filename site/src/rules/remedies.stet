@@ -1,7 +1,7 @@
 // Looks for small changes that would clear every flag in the range of sizes.
 import ./design { Design, Tolerance }
 import ./gauge { StitchDensity, Tenths }
-import ./motif { Width }
+import ./motif { Motif, Width }
 import ./outcome { Outcome }
 import ./report { Report }
 import ./sizes { BodySize }
@@ -42,6 +42,13 @@ pub fn for_design(design: Design) -> List<Remedy> {
     every remedy in result { remedy is not :widen_repeat(_) }
   }
 
+  // A chart that's copies side by side stays as it is, so they stay evenly spaced.
+  claim if is_copies(design.pattern.motif) {
+    every remedy in result {
+      remedy.applied_to(design).pattern.motif == design.pattern.motif
+    }
+  }
+
   [densities(design), widths(design), tolerances(design)].filter_map(
     choices => choices.first_where(it => is_clear(it.applied_to(design)))
   )
@@ -51,6 +58,16 @@ spec fn has_no_flag(design: Design) -> Bool {
   every size: BodySize {
     if Int(design.smallest) <= Int(size) <= Int(design.largest) {
       can_knit(design, size) and not Report(design, size).is_flagged()
+    }
+  }
+}
+
+spec fn is_copies(chart: Motif) -> Bool {
+  any stitches in 1..chart.width() {
+    chart.width() % stitches == 0 and every line in 0..chart.height() {
+      every column in 0..chart.width() {
+        chart.yarn_at(line, column) == chart.yarn_at(line, column % stitches)
+      }
     }
   }
 }

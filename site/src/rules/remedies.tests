@@ -52,6 +52,13 @@ fn touching_pairs(motif: Motif) -> Int {
   pairs
 }
 
+// Whether the knitting looks the same when it's moved along by less than the chart's width.
+fn comes_round_early(motif: Motif) -> Bool {
+  List
+    .filled_by(motif.width() - 1, at => at + 1)
+    .any(step => motif.picture.all(it => "{it[step..]}{it[..step]}" == it))
+}
+
 // This tries every candidate on whole sweaters, with no shortcut.
 fn plain_search(design: Design) -> List<Remedy> {
   var found = List<Remedy>()
@@ -71,6 +78,7 @@ fn plain_search(design: Design) -> List<Remedy> {
   for width in design.pattern.motif.width() + 2..=min(design.pattern.motif.width() + 6, 24) by 2 {
     var changed = copy design
     changed.pattern.motif = design.pattern.motif.with_width(width)
+    if comes_round_early(design.pattern.motif) { continue }
     if touching_pairs(changed.pattern.motif) < touching_pairs(design.pattern.motif) { continue }
     if flags(changed) > 0 { continue }
     found.push(:widen_repeat(width))
@@ -123,7 +131,7 @@ test "the smallest change of each kind is offered, and taking it clears every fl
   expect offered.all(remedy => flags(remedy.applied_to(design)) == 0)
 }
 
-test "widening is tried for just the small charts in which it parts no stitches that touch" {
+test "widening is tried for just the small charts that aren't copies, and in which it parts no stitches that touch" {
   set_time_limit(120s)
 
   // These are all the charts of three lines, with two yarns, and of two or four stitches.
@@ -154,11 +162,33 @@ test "so it is for a chart of any size" (choices: Choices, kept_lines: u32) {
   expect_widening_is_safe(design)
 }
 
+test "so it is for copies of every width, whether they're exact or a stitch differs" (
+  choices: Choices,
+  place: u16,
+) {
+  set_time_limit(120s)
+  var design = choices.design()
+  source = design.pattern.motif.picture.map(it => it.repeat(12))
+  for stitches in 1..=12 {
+    for copies in 2..=24 / stitches {
+      if stitches * copies % 2 == 1 { continue }
+
+      // The first column is plain, so that the chart doesn't join up.
+      exact = Motif { picture: source.map(it => ".{it[1..stitches]}".repeat(copies)) }
+      design.pattern.motif = exact
+      expect widths(design) == []
+      (line, column) = (Int(place) % exact.height(), Int(place) % exact.width())
+      design.pattern.motif = exact.with_stitch(line, column, :accent)
+      expect_widening_is_safe(design)
+    }
+  }
+}
+
 fn expect_widening_is_safe(design: Design) {
   narrow = design.pattern.motif
   width = Width.of(narrow.width() + 2) else return
   is_unbroken = touching_pairs(narrow.with_width(width)) == touching_pairs(narrow)
-  expect widths(design).is_empty() == not is_unbroken
+  expect widths(design).is_empty() == (not is_unbroken or comes_round_early(narrow))
 }
 
 test "a wider repeat keeps every stitch of the motif, about the same center" (choices: Choices) {
