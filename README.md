@@ -20,7 +20,9 @@ and starts afresh where it comes back.
   measurement and a close-up of the side seam. A flagged size says why, and offers a small change
   that would fit every size, if it finds one. It doesn't offer to widen a chart that joins up, where
   a B or C stitch in the first column touches one in the second or the last, sideways or diagonally.
-  Lines that are all one yarn don't count, and the top line doesn't touch the bottom one.
+  Lines that are all one yarn don't count, and the top line doesn't touch the bottom one. Nor
+  does it offer to widen two or more exact copies side by side, whether a copy's width is even or
+  odd. Copies that differ at all count as one motif.
 - **Row by row** has the instructions for the front, the back, the sleeve and the neckband.
 - **All sizes** puts the whole range side by side.
 - **Buyer's spec** takes an order's own measurements and tolerances.
@@ -171,7 +173,8 @@ cell, and the sentences that explain a flag or a clash. So is reading a figure f
   and the buyer's spec. That holds because each candidate is drafted in every size before it's
   offered. That the smallest change is found, whenever there's one, is only tested, against a plain
   search. A wider repeat is never offered for a chart that's found to join up. Finding that is only
-  tested, and so is what a wider repeat does to the chart. (remedies.stet)
+  tested, and so is what a wider repeat does to the chart. No offered change alters a chart that's
+  exact copies side by side. (remedies.stet)
 - **A painted run between two stitches of the chart has no gap,** and doesn't go past either. That
   it's straight, and that a stroke paints those runs, is only tested. (stroke.stet)
 

@@ -135,7 +135,22 @@ pub fn Motif.repeat_width(self) -> Width {
   @width()
 }
 
-fn Motif.repeats_every(self, stitches: Width) -> Bool {
+// Whether the chart is two or more exact copies side by side. Unlike a repeat, a copy may be of an
+// odd width.
+pub fn Motif.has_copies(self) -> Bool {
+  claim never panics
+  claim terminates
+  claim result == any stitches in 1..@width() { @repeats_every(stitches) }
+
+  for stitches in 1..@width() {
+    if @repeats_every(stitches) { return true }
+  }
+
+  false
+}
+
+fn Motif.repeats_every(self, stitches: Int) -> Bool {
+  require stitches > 0
   claim never panics
   claim terminates
   claim result

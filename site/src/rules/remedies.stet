@@ -94,9 +94,12 @@ fn densities(design: Design) -> List<Remedy> {
     .map(density => Remedy.knit_at(density))
 }
 
-// Only wider repeats are tried, since a narrower one would lose part of the motif.
+// Only wider repeats are tried, since a narrower one would lose part of the motif. Widening adds
+// stitches only at the join, so it would leave copies unevenly spaced.
 fn widths(design: Design) -> List<Remedy> {
-  if design.pattern.motif.joins_up() { return [] }
+  claim if is_copies(design.pattern.motif) { result.is_empty() }
+
+  if design.pattern.motif.joins_up() or design.pattern.motif.has_copies() { return [] }
   [2, 4, 6]
     .filter_map(more => Width.of(design.pattern.motif.width() + more))
     .map(width => Remedy.widen_repeat(width))
