@@ -64,3 +64,22 @@ test "every name is inside the button that opens its design, on any screen" {
     tab.click("Undo")
   }
 }
+
+const no_room = "There's no room to set your design aside, so the other wasn't opened."
+
+test "a design doesn't open while there's no room to set yours aside, and the page says so" {
+  set_time_limit(120s)
+  tab = open_spec()
+  type_cell(tab, :chest, "L", "110")
+  tab.click("Clear the spec")
+  type_cell(tab, :chest, "L", "120")
+  tab.set_storage_full(true)
+  tab.click(css(".kept [aria-pressed]"))
+  expect tab.is_visible(no_room)
+  expect buyers_figures(tab) == ["120.0"] and tab.count(css(".kept")) == 1
+  tab.set_storage_full(false)
+  tab.click(css(".kept [aria-pressed]"))
+  expect buyers_figures(tab) == ["110.0"]
+  tab.click(css(".kept:last-child [aria-pressed]"))
+  expect buyers_figures(tab) == ["120.0"] and tab.count(css(".kept")) == 2
+}
