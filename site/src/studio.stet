@@ -67,7 +67,7 @@ pub fn change_spec(make_change: fn(edit BuyerSpec) -> List<Refusal>) -> List<Ref
 
 // Undo doesn't outlast its tab, so the design that's replaced is set aside first. If there's no
 // room to save it, it stays open, and this returns false.
-pub fn open(other: Design) -> ignorable Bool {
+pub fn open(other: Design) -> Bool {
   if @design != other and @design != Design {} and not put_open_design_aside() { return false }
   change(it => it = other)
   true

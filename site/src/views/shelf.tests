@@ -83,3 +83,21 @@ test "a design doesn't open while there's no room to set yours aside, and the pa
   tab.click(css(".kept:last-child [aria-pressed]"))
   expect buyers_figures(tab) == ["120.0"] and tab.count(css(".kept")) == 2
 }
+
+test "a click on a name opens its design or says why not, and discards none, whatever is open" {
+  set_time_limit(3m)
+  (is_full, open_neckline) = (each(false, true), each(Neckline.all))
+  listed = [Neckline.scoop, Neckline.turtle].map(neckline => Design { cut: Cut { neckline } })
+  tab = open_blank_tab()
+  tab.store(:local, "shelf", `{"designs":` + json.encode(listed) + "}")
+  tab.visit("/")
+
+  // That's the usual design, the one that's clicked, another that's listed, or one that isn't.
+  tab.click(open_neckline.label)
+  tab.set_storage_full(is_full)
+  tab.click("Classic, Turtle, Raglan")
+  is_open = tab.attribute("Turtle", "aria-pressed") == "true"
+  expect is_open != tab.is_visible(no_room) and (is_open or is_full)
+  tab.reload()
+  expect tab.texts(css(".kept"))[..2] == ["Classic, Scoop, Raglan", "Classic, Turtle, Raglan"]
+}
