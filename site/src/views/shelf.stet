@@ -5,6 +5,15 @@ import ../rules/design { Design }
 import ../studio
 import ./swatch { Swatch }
 
+fn open(design: Design) {
+  if not studio.open(design) {
+    toasts.show(
+      "There's no room to set your design aside, so the other wasn't opened.",
+      kind: :error,
+    )
+  }
+}
+
 action discard(design: Design) {
   overlap if running
 
@@ -20,7 +29,7 @@ pub view Shelf() {
     whose = if design.buyer.filled_cells() > 0 { ", buyer's spec" } else { "" }
     title = "{design.cut.fit.label}, {design.cut.neckline.label}, {design.cut.sleeve.label}{whose}"
     <div class="kept">
-      <button type="button" aria-pressed={design == studio.design} on.click={studio.open(design)}>
+      <button type="button" aria-pressed={design == studio.design} on.click={open(design)}>
         <Swatch class="swatch" motif={design.pattern.motif} colorway={design.colors}/>
         {title}
       </button>
