@@ -23,22 +23,28 @@ and starts afresh where it comes back.
   Lines that are all one yarn don't count, and the top line doesn't touch the bottom one. Nor
   does it offer to widen two or more exact copies side by side, whether a copy's width is even or
   odd. Copies that differ at all count as one motif.
-- **Row by row** has the instructions for the front, the back, the sleeve and the neckband.
+- **Row by row** has the instructions for the front, the back, the sleeve and the neckband. With a
+  drop sleeve, no row marks the underarm.
 - **All sizes** puts the whole range side by side.
 - **Buyer's spec** takes an order's own measurements and tolerances.
 - **Download** saves every row of every panel and size, as a knitting sheet or a spreadsheet.
 
-The design is kept in the browser, and **Copy link** shares it. Opening a link puts your own design
-under **Set aside** in the side bar, and so does choosing a ready-made motif in place of a chart
-that isn't one. It stays there, beside a picture of its motif, until you discard it. If there's no
-room to save it, nothing is replaced, and the page says so. Ctrl or Command with Z undoes a change,
-and with Shift too redoes it, until the tab is reloaded or closed.
+The design is kept in the browser, and **Copy link** shares it. The browser's tabs share one design,
+so a change in one shows in all. Opening a link puts your own design under **Set aside** in the side
+bar, and so does choosing a ready-made motif in place of a chart that isn't one. It stays there,
+beside a picture of its motif, until you discard it with its ×. A click on its name opens it, and
+sets your own aside in turn. If there's no room to save yours, nothing is replaced, and the page
+says so. Ctrl or Command with Z undoes a change, and with Shift too redoes it, until the tab is
+reloaded or closed.
 
 A figure that you type is entered by Enter or by leaving its field, and is then kept, or refused
-with a message. A finger leaves a field as a mouse does, and also by swiping the table, the chart or
-a slider. Once a figure is entered, the undo keys do what the buttons do, even in its field. Until
+with a message. Once it's entered, the undo keys do what the buttons do, even in its field. Until
 then, Ctrl+Z takes back all of that typing and nothing else, and with Shift it brings it back. A
-density or a general tolerance that's refused stays in its field, marked, and counts as typing.
+density or a general tolerance that's refused at Enter stays in its field, marked, and counts as
+typing.
+
+A finger leaves a field by tapping elsewhere, or by touching the table, the chart or a slider. A
+swipe that starts on the chart or a slider can change the design, even if it was meant to scroll.
 
 ## The ribs
 
@@ -191,7 +197,11 @@ These are only tested too:
 - the layout of both downloads, which are read back for generated designs. Other tests knit those
   designs from the instructions' words alone.
 - saving, links, undo, the designs that are set aside, and a stroke on the chart that the browser
-  cancels.
+  cancels. Every name that a set-aside design can have is measured, from 320 to 1366 wide.
+- that a typed figure is kept or refused however it's left, by keys, a mouse or an emulated finger.
+  No real phone or pen has been tried.
+- that a field shows the design's figure, unless it has typing or is marked. Random runs of typing,
+  undoing and redoing are set against a model.
 - that any design can be drawn. Stitches of the body, the close-up and a flat panel are read back
   from the painted pixels. The sewn-on sleeves and the collar are checked only by where they're laid
   out.
@@ -205,7 +215,7 @@ Nobody has knitted from these instructions, so make a sample first. The page can
 stretches. A neckband is always 95% of its edge, and a set-in cap keeps its ease, which in the usual
 yarn and with the page's own figures makes its edge 2% to 16% longer than its armhole. Neither is
 measured against the tolerance, so check on the sample that the neck goes over a head and the cap
-lies smooth.
+lies smooth. A steep taper isn't flagged either.
 
 ## What the brief left open
 
@@ -231,7 +241,8 @@ lies smooth.
 ## The code
 
 In site/src, rules/ has the knitting, drawing/ lays out and paints the stitches, studio.stet has the
-state, and views/ has the page.
+state, and views/ has the page. A text field goes inside a `FieldUndo` (views/undo_keys.stet), which
+takes the undo keys from the browser.
 
 It uses Stet's look, data_table and its grid, zoomable, undo, icons, tabs, menus, toasts, tooltips
 and shortcuts. The buyer's spec has the grid's cursor and rows, but not its outer view or its paste,

@@ -1,5 +1,7 @@
 # Reviews
 
+The bugs below are fixed, and the owner has answered the questions. README.md says what holds now.
+
 ## 2027-01-08, at 3bf21a5
 
 I used the built page in Chromium, with real keys, clicks, clipboard and scroll bars. I tried odd
