@@ -1,7 +1,7 @@
 // What happens to a figure that's typed, in every field that takes one.
 import json
 import random
-import test_tabs { BrowserTab, css }
+import test_tabs { BrowserTab, css, wait }
 import ./rules/buyer_spec { Cell }
 import ./rules/design { Design }
 import ./steps { enter, open_by_touch, open_spec, spec_cell }
@@ -188,6 +188,8 @@ fn expect_as_modeled(tab: BrowserTab, model: Model) {
 }
 
 fn go_to(tab: BrowserTab, field: Field) {
+  // The page would take a quick tap in the same place for half of a double tap.
+  wait(600ms)
   is_shut = tab.count(field.input()) == 0
   tab.tap(if is_shut { css(spec_cell(tab, :chest, "S")) } else { field.input() })
 }
