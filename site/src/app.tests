@@ -4,7 +4,9 @@ import ./rules/library
 import ./rules/motif { Motif }
 import ./rules/samples { with_cell }
 import ./rules/sizes { BodySize, Measure }
-import ./steps { enter, offers, open_design, open_easy_design, spec_cell, verdicts }
+import ./steps {
+  enter, offers, open_design, open_easy_design, open_spec, spec_cell, type_cell, verdicts,
+}
 import ./wording { cm }
 
 with test_tabs
@@ -258,4 +260,38 @@ test "every “Out by” figure is whole in a column that has a scroll bar" {
   for cell in tab.bounding_boxes(css(".measurements :is(th, td):last-child")) {
     expect cell.x + cell.width <= column.x + column.width + 0.5
   }
+}
+
+test "a size can have another's chest and be out of order both ways, and the sheet says each in turn" {
+  set_time_limit(120s)
+  tab = open_spec()
+  for (size, chest) in [("XS", "120"), ("S", "109"), ("M", "98")] {
+    type_cell(tab, :chest, size, chest)
+  }
+
+  expect verdicts(tab)
+    == ["Same chest", "Same chest", "Out of order", "Same chest", "Same chest", "Fits", "Fits"]
+  for control in ["Download", "Knitting sheet (text)"] { tab.click(control) }
+  sheet = tab.downloads()[0].text()
+  expect sheet.contains("""
+    ==== Size S: Same chest ====
+    Its chest comes out the same as in size L.
+    Its chest comes out smaller than in size XS.
+    Its chest comes out larger than in size M.
+    """)
+}
+
+test "when no change is offered, the advice names the buyer's spec only if that has a figure" {
+  set_time_limit(120s)
+  tab = open_tab("/")
+  tab.click("Size M")
+  expect tab.texts(css(".remedies"))
+    == ["No small change fits every size. Try a smaller motif or a finer yarn."]
+  tab.click("Buyer's spec")
+  type_cell(tab, :chest, "XS", "88")
+  tab.click("Garment")
+  expect tab.is_visible("M: Motif doesn't fit")
+  expect tab.texts(css(".remedies")) == [
+    "No small change fits every size. Check the buyer's spec, or try a smaller motif or a finer yarn.",
+  ]
 }

@@ -363,3 +363,16 @@ test "a design that's set aside shows the whole of its own chart, in its own yar
     .count(y => tab.count(css(".kept rect[x='{width / 2}'][y='{y}'][fill='#dfa83aff']")) == 1)
   expect lines_shown == height
 }
+
+test "a link sets aside neither the usual design nor the one that it carries, and says when it has set one aside" {
+  set_time_limit(120s)
+  tab = open_tab("/")
+  for _ in 0..2 {
+    tab.visit(link_to(Cut { neckline: :scoop }))
+    expect tab.is_visible("Opened the linked design.") and tab.count(css(".kept")) == 0
+  }
+
+  tab.visit(link_to(Cut { neckline: :turtle }))
+  expect tab.is_visible("Opened the linked design. Earlier ones are under “Set aside”.")
+  expect tab.texts(css(".kept")) == ["Classic, Scoop, Raglan"]
+}

@@ -301,3 +301,17 @@ test "typing that's been undone and redone is still refused, with a message" {
   for key in ["ctrl+z", "ctrl+shift+z", exit] { tab.press(key) }
   expect tab.has_text(css("body"), field.refusal) and saved_design(tab) == Design {}
 }
+
+test "a density that's emptied goes back to its figure, with no message and nothing to undo" {
+  set_time_limit(120s)
+  tab = open_spec()
+  tab.type(Field.rows.label, "")
+  tab.press("tab")
+  expect tab.value(Field.rows.label) == "30.0" and tab.is_disabled("Undo")
+  expect tab.count(css(".toast, #notices > *, :invalid")) == 0
+
+  // One that's refused does get a message.
+  tab.type(Field.rows.label, "300")
+  tab.press("tab")
+  expect tab.count(css(".toast, #notices > *, :invalid")) > 0
+}

@@ -383,3 +383,23 @@ test "a paste that's refused leaves what was being typed" {
   tab.press("enter")
   expect buyers_figures(tab) == ["61.0"]
 }
+
+test "a paste starts at the top left of the selected cells, and Delete empties them in one step" {
+  set_time_limit(120s)
+  tab = open_spec()
+  tab.click(css(spec_cell(tab, :length, "M")))
+  for key in ["shift+left", "shift+up"] { tab.press(key) }
+  tab.paste("Buyer's measurements", "98\t109\n60\t62\n")
+  pasted: List<Text> = ["98.0", "109.0", "60.0", "62.0"]
+  expect buyers_figures(tab) == pasted
+  expect tab.texts(css(spec_cell(tab, :chest, "S"))) == ["98.0"]
+  expect tab.texts(css(spec_cell(tab, :length, "M"))) == ["62.0"]
+
+  tab.click(css(spec_cell(tab, :chest, "S")))
+  for key in ["shift+down", "delete"] { tab.press(key) }
+  expect buyers_figures(tab) == ["109.0", "62.0"]
+  tab.click("Undo")
+  expect buyers_figures(tab) == pasted
+  tab.click("Undo")
+  expect buyers_figures(tab) == []
+}

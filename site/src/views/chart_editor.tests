@@ -190,3 +190,24 @@ test "a narrower repeat changes which sizes fit" {
   // Chests now go up by 10 cm, which S at 96 and M at 104 both miss by 4.
   expect verdicts(tab).map(it => it == "Fits") == [true, false, false, true, true, true, true]
 }
+
+test "a chart grows to 24 by 24 about its middle, and is set aside only when a motif replaces it" {
+  set_time_limit(3m)
+  tab = open_tab("/")
+  tab.click("Edit the chart")
+  for _ in 0..6 { tab.click("Wider") }
+  for _ in 0..15 { tab.click("Taller") }
+  expect tab.is_disabled("Wider") and tab.is_disabled("Taller") and tab.count(css(".kept")) == 0
+  cut = "Motif doesn't fit"
+  expect verdicts(tab) == ["Fits", cut, cut, "Fits", cut, "Fits", cut]
+
+  for control in ["Download", "Knitting sheet (text)"] { tab.click(control) }
+  sheet = tab.downloads()[0].text()
+  lines = sheet.lines().filter(it => it.starts_with("Line ")).reversed()
+  yarns = lines.map(it => it.words().list()[2..].join(""))
+  expect yarns[4] == "CAAAAAAAAABCCCBAAAAAAAAA"
+  expect yarns[9..] == List.filled(15, "A".repeat(24))
+
+  tab.click("Star")
+  expect tab.texts(css(".kept")) == ["Classic, Crew, Raglan"]
+}
