@@ -3,6 +3,7 @@ import json { Json }
 import ./design { Tolerance }
 import ./gauge { Tenths }
 import ./sizes { BodySize, Measure }
+import ./typed_figure { read_figure }
 
 pub type Column = size(BodySize) | tolerance
 pub data Cell { measure: Measure, column: Column }
@@ -125,15 +126,4 @@ pub fn BuyerSpec.paste(
   refusals = filled.fill(entries) + outside
   if refusals.is_empty() { self = filled }
   refusals
-}
-
-// Reads centimeters that have one decimal at most, after a point or a comma.
-pub fn read_figure(text: Str) -> Tenths? {
-  claim never panics
-
-  written = text.trim().replace(",", ".")
-  (whole, decimal) = written.cut('.')
-  tenth = decimal else "0"
-  if written.is_empty() or tenth.size != 1 { return none }
-  Tenths.units(try "{whole}{tenth}".parse_digits(10))
 }

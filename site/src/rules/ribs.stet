@@ -1,7 +1,7 @@
 // The depths that are chosen for the ribs.
 import json { Json }
-import ./buyer_spec { read_figure }
 import ./gauge { Tenths }
+import ./typed_figure { read_figure }
 
 pub table Rib | label: Str {
   hem         | "Hem rib"
