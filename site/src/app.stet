@@ -2,7 +2,6 @@ import widgets/tabs
 import widgets/toasts
 import widgets/tooltips
 import ./studio
-import ./typing
 import ./views/buyer_table { BuyerTable }
 import ./views/clashes { Clashes }
 import ./views/controls { Controls }
@@ -12,6 +11,7 @@ import ./views/measurements { Remedies }
 import ./views/panels { Panels }
 import ./views/size_strip { SizeStrip }
 import ./views/toolbar { Toolbar }
+import ./views/typing { leave_field_by_touch }
 import ./views/undo_keys { run_shortcut }
 
 table Workspace | label: Str {
@@ -28,7 +28,7 @@ view Page() {
     class="app"
     class.shows-garment={@workspace == :garment}
     on.keydown={run_shortcut(event)}
-    on.pointerdown={typing.leave_field_by_touch(event)}
+    on.pointerdown={leave_field_by_touch(event)}
   >
     <header>
       <img src="/icon.svg" alt="" width="28" height="28"/>

@@ -11,7 +11,7 @@ import ../rules/sizes { BodySize, Measure }
 import ../studio
 import ../wording { cm, complaint }
 import ./clashes { AllClashes }
-import ./undo_keys { FieldUndo }
+import ./typing { FieldUndo }
 
 // The grid edits a record's fields, so there's one for each size, by its name.
 pub data Line {
@@ -146,6 +146,7 @@ view Grid() {
 
   <div
     class="data-table data-grid pin-first buyer-table"
+    data-leaves-field=""
     style.max-width="{data_table.total_width(@columns) + 24}px"
   >
     <table

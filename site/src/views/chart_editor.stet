@@ -145,6 +145,7 @@ view Grid() {
     role="application"
     aria-label="Chart. Move with the arrow keys, and paint with Space."
     tabindex="0"
+    data-leaves-field=""
     on.keydown={press(event)}
     on.pointerdown={
       @is_painting = event.button == 0

@@ -4,7 +4,6 @@ section + section { border-top: 1px solid var(--border) }
 
 .side-by-side { display: grid; grid-auto-flow: column; grid-auto-columns: minmax(0, 1fr); gap: 0.6rem }
 input, select { width: 100% }
-input::placeholder { font-style: italic; opacity: 0.8 }
 
 .motifs { display: grid; grid-template-columns: repeat(4, 1fr); gap: 0.5rem }
 .motifs button { display: grid; gap: 0.2rem; padding: 0; font-size: 0.75rem; text-align: center; justify-content: stretch; background: none }

@@ -11,7 +11,7 @@ import ./chart_editor { ChartEditor }
 import ./fields { Choice, RowCount }
 import ./shelf { Shelf }
 import ./swatch { Swatch }
-import ./undo_keys { FieldUndo }
+import ./typing { RowsField, StitchesField, TextField, ToleranceField }
 
 pub view Controls() {
   <aside aria-label="Design">
@@ -60,18 +60,12 @@ view ShapeControls() {
     />
     <div class="side-by-side">
       for rib in Rib.all {
-        depth = cut.ribs.get(rib).map(it => "{it}") else ""
-        <FieldUndo figure={depth}>
-          <label>
-            "{rib.label}, cm"
-            <input
-              inputmode="decimal"
-              value={depth}
-              placeholder={cm(cut.own_rib_depth(rib))}
-              on.change={enter_rib(rib, value)}
-            />
-          </label>
-        </FieldUndo>
+        <TextField
+          label="{rib.label}, cm"
+          figure={cut.ribs.get(rib).map(it => "{it}") else ""}
+          placeholder={cm(cut.own_rib_depth(rib))}
+          on.enter={enter_rib(rib, value)}
+        />
       }
     </div>
     <small class="muted filled-cells">{spec_summary(studio.design)}</small>
@@ -157,26 +151,16 @@ view YarnControls() {
       if weight is none { <option value="own">"Your own swatch"</option> }
     </select>
     <div class="side-by-side">
-      <FieldUndo figure="{gauge.stitches}">
-        <label>
-          "Stitches in 10 cm"
-          <input
-            inputmode="decimal"
-            value={gauge.stitches}
-            on.change={change(it => it.gauge.stitches = value)}
-          />
-        </label>
-      </FieldUndo>
-      <FieldUndo figure="{gauge.rows}">
-        <label>
-          "Rows in 10 cm"
-          <input
-            inputmode="decimal"
-            value={gauge.rows}
-            on.change={change(it => it.gauge.rows = value)}
-          />
-        </label>
-      </FieldUndo>
+      <StitchesField
+        label="Stitches in 10 cm"
+        figure={gauge.stitches}
+        on.enter={change(it => it.gauge.stitches = value)}
+      />
+      <RowsField
+        label="Rows in 10 cm"
+        figure={gauge.rows}
+        on.enter={change(it => it.gauge.rows = value)}
+      />
     </div>
     <small class="muted">"From 10 to 70 stitches, and 14 to 100 rows."</small>
     <ColorControls/>
@@ -231,16 +215,11 @@ view RangeControls() {
         </select>
       </label>
     </div>
-    <FieldUndo figure="{studio.design.tolerance}">
-      <label>
-        "Tolerance, ± cm"
-        <input
-          inputmode="decimal"
-          value={studio.design.tolerance}
-          on.change={change(it => it.tolerance = value)}
-        />
-      </label>
-    </FieldUndo>
+    <ToleranceField
+      label="Tolerance, ± cm"
+      figure={studio.design.tolerance}
+      on.enter={change(it => it.tolerance = value)}
+    />
     <small class="muted">
       "How far any measurement may be from what's intended, up to 10 cm, unless the buyer's spec says otherwise. The chest uses this room to fit whole repeats."
     </small>

@@ -18,6 +18,7 @@ pub view RowCount(label: Str, rows: Int, most: Int, on.count: Int, on.release) {
     <span class="slider">
       <input
         type="range"
+        data-leaves-field=""
         aria-label={label}
         min="0"
         max={most}

@@ -57,6 +57,7 @@ pub view Panels(sweater: Sweater) {
         </span>
         <input
           type="range"
+          data-leaves-field=""
           aria-label="Row to follow"
           min="0"
           max={@panel.rows.size}

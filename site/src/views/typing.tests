@@ -2,9 +2,9 @@
 import json
 import random
 import test_tabs { BrowserTab, css, wait }
-import ./rules/buyer_spec { Cell }
-import ./rules/design { Design }
-import ./steps { enter, open_by_touch, open_spec, spec_cell }
+import ../rules/buyer_spec { Cell }
+import ../rules/design { Design }
+import ../steps { enter, open_by_touch, open_spec, spec_cell }
 
 with test_tabs
 
