@@ -11,7 +11,7 @@ import ../rules/sizes { BodySize, Measure }
 import ../studio
 import ../wording { cm, complaint }
 import ./clashes { AllClashes }
-import ./typing { FieldUndo }
+import ./typing { CellField, cell_typing }
 
 // The grid edits a record's fields, so there's one for each size, by its name.
 pub data Line {
@@ -75,38 +75,31 @@ pub view BuyerTable() {
   </div>
 }
 
-// grid.Grid would say that it had changed cells that were refused, and not which cells of a paste
-// fall outside it. So this puts a frame of its own round the grid's cursor and rows.
-view Grid() {
-  var refused_paste = List<Refusal>()
-  live lines = Measure.all.map(measure => line_for(studio.design, measure))
-  live columns = [column("measure", "In cm", 140)]
-    + studio.design.sizes().map(size => column(size.name, size.label, 80))
-    + [column("tolerance", "Tolerance, ±", 110)]
-  live table = data_table.table(@lines, line => line.measure.name, @columns, is_paged: false)
-  live cursor =
-    grid.cursor(@table, can_edit: (_, field) => field != "measure", on.edit: keep(value))
-
-  fn keep(changes: [grid.Edit<Line>]) {
-    entries = changes.flat_map(
-      change => change.fields.map(
-        field => (cell_at(change.after, field), @table.cell_text(change.after, field))
-      )
+// Enters what has been typed in a cell, or empties the cells that Delete was pressed on.
+fn enter_cells(table: data_table.table<Line>, changes: [grid.Edit<Line>]) {
+  entries = changes.flat_map(
+    change => change.fields.map(
+      field => (cell_at(change.after, field), table.cell_text(change.after, field))
     )
-    for refusal in studio.change_spec(it => it.fill(entries)) {
-      toasts.show(complaint(refusal), kind: :error)
-    }
+  )
+  for refusal in studio.change_spec(it => it.fill(entries)) {
+    toasts.show(complaint(refusal), kind: :error)
   }
+}
 
-  fn paste(event: TextEvent) {
-    corner = @cursor.block else return
+// The refusals of a paste are kept until the next paste, or until the design changes.
+helper pasting(cursor: grid.cursor<Line>, columns: [data_table.Column]) {
+  pub var refusals = List<Refusal>()
+
+  pub fn paste(event: TextEvent) {
+    corner = cursor.block else return
 
     // Part of a figure goes into the cell that's open, but a spreadsheet's cells never do.
     is_cells = event.text.has('\t') or event.text.has('\n')
     if event.text.is_empty() or (event.in_text_field and not is_cells) { return }
     event.prevent_default()
-    room = @columns[corner.left..].map(it => column_named(it.field))
-    @refused_paste = if corner.left == 0 {
+    room = columns[corner.left..].map(it => column_named(it.field))
+    @refusals = if corner.left == 0 {
       [:over_the_names]
     } else {
       studio.change_spec(
@@ -114,35 +107,31 @@ view Grid() {
       )
     }
 
-    if @refused_paste.is_empty() { @cursor.cancel() }
-  }
-
-  // A phone has no key to open a cell with.
-  fn open_by_touch(event: PointerEvent) {
-    if event.touch and @cursor.editing is none { @cursor.open() }
-  }
-
-  // The grid drops what's typed if a drag selects another line. After a tap it takes one to be
-  // still under way, so the next finger to land on a cell would do that.
-  fn stop_selecting_while_typing() {
-    if @cursor.editing is not none { @cursor.end_drag() }
-  }
-
-  // Another tab may change a cell that's open here, with nothing typed in it.
-  task close_outdated_cell {
-    restart on @lines
-
-    editing = @cursor.editing else return
-    opened_with = @table.cell_text(editing.record, editing.column.field)
-    now = @table.cell_text(@lines[Int(editing.record.measure)], editing.column.field)
-    if editing.text == opened_with and now != opened_with { @cursor.cancel() }
+    if @refusals.is_empty() { cursor.cancel() }
   }
 
   task forget_refusals {
     restart on studio.design
 
-    @refused_paste = []
+    @refusals = []
   }
+}
+
+// grid.Grid would say that it had changed cells that were refused, and not which cells of a paste
+// fall outside it. So this puts a frame of its own round the grid's cursor and rows.
+view Grid() {
+  live lines = Measure.all.map(measure => line_for(studio.design, measure))
+  live columns = [column("measure", "In cm", 140)]
+    + studio.design.sizes().map(size => column(size.name, size.label, 80))
+    + [column("tolerance", "Tolerance, ±", 110)]
+  live table = data_table.table(@lines, line => line.measure.name, @columns, is_paged: false)
+  live cursor = grid.cursor(
+    @table,
+    can_edit: (_, field) => field != "measure",
+    on.edit: enter_cells(@table, value),
+  )
+  live typing = cell_typing(@table, @cursor)
+  live clipboard = pasting(@cursor, @columns)
 
   <div
     class="data-table data-grid pin-first buyer-table"
@@ -159,9 +148,9 @@ view Grid() {
       aria-multiselectable="true"
       aria-activedescendant={@cursor.cell.map(cell => @cursor.id_of(cell))}
       on.keydown={_ = @cursor.press(event)}
-      on.paste={paste(event)}
-      on.click={open_by_touch(event)}
-      on.pointerover={stop_selecting_while_typing()}
+      on.paste={@clipboard.paste(event)}
+      on.click={@typing.open_by_touch(event)}
+      on.pointerover={@typing.stop_selecting()}
       on.pointerup={@cursor.end_drag()}
     >
       <thead>
@@ -176,26 +165,23 @@ view Grid() {
           row = @table.row_at(index) else continue
           <grid.GridRow table={@table} cursor={@cursor} index={index} row={row} cell={Contents}>
             view editor(editing) {
-              <FieldUndo
-                figure={@table.cell_text(row.record, editing.column.field)}
-                on.leave={@cursor.cancel()}
-              >
-                <grid.Editor cursor={@cursor} editing={editing}/>
-              </FieldUndo>
+              <CellField table={@table} cursor={@cursor} editing={editing} record={row.record}/>
             }
           </grid.GridRow>
         }
       </tbody>
     </table>
   </div>
-  if not @refused_paste.is_empty() {
-    <div class="alert danger refusals" role="alert">
-      <div>
-        <strong>"Nothing was pasted."</strong>
-        for at, refusal in @refused_paste key at { <p>{complaint(refusal)}</p> }
-      </div>
+  if not @clipboard.refusals.is_empty() { <RefusedPaste refusals={@clipboard.refusals}/> }
+}
+
+view RefusedPaste(refusals: [Refusal]) {
+  <div class="alert danger refusals" role="alert">
+    <div>
+      <strong>"Nothing was pasted."</strong>
+      for at, refusal in refusals key at { <p>{complaint(refusal)}</p> }
     </div>
-  }
+  </div>
 }
 
 view Contents(line: Line, field: Text) {

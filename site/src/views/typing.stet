@@ -4,6 +4,9 @@
 // refuses it with a message. Until then it's only typing, which the undo keys take back and bring
 // back without touching the design.
 import browser
+import fields
+import extra/data_table
+import extra/data_table/grid
 import widgets/toasts
 import ../rules/design { Tolerance }
 import ../rules/gauge { RowDensity, StitchDensity }
@@ -32,9 +35,48 @@ view SideBarField(label: Str, shown: Str, ...input) {
   <FieldUndo figure={shown}><label>{label}<input inputmode="decimal" .../></label></FieldUndo>
 }
 
+// The field in a grid's open cell. `record` is its line, as the design has it now.
+pub view CellField<T: fields.Fields + Owned + Copy>(
+  table: data_table.table<T>,
+  cursor: grid.cursor<T>,
+  editing: grid.Editing<T>,
+  record: T,
+) {
+  <FieldUndo figure={table.cell_text(record, editing.column.field)} on.leave={cursor.cancel()}>
+    <grid.Editor cursor={cursor} editing={editing}/>
+  </FieldUndo>
+}
+
+// The grid opens a cell at a key, and enters its figure when it's left. This adds what it lacks.
+pub helper cell_typing<T: fields.Fields + Owned + Copy + Equal>(
+  table: data_table.table<T>,
+  cursor: grid.cursor<T>,
+) {
+  // A phone has no key to open a cell with.
+  pub fn open_by_touch(event: PointerEvent) {
+    if event.touch and cursor.editing is none { cursor.open() }
+  }
+
+  // The grid drops what's typed if a drag selects another line. After a tap it takes one to be
+  // still under way, so the next finger to land on a cell would do that.
+  pub fn stop_selecting() {
+    if cursor.editing is not none { cursor.end_drag() }
+  }
+
+  // Another tab may change a cell that's open here, with nothing typed in it.
+  task close_outdated_cell {
+    restart on table.records
+
+    editing = cursor.editing else return
+    row = table.page.first_where(it => it.id == editing.row_id) else return
+    opened_with = table.cell_text(editing.record, editing.column.field)
+    now = table.cell_text(row.record, editing.column.field)
+    if editing.text == opened_with and now != opened_with { cursor.cancel() }
+  }
+}
+
 // A mouse that's pressed anywhere else leaves the field that has the cursor. A finger can work some
-// controls without leaving it, so those are marked `data-leaves-field`, and this leaves it for
-// them.
+// controls without leaving it. Those are marked `data-leaves-field`, so that this does.
 pub fn leave_field_by_touch(event: PointerEvent) {
   if not event.touch and not event.pen { return }
   touched = browser.event_of(event.handle)?.target?.as<Element>() else return
@@ -63,7 +105,7 @@ type FieldState = typing(Text) | typing_undone(Text) | showing_figure
 // This goes round each text field, in place of the browser's own history, which would bring back
 // figures that aren't the design's. `figure` is the design's, as the field shows it.
 // `on.leave` comes just before a key changes the design.
-pub view FieldUndo(figure: Str, on.leave, children: view()) {
+view FieldUndo(figure: Str, on.leave, children: view()) {
   var is_entered = false
   var undone_typing: Text? = none
 
