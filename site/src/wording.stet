@@ -1,5 +1,6 @@
 // How lengths and flags are put into words.
 import ./rules/buyer_spec { Refusal }
+import ./rules/chests { Chests, can_knit }
 import ./rules/design { Design }
 import ./rules/figures { Clash, Figures, above_cuff, below_armhole, beside_neck }
 import ./rules/gauge { Count, Gauge, Tenths }
@@ -9,7 +10,7 @@ import ./rules/remedies { Remedy }
 import ./rules/report { Report }
 import ./rules/ribs { Rib }
 import ./rules/sizes { BodySize, Measure, SleeveStyle }
-import ./rules/sweater { Sweater, can_knit, chest_of }
+import ./rules/sweater { Sweater }
 
 pub fn cm(millimeters: Int) -> Text { "{Tenths.units(millimeters)}" }
 
@@ -172,7 +173,7 @@ fn reason(design: Design, size: BodySize, clash: Clash) -> Text {
   claim never panics
 
   figures = Figures(design, size)
-  chest = chest_of(design, design.pattern.motif.repeat_width(), size)
+  chest = Chests(design).knitted(size)
   half_chest = "half the knitted chest of {cm(chest)} cm"
   armhole = "the armhole depth, {cm(figures.armhole)} cm"
   shoulders = "shoulders, {cm(figures.shoulders)} cm"

@@ -1,9 +1,9 @@
 // What a size comes to: a sweater and its report, or the clashes that keep it from being knitted.
+import ./chests { Chests, can_knit }
 import ./design { Design }
 import ./figures { Clash, Figures }
 import ./report { Report }
 import ./sizes { BodySize, Cut, Measure }
-import ./sweater { can_knit, chest_of, clashes_of }
 
 pub type Outcome {
   pub readonly size: BodySize,
@@ -17,11 +17,11 @@ pub fn Outcome.new(design: Design, size: BodySize) -> Outcome {
   claim never panics
   claim terminates
   claim result.size == size
-  claim result.clashes == clashes_of(design, design.pattern.motif.repeat_width(), size)
+  claim result.clashes == Chests(design).clashes(size)
   claim (result.report is not none) == can_knit(design, size)
   claim if result.report is some(report) { report == Report(design, size) }
 
-  clashes = clashes_of(design, design.pattern.motif.repeat_width(), size)
+  clashes = Chests(design).clashes(size)
   Outcome { size, clashes, report: if clashes.is_empty() { Report(design, size) } else { none } }
 }
 
@@ -48,7 +48,7 @@ pub proof fn own_figures_can_be_knitted(design: Design, size: BodySize) {
   claim can_knit(design, size)
 
   spec figures = Figures(design, size)
-  spec chest = chest_of(design, design.pattern.motif.repeat_width(), size)
+  spec chest = Chests(design).knitted(size)
   prove every measure: Measure { figures.of(measure) == design.cut.intended(size, measure) }
   prove chest >= design.cut.intended(size, :chest) - 100
   proof size_chart_agrees(figures, design.cut, size, chest)

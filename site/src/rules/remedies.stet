@@ -1,11 +1,11 @@
 // Looks for small changes that would clear every flag in the range of sizes.
+import ./chests { Chests, can_knit }
 import ./design { Design, Tolerance }
 import ./gauge { StitchDensity, Tenths }
 import ./motif { Motif, Width }
 import ./outcome { Outcome }
 import ./report { Report }
 import ./sizes { BodySize }
-import ./sweater { can_knit, clashes_of, fit_repeat }
 
 pub type Remedy = allow(Tolerance) | knit_at(StitchDensity) | widen_repeat(Width)
 
@@ -77,10 +77,10 @@ fn is_clear(design: Design) -> Bool {
   claim if result { has_no_flag(design) }
 
   // The first two tests are only there to rule out most designs without knitting them.
-  width = design.pattern.motif.repeat_width()
-  fitted = design.sizes().map(size => fit_repeat(design, width, size))
+  chests = Chests(design)
+  fitted = design.sizes().map(size => chests.repeat_fit(size))
   fitted.all(one => one.fits and fitted.count(other => other.reach == one.reach) == 1)
-    and design.sizes().all(size => clashes_of(design, width, size).is_empty())
+    and design.sizes().all(size => chests.clashes(size).is_empty())
     and design.sizes().all(size => not Outcome(design, size).is_flagged())
 }
 

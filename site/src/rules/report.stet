@@ -1,11 +1,12 @@
 // Measures a sweater from its rows, and flags whatever is outside its tolerance.
+import ./chests { Chests, can_knit }
 import ./design { Design }
 import ./gauge { Length, measures_back }
 import ./nearness
 import ./repeats
 import ./ribs { Ribs }
 import ./sizes { BodySize, Cut, Measure }
-import ./sweater { Sweater, can_knit, chest_of, clashes_of }
+import ./sweater { Sweater }
 
 // This limit is only there to show that a difference can't overflow.
 pub type Knitted = Int where 0 <= it <= 10_000_000
@@ -113,7 +114,7 @@ pub fn Report.new(design: Design, size: BodySize) -> Report {
 
   // That's the chest that was foreseen, to find its clashes and to compare it with other sizes.
   claim every reading in result.readings {
-    if reading.measure == :chest { reading.knitted == chest_of(design, width, size) }
+    if reading.measure == :chest { reading.knitted == Chests(design).knitted(size) }
   }
 
   sweater = Sweater(design, size)
@@ -156,22 +157,18 @@ fn twins_of(design: Design, size: BodySize) -> List<BodySize> {
   claim never panics
   claim terminates
 
-  spec repeat = design.pattern.motif.repeat_width()
   claim every other: BodySize {
     result.has(other)
       == (other != size
         and design.sizes().has(other)
         and can_knit(design, other)
-        and chest_of(design, repeat, other) == chest_of(design, repeat, size))
+        and Chests(design).knitted(other) == Chests(design).knitted(size))
   }
 
-  // Finding the repeat is most of the work, so it's done once for all the sizes.
-  width = design.pattern.motif.repeat_width()
-  chest = chest_of(design, width, size)
+  chests = Chests(design)
+  chest = chests.knitted(size)
   design.sizes().filter(
-    other => other != size
-      and chest_of(design, width, other) == chest
-      and clashes_of(design, width, other).is_empty()
+    other => other != size and chests.knitted(other) == chest and chests.clashes(other).is_empty()
   )
 }
 
@@ -180,24 +177,18 @@ fn out_of_order_with(design: Design, size: BodySize) -> List<BodySize> {
   claim never panics
   claim terminates
 
-  spec repeat = design.pattern.motif.repeat_width()
   claim every other: BodySize {
     result.has(other)
       == (design.sizes().has(other)
         and can_knit(design, other)
-        and are_reversed(
-          size,
-          chest_of(design, repeat, size),
-          other,
-          chest_of(design, repeat, other),
-        ))
+        and are_reversed(size, Chests(design).knitted(size), other, Chests(design).knitted(other)))
   }
 
-  width = design.pattern.motif.repeat_width()
-  chest = chest_of(design, width, size)
+  chests = Chests(design)
+  chest = chests.knitted(size)
   design.sizes().filter(
-    other => are_reversed(size, chest, other, chest_of(design, width, other))
-      and clashes_of(design, width, other).is_empty()
+    other => are_reversed(size, chest, other, chests.knitted(other))
+      and chests.clashes(other).is_empty()
   )
 }
 

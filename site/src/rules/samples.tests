@@ -1,5 +1,6 @@
 import random
 import ./buyer_spec { Cell, Column }
+import ./chests { Chests }
 import ./design { Design, Tolerance }
 import ./gauge { Gauge, Tenths }
 import ./library
@@ -7,7 +8,6 @@ import ./motif { Height, Motif, Width, Yarn }
 import ./pattern { Pattern, Placement, Spacing, StripeRows }
 import ./ribs { Ribs }
 import ./sizes { BodySize, Cut, Measure }
-import ./sweater { chest_of }
 
 // A stitch is 5 mm wide and a row 4 mm high, which makes answers easy to work out by hand. The
 // star repeats every 12 stitches.
@@ -109,7 +109,7 @@ pub fn with_any_figures(design: Design, seed: Int) -> Design {
 // The least and the most that a figure can be, given those that were chosen before it.
 fn room_for(design: Design, size: BodySize, measure: Measure) -> (Int, Int) {
   armhole = design.intended(size, :armhole)
-  half_chest = chest_of(design, design.pattern.motif.repeat_width(), size) / 2
+  half_chest = Chests(design).knitted(size) / 2
   across = if design.cut.sleeve == :set_in { design.intended(size, :shoulders) } else { half_chest }
   (least, most) = match measure {
     :shoulders if design.cut.sleeve == :set_in => (0, half_chest)

@@ -1,9 +1,10 @@
 // One size of a design, as the panels to knit.
+import ./chests { Chests, can_knit }
 import ./design { Design }
 import ./draft { Draft }
 import ./evenness
-import ./figures { Clash, Figures }
-import ./motif { Width, whole_repeats_run_on }
+import ./figures { Figures }
+import ./motif { whole_repeats_run_on }
 import ./nearness
 import ./panel { Panel }
 import ./pattern { Pattern }
@@ -58,7 +59,7 @@ pub fn Sweater.new(design: Design, size: BodySize) -> Sweater {
   claim result.size == size and result.pattern == design.pattern
 
   // The body is as wide as the motif was fitted to.
-  claim result.motif == fit_motif(design, size)
+  claim result.motif == Chests(design).repeat_fit(size)
   claim result.front.widest_row().reach == result.motif.reach
   claim result.back.widest_row().reach == result.motif.reach
   claim result.front.widest_row().gap == 0 and result.back.widest_row().gap == 0
@@ -99,7 +100,7 @@ pub fn Sweater.new(design: Design, size: BodySize) -> Sweater {
       == result.front.rows.size - result.front.underarm
   }
 
-  motif = fit_motif(design, size)
+  motif = Chests(design).repeat_fit(size)
   plan = Draft(design.gauge, design.cut, Figures(design, size), motif.reach)
   proof whole_repeats_run_on(design.pattern.motif, motif.reach, motif.repeats)
   prove if motif.fits { design.pattern.motif.runs_on(motif.reach, -motif.reach) }
@@ -128,38 +129,6 @@ pub spec fn Sweater.meets_at_the_sides(self) -> Bool {
     (front, back) = (@front.rows[at].reach, @back.rows[at].reach)
     @pattern.motif.runs_on(front, -back) and @pattern.motif.runs_on(back, -front)
   }
-}
-
-pub fn fit_motif(design: Design, size: BodySize) -> RepeatFit {
-  fit_repeat(design, design.pattern.motif.repeat_width(), size)
-}
-
-pub fn fit_repeat(design: Design, width: Width, size: BodySize) -> RepeatFit {
-  repeats.fit(
-    design.gauge,
-    width,
-    design.intended(size, :chest),
-    design.tolerance_for(:chest).units,
-  )
-}
-
-// What a size's chest will come to with a repeat of this width, found without knitting it.
-pub fn chest_of(design: Design, width: Width, size: BodySize) -> Int {
-  claim never panics
-  claim 0 <= result <= 10_000_000
-
-  design.gauge.width_of(4 * fit_repeat(design, width, size).reach)
-}
-
-pub fn clashes_of(design: Design, width: Width, size: BodySize) -> List<Clash> {
-  Figures(design, size).clashes(design.cut, chest_of(design, width, size))
-}
-
-pub spec fn can_knit(design: Design, size: BodySize) -> Bool {
-  opaque
-
-  Figures(design, size)
-    .agree(design.cut, chest_of(design, design.pattern.motif.repeat_width(), size))
 }
 
 pub fn Sweater.panel(self, piece: Piece) -> read Panel {
