@@ -5,6 +5,7 @@ import ./gauge { Length, measures_back }
 import ./nearness
 import ./repeats
 import ./ribs { Ribs }
+import ./size_order { misgraded_with }
 import ./sizes { BodySize, Cut, Measure }
 import ./sweater { Sweater }
 
@@ -73,8 +74,8 @@ pub fn Report.new(design: Design, size: BodySize) -> Report {
 
   // It's flagged exactly when its motif is cut or too tall, another size has its chest or is out of
   // order with it, or a measurement is out.
-  claim result.twins == twins_of(design, size)
-  claim result.out_of_order == out_of_order_with(design, size)
+  claim result.twins == misgraded_with(Chests(design), size, :same_chest)
+  claim result.out_of_order == misgraded_with(Chests(design), size, :reversed)
   claim result.is_flagged()
     == (result.is_motif_cut
       or result.is_body_too_short
@@ -140,61 +141,17 @@ pub fn Report.new(design: Design, size: BodySize) -> Report {
   is_motif_cut = motif.has_repeat() and not sweater.motif.fits
   is_body_too_short = not motif.is_blank() and motif.height() > sweater.front.rows_in(:body)
   is_sleeve_too_short = not motif.is_blank() and motif.height() > sweater.sleeve.rows_in(:body)
+  chests = Chests(design)
   Report {
     sweater,
     readings,
     misses,
-    twins: twins_of(design, size),
-    out_of_order: out_of_order_with(design, size),
+    twins: misgraded_with(chests, size, :same_chest),
+    out_of_order: misgraded_with(chests, size, :reversed),
     is_motif_cut,
     is_body_too_short,
     is_sleeve_too_short,
   }
-}
-
-// A loose tolerance can round two sizes to the same number of repeats.
-fn twins_of(design: Design, size: BodySize) -> List<BodySize> {
-  claim never panics
-  claim terminates
-
-  claim every other: BodySize {
-    result.has(other)
-      == (other != size
-        and design.sizes().has(other)
-        and can_knit(design, other)
-        and Chests(design).knitted(other) == Chests(design).knitted(size))
-  }
-
-  chests = Chests(design)
-  chest = chests.knitted(size)
-  design.sizes().filter(
-    other => other != size and chests.knitted(other) == chest and chests.clashes(other).is_empty()
-  )
-}
-
-// Only a buyer's figure can do this, as when a chest is mistyped.
-fn out_of_order_with(design: Design, size: BodySize) -> List<BodySize> {
-  claim never panics
-  claim terminates
-
-  claim every other: BodySize {
-    result.has(other)
-      == (design.sizes().has(other)
-        and can_knit(design, other)
-        and are_reversed(size, Chests(design).knitted(size), other, Chests(design).knitted(other)))
-  }
-
-  chests = Chests(design)
-  chest = chests.knitted(size)
-  design.sizes().filter(
-    other => are_reversed(size, chest, other, chests.knitted(other))
-      and chests.clashes(other).is_empty()
-  )
-}
-
-fn are_reversed(size: BodySize, chest: Int, other: BodySize, other_chest: Int) -> Bool {
-  (Int(other) < Int(size) and other_chest > chest)
-    or (Int(other) > Int(size) and other_chest < chest)
 }
 
 // Rounding costs up to half a stitch at each edge of each panel that a width crosses, or half a
@@ -226,32 +183,6 @@ pub fn Report.reading(self, measure: Measure) -> Reading {
   claim result.measure == measure and @readings.has(result)
 
   @readings.first_where(it => it.measure == measure) else panic("this cut has no such measure")
-}
-
-// Two sizes in a range never have the same chest without both being flagged. Each names the other
-// exactly then.
-pub proof fn same_chests_are_flagged(design: Design, one: BodySize, other: BodySize) {
-  require one != other and design.sizes().has(one) and design.sizes().has(other)
-  require can_knit(design, one) and can_knit(design, other)
-
-  spec first = Report(design, one)
-  spec second = Report(design, other)
-  spec are_alike = first.reading(:chest).knitted == second.reading(:chest).knitted
-  claim if are_alike { first.is_flagged() and second.is_flagged() }
-  claim first.twins.has(other) == are_alike
-}
-
-// A size never has a smaller chest than a smaller size in the range without both being flagged.
-// Each names the other exactly then.
-pub proof fn reversed_chests_are_flagged(design: Design, smaller: BodySize, larger: BodySize) {
-  require Int(smaller) < Int(larger) and design.sizes().has(smaller) and design.sizes().has(larger)
-  require can_knit(design, smaller) and can_knit(design, larger)
-
-  spec first = Report(design, smaller)
-  spec second = Report(design, larger)
-  spec shrinks = second.reading(:chest).knitted < first.reading(:chest).knitted
-  claim if shrinks { first.is_flagged() and second.is_flagged() }
-  claim first.out_of_order.has(larger) == shrinks and second.out_of_order.has(smaller) == shrinks
 }
 
 // A rib's depth never moves a finished measurement.

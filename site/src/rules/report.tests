@@ -107,7 +107,3 @@ test "with no motif, rounding is the only difference" (cut: Cut, gauge: Gauge, s
     expect reading.difference().abs() <= most
   }
 }
-
-test "with no buyer's figures, no sizes are out of order" (choices: Choices, size: BodySize) {
-  expect out_of_order_with(Choices { ..choices, buyer_seed: none }.design(), size) == []
-}
