@@ -1,16 +1,12 @@
-// Measures a sweater from its rows, and flags whatever is outside its tolerance.
+// Sets a size's sweater against what was intended, and flags whatever is wrong with it.
 import ./chests { Chests, can_knit }
 import ./design { Design }
-import ./gauge { Length, measures_back }
-import ./nearness
+import ./gauge { Length }
+import ./measuring { Knitted, is_only_rounded, knitted, measures_as_drafted }
 import ./repeats
-import ./ribs { Ribs }
 import ./size_order { misgraded_with }
-import ./sizes { BodySize, Cut, Measure }
+import ./sizes { BodySize, Measure }
 import ./sweater { Sweater }
-
-// This limit is only there to show that a difference can't overflow.
-pub type Knitted = Int where 0 <= it <= 10_000_000
 
 // Both lengths are in millimeters.
 pub data Reading { measure: Measure, intended: Length, knitted: Knitted }
@@ -154,17 +150,6 @@ pub fn Report.new(design: Design, size: BodySize) -> Report {
   }
 }
 
-// Rounding costs up to half a stitch at each edge of each panel that a width crosses, or half a
-// row.
-spec fn is_only_rounded(design: Design, measure: Measure, difference: Int) -> Bool {
-  gauge = design.gauge
-  match measure {
-    :chest => design.pattern.motif.has_repeat() or difference.abs() <= gauge.width_of(2)
-    :shoulders | :neck_width | :upper_arm | :cuff => difference.abs() <= gauge.width_of(1)
-    :length | :armhole | :neck_depth | :sleeve => difference.abs() <= (gauge.height_of(1) + 1) / 2
-  }
-}
-
 pub fn Report.motif_fits(self) -> Bool {
   not @is_motif_cut and not @is_body_too_short and not @is_sleeve_too_short
 }
@@ -185,75 +170,10 @@ pub fn Report.reading(self, measure: Measure) -> Reading {
   @readings.first_where(it => it.measure == measure) else panic("this cut has no such measure")
 }
 
-// A rib's depth never moves a finished measurement.
-pub proof fn ribs_move_nothing(design: Design, ribs: Ribs, size: BodySize) {
-  spec other = Design { ..design, cut: Cut { ..design.cut, ribs } }
-
-  require can_knit(design, size) and can_knit(other, size)
-
-  spec before = Report(design, size).readings
-  spec after = Report(other, size).readings
-  claim before.size == after.size and every at in 0..before.size {
-    before[at].measure == after[at].measure and before[at].knitted == after[at].knitted
-  }
-
-  prove every reading in before {
-    knitted(design, Sweater(design, size), reading.measure)
-      == knitted(other, Sweater(other, size), reading.measure)
-  } by {
-    measures_alike(design, ribs, size, reading.measure)
-  }
-}
-
-proof fn measures_alike(design: Design, ribs: Ribs, size: BodySize, measure: Measure) {
-  spec other = Design { ..design, cut: Cut { ..design.cut, ribs } }
-
-  require can_knit(design, size) and can_knit(other, size)
-
-  claim if measure != :shoulders or design.cut.sleeve == :set_in {
-    knitted(design, Sweater(design, size), measure) == knitted(other, Sweater(other, size), measure)
-  }
-}
-
 spec fn Report.is_measured(self, design: Design) -> Bool {
   opaque
 
   every reading in @readings {
     reading.knitted == knitted(design, @sweater, reading.measure)
   }
-}
-
-// Widths leave out the half stitch that each seam takes.
-fn knitted(design: Design, sweater: Sweater, measure: Measure) -> Knitted {
-  claim never panics
-
-  gauge = design.gauge
-  front = sweater.front
-  sleeve = sweater.sleeve
-  saddle = if design.cut.sleeve == :raglan { gauge.width_of(sleeve.last_row().reach) } else { 0 }
-  match measure {
-    :chest => gauge.width_of(2 * front.widest_row().reach + 2 * sweater.back.widest_row().reach)
-    :length => gauge.height_of(front.rows.size) + saddle
-    :shoulders => gauge.width_of(2 * front.rows[front.underarm + front.rows_in(:armhole) - 1].reach)
-    :armhole => gauge.height_of(front.rows_in(:armhole))
-    :neck_width => gauge.width_of(2 * front.last_row().gap)
-    :neck_depth => gauge.height_of(front.divided_rows()) + saddle
-    :upper_arm => gauge.width_of(2 * sleeve.widest_row().reach)
-    :cuff => gauge.width_of(2 * sleeve.rows[0].reach)
-    :sleeve => gauge.height_of(sleeve.underarm)
-  }
-}
-
-proof fn measures_as_drafted(design: Design, size: BodySize, measure: Measure) {
-  require can_knit(design, size) and Sweater(design, size) returns _
-
-  spec sweater = Sweater(design, size)
-  spec intended = design.intended(size, measure)
-  claim if measure != :shoulders or design.cut.sleeve == :set_in {
-    is_only_rounded(design, measure, knitted(design, sweater, measure) - intended)
-  }
-
-  measures_back(design.gauge, intended)
-  spec saddle = nearness.saddle(sweater.sleeve, design.gauge, design.cut)
-  if intended >= saddle { measures_back(design.gauge, intended - saddle) }
 }
