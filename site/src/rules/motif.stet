@@ -180,7 +180,8 @@ pub spec fn Motif.runs_on(self, from: Int, to: Int) -> Bool {
   }
 }
 
-// Across whole repeats, a panel ends where the next one begins.
+// Across whole repeats, a panel ends on the stitch that the next one begins with. The seam takes
+// half of each of those, so the motif runs on unbroken.
 pub proof fn whole_repeats_run_on(chart: Motif, reach: Level, repeats: Int) {
   spec width = chart.width()
   spec repeat = chart.repeat_width()

@@ -26,13 +26,10 @@ pub fn fit(gauge: Gauge, width: Width, chest: Girth, tolerance: Int) -> RepeatFi
   }
 
   // A motif that fits has whole repeats from seam to seam, and a chest within the tolerance.
+  // `motif.whole_repeats_run_on` shows that its yarns then go on across the seams.
   claim if result.fits {
     2 * result.reach == result.repeats * width
       and (gauge.width_of(4 * result.reach) - chest).abs() <= tolerance
-  }
-
-  claim if result.fits {
-    motif.column_at(width, result.reach) == motif.column_at(width, -result.reach)
   }
 
   // There's no false alarm: one that doesn't fit can't, with any number of repeats.
@@ -48,7 +45,6 @@ pub fn fit(gauge: Gauge, width: Width, chest: Girth, tolerance: Int) -> RepeatFi
   prove (chest_with(gauge, 2, gauge.reach_around(chest)) - chest).abs() <= gauge.width_of(2)
   fits = miss.abs() <= tolerance
   reach = if fits { repeats * (width / 2) } else { gauge.reach_around(chest) }
-  proof meets_at_the_seam(width, u16(repeats))
   RepeatFit { repeats, miss, fits, reach }
 }
 
@@ -81,11 +77,4 @@ proof fn grows_with_repeats(gauge: Gauge, width: Width, few: Int, many: Int) {
   claim if few <= many {
     chest_with(gauge, width, few) <= chest_with(gauge, width, many)
   }
-}
-
-// With whole repeats, the front ends on the column that the back begins with. The seam takes half
-// of each of those stitches, so the motif runs on unbroken.
-pub proof fn meets_at_the_seam(width: Width, repeats: u16) {
-  spec reach = repeats * (width / 2)
-  claim motif.column_at(width, reach) == motif.column_at(width, -reach)
 }
