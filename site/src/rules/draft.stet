@@ -1,6 +1,7 @@
 // Drafts the outline of each panel from the measurements that are intended.
 import ./figures { Figures }
-import ./gauge { Count, Gauge, Length, Level, max_count }
+import ./gauge { Count, Gauge, Length }
+import ./neck_corners { all_corners, center_of, taut_corners }
 import ./outline { Outline, done_by, total }
 import ./sizes { BodySize, Cut, Measure }
 import ./slope { Slope, runs_alone }
@@ -265,7 +266,7 @@ pub fn Draft.neckband(self) -> Outline {
 
   // Lengths are added up in tenths of a millimeter, so that rounding each doesn't cost a stitch.
   crown = if @cut.sleeve == :raglan { @gauge.width_of(10 * 2 * @crown_reach()) } else { 0 }
-  edge = 2 * (@neck_edge(@front()) + @neck_edge(@back()) + crown)
+  edge = 2 * (@neck_edge_length(@front()) + @neck_edge_length(@back()) + crown)
   rows = @gauge.rows_in(@cut.neckline.band)
   Outline {
     cast_on_reach: @gauge.reach_for((edge * 19 / 20 + 5) / 10),
@@ -274,49 +275,36 @@ pub fn Draft.neckband(self) -> Outline {
   }
 }
 
-// A panel's neck edge from the center up one side, in tenths of a millimeter. It runs along the
-// foot of the neck's first row, to where each slope's last row begins, and then straight up.
-fn Draft.neck_edge(self, panel: Outline) -> Int {
+// A panel's neck edge from the center up one side, in tenths of a millimeter.
+//
+// It's measured in one of two ways, which differ if a corner juts in, as one can at any width. A
+// taut tape is the truer. It came in for buyers' narrow necks, whose bands were otherwise too long.
+// The page's own necks were to keep the bands that they had, so from the narrowest of those up, the
+// tape still goes into every corner.
+fn Draft.neck_edge_length(self, panel: Outline) -> Int {
   proved require @has_neck(panel)
   claim never panics
   claim 50 <= result <= 26_000
 
-  // A neck that's narrower than any in the size chart has so few stitches to a slope that its edge
-  // can bend both ways. There the band runs straight past each corner that juts in.
-  is_narrow = @intended(:neck_width) < BodySize.xs.neck
-  var tenths = 0, level = panel.neck[0].from, gap = 0, across = 0
-  for at, slope in panel.neck {
+  is_narrower_than_own_necks = @intended(:neck_width) < BodySize.xs.neck
+  corners = if is_narrower_than_own_necks {
+    taut_corners(panel.neck)
+  } else {
+    all_corners(panel.neck)
+  }
+
+  // The tape runs straight from each corner to the next, and then up to the top of the panel.
+  var tenths = 0, last = center_of(panel.neck)
+  for at, corner in corners {
     // The edge is at least a millimeter for each stitch of its width, so the band is never empty.
-    invariant 10 * gap <= tenths <= 5200 * at
-    invariant 0 <= gap <= across and across == total(panel.neck[..at])
-    invariant if at == panel.neck.size { gap == across }
-    invariant 0 <= level <= panel.above()
+    invariant 10 * last.gap <= tenths <= 5200 * at
+    invariant last == if at == 0 { center_of(panel.neck) } else { corners[at - 1] }
 
-    across += slope.stitches
-    rise = slope.until() - 1 - level
-    if is_narrow and juts_in(panel.neck, at, gap, level, across - gap, rise) { continue }
-    tenths += @diagonal(across - gap, rise.abs())
-    (gap, level) = (across, slope.until() - 1)
+    tenths += @diagonal(corner.gap - last.gap, (corner.level - last.level).abs())
+    last = corner
   }
 
-  tenths + @diagonal(0, panel.above() - level)
-}
-
-// Whether the line from the corner at `gap` and `level` to the end of a later slope is flatter than
-// this slope, which takes `stitches` in `rise` rows.
-fn juts_in(neck: [Slope], at: Int, gap: Count, level: Level, stitches: Count, rise: Level) -> Bool {
-  proved require 0 <= at < neck.size and total(neck) <= max_count
-  proved require every slope in neck { slope.until() <= max_count and slope.from >= 0 }
-  claim never panics
-  claim if at == neck.size - 1 { not result }
-
-  for later in at + 1..neck.size {
-    last_row: Level = neck[later].until() - 1
-    later_gap: Count = done_by(neck, last_row)
-    if (last_row - level) * stitches < rise * (later_gap - gap) { return true }
-  }
-
-  false
+  tenths + @diagonal(0, panel.above() - last.level)
 }
 
 // It's in tenths of a millimeter.
