@@ -21,18 +21,7 @@ task open_linked_design {
   text = router.query("design") else return
   was_unreadable = studio.is_design_unreadable
   if json.try_decode<Design>(text) is some(linked) {
-    if not studio.open(linked) {
-      toasts.show(
-        "There's no room to set your design aside, so the link wasn't opened.",
-        kind: :error,
-      )
-    } else if was_unreadable {
-      toasts.show("Opened the linked design. Your saved one couldn't be read.", kind: :warning)
-    } else if studio.set_aside.is_empty() {
-      toasts.show("Opened the linked design.")
-    } else {
-      toasts.show("Opened the linked design. Earlier ones are under “Set aside”.")
-    }
+    if studio.replace_work(:linked_design(linked)) { say_opened(was_unreadable) }
   } else if was_unreadable {
     toasts.show("That link's design couldn't be read.", kind: :error)
   } else {
@@ -41,4 +30,14 @@ task open_linked_design {
 
   // If the link stayed in the address, a reload would wipe out any changes made since.
   router.replace("/")
+}
+
+fn say_opened(was_unreadable: Bool) {
+  if was_unreadable {
+    toasts.show("Opened the linked design. Your saved one couldn't be read.", kind: :warning)
+  } else if studio.set_aside.is_empty() {
+    toasts.show("Opened the linked design.")
+  } else {
+    toasts.show("Opened the linked design. Earlier ones are under “Set aside”.")
+  }
 }

@@ -2,12 +2,13 @@
 import json { Json }
 import storage
 import extra/undo { History }
+import widgets/toasts
 import ./rules/buyer_spec { BuyerSpec, Refusal }
 import ./rules/design { Design }
-import ./rules/library
-import ./rules/motif { Motif }
 import ./rules/outcome { Outcome }
+import ./rules/replacement { Replacement }
 import ./rules/sizes { BodySize }
+import ./wording { no_room_to_set_aside }
 
 data Shelf { designs: List<Design> = [] }
 Shelf is Json
@@ -65,42 +66,30 @@ pub fn change_spec(make_change: fn(edit BuyerSpec) -> List<Refusal>) -> List<Ref
   refusals
 }
 
-// Undo doesn't outlast its tab, so the design that's replaced is set aside first. If there's no
-// room to save it, it stays open, and this returns false.
-pub fn open(other: Design) -> Bool {
-  if @design != other and @design != Design {} and not put_open_design_aside() { return false }
-  change(it => it = other)
+// Undo doesn't outlast its tab, so work that would be lost is set aside first. If there's no room
+// to save it, nothing is replaced, and this says so and returns false.
+pub fn replace_work(replacement: Replacement) -> ignorable Bool {
+  if replacement.loses_work_in(@design) and not add_to_shelf_if_room(@design) {
+    toasts.show(no_room_to_set_aside(replacement), kind: :error)
+    return false
+  }
+
+  change(it => it = replacement.applied_to(it))
   true
 }
 
-// A design whose chart isn't ready-made is set aside first. If there's no room to save it, the
-// chart stays, and this returns false.
-pub fn replace_chart(motif: Motif) -> Bool {
-  is_ready_made = library.motifs.any(it => it.value == @design.pattern.motif)
-  if not is_ready_made and not put_open_design_aside() { return false }
-  change(it => it.pattern.motif = motif)
-  true
-}
-
-// The design is set aside first. If there's no room to save it, the spec stays, and this returns
-// false.
-pub fn clear_spec() -> Bool {
-  if not put_open_design_aside() { return false }
-  change(it => it.buyer = BuyerSpec {})
-  true
+// If there's no room to save the shelf, this tab still lists the design.
+pub fn add_to_shelf(kept: Design) {
+  @shelf.change(it => if not it.designs.has(kept) { it.designs.push(kept) })
 }
 
 // Returns false if the design couldn't be saved, and then doesn't list it as though it had been.
-fn put_open_design_aside() -> Bool {
-  was_listed = @set_aside.has(@design)
-  put_aside(@design)
+fn add_to_shelf_if_room(kept: Design) -> Bool {
+  was_listed = @set_aside.has(kept)
+  add_to_shelf(kept)
   is_saved = not @shelf.has_failed
-  if not is_saved and not was_listed { discard(@design) }
+  if not is_saved and not was_listed { discard(kept) }
   is_saved
-}
-
-pub fn put_aside(kept: Design) {
-  @shelf.change(it => if not it.designs.has(kept) { it.designs.push(kept) })
 }
 
 pub fn discard(unwanted: Design) {

@@ -7,6 +7,7 @@ import ./rules/gauge { Count, Gauge, Tenths }
 import ./rules/ledger { Ledger }
 import ./rules/outcome { Outcome }
 import ./rules/remedies { Remedy }
+import ./rules/replacement { Replacement }
 import ./rules/report { Report }
 import ./rules/ribs { Rib }
 import ./rules/sizes { BodySize, Measure, SleeveStyle }
@@ -64,6 +65,17 @@ pub fn complaint(refusal: Refusal) -> Text {
 
 pub fn rib_complaint(rib: Rib) -> Text {
   "{rib.label} must be 1 to 15 cm, with one decimal at most."
+}
+
+pub fn no_room_to_set_aside(replacement: Replacement) -> Text {
+  instead = match replacement {
+    :linked_design(_) => "the link wasn't opened"
+    :set_aside_design(_) => "the other wasn't opened"
+    :ready_made_chart(_) => "its chart was kept"
+    :empty_spec => "its spec was kept"
+  }
+
+  "There's no room to set your design aside, so {instead}."
 }
 
 pub fn verdict(outcome: Outcome) -> Text {

@@ -48,12 +48,6 @@ fn column(field: Str, label: Str, width: data_table.Width) -> data_table.Column 
   data_table.column(field, label, sortable: false, width: width, numeric: field != "measure")
 }
 
-fn clear_spec() {
-  if not studio.clear_spec() {
-    toasts.show("There's no room to set your design aside, so its spec was kept.", kind: :error)
-  }
-}
-
 pub view BuyerTable() {
   <div class="stack">
     <Grid/>
@@ -66,7 +60,7 @@ pub view BuyerTable() {
       <button
         type="button"
         disabled={studio.design.buyer.filled_cells() == 0}
-        on.click={clear_spec()}
+        on.click={studio.replace_work(:empty_spec)}
       >
         "Clear the spec"
       </button>

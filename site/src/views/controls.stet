@@ -1,7 +1,7 @@
 // The side bar, where the design is chosen.
 import widgets/toasts
 import ../rules/library
-import ../rules/motif { Motif, Yarn }
+import ../rules/motif { Yarn }
 import ../rules/pattern { Placement, max_spacing, max_stripe }
 import ../rules/ribs { Rib }
 import ../rules/sizes { BodyLength, BodySize, Fit, Neckline, SleeveLength, SleeveStyle }
@@ -78,12 +78,6 @@ fn enter_rib(rib: Rib, text: Str) {
   change(it => it.cut.ribs = ribs)
 }
 
-fn choose_motif(motif: Motif) {
-  if not studio.replace_chart(motif) {
-    toasts.show("There's no room to set your design aside, so its chart was kept.", kind: :error)
-  }
-}
-
 view PatternControls() {
   pattern = studio.design.pattern
 
@@ -95,7 +89,7 @@ view PatternControls() {
           type="button"
           class="plain"
           aria-pressed={choice.value == pattern.motif}
-          on.click={choose_motif(choice.value)}
+          on.click={studio.replace_work(:ready_made_chart(choice.value))}
         >
           <Swatch class="swatch" motif={choice.value} colorway={studio.design.colors}/>
           {choice.name}

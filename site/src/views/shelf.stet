@@ -5,21 +5,12 @@ import ../rules/design { Design }
 import ../studio
 import ./swatch { Swatch }
 
-fn open(design: Design) {
-  if not studio.open(design) {
-    toasts.show(
-      "There's no room to set your design aside, so the other wasn't opened.",
-      kind: :error,
-    )
-  }
-}
-
 action discard(design: Design) {
   overlap if running
 
   studio.discard(design)
   if await toasts.show_with_button("Discarded a design.", "Put it back") {
-    studio.put_aside(design)
+    studio.add_to_shelf(design)
   }
 }
 
@@ -29,7 +20,11 @@ pub view Shelf() {
     whose = if design.buyer.filled_cells() > 0 { ", buyer's spec" } else { "" }
     title = "{design.cut.fit.label}, {design.cut.neckline.label}, {design.cut.sleeve.label}{whose}"
     <div class="kept">
-      <button type="button" aria-pressed={design == studio.design} on.click={open(design)}>
+      <button
+        type="button"
+        aria-pressed={design == studio.design}
+        on.click={studio.replace_work(:set_aside_design(design))}
+      >
         <Swatch class="swatch" motif={design.pattern.motif} colorway={design.colors}/>
         {title}
       </button>
