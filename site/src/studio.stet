@@ -39,24 +39,30 @@ pub live can_redo = @history.can_redo()
 
 pub fn show_size(size: BodySize) { @chosen_size = size }
 
-// Makes a change that's one step to undo.
+// Makes a change that's one step to undo. If a drag is under way, the rest of it is another step.
 pub fn change(make_change: fn(edit Design)) {
   end_drag()
-  drag("", make_change)
-  end_drag()
+  changed = design_after(make_change) else return
+  @history.record(@design)
+  @saved.set(changed)
 }
 
 // All that one control changes until `end_drag` is one step to undo.
 pub fn drag(control: Str, make_change: fn(edit Design)) {
-  var changed = copy @design
-  make_change(edit changed)
-  if changed == @design { return }
+  changed = design_after(make_change) else return
   if @dragged != control { @history.record(@design) }
   @dragged = control
   @saved.set(changed)
 }
 
 pub fn end_drag() { @dragged = none }
+
+// It's none if the change leaves the design as it is, since that's nothing to save or undo.
+fn design_after(make_change: fn(edit Design)) -> Design? {
+  var changed = copy @design
+  make_change(edit changed)
+  if changed == @design { none } else { changed }
+}
 
 // Changes the buyer's spec as one step to undo, and returns what was refused.
 pub fn change_spec(make_change: fn(edit BuyerSpec) -> List<Refusal>) -> List<Refusal> {
