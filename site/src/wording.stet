@@ -206,7 +206,7 @@ fn reason(design: Design, size: BodySize, clash: Clash) -> Text {
 pub fn explanation(design: Design, report: Report) -> Text {
   claim never panics
 
-  fit = report.sweater.motif
+  fit = report.sweater.repeat_fit
   repeat = design.pattern.motif.repeat_width()
   var sentences = List<Text>()
   if design.pattern.motif.has_repeat() and repeat < design.pattern.motif.width() {

@@ -4,7 +4,7 @@ import ./point { Point }
 import ./strip { Strip }
 
 // The right half of a panel's neck edge, as points a stitch apart from the center up to `top`.
-pub fn neck_edge(panel: Panel, top: F64, stitch: Point) -> List<Point> {
+pub fn neck_path(panel: Panel, top: F64, stitch: Point) -> List<Point> {
   var steps = List<Point>()
   for at, row in panel.rows {
     if row.gap == 0 { continue }

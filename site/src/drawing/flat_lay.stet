@@ -74,8 +74,8 @@ fn neck_top(design: Design, sweater: Sweater) -> F64 {
 // The front and the back halves of the neckband.
 fn neckband(design: Design, sweater: Sweater) -> (List<Strip>, List<Strip>) {
   (top, stitch) = (neck_top(design, sweater), stitch_size(design.gauge))
-  front_edge = collar.neck_edge(sweater.front, top, stitch)
-  back_edge = collar.neck_edge(sweater.back, top, stitch)
+  front_edge = collar.neck_path(sweater.front, top, stitch)
+  back_edge = collar.neck_path(sweater.back, top, stitch)
   rows = sweater.neckband.rows.size
   depth = F64(rows) * stitch.y
   stands_up = design.cut.neckline == :turtle

@@ -47,10 +47,10 @@ pub fn Design.intended(self, size: BodySize, measure: Measure) -> Length {
 // A drop sleeve has no cap, so its width follows the armhole, even if that's the buyer's.
 pub fn Design.own_figure(self, size: BodySize, measure: Measure) -> Length {
   if measure == :upper_arm and @cut.sleeve == :drop {
-    return 2 * (@buyer.figure(size, :armhole) else @cut.intended(size, :armhole))
+    return 2 * (@buyer.figure(size, :armhole) else @cut.own_figure(size, :armhole))
   }
 
-  @cut.intended(size, measure)
+  @cut.own_figure(size, measure)
 }
 
 pub fn Design.tolerance_for(self, measure: Measure) -> Tolerance {

@@ -8,8 +8,9 @@ import ./pattern { Pattern }
 import ./sizes { SleeveStyle }
 import ./slope { Slope, is_alone, is_spread_evenly, runs_alone }
 
-spec fn side_edge(panel: Panel) -> [Int] { panel.rows.map(row => row.reach) }
-spec fn neck_edge(panel: Panel) -> [Int] { panel.rows.map(row => row.gap) }
+// Each of these is where an edge is on every row, in needles from the center.
+spec fn side_reaches(panel: Panel) -> [Int] { panel.rows.map(row => row.reach) }
+spec fn neck_gaps(panel: Panel) -> [Int] { panel.rows.map(row => row.gap) }
 
 // Whether any stretch of the rows from `first` to `last` moves an edge by its share of the whole
 // move, to within less than one stitch.
@@ -30,7 +31,7 @@ spec fn is_even(edge: [Int], first: Int, last: Int) -> Bool {
 pub spec fn of_body(body: Panel, style: SleeveStyle) -> Bool {
   opaque
 
-  (edge, last) = (side_edge(body), body.rows.size - 1)
+  (edge, last) = (side_reaches(body), body.rows.size - 1)
   if style == :raglan { return is_even(edge, body.underarm, last) }
   third = body.underarm + body.rows_in(:armhole) / 3 - 1
   top = body.underarm + body.rows_in(:armhole) - 1
@@ -41,7 +42,7 @@ pub spec fn of_body(body: Panel, style: SleeveStyle) -> Bool {
 pub spec fn of_taper(sleeve: Panel, rib_rows: Int) -> Bool {
   opaque
 
-  edge = side_edge(sleeve)
+  edge = side_reaches(sleeve)
   (first, last) = (rib_rows - 1, sleeve.underarm - 1 - (sleeve.underarm - rib_rows) / 10)
   is_even(edge, first, last) and edge[first] == edge[0] and edge[last] == edge[sleeve.underarm - 1]
 }
@@ -50,7 +51,7 @@ pub spec fn of_taper(sleeve: Panel, rib_rows: Int) -> Bool {
 pub spec fn of_cap(sleeve: Panel, style: SleeveStyle) -> Bool {
   opaque
 
-  (edge, last) = (side_edge(sleeve), sleeve.rows.size - 1)
+  (edge, last) = (side_reaches(sleeve), sleeve.rows.size - 1)
   sixth = (sleeve.rows.size - sleeve.underarm) / 6
   match style {
     :drop => true
@@ -66,7 +67,7 @@ pub spec fn of_v_neck(front: Panel) -> Bool {
   opaque
 
   depth = front.divided_rows()
-  edge = neck_edge(front)
+  edge = neck_gaps(front)
   (first, last) = (edge.size - depth, edge.size - 1 - depth / 10)
   is_even(edge, first, last) and edge[first] == 1 and edge[last] == edge[edge.size - 1]
 }
@@ -118,7 +119,7 @@ pub proof fn holds_for_sleeve(plan: Draft, pattern: Pattern) {
 pub proof fn divides_evenly(outline: Outline, pattern: Pattern, from: Int, until: Int) {
   require outline.is_knittable()
 
-  spec edge = neck_edge(outline.knit(pattern))
+  spec edge = neck_gaps(outline.knit(pattern))
   claim if runs_alone(outline.neck, from, until) {
     is_even(edge, outline.below + from - 1, outline.below + until - 1)
   }
@@ -131,7 +132,7 @@ pub proof fn divides_evenly(outline: Outline, pattern: Pattern, from: Int, until
 proof fn widens_evenly(outline: Outline, pattern: Pattern, from: Int, until: Int) {
   require outline.is_knittable()
 
-  spec edge = side_edge(outline.knit(pattern))
+  spec edge = side_reaches(outline.knit(pattern))
   claim if runs_alone(outline.widening, from, until) {
     is_even(edge, outline.below + from - 1, outline.below + until - 1)
   }
@@ -144,7 +145,7 @@ proof fn widens_evenly(outline: Outline, pattern: Pattern, from: Int, until: Int
 proof fn narrows_evenly(outline: Outline, pattern: Pattern, from: Int, until: Int) {
   require outline.is_knittable()
 
-  spec edge = side_edge(outline.knit(pattern))
+  spec edge = side_reaches(outline.knit(pattern))
   claim if runs_alone(outline.narrowing, from, until) and until <= outline.above() {
     is_even(edge, outline.below + from - 1, outline.below + until - 1)
   }

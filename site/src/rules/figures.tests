@@ -48,7 +48,7 @@ test "a figure moves no other, but for a drop sleeve's own upper arm" (
           and (cut.sleeve, given, measure) == (:drop, :armhole, :upper_arm) {
         700
       } else {
-        cut.intended(other_size, measure)
+        cut.own_figure(other_size, measure)
       }
 
       expect Figures(design, other_size).of(measure) == expected

@@ -49,14 +49,14 @@ pub proof fn own_figures_can_be_knitted(design: Design, size: BodySize) {
 
   spec figures = Figures(design, size)
   spec chest = Chests(design).knitted(size)
-  prove every measure: Measure { figures.of(measure) == design.cut.intended(size, measure) }
-  prove chest >= design.cut.intended(size, :chest) - 100
+  prove every measure: Measure { figures.of(measure) == design.cut.own_figure(size, measure) }
+  prove chest >= design.cut.own_figure(size, :chest) - 100
   proof size_chart_agrees(figures, design.cut, size, chest)
 }
 
 proof fn size_chart_agrees(figures: Figures, cut: Cut, size: BodySize, chest: Int) {
-  require Measure.all.all(measure => figures.of(measure) == cut.intended(size, measure))
+  require Measure.all.all(measure => figures.of(measure) == cut.own_figure(size, measure))
   require figures.cuff_rib <= figures.sleeve - 40
-  require chest >= cut.intended(size, :chest) - 100
+  require chest >= cut.own_figure(size, :chest) - 100
   claim figures.agree(cut, chest)
 }

@@ -47,8 +47,8 @@ pub fn Report.new(design: Design, size: BodySize) -> Report {
 
   // A motif that isn't flagged never has a broken repeat at the side seams.
   claim if not result.is_motif_cut and design.pattern.motif.has_repeat() {
-    2 * result.sweater.front.widest_row().reach == result.sweater.motif.repeats * width
-      and 2 * result.sweater.back.widest_row().reach == result.sweater.motif.repeats * width
+    2 * result.sweater.front.widest_row().reach == result.sweater.repeat_fit.repeats * width
+      and 2 * result.sweater.back.widest_row().reach == result.sweater.repeat_fit.repeats * width
       and result.sweater.meets_at_the_sides()
   }
 
@@ -134,7 +134,7 @@ pub fn Report.new(design: Design, size: BodySize) -> Report {
   }
 
   motif = design.pattern.motif
-  is_motif_cut = motif.has_repeat() and not sweater.motif.fits
+  is_motif_cut = motif.has_repeat() and not sweater.repeat_fit.fits
   is_body_too_short = not motif.is_blank() and motif.height() > sweater.front.rows_in(:body)
   is_sleeve_too_short = not motif.is_blank() and motif.height() > sweater.sleeve.rows_in(:body)
   chests = Chests(design)

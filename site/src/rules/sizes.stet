@@ -1,4 +1,4 @@
-// The size chart, and the measurements that a cut intends for each size. All are in millimeters.
+// The size chart, and the page's own figures that a cut gives each size. All are in millimeters.
 import json { Json }
 import ./gauge { Length }
 import ./ribs { Rib, Ribs }
@@ -103,7 +103,8 @@ pub fn Cut.measures(self) -> List<Measure> {
   Measure.all.filter(measure => measure != :shoulders or @sleeve == :set_in)
 }
 
-pub fn Cut.intended(self, size: BodySize, measure: Measure) -> Length {
+// This knows nothing of the buyer's spec. What's knitted to is `Design.intended`.
+pub fn Cut.own_figure(self, size: BodySize, measure: Measure) -> Length {
   claim never panics
 
   match measure {

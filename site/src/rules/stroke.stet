@@ -1,10 +1,10 @@
 // The stitches of a chart that a pointer passes over.
 import ./motif { max_height, max_width }
 
-pub data Cell { line: Int, column: Int }
+pub data Stitch { line: Int, column: Int }
 
 // The straight run of stitches from one to another, with both of them included.
-pub fn run_between(from: Cell, to: Cell) -> List<Cell> {
+pub fn run_between(from: Stitch, to: Stitch) -> List<Stitch> {
   require 0 <= from.line < max_height and 0 <= from.column < max_width
   require 0 <= to.line < max_height and 0 <= to.column < max_width
   claim never panics
@@ -17,9 +17,9 @@ pub fn run_between(from: Cell, to: Cell) -> List<Cell> {
   }
 
   // It never goes past either end, so it stays on the chart.
-  claim every cell in result {
-    min(from.line, to.line) <= cell.line <= max(from.line, to.line)
-      and min(from.column, to.column) <= cell.column <= max(from.column, to.column)
+  claim every stitch in result {
+    min(from.line, to.line) <= stitch.line <= max(from.line, to.line)
+      and min(from.column, to.column) <= stitch.column <= max(from.column, to.column)
   }
 
   (lines, columns) = (to.line - from.line, to.column - from.column)
@@ -27,7 +27,7 @@ pub fn run_between(from: Cell, to: Cell) -> List<Cell> {
   if steps == 0 { return [to] }
   proof moves_by_single_stitches(lines, steps)
   proof moves_by_single_stitches(columns, steps)
-  List.filled_by(steps + 1, step => Cell {
+  List.filled_by(steps + 1, step => Stitch {
     line: from.line + share(lines, step, steps),
     column: from.column + share(columns, step, steps),
   })

@@ -22,7 +22,7 @@ pub table Piece | label: Str | copies: Int {
 pub type Sweater {
   pub readonly size: BodySize,
   pub readonly pattern: Pattern,
-  pub readonly motif: RepeatFit,
+  pub readonly repeat_fit: RepeatFit,
   pub readonly front: Panel,
   pub readonly back: Panel,
   pub readonly sleeve: Panel,
@@ -59,12 +59,17 @@ pub fn Sweater.new(design: Design, size: BodySize) -> Sweater {
   claim result.size == size and result.pattern == design.pattern
 
   // The body is as wide as the motif was fitted to.
-  claim result.motif == Chests(design).repeat_fit(size)
-  claim result.front.widest_row().reach == result.motif.reach
-  claim result.back.widest_row().reach == result.motif.reach
+  claim result.repeat_fit == Chests(design).repeat_fit(size)
+  claim result.front.widest_row().reach == result.repeat_fit.reach
+  claim result.back.widest_row().reach == result.repeat_fit.reach
   claim result.front.widest_row().gap == 0 and result.back.widest_row().gap == 0
-  claim every row in result.front.rows[..result.front.underarm] { row.reach == result.motif.reach }
-  claim if result.motif.fits and design.pattern.motif.has_repeat() { result.meets_at_the_sides() }
+  claim every row in result.front.rows[..result.front.underarm] {
+    row.reach == result.repeat_fit.reach
+  }
+
+  claim if result.repeat_fit.fits and design.pattern.motif.has_repeat() {
+    result.meets_at_the_sides()
+  }
 
   // Every other measurement gets the nearest whole number of stitches or rows.
   claim nearness.of_front(
@@ -100,10 +105,13 @@ pub fn Sweater.new(design: Design, size: BodySize) -> Sweater {
       == result.front.rows.size - result.front.underarm
   }
 
-  motif = Chests(design).repeat_fit(size)
-  plan = Draft(design.gauge, design.cut, Figures(design, size), motif.reach)
-  proof whole_repeats_run_on(design.pattern.motif, motif.reach, motif.repeats)
-  prove if motif.fits { design.pattern.motif.runs_on(motif.reach, -motif.reach) }
+  repeat_fit = Chests(design).repeat_fit(size)
+  plan = Draft(design.gauge, design.cut, Figures(design, size), repeat_fit.reach)
+  proof whole_repeats_run_on(design.pattern.motif, repeat_fit.reach, repeat_fit.repeats)
+  prove if repeat_fit.fits {
+    design.pattern.motif.runs_on(repeat_fit.reach, -repeat_fit.reach)
+  }
+
   proof nearness.holds_for_front(plan, design.pattern)
   proof nearness.holds_for_sleeve(plan, design.pattern)
   proof evenness.holds_for_front(plan, design.pattern)
@@ -112,7 +120,7 @@ pub fn Sweater.new(design: Design, size: BodySize) -> Sweater {
   Sweater {
     size,
     pattern: design.pattern,
-    motif,
+    repeat_fit,
     front: plan.front().knit(design.pattern),
     back: plan.back().knit(design.pattern),
     sleeve: plan.sleeve().knit(design.pattern),

@@ -170,7 +170,7 @@ fn expect_knittable(design: Design, size: BodySize) {
   expect underarm_bind_off(front) == underarm_bind_off(sleeve)
 
   // The body keeps the width that the motif was fitted to.
-  expect front.rows[..front.underarm].all(row => row.reach == sweater.motif.reach)
+  expect front.rows[..front.underarm].all(row => row.reach == sweater.repeat_fit.reach)
 }
 
 fn underarm_bind_off(panel: Panel) -> Int {

@@ -1,10 +1,10 @@
 // One repeat of the motif, to paint with a pointer or the keys.
 import icons { Icon }
 import ../rules/motif { Height, Width, Yarn, opposite_column }
-import ../rules/stroke { Cell, run_between }
+import ../rules/stroke { Stitch, run_between }
 import ../studio
 
-// The room for the numbers, in cells.
+// The room for the numbers, in stitches.
 const margin = 1.2
 
 var brush = Yarn.contrast
@@ -12,12 +12,13 @@ var mirrors = true
 
 live chart = studio.design.pattern.motif
 
-fn paint(cells: [Cell]) {
+fn paint(stitches: [Stitch]) {
   var painted = copy @chart
-  for cell in cells {
-    painted = painted.with_stitch(cell.line, cell.column, @brush)
+  for stitch in stitches {
+    painted = painted.with_stitch(stitch.line, stitch.column, @brush)
     if @mirrors {
-      painted = painted.with_stitch(cell.line, opposite_column(@chart.width(), cell.column), @brush)
+      painted =
+        painted.with_stitch(stitch.line, opposite_column(@chart.width(), stitch.column), @brush)
     }
   }
 
@@ -79,38 +80,38 @@ view Resize(label: Str, columns: Int, lines: Int) {
   </button>
 }
 
-fn nearest_cell(line: Int, column: Int) -> Cell {
-  Cell { line: line.clamp(0, @chart.height() - 1), column: column.clamp(0, @chart.width() - 1) }
+fn nearest_stitch(line: Int, column: Int) -> Stitch {
+  Stitch { line: line.clamp(0, @chart.height() - 1), column: column.clamp(0, @chart.width() - 1) }
 }
 
-fn cell_under(event: PointerEvent) -> Cell? {
-  cells_per_pixel = (F64(@chart.width()) + margin) / event.width
-  column = try (event.x * cells_per_pixel).floor().to_int()
-  from_top = try (event.y * cells_per_pixel).floor().to_int()
-  cell = Cell { line: @chart.height() - 1 - from_top, column }
-  if cell == nearest_cell(cell.line, cell.column) { cell } else { none }
+fn stitch_under(event: PointerEvent) -> Stitch? {
+  stitches_per_pixel = (F64(@chart.width()) + margin) / event.width
+  column = try (event.x * stitches_per_pixel).floor().to_int()
+  from_top = try (event.y * stitches_per_pixel).floor().to_int()
+  stitch = Stitch { line: @chart.height() - 1 - from_top, column }
+  if stitch == nearest_stitch(stitch.line, stitch.column) { stitch } else { none }
 }
 
 view Grid() {
   var is_painting = false
-  var last_visited = Cell { line: 0, column: 0 }
+  var last_visited = Stitch { line: 0, column: 0 }
 
   // The stitch that each pointer of this stroke is on. One that has left the chart isn't here.
-  var positions = Map<Int, Cell>()
+  var positions = Map<Int, Stitch>()
 
   // The chart may have shrunk since the cursor was moved.
-  live cursor = nearest_cell(@last_visited.line, @last_visited.column)
+  live cursor = nearest_stitch(@last_visited.line, @last_visited.column)
 
   fn drag(event: PointerEvent) {
     if not @is_painting { return }
     previous = @positions.swap_remove(event.id)
-    cell = cell_under(event) else return
-    @positions[event.id] = cell
-    @last_visited = cell
+    stitch = stitch_under(event) else return
+    @positions[event.id] = stitch
+    @last_visited = stitch
 
     // An undo can shrink the chart in the middle of a stroke.
-    from = previous else cell
-    paint(run_between(nearest_cell(from.line, from.column), cell))
+    from = previous else stitch
+    paint(run_between(nearest_stitch(from.line, from.column), stitch))
   }
 
   fn lift() {
@@ -120,12 +121,12 @@ view Grid() {
   }
 
   fn press(event: KeyEvent) {
-    Cell { line, column } = @cursor
+    Stitch { line, column } = @cursor
     match event.key {
-      "ArrowUp" => @last_visited = nearest_cell(line + 1, column)
-      "ArrowDown" => @last_visited = nearest_cell(line - 1, column)
-      "ArrowLeft" => @last_visited = nearest_cell(line, column - 1)
-      "ArrowRight" => @last_visited = nearest_cell(line, column + 1)
+      "ArrowUp" => @last_visited = nearest_stitch(line + 1, column)
+      "ArrowDown" => @last_visited = nearest_stitch(line - 1, column)
+      "ArrowLeft" => @last_visited = nearest_stitch(line, column - 1)
+      "ArrowRight" => @last_visited = nearest_stitch(line, column + 1)
       " " | "Enter" => {
         paint([@cursor])
         lift()

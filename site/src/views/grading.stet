@@ -49,7 +49,7 @@ fn repeats(report: Report) -> Entry {
   figure = if not report.motif_fits() {
     "Doesn't fit"
   } else if report.sweater.pattern.motif.has_repeat() {
-    "{report.sweater.motif.repeats} repeats"
+    "{report.sweater.repeat_fit.repeats} repeats"
   } else {
     "Fits"
   }
