@@ -5,7 +5,8 @@ import ./rules/motif { Motif }
 import ./rules/samples { with_cell }
 import ./rules/sizes { BodySize, Measure }
 import ./steps {
-  enter, offers, open_design, open_easy_design, open_spec, spec_cell, type_cell, verdicts,
+  enter, knitting_sheet_from, offers, open_at_easy_gauge, open_design, open_spec, spec_cell,
+  table_lines, type_cell, verdicts,
 }
 import ./wording { cm }
 
@@ -14,7 +15,7 @@ with test_tabs
 const cut = "Motif doesn't fit"
 
 test "each size shows its chest, and is flagged if the motif can't fit" {
-  tab = open_easy_design()
+  tab = open_at_easy_gauge()
   expect tab.texts(css(".sizes .chest"))
     == ["88.0 cm", "96.0 cm", "104.0 cm", "112.0 cm", "120.0 cm", "132.0 cm", "144.0 cm"]
   expect verdicts(tab) == [cut, "Fits", cut, cut, "Fits", "Fits", "Fits"]
@@ -25,7 +26,7 @@ test "each size shows its chest, and is flagged if the motif can't fit" {
 }
 
 test "more tolerance lets the motif move the chest" {
-  tab = open_easy_design()
+  tab = open_at_easy_gauge()
   enter(tab, "Tolerance, ± cm", "4")
   expect verdicts(tab) == ["Fits", "Fits", "Same chest", "Same chest", "Fits", "Fits", "Fits"]
   expect tab.texts(css(".measurements td"))[..4] == ["Chest", "104.0", "108.0", "+4.0"]
@@ -38,23 +39,23 @@ test "more tolerance lets the motif move the chest" {
 }
 
 test "the measurements follow each choice of shape" {
-  tab = open_easy_design()
+  tab = open_at_easy_gauge()
   for choice in ["No motif", "Relaxed", "Cropped", "V-neck", "Set-in", "¾"] { tab.click(choice) }
-  expect tab.texts(css(".measurements td")).chunks(4).map(cells => cells.join(" ")) == [
-    "Chest 112.0 112.0 0.0",
-    "Body length 50.0 50.0 0.0",
-    "Shoulders 41.0 41.0 0.0",
-    "Armhole depth 22.5 22.4 −0.1",
-    "Neck width 17.0 17.0 0.0",
-    "Neck depth 18.4 18.4 0.0",
-    "Upper arm 37.5 38.0 +0.5",
-    "Cuff 27.0 27.0 0.0",
-    "Sleeve seam 30.6 30.8 +0.2",
+  expect table_lines(tab, ".measurements", 4) == [
+    "Chest | 112.0 | 112.0 | 0.0",
+    "Body length | 50.0 | 50.0 | 0.0",
+    "Shoulders | 41.0 | 41.0 | 0.0",
+    "Armhole depth | 22.5 | 22.4 | −0.1",
+    "Neck width | 17.0 | 17.0 | 0.0",
+    "Neck depth | 18.4 | 18.4 | 0.0",
+    "Upper arm | 37.5 | 38.0 | +0.5",
+    "Cuff | 27.0 | 27.0 | 0.0",
+    "Sleeve seam | 30.6 | 30.8 | +0.2",
   ]
 }
 
 test "a measurement that misses the tolerance is marked" {
-  tab = open_easy_design()
+  tab = open_at_easy_gauge()
   tab.click("No motif")
   enter(tab, "Tolerance, ± cm", "0.4")
   expect tab.is_visible("M: Out of tolerance")
@@ -64,14 +65,14 @@ test "a measurement that misses the tolerance is marked" {
 
 test "a density that's blank, misspelled or out of range changes nothing" {
   set_time_limit(120s)
-  tab = open_easy_design()
+  tab = open_at_easy_gauge()
   before = tab.texts(css(".sizes .chest"))
   enter(tab, "Stitches in 10 cm", each("", "many", "0", "-20", "700"))
   expect tab.texts(css(".sizes .chest")) == before
 }
 
 test "a yarn weight fills in both densities, and a typed one is your own" {
-  tab = open_easy_design()
+  tab = open_at_easy_gauge()
   expect tab.value("Yarn weight") == "own"
   tab.type("Yarn weight", "Chunky, 3 gg")
   expect (tab.value("Stitches in 10 cm"), tab.value("Rows in 10 cm")) == ("14.0", "20.0")
@@ -88,7 +89,7 @@ test "the ends of the range can't cross, and the size on show stays inside it" {
 }
 
 test "a flagged size offers a change, which clears every flag" {
-  tab = open_easy_design()
+  tab = open_at_easy_gauge()
   tab.type("Largest", "M")
   tab.click("Allow ±4.0 cm")
   expect verdicts(tab) == List.filled(3, "Fits")
@@ -173,7 +174,7 @@ test "widening is offered for the star, but not for a zigzag that it would break
   expect offers(tab).has("Widen the repeat to 14")
 }
 
-fn open_chart(picture: List<Text>, size: BodySize) -> BrowserTab {
+fn open_one_size_with_chart(picture: List<Text>, size: BodySize) -> BrowserTab {
   var design = Design { smallest: size, largest: size }
   design.pattern.motif = Motif { picture }
   open_design(design)
@@ -182,7 +183,7 @@ fn open_chart(picture: List<Text>, size: BodySize) -> BrowserTab {
 test "widening is offered for one heart, but not for two side by side" {
   set_time_limit(120s)
   heart = library.motifs[4].value.picture
-  tab = open_chart(heart.map(it => it.repeat(2)), :xl)
+  tab = open_one_size_with_chart(heart.map(it => it.repeat(2)), :xl)
   expect offers(tab) == ["Knit at 21.8 stitches", "Allow ±3.8 cm"]
   tab.click("Heart")
   expect offers(tab) == ["Knit at 21.8 stitches", "Widen the repeat to 12", "Allow ±3.8 cm"]
@@ -191,7 +192,7 @@ test "widening is offered for one heart, but not for two side by side" {
 }
 
 test "nor is it offered for two copies of an odd width" {
-  tab = open_chart(["...#......#...", "..###....###..", "...#......#..."], :s)
+  tab = open_one_size_with_chart(["...#......#...", "..###....###..", "...#......#..."], :s)
   expect offers(tab) == ["Knit at 22.7 stitches", "Allow ±5.8 cm"]
 }
 
@@ -216,8 +217,7 @@ test "two sizes whose chests are out of order name each other, until the range l
 test "Garment shows which figures are the buyer's, and each tolerance from the table" {
   design = with_cell(Design {}, :chest, :size(:l), "119")
   tab = open_design(with_cell(design, :neck_width, :tolerance, "0.1"))
-  lines = tab.texts(css(".measurements td")).chunks(4).map(cells => cells.join(" | "))
-  expect lines[..4] == [
+  expect table_lines(tab, ".measurements", 4)[..4] == [
     "Chest | buyer's 119.0 | 120.0 | +1.0",
     "Body length | 64.0 | 64.0 | 0.0",
     "Armhole depth | 24.5 | 24.7 | +0.2",
@@ -271,9 +271,7 @@ test "a size can have another's chest and be out of order both ways, and the she
 
   expect verdicts(tab)
     == ["Same chest", "Same chest", "Out of order", "Same chest", "Same chest", "Fits", "Fits"]
-  for control in ["Download", "Knitting sheet (text)"] { tab.click(control) }
-  sheet = tab.downloads()[0].text()
-  expect sheet.contains("""
+  expect knitting_sheet_from(tab).contains("""
     ==== Size S: Same chest ====
     Its chest comes out the same as in size L.
     Its chest comes out smaller than in size XS.

@@ -1,27 +1,25 @@
 import codec
 import json
 import sha256
-import test_tabs
+import test_tabs { BrowserTab }
 import ./rules/design { Tolerance }
 import ./rules/library
 import ./rules/ribs { Ribs }
 import ./rules/samples { Choices, extreme_gauges, with_cell, with_ribs }
 import ./rules/sizes { BodyLength, Cut, Fit, Neckline, SleeveLength, SleeveStyle }
 import ./rules/sweater { Sweater }
-import ./steps { open_easy_design }
+import ./steps { knitting_sheet_from, open_at_easy_gauge, spreadsheet_from }
 
-fn download_s_and_m(choice: Str) -> Text {
-  tab = open_easy_design()
+fn open_s_and_m() -> BrowserTab {
+  tab = open_at_easy_gauge()
   tab.type("Smallest", "S")
   tab.type("Largest", "M")
-  tab.click("Download")
-  tab.click(choice)
-  tab.downloads()[0].body.utf8_lossy()
+  tab
 }
 
 test "the knitting sheet has the chart, and each size's verdict, measurements and rows"
     with test_tabs {
-  lines = download_s_and_m("Knitting sheet (text)").lines().map(it => it.words().list().join(" "))
+  lines = knitting_sheet_from(open_s_and_m()).lines().map(it => it.words().list().join(" "))
   expect lines.has("Gauge: 20.0 stitches and 25.0 rows in 10 cm")
   expect lines.has("Line 5 C A A A B C C C B A A A")
   expect lines.filter(it => it.starts_with("===="))
@@ -34,7 +32,7 @@ test "the knitting sheet has the chart, and each size's verdict, measurements an
 }
 
 test "the spreadsheet has every row of every panel" with test_tabs {
-  lines = download_s_and_m("Every row (CSV)").replace("\"", "").lines().map(it => "{it.trim()}")
+  lines = spreadsheet_from(open_s_and_m()).lines().map(it => "{it.trim()}")
   expect lines.count(it => it.contains(",Start,")) == 2 * 4
   expect lines.count(it => it.starts_with("M,Motif doesn't fit,Front,")) == 149 + 2
 

@@ -4,6 +4,7 @@ import test_tabs { BrowserTab, css, open_blank_tab, open_tab }
 import ./drawing/point { Point }
 import ./drawing/strip { Frame }
 import ./rules/design { Design }
+import ./rules/samples { easy_gauge }
 import ./rules/sizes { Measure }
 
 pub fn enter(tab: BrowserTab, field: Str, text: Str) {
@@ -11,17 +12,49 @@ pub fn enter(tab: BrowserTab, field: Str, text: Str) {
   tab.press("enter")
 }
 
-// Opens a classic raglan M in which a stitch is 5 mm wide and a row 4 mm high.
-pub fn open_easy_design() -> BrowserTab {
+// Opens the usual design at the easy gauge, with M on show.
+pub fn open_at_easy_gauge() -> BrowserTab {
   tab = open_tab("/")
-  enter(tab, "Stitches in 10 cm", "20")
-  enter(tab, "Rows in 10 cm", "25")
+  enter(tab, "Stitches in 10 cm", "{easy_gauge.stitches}")
+  enter(tab, "Rows in 10 cm", "{easy_gauge.rows}")
   tab.click("Size M")
   tab
 }
 
-pub fn open_design(design: Design) -> BrowserTab {
-  open_tab("/?design=" + json.encode(design).percent_encode())
+// The address of a link that carries any text in a design's place.
+pub fn link_with(text: Str) -> Text { "/?design=" + text.percent_encode() }
+
+pub fn link_to(design: Design) -> Text { link_with(json.encode(design)) }
+
+pub fn open_design(design: Design) -> BrowserTab { open_tab(link_to(design)) }
+
+// Presses "Copy link", and returns the address for another tab to open.
+pub fn copy_link(tab: BrowserTab) -> Text {
+  tab.click("Copy link")
+  (_, query) = (tab.copied() else "").cut('?')
+  "/?" + (query else "")
+}
+
+pub fn knitting_sheet_from(tab: BrowserTab, by_touch: Bool = false) -> Text {
+  download(tab, "Knitting sheet (text)", by_touch: by_touch)
+}
+
+// Its quotes are left out.
+pub fn spreadsheet_from(tab: BrowserTab) -> Text {
+  download(tab, "Every row (CSV)").replace("\"", "")
+}
+
+fn download(tab: BrowserTab, choice: Str, by_touch: Bool = false) -> Text {
+  before = tab.downloads().size
+  for control in ["Download", choice] {
+    if by_touch { tab.tap(control) } else { tab.click(control) }
+  }
+
+  tab.downloads()[before].body.utf8_lossy()
+}
+
+pub fn saved_design(tab: BrowserTab) -> Design {
+  json.decode<Design>(tab.stored(:local, "design") else "\{}")
 }
 
 pub fn open_spec() -> BrowserTab {
@@ -47,6 +80,11 @@ pub fn type_cell(tab: BrowserTab, measure: Measure, heading: Str, text: Str) {
 // The cells of the buyer's spec that are filled, line by line.
 pub fn buyers_figures(tab: BrowserTab) -> List<Text> { tab.texts(css(".figure:not(.own)")) }
 
+// Each line of a table that has this many columns, with bars between its cells.
+pub fn table_lines(tab: BrowserTab, table: Str, columns: Int) -> List<Text> {
+  tab.texts(css("{table} td")).chunks(columns).map(cells => cells.join(" | "))
+}
+
 pub fn verdicts(tab: BrowserTab) -> List<Text> { tab.texts(css(".sizes .verdict")) }
 
 pub fn offers(tab: BrowserTab) -> List<Text> { tab.texts(css(".remedies button")) }
@@ -65,29 +103,22 @@ pub fn point_at_stitch(tab: BrowserTab, line: Int, stitch: Int) {
   tab.point_at(css("#chart"), F64(stitch) - 0.5, 9.5 - F64(line))
 }
 
-// The yarns of the star's first line, in the first colorway.
-pub fn first_chart_line(tab: BrowserTab) -> Text {
-  fills =
-    List.filled_by(12, x => tab.attribute(css("#chart .stitch[x='{x}'][y='8']"), "fill") else "")
-  in_letters(fills)
-}
-
-// The yarns of every line of the chart, from the top down, in the first colorway.
-pub fn chart_lines(tab: BrowserTab) -> List<Text> {
-  List.filled_by(tab.count(css("#chart .stitch[x='0']")), y => {
-    line = "#chart .stitch[y='{y}']"
-    in_letters(
-      List.filled_by(
-        tab.count(css(line)),
-        x => tab.attribute(css("{line}[x='{x}']"), "fill") else "",
-      )
-    )
-  })
-}
-
-fn in_letters(fills: [Text]) -> Text {
+// The yarns of one line of the chart, in the first colorway. Line 1 is at the bottom.
+pub fn chart_line(tab: BrowserTab, line: Int) -> Text {
+  stitches = "#chart .stitch[y='{chart_height(tab) - line}']"
+  fills = List.filled_by(
+    tab.count(css(stitches)),
+    x => tab.attribute(css("{stitches}[x='{x}']"), "fill") else "",
+  )
   fills.join("").replace("#2b4568ff", "A").replace("#f4eddfff", "B").replace("#d9603bff", "C")
 }
+
+// Every line of the chart, from the top down.
+pub fn chart_lines(tab: BrowserTab) -> List<Text> {
+  List.filled_by(chart_height(tab), at => chart_line(tab, at + 1)).reversed()
+}
+
+fn chart_height(tab: BrowserTab) -> Int { tab.count(css("#chart .stitch[x='0']")) }
 
 pub fn open_by_touch(width: Int) -> BrowserTab {
   tab = open_blank_tab()

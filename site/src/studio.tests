@@ -6,7 +6,9 @@ import ./rules/motif { Motif }
 import ./rules/pattern { Pattern }
 import ./rules/samples { Choices, extreme_gauges }
 import ./rules/sizes { Cut, Neckline, SleeveStyle }
-import ./steps { chart_lines, enter, first_chart_line, point_at_stitch }
+import ./steps {
+  chart_line, chart_lines, copy_link, enter, link_to, link_with, open_design, point_at_stitch,
+}
 
 with test_tabs
 
@@ -38,7 +40,7 @@ test "a design at the limits of what's accepted opens in every workspace, and af
     seed: 1,
   }
 
-  tab = open_tab("/?design=" + json.encode(extreme.design()).percent_encode())
+  tab = open_design(extreme.design())
   tab.reload()
   wait(1s)
   expect neckline(tab) == "Scoop" and tab.count(css(".measurements td")) == 8 * 4
@@ -111,7 +113,7 @@ test "the page says just when a saved design, or those set aside, can't be read"
 test "the usual design is never called your own, and no other is called the usual one" {
   tab = open_blank_tab()
   tab.store(:local, "design", "broken")
-  tab.visit("/?design=broken")
+  tab.visit(link_with("broken"))
   expect tab.is_visible(unread_design) and tab.is_visible("That link's design couldn't be read.")
   tab.set_storage_full(true)
   tab.click("Scoop")
@@ -121,7 +123,7 @@ test "the usual design is never called your own, and no other is called the usua
 test "a link that's opened over an unreadable design says so" {
   tab = open_blank_tab()
   tab.store(:local, "design", "broken")
-  tab.visit(link_to(Cut { neckline: :scoop }))
+  tab.visit(link_to(Design { cut: Cut { neckline: :scoop } }))
   expect tab.is_visible("Opened the linked design. Your saved one couldn't be read.")
   expect neckline(tab) == "Scoop" and not tab.is_visible(unread_design)
 }
@@ -149,7 +151,7 @@ test "each stroke on the chart is one step to undo" {
   }
 
   tab.click("Undo")
-  expect first_chart_line(tab) == "BBAABAAABAAB"
+  expect chart_line(tab, 1) == "BBAABAAABAAB"
   tab.click("Undo")
   expect tab.is_disabled("Undo")
 }
@@ -166,23 +168,21 @@ test "two tabs share the design, and neither can undo the other's work" {
 
 test "a link opens the design in another browser, without losing the one that was there" {
   sender = open_tab("/")
-  for control in ["V-neck", "Fir", "Moss", "Copy link"] { sender.click(control) }
-  (_, query) = (sender.copied() else "").cut('=')
+  for control in ["V-neck", "Fir", "Moss"] { sender.click(control) }
+  link = copy_link(sender)
   receiver = open_tab("/", browser: "colleague")
   receiver.click("Turtle")
-  receiver.visit("/?design=" + (query else ""))
+  receiver.visit(link)
   expect ["V-neck", "Fir", "Moss"].all(it => receiver.attribute(it, "aria-pressed") == "true")
   receiver.click("Undo")
   receiver.reload()
   expect neckline(receiver) == "Turtle"
 }
 
-fn link_to(cut: Cut) -> Text { "/?design=" + json.encode(Design { cut }).percent_encode() }
-
 test "a design that a link replaced can be brought back once the link's tab is closed" {
   own = open_tab("/")
   for choice in ["Turtle", "Fir"] { own.click(choice) }
-  open_tab(link_to(Cut { neckline: :scoop })).close()
+  open_design(Design { cut: Cut { neckline: :scoop } }).close()
   own.reload()
   expect neckline(own) == "Scoop"
   own.click("Classic, Turtle, Raglan")
@@ -205,7 +205,7 @@ test "every design that another has replaced can be brought back, whatever happe
     cut = Cut { neckline: Neckline.all[dice.below(4)], sleeve: SleeveStyle.all[dice.below(3)] }
     step = dice.below(6)
     match step {
-      0 | 1 => tab.visit(link_to(cut))
+      0 | 1 => tab.visit(link_to(Design { cut }))
       2 => if not replaced.is_empty() { tab.click(replaced[dice.below(replaced.size)]) }
       3 => tab.click(cut.neckline.label)
       4 => tab.press("ctrl+z")
@@ -225,9 +225,9 @@ test "every design that another has replaced can be brought back, whatever happe
 
 test "a design that's set aside is listed once, and can be discarded and put back" {
   set_time_limit(120s)
-  tab = open_tab(link_to(Cut { neckline: :turtle }))
+  tab = open_design(Design { cut: Cut { neckline: :turtle } })
   expect tab.count(css(".kept")) == 0
-  tab.visit(link_to(Cut { neckline: :scoop }))
+  tab.visit(link_to(Design { cut: Cut { neckline: :scoop } }))
   for choice in ["Turtle", "Scoop", "Turtle"] { tab.click("Classic, {choice}, Raglan") }
   expect tab.texts(css(".kept")) == ["Classic, Turtle, Raglan", "Classic, Scoop, Raglan"]
   tab.click("Discard Classic, Scoop, Raglan")
@@ -241,14 +241,14 @@ test "a link isn't opened if there's no room to set the design aside" {
   tab = open_tab("/")
   tab.click("Turtle")
   tab.set_storage_full(true)
-  tab.visit(link_to(Cut { neckline: :scoop }))
+  tab.visit(link_to(Design { cut: Cut { neckline: :scoop } }))
   expect tab.is_visible("There's no room to set your design aside, so the link wasn't opened.")
   expect neckline(tab) == "Turtle"
 }
 
 test "a link that's cut short or out of range is refused" {
   text = each(`{"cut":`, `{"tolerance":-1}`, `{"smallest":"l","largest":"s"}`)
-  tab = open_tab("/?design=" + text.percent_encode())
+  tab = open_tab(link_with(text))
   expect tab.is_visible("That link's design couldn't be read, so this is your own.")
   expect tab.count(css(".sizes button")) == 7
 }
@@ -324,7 +324,7 @@ test "every painted chart that's replaced is saved, whatever replaces it and how
     match step {
       0 | 1 | 2 => tab.click(library.motifs[dice.below(library.motifs.size)].name)
       3 => {
-        tab.visit(link_to(Cut { neckline: :scoop }))
+        tab.visit(link_to(Design { cut: Cut { neckline: :scoop } }))
         tab.click("Edit the chart")
       }
       4 => if tab.count(css(".kept")) > 0 { tab.click(css(".kept:last-child [aria-pressed]")) }
@@ -352,7 +352,7 @@ test "a design that's set aside shows the whole of its own chart, in its own yar
     colors: library.colorways[2].value,
   }
 
-  tab = open_tab("/?design=" + json.encode(linked).percent_encode())
+  tab = open_design(linked)
   for choice in ["Heart", "Fjord"] { tab.click(choice) }
   frame = (tab.attribute(css(".kept [aria-pressed] svg"), "viewBox") else "").words()
     .list()
@@ -368,11 +368,11 @@ test "a link sets aside neither the usual design nor the one that it carries, an
   set_time_limit(120s)
   tab = open_tab("/")
   for _ in 0..2 {
-    tab.visit(link_to(Cut { neckline: :scoop }))
+    tab.visit(link_to(Design { cut: Cut { neckline: :scoop } }))
     expect tab.is_visible("Opened the linked design.") and tab.count(css(".kept")) == 0
   }
 
-  tab.visit(link_to(Cut { neckline: :turtle }))
+  tab.visit(link_to(Design { cut: Cut { neckline: :turtle } }))
   expect tab.is_visible("Opened the linked design. Earlier ones are under “Set aside”.")
   expect tab.texts(css(".kept")) == ["Classic, Scoop, Raglan"]
 }

@@ -9,11 +9,13 @@ import ./pattern { Pattern, Placement, Spacing, StripeRows }
 import ./ribs { Ribs }
 import ./sizes { BodySize, Cut, Measure }
 
-// A stitch is 5 mm wide and a row 4 mm high, which makes answers easy to work out by hand. The
-// star repeats every 12 stitches.
+// A stitch is 5 mm wide and a row 4 mm high, which makes answers easy to work out by hand.
+pub const easy_gauge = Gauge { stitches: 20, rows: 25 }
+
+// The star is all over it, and repeats every 12 stitches.
 pub fn easy_design(cut: Cut) -> Design {
   Design {
-    gauge: Gauge { stitches: 20, rows: 25 },
+    gauge: easy_gauge,
     cut,
     pattern: Pattern {
       motif: library.motifs[0].value,

@@ -1,11 +1,10 @@
-import json
 import test_tabs { BrowserTab, css, open_blank_tab, open_tab, wait }
 import ../drawing/flat_lay
 import ../drawing/point { Point }
 import ../rules/sweater { Sweater }
 import ../steps {
-  buyers_figures, enter, offers, open_by_touch, open_spec, spec_cell, type_cell, verdicts,
-  yarn_painted,
+  buyers_figures, copy_link, enter, knitting_sheet_from, link_with, offers, open_by_touch,
+  open_spec, saved_design, spec_cell, type_cell, verdicts, yarn_painted,
 }
 
 with test_tabs
@@ -53,10 +52,9 @@ test "figures stay through a change of shape or range, a reload and a link" {
   expect buyers_figures(tab) == []
   tab.reload()
   tab.type("Largest", "L")
-  for control in ["Buyer's spec", "Copy link"] { tab.click(control) }
+  tab.click("Buyer's spec")
   expect buyers_figures(tab) == figures
-  (_, query) = (tab.copied() else "").cut('=')
-  receiver = open_tab("/?design=" + (query else ""), browser: "colleague")
+  receiver = open_tab(copy_link(tab), browser: "colleague")
   receiver.click("Buyer's spec")
   expect buyers_figures(receiver) == figures
 }
@@ -248,7 +246,7 @@ test "a child's column can be pasted, and is drawn whole" {
 
   tab.click("Garment")
   wait(1s)
-  design = json.decode<Design>(tab.stored(:local, "design") else "")
+  design = saved_design(tab)
   frame = flat_lay.scene(design, Sweater(design, :xs), false).frame
 
   // These are the hem, both cuffs and the neckband, and then beside, below and above them.
@@ -306,7 +304,7 @@ test "a link sets aside a design that has nothing of its own but a spec" {
   set_time_limit(120s)
   tab = open_spec()
   type_cell(tab, :chest, "S", "76")
-  tab.visit("/?design=" + `{"tolerance":2.0}`.percent_encode())
+  tab.visit(link_with(`{"tolerance":2.0}`))
   expect tab.is_visible("The buyer's spec has 0 cells filled.")
   expect tab.texts(css(".kept")) == ["Classic, Crew, Raglan, buyer's spec"]
 }
@@ -338,8 +336,7 @@ test "figures that are tapped in down a column are all kept, each as a step to u
   tap_and_type(tab, :chest, "XS", "92")
   tap_and_type(tab, :length, "XS", "60")
   tab.press("enter")
-  for control in ["Download", "Knitting sheet (text)"] { tab.tap(control) }
-  sheet = tab.downloads()[0].text()
+  sheet = knitting_sheet_from(tab, by_touch: true)
   expect sheet.contains("Size XS: Motif doesn't fit")
   expect sheet.contains("Chest: 92.7 cm (+0.7 from the buyer's 92.0)")
   expect sheet.contains("Body length: 60.0 cm (0.0 from the buyer's 60.0)")

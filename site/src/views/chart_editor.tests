@@ -1,22 +1,24 @@
-import json
 import random
 import test_tabs { BrowserTab, css, open_tab }
 import ../rules/design { Design }
 import ../rules/motif { Motif }
-import ../steps { chart_lines, first_chart_line, open_easy_design, point_at_stitch, verdicts }
+import ../steps {
+  chart_line, chart_lines, knitting_sheet_from, open_at_easy_gauge, open_design, point_at_stitch,
+  verdicts,
+}
 
 with test_tabs
 
-fn open_chart() -> BrowserTab {
-  tab = open_easy_design()
+fn open_editor() -> BrowserTab {
+  tab = open_at_easy_gauge()
   tab.click("Edit the chart")
   tab
 }
 
 test "a stroke paints both sides, may leave the chart, and ends when the pointer lifts" {
   set_time_limit(120s)
-  tab = open_chart()
-  expect first_chart_line(tab) == "AAAABAAABAAA"
+  tab = open_editor()
+  expect chart_line(tab, 1) == "AAAABAAABAAA"
   tab.click("Paint with C")
   point_at_stitch(tab, 1, 3)
   tab.pointer_down()
@@ -24,7 +26,7 @@ test "a stroke paints both sides, may leave the chart, and ends when the pointer
   point_at_stitch(tab, 0, 1)
   tab.pointer_up()
   point_at_stitch(tab, 1, 7)
-  expect first_chart_line(tab) == "ACCABAAABACC"
+  expect chart_line(tab, 1) == "ACCABAAABACC"
   expect tab.attribute("Star", "aria-pressed") == "false"
 }
 
@@ -43,10 +45,10 @@ test "a stroke paints every stitch between two positions, and is one step to und
 }
 
 // A blank chart of the star's size.
-fn open_blank_chart() -> BrowserTab {
+fn open_blank_editor() -> BrowserTab {
   var blank = Design {}
   blank.pattern.motif = Motif { picture: List.filled(9, ".".repeat(12)) }
-  tab = open_tab("/?design=" + json.encode(blank).percent_encode())
+  tab = open_design(blank)
   tab.click("Edit the chart")
   tab
 }
@@ -79,7 +81,7 @@ test "any stroke paints just the straight runs between its positions on the char
     }
   }
 
-  tab = open_blank_chart()
+  tab = open_blank_editor()
   is_mirrored = seed % 2 == 0
   if not is_mirrored { tab.click("Mirror") }
   var wanted = List<List<Place>>()
@@ -114,7 +116,7 @@ fn touch_stitches(tab: BrowserTab, first: Int, last: Int) {
 
 test "two fingers each paint their own run, and nothing between them" {
   set_time_limit(120s)
-  tab = open_blank_chart()
+  tab = open_blank_editor()
   tab.click("Mirror")
   tab.finger_down(css("#chart"), 0.5, 8.5, finger: 1)
   tab.finger_down(css("#chart"), 11.5, 0.5, finger: 2)
@@ -126,54 +128,54 @@ test "two fingers each paint their own run, and nothing between them" {
 
 test "a stroke goes on if the chart shrinks under it" {
   set_time_limit(120s)
-  tab = open_blank_chart()
+  tab = open_blank_editor()
   for control in ["Mirror", "Wider"] { tab.click(control) }
   point_at_stitch(tab, 1, 14)
   tab.pointer_down()
   for _ in 0..2 { tab.press("ctrl+z") }
   point_at_stitch(tab, 1, 10)
   tab.pointer_up()
-  expect first_chart_line(tab) == "AAAAAAAAABBB"
+  expect chart_line(tab, 1) == "AAAAAAAAABBB"
 }
 
 test "a stroke that the browser cancels keeps what it painted, and paints no more" {
   set_time_limit(120s)
-  tab = open_chart()
+  tab = open_editor()
   tab.click("Paint with C")
   touch_stitches(tab, 2, 3)
   tab.cancel_touch()
   point_at_stitch(tab, 1, 6)
   point_at_stitch(tab, 1, 7)
-  expect first_chart_line(tab) == "ACCABAAABACC"
+  expect chart_line(tab, 1) == "ACCABAAABACC"
   tab.reload()
   tab.click("Edit the chart")
-  expect first_chart_line(tab) == "ACCABAAABACC"
+  expect chart_line(tab, 1) == "ACCABAAABACC"
 }
 
 test "a canceled stroke and the next one are each a step to undo" {
   set_time_limit(120s)
-  tab = open_chart()
+  tab = open_editor()
   tab.click("Paint with C")
   touch_stitches(tab, 2, 3)
   tab.cancel_touch()
   touch_stitches(tab, 6, 7)
   tab.finger_up()
-  expect first_chart_line(tab) == "ACCABCCCBACC"
+  expect chart_line(tab, 1) == "ACCABCCCBACC"
   tab.click("Undo")
-  expect first_chart_line(tab) == "ACCABAAABACC"
+  expect chart_line(tab, 1) == "ACCABAAABACC"
   tab.click("Undo")
-  expect first_chart_line(tab) == "AAAABAAABAAA"
+  expect chart_line(tab, 1) == "AAAABAAABAAA"
 }
 
 test "the keys paint one side when mirroring is off" {
-  tab = open_chart()
+  tab = open_editor()
   tab.click("Mirror")
   for key in ["left", "down", "right", "space"] { tab.press_in(css("#chart"), key) }
-  expect first_chart_line(tab) == "ABAABAAABAAA"
+  expect chart_line(tab, 1) == "ABAABAAABAAA"
 }
 
 test "the cursor stays on a chart that shrinks under it" {
-  tab = open_chart()
+  tab = open_editor()
   for key in ["up", "up", "right", "right", "right"] { tab.press_in(css("#chart"), key) }
   tab.click("No motif")
   expect tab.is_disabled("Narrower") and tab.is_disabled("Shorter")
@@ -182,7 +184,7 @@ test "the cursor stays on a chart that shrinks under it" {
 }
 
 test "a narrower repeat changes which sizes fit" {
-  tab = open_chart()
+  tab = open_editor()
   tab.click("Narrower")
   tab.click("Taller")
   expect tab.count(css("#chart .stitch")) == 10 * 10
@@ -201,8 +203,7 @@ test "a chart grows to 24 by 24 about its middle, and is set aside only when a m
   cut = "Motif doesn't fit"
   expect verdicts(tab) == ["Fits", cut, cut, "Fits", cut, "Fits", cut]
 
-  for control in ["Download", "Knitting sheet (text)"] { tab.click(control) }
-  sheet = tab.downloads()[0].text()
+  sheet = knitting_sheet_from(tab)
   lines = sheet.lines().filter(it => it.starts_with("Line ")).reversed()
   yarns = lines.map(it => it.words().list()[2..].join(""))
   expect yarns[4] == "CAAAAAAAAABCCCBAAAAAAAAA"

@@ -1,7 +1,7 @@
 import test_tabs { css }
 import ../rules/design { Design }
 import ../rules/samples { with_cell }
-import ../steps { offers, open_design, verdicts }
+import ../steps { offers, open_design, table_lines, verdicts }
 
 with test_tabs
 
@@ -24,7 +24,7 @@ test "a size that can't be knitted has its reasons in place of its drawing and i
 test "All sizes has no figures for it, even if it's the first" {
   tab = open_design(with_cell(Design { smallest: :l, largest: :xl }, :cuff, :size(:l), "38.1"))
   tab.click("All sizes")
-  lines = tab.texts(css(".grading td")).chunks(3).map(cells => cells.join(" | "))
+  lines = table_lines(tab, ".grading", 3)
   expect lines[..2] == ["Motif | Can't be knitted | 11 repeats", "Chest | — | 120.0 −2.0"]
   expect lines.size == 13 and lines[1..].all(it => it.contains("| — |"))
   expect tab.texts(css(".clashes p")) == [wide_cuff]

@@ -1,5 +1,5 @@
 import test_tabs { BrowserTab, css, open_tab }
-import ../steps { enter, offers, open_spec, type_cell, verdicts }
+import ../steps { copy_link, enter, offers, open_spec, spreadsheet_from, type_cell, verdicts }
 
 with test_tabs
 
@@ -8,8 +8,7 @@ const cuff = "Cuff rib, cm"
 
 // The rows of rib on L's front and on its sleeve, as the spreadsheet has them.
 fn rib_rows(tab: BrowserTab) -> List<Int> {
-  for control in ["Download", "Every row (CSV)"] { tab.click(control) }
-  file = tab.downloads().last()?.body.utf8_lossy().replace("\"", "") else ""
+  file = spreadsheet_from(tab)
   rows = file.lines().filter(it => it.starts_with("L,") and it.contains("1×1 rib"))
   ["Front", "Sleeve"].map(piece => rows.count(it => it.contains(",{piece},")))
 }
@@ -66,9 +65,7 @@ test "a depth is undone, saved, linked and set aside, and outlasts the spec" {
   tab.reload()
   expect tab.value(hem) == "8.0"
 
-  tab.click("Copy link")
-  (_, query) = (tab.copied() else "").cut('?')
-  expect open_tab("/?{query else ""}", browser: "another").value(hem) == "8.0"
+  expect open_tab(copy_link(tab), browser: "another").value(hem) == "8.0"
 
   for control in ["Buyer's spec", "Clear the spec"] { tab.click(control) }
   expect tab.value(hem) == "8.0" and tab.is_visible("The buyer's spec has 0 cells filled.")

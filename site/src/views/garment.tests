@@ -1,16 +1,16 @@
 import test_tabs { BrowserTab, css, open_tab, wait }
 import ../drawing/point { Point }
 import ../drawing/strip { Frame }
-import ../rules/samples { easy_design }
-import ../rules/sizes { Cut }
+import ../rules/design { Design }
+import ../rules/samples { easy_gauge }
 import ../rules/sweater { Sweater }
-import ../steps { enter, open_easy_design, yarn_painted }
+import ../steps { enter, open_at_easy_gauge, yarn_painted }
 
 with test_tabs
 
 // The yarns that are painted on needles -6 to 6.
 fn middle_of_row(tab: BrowserTab, level: Int) -> Text {
-  design = easy_design(Cut {})
+  design = Design { gauge: easy_gauge }
   frame = flat_lay.scene(design, Sweater(design, :m), false).frame
   places = List.filled_by(13, at => Point(F64(at - 6) * 5.0 + 1.0, F64(level) * 4.0 + 1.0))
   places.map(place => yarn_painted(tab, "#sweater", frame, place)).join("")
@@ -18,7 +18,7 @@ fn middle_of_row(tab: BrowserTab, level: Int) -> Text {
 
 test "the star is painted in the center, stitch for stitch, above its stripe" {
   set_time_limit(120s)
-  tab = open_easy_design()
+  tab = open_at_easy_gauge()
   wait(1s)
   expect middle_of_row(tab, -5) == "CAAABCCCBAAAC"
   expect middle_of_row(tab, -9) == "AAAABAAABAAAA"
@@ -28,7 +28,7 @@ test "the star is painted in the center, stitch for stitch, above its stripe" {
 
 test "a change in the middle of a redraw leaves nothing of the earlier picture" {
   set_time_limit(120s)
-  tab = open_easy_design()
+  tab = open_at_easy_gauge()
   tab.click("All over")
   wait(250ms)
   tab.click("Chest band")
@@ -40,7 +40,7 @@ test "a change in the middle of a redraw leaves nothing of the earlier picture" 
 
 test "the back has a stripe where the front has its neckband" {
   set_time_limit(120s)
-  tab = open_easy_design()
+  tab = open_at_easy_gauge()
   wait(1s)
   expect middle_of_row(tab, 47) == "AAAAAAAAAAAAA"
   tab.click("Back")
@@ -58,7 +58,7 @@ fn across_the_seam(tab: BrowserTab) -> Text {
 
 test "the close-up shows a broken star on a flagged size, and a whole one on a size that fits" {
   set_time_limit(120s)
-  tab = open_easy_design()
+  tab = open_at_easy_gauge()
   wait(1s)
   expect across_the_seam(tab) == "BCCCBAAABCCCB"
   tab.click("Size S")
@@ -68,7 +68,7 @@ test "the close-up shows a broken star on a flagged size, and a whole one on a s
 
 test "a lopsided motif is painted the same way round as its chart" {
   set_time_limit(120s)
-  tab = open_easy_design()
+  tab = open_at_easy_gauge()
   for control in ["Edit the chart", "Mirror", "Paint with C"] { tab.click(control) }
   for key in ["right", "space"] { tab.press_in(css("#chart"), key) }
   wait(1s)
@@ -96,7 +96,7 @@ test "each rib that's chosen has its depth, for the size on show" {
 
 test "a deeper hem is painted over the stripe that it would cut" {
   set_time_limit(120s)
-  tab = open_easy_design()
+  tab = open_at_easy_gauge()
   tab.click("All over")
   wait(1s)
 

@@ -1,23 +1,20 @@
-import json
 import test_tabs { BrowserTab, css, open_tab }
 import ../rules/motif { Motif }
 import ../rules/samples { easy_design, with_cell }
 import ../rules/sizes { Cut }
-import ../steps { open_design, open_easy_design }
+import ../steps { open_at_easy_gauge, open_design, table_lines }
 
 with test_tabs
 
 fn open_two_sizes() -> BrowserTab {
-  tab = open_easy_design()
+  tab = open_at_easy_gauge()
   tab.click("All sizes")
   tab.type("Smallest", "L")
   tab.type("Largest", "XL")
   tab
 }
 
-fn lines(tab: BrowserTab) -> List<Text> {
-  tab.texts(css(".grading td")).chunks(3).map(cells => cells.join(" | "))
-}
+fn lines(tab: BrowserTab) -> List<Text> { table_lines(tab, ".grading", 3) }
 
 test "each size in the range has a column of its own figures" {
   tab = open_two_sizes()
@@ -36,7 +33,7 @@ test "a chart of plain lines is marked in the sizes that are too short for it" {
   design.gauge.rows = 14
   design.pattern.motif = Motif { picture: List.filled(24, "oo") }
   design.largest = :s
-  tab = open_tab("/?design=" + json.encode(design).percent_encode())
+  tab = open_design(design)
   tab.click("All sizes")
   expect lines(tab)[0] == "Motif | Doesn't fit | Fits"
   expect tab.texts(css(".grading .flagged")) == ["Doesn't fit"]

@@ -1,12 +1,12 @@
 import test_tabs { BrowserTab, css, wait }
 import ../drawing/point { Point }
 import ../drawing/strip { Frame }
-import ../steps { open_easy_design, yarn_painted }
+import ../steps { open_at_easy_gauge, yarn_painted }
 
 with test_tabs
 
 fn open_rows() -> BrowserTab {
-  tab = open_easy_design()
+  tab = open_at_easy_gauge()
   tab.click("Row by row")
   tab
 }

@@ -1,10 +1,9 @@
 // What happens to a figure that's typed, in every field that takes one.
-import json
 import random
 import test_tabs { BrowserTab, css, wait }
 import ../rules/buyer_spec { Cell }
 import ../rules/design { Design }
-import ../steps { enter, open_by_touch, open_spec, spec_cell }
+import ../steps { enter, open_by_touch, open_spec, saved_design, spec_cell }
 
 with test_tabs
 
@@ -32,10 +31,6 @@ fn Field.figure_in(self, design: Design) -> Text {
 
 fn Field.input(self) -> Text {
   if self == :chest { css(".buyer-table input") } else { @label }
-}
-
-fn saved_design(tab: BrowserTab) -> Design {
-  json.decode<Design>(tab.stored(:local, "design") else "\{}")
 }
 
 type Exit = key(Text) | click(Text) | tap(Text) | swipe(Text) | broken_touch(Text)
