@@ -191,7 +191,7 @@ test "widening is offered for one heart, but not for two side by side" {
   expect tab.texts(css(".sizes .chest")) == ["120.0 cm"] and verdicts(tab) == ["Fits"]
 }
 
-test "nor is it offered for two copies of an odd width" {
+test "widening isn't offered for two copies of an odd width" {
   tab = open_one_size_with_chart(["...#......#...", "..###....###..", "...#......#..."], :s)
   expect offers(tab) == ["Knit at 22.7 stitches", "Allow ±5.8 cm"]
 }

@@ -277,7 +277,7 @@ test "both downloads flag a mistyped chest, and the size that it's out of order 
   }
 }
 
-test "any other flag comes before that, and the sizes are still named" {
+test "any other flag comes before “Out of order”, and the sheet still names the sizes" {
   var design = with_cell(Design { largest: :l }, :chest, :size(:l), "87")
   design = with_cell(design, :chest, :size(:s), "103.6")
   sizes = printed_sizes(knitting_sheet(design))
@@ -304,7 +304,7 @@ test "the sheet gives the depth of just the ribs that were chosen" {
     == [["Hem rib: 0.7 cm (1 row)"]]
 }
 
-test "it says which sizes have no room for a rib, and what they get" {
+test "the sheet says which sizes have no room for a rib, and what they get" {
   cut = Cut { sleeve_length: :short, ribs: Ribs { hem: 15, cuff: 5 } }
   design = with_cell(Design { cut, smallest: :s, largest: :l }, :length, :size(:l), "39.5")
   expect printed_ribs(design) == [

@@ -7,6 +7,8 @@ import ./rules/design { Design }
 import ./rules/samples { easy_gauge }
 import ./rules/sizes { Measure }
 
+pub const unread_design = "Your saved design couldn't be read, so this is the usual one."
+
 pub fn enter(tab: BrowserTab, field: Str, text: Str) {
   tab.type(field, text)
   tab.press("enter")
@@ -83,6 +85,11 @@ pub fn buyers_figures(tab: BrowserTab) -> List<Text> { tab.texts(css(".figure:no
 // Each line of a table that has this many columns, with bars between its cells.
 pub fn table_lines(tab: BrowserTab, table: Str, columns: Int) -> List<Text> {
   tab.texts(css("{table} td")).chunks(columns).map(cells => cells.join(" | "))
+}
+
+// The button that's pressed in one of the side bar's rows of choices.
+pub fn chosen(tab: BrowserTab, legend: Str) -> Text {
+  tab.texts(css("[aria-label={legend}] [aria-pressed=true]")).join(" ")
 }
 
 pub fn verdicts(tab: BrowserTab) -> List<Text> { tab.texts(css(".sizes .verdict")) }

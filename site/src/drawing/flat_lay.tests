@@ -15,7 +15,7 @@ test "each row of a cap is drawn from the edge of the body row that it's linked 
   expect cap == side_edge(sweater.front, stitch)[sweater.front.underarm..][..cap.size]
 }
 
-test "so it is when the hem reaches the underarm" {
+test "a cap is drawn from the body's edge even when the hem reaches the underarm" {
   design = with_cell(easy_design(Cut { ribs: Ribs { hem: 15 } }), :length, :size(:m), "38")
   sweater = Sweater(design, :m)
   stitch = Point(5.0, 4.0)
@@ -54,7 +54,7 @@ test "the whole sweater is inside the frame" (
   expect_framed(scene(design, Sweater(design, size), shows_back))
 }
 
-test "so is a wide cuff that hangs below the hem" {
+test "a wide cuff that hangs below the hem is inside the frame" {
   var design = easy_design(Cut { sleeve: :drop, body_length: :cropped })
   for (measure, text) in [(Measure.armhole, "35"), (:cuff, "70"), (:sleeve, "70")] {
     design = with_cell(design, measure, :size(:m), text)

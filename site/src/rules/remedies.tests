@@ -151,7 +151,10 @@ test "widening is tried for just the small charts that aren't copies, and in whi
   }
 }
 
-test "so it is for a chart of any size" (choices: Choices, kept_lines: u32) {
+test "widening is tried for a chart of any size, unless it's copies or would part stitches that touch" (
+  choices: Choices,
+  kept_lines: u32,
+) {
   var design = choices.design()
   for at, marks in copy design.pattern.motif.picture {
     if (kept_lines >> at) % 2 == 0 {
@@ -162,7 +165,7 @@ test "so it is for a chart of any size" (choices: Choices, kept_lines: u32) {
   expect_widening_is_safe(design)
 }
 
-test "so it is for copies of every width, whether they're exact or a stitch differs" (
+test "widening is never tried for exact copies of any width, but may be once a stitch differs" (
   choices: Choices,
   place: u16,
 ) {

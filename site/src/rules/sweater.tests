@@ -6,7 +6,7 @@ import ./ledger { Ledger }
 import ./library
 import ./motif { Motif, Width }
 import ./samples { easy_design, extreme_gauges, with_any_figures, with_cell }
-import ./sizes { Cut, Fit, Neckline, SleeveLength, SleeveStyle }
+import ./sizes { Cut, Neckline, SleeveLength, SleeveStyle }
 
 // Gives the rows, and then the starting stitches, increases, decreases and finishing stitches.
 fn counts(panel: Panel) -> List<Int> {
@@ -139,7 +139,11 @@ test "every neckband is a twentieth shorter than the edge that it's linked to" {
   }
 }
 
-test "so is the neckband of any design" (cut: Cut, gauge: Gauge, size: BodySize) {
+test "the neckband of any cut, gauge and size is a twentieth shorter than its edge" (
+  cut: Cut,
+  gauge: Gauge,
+  size: BodySize,
+) {
   expect_neckband_fits(Design { cut, gauge }, size)
 }
 
@@ -190,7 +194,7 @@ test "any design can be knitted and sewn up" (
   expect_knittable(design, size)
 }
 
-test "so can the most cramped and the roomiest, at the ends of the range of gauges" {
+test "the most cramped and the roomiest designs can be knitted and sewn up, at the extreme gauges" {
   var design = Design { gauge: extreme_gauges[each(0..4)], tolerance: 10 }
   design.pattern.motif = Motif { picture: ["#" + ".".repeat(23)] }
   for sleeve in SleeveStyle.all {
@@ -210,7 +214,11 @@ test "so can the most cramped and the roomiest, at the ends of the range of gaug
   }
 }
 
-test "so can any buyer's figures that don't clash" (cut: Cut, gauge: Gauge, seed: u16) {
+test "any buyer's figures that don't clash can be knitted and sewn up" (
+  cut: Cut,
+  gauge: Gauge,
+  seed: u16,
+) {
   set_time_limit(120s)
   design = with_any_figures(Design { cut, gauge }, seed)
   for size in BodySize.all { expect_knittable(design, size) }
@@ -222,7 +230,7 @@ test "a neckband fits the edge of any buyer's neck" (cut: Cut, gauge: Gauge, see
   for size in BodySize.all { expect_neckband_fits(design, size) }
 }
 
-test "so does that of a narrow neck in a coarse yarn, whose slopes bend both ways" {
+test "a neckband fits a narrow neck in a coarse yarn, whose slopes bend both ways" {
   (gauge, sleeve, depth) = each(
     (Gauge { stitches: 13.4, rows: 14.5 }, SleeveStyle.set_in, "6.7"),
     (Gauge { stitches: 19.1, rows: 14.3 }, SleeveStyle.raglan, "5.5"),

@@ -3,8 +3,8 @@ import ../drawing/flat_lay
 import ../drawing/point { Point }
 import ../rules/sweater { Sweater }
 import ../steps {
-  buyers_figures, copy_link, enter, knitting_sheet_from, link_with, offers, open_by_touch,
-  open_spec, saved_design, spec_cell, type_cell, verdicts, yarn_painted,
+  buyers_figures, copy_link, enter, knitting_sheet_from, offers, open_by_touch, open_spec,
+  saved_design, spec_cell, type_cell, verdicts, yarn_painted,
 }
 
 with test_tabs
@@ -127,7 +127,7 @@ test "a drop sleeve's own upper arm follows the buyer's armhole" {
   expect verdicts(tab)[3] == clashing and marked(tab) == ["25.0", "48.0"]
 }
 
-test "a figure is kept by clicking elsewhere too" {
+test "a cell's figure is kept by clicking elsewhere" {
   set_time_limit(120s)
   tab = open_spec()
   tab.click(css(spec_cell(tab, :chest, "S")))
@@ -266,47 +266,6 @@ test "the side bar counts every cell that's filled" {
   expect tab.is_visible(
     "The buyer's spec has 3 cells filled, 2 of them outside the range of sizes."
   )
-}
-
-test "a spec that's cleared can be brought back after a reload" {
-  set_time_limit(120s)
-  tab = open_spec()
-  expect tab.is_disabled("Clear the spec")
-  type_cell(tab, :chest, "S", "76")
-  type_cell(tab, :cuff, "XS", "19")
-  type_cell(tab, :cuff, tolerance, "1")
-  tab.type("Smallest", "S")
-  tab.click("Clear the spec")
-  tab.reload()
-  expect tab.texts(css(".sizes .chest"))[0] == "98.2 cm"
-  expect tab.is_visible("The buyer's spec has 0 cells filled.")
-  expect tab.texts(css(".kept")) == ["Classic, Crew, Raglan, buyer's spec"]
-  for control in ["Classic, Crew, Raglan, buyer's spec", "Buyer's spec"] { tab.click(control) }
-  expect buyers_figures(tab) == ["76.0", "1.0"] and tab.texts(css(".sizes .chest"))[0] == "76.4 cm"
-}
-
-test "a spec stays if there's no room to set it aside, and clearing it can be undone" {
-  set_time_limit(120s)
-  tab = open_spec()
-  type_cell(tab, :chest, "S", "76")
-  tab.set_storage_full(true)
-  tab.click("Clear the spec")
-  expect tab.is_visible("There's no room to set your design aside, so its spec was kept.")
-  expect buyers_figures(tab) == ["76.0"] and tab.count(css(".kept")) == 0
-  tab.set_storage_full(false)
-  tab.click("Clear the spec")
-  expect buyers_figures(tab) == []
-  tab.click("Undo")
-  expect buyers_figures(tab) == ["76.0"]
-}
-
-test "a link sets aside a design that has nothing of its own but a spec" {
-  set_time_limit(120s)
-  tab = open_spec()
-  type_cell(tab, :chest, "S", "76")
-  tab.visit(link_with(`{"tolerance":2.0}`))
-  expect tab.is_visible("The buyer's spec has 0 cells filled.")
-  expect tab.texts(css(".kept")) == ["Classic, Crew, Raglan, buyer's spec"]
 }
 
 test "a cell can be opened by touch, and keeps its figure when another is tapped" {

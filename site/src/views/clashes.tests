@@ -21,7 +21,7 @@ test "a size that can't be knitted has its reasons in place of its drawing and i
   }
 }
 
-test "All sizes has no figures for it, even if it's the first" {
+test "All sizes has no figures for a size that can't be knitted, even if it's the first" {
   tab = open_design(with_cell(Design { smallest: :l, largest: :xl }, :cuff, :size(:l), "38.1"))
   tab.click("All sizes")
   lines = table_lines(tab, ".grading", 3)

@@ -13,7 +13,7 @@ fn rib_rows(tab: BrowserTab) -> List<Int> {
   ["Front", "Sleeve"].map(piece => rows.count(it => it.contains(",{piece},")))
 }
 
-test "the depths stay through another yarn and arm, and an empty field shows the page's own" {
+test "the ribs' depths stay through another yarn and arm, and an empty field shows the page's own" {
   set_time_limit(120s)
   tab = open_tab("/")
   expect [hem, cuff].map(it => (tab.value(it), tab.attribute(it, "placeholder") else ""))
@@ -28,7 +28,7 @@ test "the depths stay through another yarn and arm, and an empty field shows the
   expect rib_rows(tab) == [16, 9]
 }
 
-test "a depth that isn't allowed is refused, with what is" {
+test "a rib's depth that isn't allowed is refused, and the page says what's allowed" {
   set_time_limit(120s)
   tab = open_tab("/")
   enter(tab, hem, each("0.9", "15.1", "8.25", "deep"))
@@ -36,7 +36,7 @@ test "a depth that isn't allowed is refused, with what is" {
   expect tab.value(hem) == "" and tab.is_disabled("Undo") and rib_rows(tab) == [18, 18]
 }
 
-test "a refusal leaves the depth that was there" {
+test "a rib's depth that's refused leaves the one that was there" {
   set_time_limit(120s)
   tab = open_tab("/")
   enter(tab, cuff, "10,5")

@@ -1,4 +1,4 @@
-import test_tabs { BrowserTab, css, open_tab }
+import test_tabs { BrowserTab, css }
 import ../rules/motif { Motif }
 import ../rules/samples { easy_design, with_cell }
 import ../rules/sizes { Cut }

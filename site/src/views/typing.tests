@@ -96,12 +96,12 @@ test "a cell's figure is kept or refused, however it's left" {
   try_every_exit(:chest)
 }
 
-test "so is a rib's" {
+test "a rib's depth is kept or refused, however it's left" {
   set_time_limit(5m)
   try_every_exit(:hem)
 }
 
-test "so is a density" {
+test "a density is kept or refused, however it's left" {
   set_time_limit(5m)
   try_every_exit(:stitches)
 }
